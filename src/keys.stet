@@ -1,0 +1,30 @@
+// A key is 256 bits, which spell the path from the map's root to its leaf: 0 is left, 1 is right.
+pub const key_bits = 256
+
+pub type Key = [u8; 32]
+
+// How many leading bits a subtree's keys share. The map's root has depth 0, and a leaf 256.
+pub type Depth = Int where 0 <= it <= key_bits
+
+pub fn goes_right(key: Key, depth: Depth) -> Bool {
+  require depth < key_bits
+
+  ((key[depth / 8] >> (7 - depth % 8)) & 1) == 1
+}
+
+// Returns how many leading bits two keys have in common.
+pub fn shared_bits(a: Key, b: Key) -> Depth {
+  for at in 0..32 {
+    if a[at] != b[at] { return at * 8 + (a[at] ^ b[at]).leading_zeros() }
+  }
+
+  key_bits
+}
+
+test "keys part at their first differing bit" {
+  depth = each(0..key_bits)
+  var key: Key = [0; 32]
+  key[depth / 8] = 0x80 >> (depth % 8)
+  expect shared_bits([0; 32], key) == depth and shared_bits(key, key) == key_bits
+  expect goes_right(key, depth) and not goes_right([0; 32], depth)
+}
