@@ -1,5 +1,6 @@
 // How the map's Merkle tree is hashed. Leaves and branches begin with different tags, so that
 // neither can be passed off as the other.
+import codec
 import sha256
 
 pub type Hash = [u8; 32]
@@ -25,4 +26,12 @@ fn hash_pair(tag: u8, first: [u8; 32], second: [u8; 32]) -> Hash {
   input[1..33].copy_from(first)
   input[33..].copy_from(second)
   sha256.sha256(input)
+}
+
+// Reads the 64 hex digits of a hash or a key.
+pub fn from_hex(digits: [u8]) -> [u8; 32]? {
+  if digits.size != 64 { return none }
+  var bytes = empty
+  bytes.copy_from(try codec.from_hex(digits))
+  bytes
 }

@@ -1,0 +1,59 @@
+// The roots file has a line for each checkpoint: `ENTRIES ROOT [SUBTREE_ROOT...]`.
+import ./hashes { Hash }
+import ./keys { Depth }
+
+// What the operator published once the log had `entries` entries. `subtrees` has the roots of all
+// the subtrees at one depth, from left to right, or is empty.
+pub data Checkpoint { entries: Size, root: Hash, subtrees: List<Hash> = [] }
+  where subtrees.is_empty() or subtrees.size.is_power_of_two()
+
+// The depth of the published subtrees, or 0 if there are none.
+pub fn Checkpoint.depth(self) -> Depth {
+  if @subtrees.is_empty() { 0 } else { @subtrees.size.trailing_zeros() }
+}
+
+pub table Problem | message: LogLine {
+  no_checkpoints  | "expected a checkpoint"
+  unfinished_line | "the line doesn't end, so the file may have been cut short"
+  bad_fields      | "expected a number of entries and a root"
+  bad_hash        | "expected each root to be 64 hex digits"
+  bad_subtrees    | "expected the number of subtree roots to be a power of two"
+  out_of_order    | "the checkpoint has fewer entries than the one before"
+}
+
+pub data InvalidRoots { line_number: Int, problem: Problem }
+
+// An empty file is refused, or a failed download would pass the audit.
+pub fn parse(file: [u8]) -> List<Checkpoint> {
+  if file.is_empty() {
+    fail InvalidRoots { line_number: 1, problem: :no_checkpoints }
+  }
+
+  lines = file.strip_suffix("\n")
+    else fail InvalidRoots { line_number: file.split('\n').count(), problem: :unfinished_line }
+
+  var checkpoints = List<Checkpoint>()
+  for line in lines.split('\n') {
+    line_number = checkpoints.size + 1
+    checkpoint = parse_line(line) catch problem { fail InvalidRoots { line_number, problem } }
+    if checkpoints.last() is some(previous) and checkpoint.entries < previous.entries {
+      fail InvalidRoots { line_number, problem: :out_of_order }
+    }
+
+    checkpoints.push(checkpoint)
+  }
+
+  checkpoints
+}
+
+fn parse_line(line: [u8]) -> Checkpoint {
+  fields = line.words().list()
+  [count, root, ..] = fields else fail Problem.bad_fields
+  number = count.parse_digits(10) else fail Problem.bad_fields
+  entries = Size.of(number) else fail Problem.bad_fields
+  subtrees = fields[2..].map(digits => parse_hash(digits))
+  if not subtrees.is_empty() and not subtrees.size.is_power_of_two() { fail Problem.bad_subtrees }
+  Checkpoint { entries, root: parse_hash(root), subtrees }
+}
+
+fn parse_hash(digits: [u8]) -> Hash { hashes.from_hex(digits) else fail Problem.bad_hash }

@@ -1,0 +1,32 @@
+const a = "aa".repeat(32)
+const b = "bb".repeat(32)
+
+test "checkpoints are read with or without subtrees, and may repeat a size" {
+  checkpoints = parse("0 {a}\n7 {b} {a} {b}\r\n7 {a.upper_ascii()}\n")
+  expect checkpoints == [
+    Checkpoint { entries: 0, root: [0xaa; 32] },
+    Checkpoint { entries: 7, root: [0xbb; 32], subtrees: [[0xaa; 32], [0xbb; 32]] },
+    Checkpoint { entries: 7, root: [0xaa; 32] },
+  ]
+  expect checkpoints.map(checkpoint => checkpoint.depth()) == [0, 1, 0]
+}
+
+test "an empty file is refused" {
+  expect parse("") fails InvalidRoots { line_number: 1, problem: :no_checkpoints }
+}
+
+test "a bad line is refused by its number" {
+  (line, problem) = each(
+    ("6 {a} {a} {b}", Problem.unfinished_line),
+    ("\n", Problem.bad_fields),
+    ("6\n", Problem.bad_fields),
+    ("-6 {a}\n", Problem.bad_fields),
+    ("99999999999999999999 {a}\n", Problem.bad_fields),
+    ("6 {a[1..]}\n", Problem.bad_hash),
+    ("6 {a} {a} x{b[1..]}\n", Problem.bad_hash),
+    ("6 {a} {a} {b} {a}\n", Problem.bad_subtrees),
+    ("4 {a}\n", Problem.out_of_order),
+  )
+  expect parse("5 {a}\n{line}") fails InvalidRoots(e)
+    and e == InvalidRoots { line_number: 2, problem }
+}
