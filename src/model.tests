@@ -1,5 +1,6 @@
 // A slow, single-threaded rebuild of the map, for tests to compare with. It's written from
 // README.md, and calls none of the program's code.
+import codec
 import sha256
 
 // Few enough keys that a log often repeats one. They part at the first bits, where workers divide
@@ -30,6 +31,11 @@ pub fn Name.key(self) -> [u8; 32] {
   key[0] = @first_byte
   key[31] = @last_byte
   key
+}
+
+pub fn Entry.line(self) -> Text {
+  key = codec.hex(@name.key())
+  if @value is some(value) { "set {key} {value.text}\n" } else { "delete {key}\n" }
 }
 
 pub fn root(log: [Entry]) -> [u8; 32] { subtree_roots(log, 0)[0] }

@@ -1,0 +1,58 @@
+import ./model { Entry }
+
+type ShareDepth = Int where 0 <= it <= 7
+type PublishedDepth = Int where 0 <= it <= 8
+
+const key = "ab".repeat(32)
+const whole_map = Share { worker: 0, depth: 0 }
+
+fn replay_of(share: Share, lines: [Text]) -> Replay {
+  var replay = Replay.new(share)
+  for line in lines { replay.add_line(line) }
+  replay
+}
+
+test "the shares' roots join into those of a single-threaded rebuild" (
+  log: List<Entry>,
+  share_depth: ShareDepth,
+  published_depth: PublishedDepth,
+) {
+  checkpoint = Checkpoint {
+    entries: log.size,
+    root: model.root(log),
+    subtrees: model.subtree_roots(log, published_depth),
+  }
+
+  lines = log.map(entry => entry.line())
+  var roots = List<Hash>(), applied = 0
+  for share in shares.divide(1 << share_depth) {
+    var replay = replay_of(share, lines)
+    roots.append(replay.roots_for(checkpoint))
+    applied += replay.applied
+  }
+
+  expect applied == log.size
+  expect shares.join_all(roots) == checkpoint.root
+  expect shares.join_into(roots, checkpoint.subtrees.size) == checkpoint.subtrees
+}
+
+test "CR LF ends a line as LF does" {
+  var windows = replay_of(whole_map, ["set {key} red\r\n"])
+  var unix = replay_of(whole_map, ["set {key} red\n"])
+  expect windows.tree.roots(0, 0) == unix.tree.roots(0, 0)
+}
+
+test "a line without an ending isn't applied" {
+  expect replay_of(whole_map, ["delete {key}\n", "set {key} re"]) fails Obstacle {
+    line_number: 2,
+    cause: :unfinished_line,
+  }
+}
+
+test "a bad line stops at least one worker" {
+  line = each("\n", "put {key} red\n", "delete x{key[1..]}\n", "delete {key[1..]}x\n", "delete a\n")
+  expect shares.divide(4).map(share => replay_of(share, [line]).lines_read) fails Obstacle {
+    line_number: 1,
+    cause: :not_a_mutation,
+  }
+}

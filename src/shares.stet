@@ -1,0 +1,37 @@
+// How the keys are divided among the workers, and how their roots are put together again.
+import ./hashes { Hash }
+
+// Each worker has a thread, and so does the combiner. A program can start 256.
+pub type Workers = Int
+  where 1 <= it <= 128 and it.is_power_of_two(), "has to be 1, 2, 4, 8, 16, 32, 64 or 128"
+
+// A worker's share is one subtree: the keys whose first `depth` bits spell the number `worker`.
+pub data Share { worker: Int, depth: Int } where 0 <= depth <= 7
+
+pub fn divide(workers: Workers) -> List<Share> {
+  List.filled_by(workers, worker => Share { worker, depth: workers.trailing_zeros() })
+}
+
+pub fn Share.has(self, leading_byte: u8) -> Bool { (Int(leading_byte) >> (8 - @depth)) == @worker }
+
+// Returns a tree's root, given the roots of all its subtrees at one depth.
+pub fn join_all(roots: [Hash]) -> Hash {
+  require roots.size > 0
+
+  if roots.size == 1 { return roots[0] }
+  half = roots.size / 2
+  hashes.join(join_all(roots[..half]), join_all(roots[half..]))
+}
+
+// Given the roots at one depth, returns those at the depth above that has `count` subtrees.
+pub fn join_into(roots: [Hash], count: Size) -> List<Hash> {
+  require 0 < count <= roots.size
+
+  width = roots.size / count
+  List.filled_by(count, index => join_all(roots[index * width..(index + 1) * width]))
+}
+
+test "every key is in exactly one share" {
+  shares = divide(1 << each(0..=7))
+  for byte in 0..256 { expect shares.count(share => share.has(u8(byte))) == 1 }
+}
