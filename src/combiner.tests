@@ -1,0 +1,54 @@
+import ./replay { Cause }
+
+type Outcome = honest | false_root | left_blocked | right_blocked
+type Outcomes = List<Outcome> where 1 <= it.size <= 6
+
+// A root that's different for each worker and checkpoint.
+fn share_root(worker: Int, index: Int) -> Hash { [u8(1 + worker + 2 * index); 32] }
+
+fn checkpoint_for(index: Int, outcome: Outcome) -> Checkpoint {
+  root = hashes.join(share_root(0, index), share_root(1, index))
+  Checkpoint { entries: index, root: if outcome is :false_root { hashes.empty } else { root } }
+}
+
+fn blocked_at(line_number: Int) -> Part {
+  :blocked(Obstacle { line_number, cause: Cause.not_a_mutation })
+}
+
+fn part_for(worker: Int, index: Int, outcome: Outcome) -> Part {
+  if (worker, outcome) is (0, :left_blocked) | (1, :right_blocked) { return blocked_at(index) }
+  :roots([share_root(worker, index)])
+}
+
+test "the verdict is about the earliest bad checkpoint, in whatever order parts arrive" (
+  outcomes: Outcomes,
+  right_goes_next: List<Bool>,
+) {
+  published = List.filled_by(outcomes.size, index => checkpoint_for(index, outcomes[index]))
+  var combiner = Combiner.new(published, 2), handed = [0, 0]
+  everyone_finishes = List.filled(outcomes.size, true) + List.filled(outcomes.size, false)
+  for is_right in right_goes_next + everyone_finishes {
+    worker = Int(is_right)
+    index = handed[worker]
+    if index == outcomes.size or combiner.verdict is not none { continue }
+    combiner.accept(worker, part_for(worker, index, outcomes[index]))
+    handed[worker] += 1
+  }
+
+  first_bad = outcomes.find_where(outcome => outcome != :honest) else outcomes.size
+  expect combiner.agreed == first_bad
+  match outcomes.get(combiner.agreed) {
+    none => expect combiner.verdict == :all_agree
+    some(:false_root) => expect combiner.verdict is some(:disagrees(_))
+    else => expect combiner.verdict is some(:unverified(_))
+  }
+}
+
+test "of two workers' obstacles, the one on the earlier line is reported" {
+  published = [checkpoint_for(0, :honest)]
+  early_worker = each(0, 1)
+  var combiner = Combiner.new(published, 2)
+  combiner.accept(1 - early_worker, blocked_at(9))
+  combiner.accept(early_worker, blocked_at(4))
+  expect combiner.verdict is some(:unverified(obstacle)) and obstacle.line_number == 4
+}

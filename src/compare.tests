@@ -1,0 +1,31 @@
+const a: Hash = [0xaa; 32]
+const b: Hash = [0xbb; 32]
+const c: Hash = [0xcc; 32]
+const rebuilt: List<Hash> = [a, b, hashes.empty, c]
+const left = hashes.join(a, b)
+const root = hashes.join(left, c)
+
+fn published(map_root: Hash, subtrees: [Hash]) -> Checkpoint {
+  Checkpoint { entries: 3, root: map_root, subtrees }
+}
+
+test "a checkpoint agrees only if its root and all its subtree roots are right" {
+  expect agrees(published(root, []), rebuilt)
+  expect agrees(published(root, [left, c]), rebuilt)
+  expect agrees(published(root, rebuilt), rebuilt)
+  expect not agrees(published(a, []), rebuilt)
+  expect not agrees(published(a, [left, c]), rebuilt)
+  expect not agrees(published(root, [c, left]), rebuilt)
+}
+
+test "just the published subtrees that are wrong are named" {
+  expect explain(published(a, [left, b]), rebuilt, [a]) == Disagreement {
+    rebuilt_root: root,
+    subtrees: :differing([Difference { depth: 1, index: 1, expected: b, rebuilt: c }]),
+  }
+}
+
+test "with no published subtrees, the shares that have changed are named" {
+  expect explain(published(a, []), rebuilt, [a, c]).subtrees
+    == :changed([Difference { depth: 1, index: 0, expected: a, rebuilt: left }])
+}
