@@ -1,0 +1,73 @@
+import system { FakeDisk }
+import ./model { Entry }
+
+type ShareDepth = Int where 0 <= it <= 3
+
+// Some entries, and the checkpoint that's published after them.
+data Epoch { entries: List<Entry>, depth: ShareDepth, is_false: Bool }
+type Epochs = List<Epoch> where 1 <= it.size <= 5
+
+with Fs, Disk, FileInfo, FileControl = FakeDisk.new()
+
+// Saves the epochs' log, and returns their checkpoints.
+fn publish(epochs: [Epoch]) -> List<Checkpoint> {
+  var log = List<Entry>(), published = List<Checkpoint>()
+  for epoch in epochs {
+    log.extend(epoch.entries)
+    var root = model.root(log)
+    if epoch.is_false { root[31] ^= 1 }
+    subtrees = if epoch.depth == 0 { [] } else { model.subtree_roots(log, epoch.depth) }
+    published.push(Checkpoint { entries: log.size, root, subtrees })
+  }
+
+  io.save("log", log.map(entry => entry.line()).join(""))
+  published
+}
+
+// Five checkpoints, each after a change to both halves of the map.
+fn five_epochs(false_from: Int) -> List<Epoch> {
+  List.filled_by(5, index => Epoch {
+    entries: [
+      Entry { name: model.Name.all[index], value: :red },
+      Entry { name: :highest, value: model.Value.all.get(index % 4) },
+    ],
+    depth: index % 3,
+    is_false: index >= false_from,
+  })
+}
+
+test "any number of workers finds the first false root" (epochs: Epochs, depth: ShareDepth) {
+  published = publish(epochs)
+  outcome = run(io.open("log"), published, 1 << depth)
+  if epochs.find_where(epoch => epoch.is_false) is some(first) {
+    expect outcome.agreed == first and outcome.verdict is :disagrees(_)
+  } else {
+    expect outcome == Outcome { agreed: epochs.size, verdict: :all_agree }
+  }
+}
+
+test "when reads fail, the verdict is the right one or says that the log is unreadable" {
+  false_from = each(2, 5)
+  published = publish(five_epochs(false_from))
+  log = io.open("log")
+  outcome = simulate(() => run(log, published, 4))
+  match outcome.verdict {
+    :all_agree => expect outcome.agreed == 5 and false_from == 5
+    :disagrees(_) => expect outcome.agreed == false_from
+    :unverified(obstacle) =>
+      expect obstacle.cause is :unreadable(_) and outcome.agreed <= false_from
+  }
+}
+
+test "a log that's cut anywhere leaves its checkpoint unverified" {
+  published = publish(five_epochs(5)[..2])
+  whole = io.read("log")
+  cut = whole[..each(0..whole.size)]
+  io.save("log", cut)
+  whole_lines = cut.count(byte => byte == '\n')
+  cause: replay.Cause = if cut.last() is none | some('\n') { :log_ends } else { :unfinished_line }
+  expect run(io.open("log"), published, 2) == Outcome {
+    agreed: whole_lines / 2,
+    verdict: :unverified(Obstacle { line_number: whole_lines + 1, cause }),
+  }
+}
