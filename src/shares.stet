@@ -8,6 +8,20 @@ pub type Workers = Int
 // A worker's share is one subtree: the keys whose first `depth` bits spell the number `worker`.
 pub data Share { worker: Int, depth: Int } where 0 <= depth <= 7
 
+// Returns the most workers that can each have a core.
+pub fn workers_for(cores: Int) -> Workers {
+  require cores >= 1
+
+  1 << (min(cores, 128).bit_width() - 1)
+}
+
+test workers_for {
+  1   => 1
+  4   => 4
+  7   => 4
+  256 => 128
+}
+
 pub fn divide(workers: Workers) -> List<Share> {
   List.filled_by(workers, worker => Share { worker, depth: workers.trailing_zeros() })
 }

@@ -1,0 +1,70 @@
+// What the auditor is told. Checkpoints are numbered from 1, as the lines of the roots file are.
+import codec
+import ./audit { Outcome }
+import ./checkpoints { Checkpoint }
+import ./compare { Difference, Disagreement, Subtrees }
+import ./replay { Obstacle }
+
+pub fn exit_code(outcome: Outcome) -> u8 {
+  match outcome.verdict {
+    :all_agree => 0
+    :disagrees(_) => 1
+    :unverified(_) => 2
+  }
+}
+
+pub fn text(checkpoints: [Checkpoint], outcome: Outcome) -> Text {
+  finding = match outcome.verdict {
+    :all_agree => "every checkpoint agrees\n"
+    :disagrees(found) => describe(outcome.agreed + 1, checkpoints[outcome.agreed], found)
+    :unverified(obstacle) => "checkpoint {outcome.agreed + 1} can't be checked: {why(obstacle)}\n"
+  }
+
+  entries = checkpoints[..outcome.agreed].last()?.entries else 0
+  "{finding}verified {outcome.agreed} of {checkpoints.size.with_noun("checkpoint")}, "
+    + "covering {entries.with_noun("entry", "entries")}\n"
+}
+
+fn describe(number: Int, checkpoint: Checkpoint, found: Disagreement) -> Text {
+  "checkpoint {number} disagrees, after {checkpoint.entries.with_noun("entry", "entries")}\n"
+    + "  published {codec.hex(checkpoint.root)}\n"
+    + "  rebuilt   {codec.hex(found.rebuilt_root)}\n"
+    + describe_subtrees(found.subtrees)
+}
+
+fn describe_subtrees(subtrees: Subtrees) -> Text {
+  match subtrees {
+    :differing([]) => "its subtree roots are all right, but its root isn't the one that they make\n"
+    :differing(wrong) => list(wrong, "differs", "published")
+    :changed(changed) => {
+      "it has no subtree roots, so the fault could be in any subtree\n"
+        + list(changed, "has changed since the checkpoint before", "before")
+    }
+  }
+}
+
+fn list(differences: [Difference], verb: Str, expected_label: Str) -> Text {
+  var out = ""
+  for difference in differences {
+    out.add("subtree {prefix(difference)}* {verb}\n")
+    out.add("  {expected_label.pad_end(9)} {codec.hex(difference.expected)}\n")
+    out.add("  rebuilt   {codec.hex(difference.rebuilt)}\n")
+  }
+
+  out
+}
+
+// The leading bits of a subtree's keys.
+fn prefix(subtree: Difference) -> Text {
+  if subtree.depth == 0 { "" } else { subtree.index.to_radix(2, subtree.depth) }
+}
+
+fn why(obstacle: Obstacle) -> Text {
+  line = obstacle.line_number
+  match obstacle.cause {
+    :not_a_mutation => "line {line} of the log isn't `set KEY VALUE` or `delete KEY`"
+    :unfinished_line => "line {line} of the log doesn't end, so it may have been cut short"
+    :log_ends => "the log ends after {(line - 1).with_noun("entry", "entries")}"
+    :unreadable(error) => "line {line} of the log can't be read: {error}"
+  }
+}
