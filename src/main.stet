@@ -19,6 +19,10 @@ Options is cli.Cli { log as "LOG", roots as "ROOTS", workers as "-w --workers N"
 fn run(options: Options) -> u8 {
   published = checkpoints.parse(io.read(options.roots.path()))
   log = io.open(options.log.path())
+
+  // Every worker reads the log at its own pace, which a pipe doesn't allow.
+  if log.stat().kind != :file { fail log.error(:not_file) }
+
   outcome = audit.run(log, published, options.workers else shares.workers_for(cores.count()))
   io.write_stdout(report.text(published, outcome)) catch e {
     return io.report(3, "map-audit: the report was lost: {e}")

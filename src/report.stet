@@ -21,7 +21,7 @@ pub fn text(checkpoints: [Checkpoint], outcome: Outcome) -> Text {
   }
 
   entries = checkpoints[..outcome.agreed].last()?.entries else 0
-  "{finding}verified {outcome.agreed} of {checkpoints.size.with_noun("checkpoint")}, "
+  "{finding}verified {outcome.agreed.with_commas()} of {checkpoints.size.with_noun("checkpoint")}, "
     + "covering {entries.with_noun("entry", "entries")}\n"
 }
 

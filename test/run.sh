@@ -27,6 +27,7 @@ done
 
 # A log in a pipe can't be read by every worker, and mustn't be judged by its pieces.
 cat log | expect_exit 2 /dev/stdin roots
+expect_text err "it's a pipe"
 expect_exit 2 . roots
 expect_exit 2 missing roots
 expect_text err 'no such file or folder'
