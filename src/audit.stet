@@ -1,12 +1,15 @@
 // Runs the workers and the combiner at the same time, each on a thread of its own.
+import codec
 import cores
 import io
+import logging
 import streams
 import system
 import tasks
 import server/mailbox
 import ./checkpoints { Checkpoint }
 import ./combiner { Combiner, Part, Verdict }
+import ./progress { Progress }
 import ./replay { Obstacle, Replay }
 import ./shares { Share, Workers }
 
@@ -21,7 +24,7 @@ data Receipt {}
 
 locked port Handoffs = mailbox.Mailbox<Handoff, Receipt>
 
-// How many lines a worker reads before it looks whether it should stop.
+// How many lines a worker reads between looks at the clock, and at whether it should stop.
 const lines_per_batch = 16_384
 
 pub fn run(log: io.File, checkpoints: [Checkpoint], workers: Workers) -> Outcome {
@@ -46,30 +49,60 @@ fn combine(checkpoints: [Checkpoint], workers: Workers) -> Outcome? {
   var combiner = Combiner.new(checkpoints, workers)
   loop {
     (ticket, handoff) = try mailbox.receive(Handoffs)
+    index = combiner.agreed
     combiner.accept(handoff.worker, handoff.part)
     Handoffs.reply(ticket, Receipt {})
-    if combiner.verdict is some(verdict) { return Outcome { agreed: combiner.agreed, verdict } }
+
+    numbers: [(LogLine, Int); 2] = [
+      ("checkpoint", index + 1),
+      ("entries", checkpoints[index].entries),
+    ]
+    if combiner.agreed > index { logging.log(:debug, "checkpoint agrees", numbers: numbers) }
+    verdict = combiner.verdict else continue
+    log_verdict(verdict, checkpoints[index], numbers)
+    return Outcome { agreed: combiner.agreed, verdict }
   }
 }
 
-type Worker { replay: Replay, lines: streams.LineReader }
+fn log_verdict(verdict: Verdict, checkpoint: Checkpoint, numbers: [(LogLine, Int)]) {
+  match verdict {
+    :all_agree => logging.log(:info, "every checkpoint agrees", numbers: numbers)
+    :unverified(_) => logging.log(:error, "checkpoint can't be checked", numbers: numbers)
+    :disagrees(found) => logging.log(
+      :warn,
+      "checkpoint disagrees",
+      fields: [
+        ("published", "{codec.hex(checkpoint.root)}"),
+        ("rebuilt", "{codec.hex(found.rebuilt_root)}"),
+      ],
+      numbers: numbers,
+    )
+  }
+}
+
+type Worker { replay: Replay, lines: streams.LineReader, progress: Progress }
 
 fn work(log: io.File, checkpoints: [Checkpoint], share: Share) {
   var worker = Worker {
     replay: Replay.new(share),
     lines: streams.LineReader.new_fail_fast(system.no_limit),
+    progress: Progress.start(checkpoints[checkpoints.size - 1].entries),
   }
 
   worker.hand_in_all(log, checkpoints) catch Stopped(_) {}
+  worker.progress.finish(worker.replay)
 }
 
 fn Worker.hand_in_all(edit self, log: io.File, checkpoints: [Checkpoint]) {
   for checkpoint in checkpoints {
+    @progress.enter(:replaying)
     @replay_up_to(log, checkpoint.entries) catch Obstacle(obstacle) {
       return @hand_in(:blocked(obstacle))
     }
 
+    @progress.enter(:hashing)
     @hand_in(:roots(@replay.roots_for(checkpoint)))
+    @progress.log_if_due(@replay)
   }
 }
 
@@ -82,11 +115,16 @@ fn Worker.replay_up_to(edit self, log: io.File, entries: Size) {
 
     if not has_line { fail @replay.obstacle(:log_ends) }
     @replay.add_line(@lines.line_with_ending())
-    if @replay.lines_read % lines_per_batch == 0 and not tasks.yield_now() { fail Stopped {} }
+    if @replay.lines_read % lines_per_batch == 0 {
+      if not tasks.yield_now() { fail Stopped {} }
+      @progress.log_if_due(@replay)
+    }
   }
 }
 
-fn Worker.hand_in(self, take part: Part) {
+fn Worker.hand_in(edit self, take part: Part) {
+  @progress.enter(:waiting)
+
   // With no time limit, the call fails only when the combiner has ended.
   _ = mailbox.call(Handoffs, Handoff { worker: @replay.share.worker, part }) catch _ {
     fail Stopped {}

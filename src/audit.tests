@@ -1,4 +1,4 @@
-import system { FakeDisk }
+import system { FakeDisk, FakeLog }
 import ./model { Entry }
 
 type ShareDepth = Int where 0 <= it <= 3
@@ -7,7 +7,7 @@ type ShareDepth = Int where 0 <= it <= 3
 data Epoch { entries: List<Entry>, depth: ShareDepth, is_false: Bool }
 type Epochs = List<Epoch> where 1 <= it.size <= 5
 
-with Fs, Disk, FileInfo, FileControl = FakeDisk.new()
+with Fs, Disk, FileInfo, FileControl = FakeDisk.new(), Log = FakeLog.new()
 
 // Saves the epochs' log, and returns their checkpoints.
 fn publish(epochs: [Epoch]) -> List<Checkpoint> {
@@ -70,4 +70,40 @@ test "a log that's cut anywhere leaves its checkpoint unverified" {
     agreed: whole_lines / 2,
     verdict: :unverified(Obstacle { line_number: whole_lines + 1, cause }),
   }
+}
+
+// Whether what's been logged about checkpoints so far is the start of `expected`.
+fn has_announced_only(expected: [Text]) -> Bool {
+  announced = Log.lines.filter(line => line.contains(" checkpoint="))
+  announced.size <= expected.size
+    and announced.size.all_below(index => announced[index].starts_with(expected[index]))
+}
+
+test "at no step has a later checkpoint been reported first" {
+  false_from = each(0, 2, 4)
+  published = publish(five_epochs(false_from))
+  log = io.open("log")
+  var expected =
+    List.filled_by(false_from, index => "debug: checkpoint agrees checkpoint={index + 1} ")
+  expected.push("warn: checkpoint disagrees")
+
+  outcome = always(
+    () => has_announced_only(expected),
+    () => simulate(only: [], () => run(log, published, 4)),
+  )
+  expect outcome.agreed == false_from
+  expect Log.lines.count(line => line.contains("disagrees")) == 1
+  expect Log.lines.any(
+    line => line.contains("disagrees") and line.contains("checkpoint={false_from + 1} ")
+  )
+}
+
+test "a verdict stops the workers that are still replaying" {
+  entry = Entry { name: :lowest, value: none }
+  io.save("log", entry.line().repeat(4 * lines_per_batch))
+  published = [0, 4 * lines_per_batch].map(entries => Checkpoint { entries, root: [1; 32] })
+  expect run(io.open("log"), published, 2).agreed == 0
+  finished = Log.lines.filter(line => line.contains("worker finished"))
+  expect finished.size == 2
+    and not finished.any(line => line.contains(" read={4 * lines_per_batch} "))
 }

@@ -2,6 +2,7 @@
 import cli
 import cores
 import io
+import logging
 import ./audit
 import ./checkpoints { InvalidRoots }
 import ./report
@@ -9,12 +10,15 @@ import ./shares { Workers }
 
 // Replays a map's mutation log, and reports the first published root that disagrees with it.
 data Options {
-  log: cli.File,      // the mutation log
-  roots: cli.File,    // the roots that the operator published
+  log: cli.File,  // the mutation log
+  roots: cli.File,  // the roots that the operator published
   workers: Workers?,  // a power of two up to 128 (default: as many as the cores allow)
+  log_level: logging.Level = :info,  // the least severe lines to log on standard error
 }
 
-Options is cli.Cli { log as "LOG", roots as "ROOTS", workers as "-w --workers N" }
+Options is cli.Cli {
+  log as "LOG", roots as "ROOTS", workers as "-w --workers N", log_level as "--log-level"
+}
 
 fn run(options: Options) -> u8 {
   published = checkpoints.parse(io.read(options.roots.path()))
@@ -23,7 +27,11 @@ fn run(options: Options) -> u8 {
   // Every worker reads the log at its own pace, which a pipe doesn't allow.
   if log.stat().kind != :file { fail log.error(:not_file) }
 
-  outcome = audit.run(log, published, options.workers else shares.workers_for(cores.count()))
+  workers = options.workers else shares.workers_for(cores.count())
+  outcome = with Log = logging.JsonLogger.new(min_level: options.log_level) {
+    audit.run(log, published, workers)
+  }
+
   io.write_stdout(report.text(published, outcome)) catch e {
     return io.report(3, "map-audit: the report was lost: {e}")
   }

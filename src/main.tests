@@ -94,6 +94,18 @@ test "a damaged log accuses nobody" with scenarios {
   ])
 }
 
+test "the log has each worker's timings and the disagreeing checkpoint as fields" with scenarios {
+  with_files(log_text(entries), honest_line(3) + "4 {hex(model.root(tampered))}\n", () => {
+    logged = run_command("log roots -w 2").stderr
+    expect logged.contains(`"msg":"worker finished","worker":0,"read":4,"of":4,"applied":3,`)
+    expect logged.contains(`"msg":"worker finished","worker":1,"read":4,"of":4,"applied":1,`)
+    expect logged.contains(
+      `"rebuilt":"` + hex(model.root(entries)) + `","checkpoint":2,"entries":4}`
+    )
+    expect run_command("log roots --log-level error").stderr == ""
+  })
+}
+
 test "wrong arguments and files are refused with 2" with scenarios {
   with_files(log_text(entries), honest_line(4) + honest_line(2), () => {
     expect run_command("log roots") == CommandResult {
