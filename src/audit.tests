@@ -60,6 +60,8 @@ test "when reads fail, the verdict is the right one or says that the log is unre
 }
 
 test "a log that's cut anywhere leaves its checkpoint unverified" {
+  run_as_written()  // main.tests has shorter tests that are rerun with a damaged log.
+
   published = publish(five_epochs(5)[..2])
   whole = io.read("log")
   cut = whole[..each(0..whole.size)]
