@@ -16,6 +16,9 @@ pub fn leaf(key: [u8; 32], value: [u8]) -> Hash { hash_pair(leaf_tag, key, sha25
 // Returns a subtree's root, given those of its halves. If one half is empty, the other's root is
 // passed up unchanged, so a key costs a few hashes and not one for each of its 256 bits.
 pub fn join(left: Hash, right: Hash) -> Hash {
+  claim never panics
+  claim terminates
+
   if left == empty { return right }
   if right == empty { return left }
   hash_pair(branch_tag, left, right)
@@ -30,6 +33,13 @@ fn hash_pair(tag: u8, first: [u8; 32], second: [u8; 32]) -> Hash {
 
 // Reads the 64 hex digits of a hash or a key.
 pub fn from_hex(digits: [u8]) -> [u8; 32]? {
+  claim if result is some(bytes) {
+    digits.size == 64
+      and digits[0].to_digit(16) is some(high)
+      and digits[1].to_digit(16) is some(low)
+      and bytes[0] == high * 16 + low
+  }
+
   if digits.size != 64 { return none }
   var bytes = empty
   bytes.copy_from(try codec.from_hex(digits))

@@ -19,6 +19,8 @@ pub fn Entry.leading_byte(self) -> u8? {
 }
 
 pub fn Entry.mutation(self) -> Mutation? {
+  claim if result is some(mutation) { @leading_byte() == mutation.key[0] }
+
   key = try hashes.from_hex(@key_digits)
   Mutation { key, leaf: if @value is some(value) { hashes.leaf(key, value) } else { hashes.empty } }
 }

@@ -3,7 +3,9 @@
 import io
 import ./checkpoints { Checkpoint }
 import ./hashes { Hash }
+import ./keys
 import ./mutations
+import ./rebuild
 import ./shares { Share }
 import ./tree { Tree }
 
@@ -11,20 +13,35 @@ pub type Replay {
   pub readonly share: Share,
   pub readonly lines_read: Size = 0,
   pub readonly applied: Size = 0,
-  tree: Tree,
+  pub readonly tree: Tree,
 }
+  claim every mutation in @tree.log { @share.owns(mutation.key) }
 
 // Why a worker can't get past a line of the log.
 pub data Obstacle { line_number: Int, cause: Cause }
 pub type Cause = not_a_mutation | unfinished_line | log_ends | unreadable(io.Error)
 
-pub fn Replay.new(share: Share) -> Replay { Replay { share, tree: Tree.new() } }
+pub fn Replay.new(share: Share) -> Replay {
+  claim result.share == share, result.tree.log.size == 0
+
+  Replay { share, tree: Tree.new() }
+}
 
 // Takes the log's next line, with its ending. A line without one may have lost part of its value,
 // which would make an honest root look false.
 pub fn Replay.add_line(edit self, line: [u8]) {
-  text = line.strip_suffix("\n") else fail @obstacle(:unfinished_line)
-  entry = mutations.split(text.strip_suffix("\r") else text) else fail @obstacle(:not_a_mutation)
+  // A well-formed line is applied by its key's owner, and by nobody else.
+  claim if line.ends_with("\n")
+      and mutations.split(without_ending(line))?.mutation() is some(mutation) {
+    succeeds
+      and @tree.log == old @tree.log + if @share.owns(mutation.key) { [mutation] } else { [] }
+  }
+
+  claim if succeeds { line.ends_with("\n") and @lines_read == old @lines_read + 1 }
+  claim @share == old @share
+
+  if not line.ends_with("\n") { fail @obstacle(:unfinished_line) }
+  entry = mutations.split(without_ending(line)) else fail @obstacle(:not_a_mutation)
   leading_byte = entry.leading_byte() else fail @obstacle(:not_a_mutation)
   if @share.has(leading_byte) {
     mutation = entry.mutation() else fail @obstacle(:not_a_mutation)
@@ -35,6 +52,10 @@ pub fn Replay.add_line(edit self, line: [u8]) {
   @lines_read += 1
 }
 
+fn without_ending(line: [u8]) -> [u8] {
+  line.strip_suffix("\r\n") else line.strip_suffix("\n") else line
+}
+
 pub fn Replay.obstacle(self, take cause: Cause) -> Obstacle {
   Obstacle { line_number: @lines_read + 1, cause }
 }
@@ -42,5 +63,14 @@ pub fn Replay.obstacle(self, take cause: Cause) -> Obstacle {
 // Returns the share's root. If the checkpoint lists subtrees that are smaller than a share, it
 // returns the roots of those in this one instead.
 pub fn Replay.roots_for(edit self, checkpoint: Checkpoint) -> List<Hash> {
+  claim result == rebuild.roots(@tree.log, @share.depth, max(checkpoint.depth() - @share.depth, 0))
+  claim @tree.log == old @tree.log, @share == old @share, @lines_read == old @lines_read
+
+  prove every a in @tree.log {
+    every b in @tree.log { keys.same_prefix(b.key, a.key, @share.depth) }
+  } by {
+    shares.same_number_is_same_prefix(b.key, a.key, @share.depth)
+  }
+
   @tree.roots(@share.depth, max(checkpoint.depth() - @share.depth, 0))
 }

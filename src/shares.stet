@@ -1,5 +1,8 @@
 // How the keys are divided among the workers, and how their roots are put together again.
+part proofs/shares
+
 import ./hashes { Hash }
+import ./keys { Key, bit, leading_number, same_prefix }
 
 // Each worker has a thread, and so does the combiner. A program can start 256.
 pub type Workers = Int
@@ -26,7 +29,18 @@ pub fn divide(workers: Workers) -> List<Share> {
   List.filled_by(workers, worker => Share { worker, depth: workers.trailing_zeros() })
 }
 
-pub fn Share.has(self, leading_byte: u8) -> Bool { (Int(leading_byte) >> (8 - @depth)) == @worker }
+pub spec fn Share.owns(self, key: Key) -> Bool { leading_number(key, @depth) == @worker }
+
+// Whether the share has the keys that begin with this byte.
+pub fn Share.has(self, leading_byte: u8) -> Bool {
+  claim every key: Key {
+    if key[0] == leading_byte { result == @owns(key) }
+  } by {
+    first_byte_decides(key, @depth)
+  }
+
+  (Int(leading_byte) >> (8 - @depth)) == @worker
+}
 
 // Returns a tree's root, given the roots of all its subtrees at one depth.
 pub fn join_all(roots: [Hash]) -> Hash {

@@ -1,13 +1,20 @@
 // A Merkle tree that takes mutations one at a time. It has a branch only where keys part, so it
 // needs two nodes for each key however the operator chose them. Each branch remembers its root, so
 // a checkpoint only hashes the paths that have changed since the one before.
+part proofs/tree
+
 import ./hashes { Hash }
-import ./keys { Depth, Key, goes_right, key_bits, shared_bits }
+import ./keys { Depth, Key, bit, goes_right, key_bits, same_prefix, shared_bits }
+import ./rebuild { all_under, side }
 
 // A key and its new leaf hash. A deletion's is `hashes.empty`, which adds nothing to a root.
 pub data Mutation { key: Key, leaf: Hash }
 
-pub type Tree { top: Node? = none }
+pub type Tree {
+  top: Node? = none,
+  pub readonly log: ProofOnly<List<Mutation>> = proof_only([]),  // All that has been applied.
+}
+  claim if @top is some(node) { holds(node, @log) } else { @log.size == 0 }
 
 type Node = leaf(Mutation) | branch(Branch)
 
@@ -15,18 +22,30 @@ type Node = leaf(Mutation) | branch(Branch)
 // side. `root` is none if something below has changed since it was hashed.
 type Branch { split: Depth, key: Key, left: Node, right: Node, root: Hash? = none }
 
-pub fn Tree.new() -> Tree { Tree {} }
+pub fn Tree.new() -> Tree {
+  claim result.log.size == 0
+
+  Tree {}
+}
 
 pub fn Tree.apply(edit self, mutation: Mutation) {
-  if edit @top is some(node) { node.apply(mutation) } else { @top = :leaf(mutation) }
+  claim @log == old @log + [mutation]
+
+  if edit @top is some(node) { node.apply(mutation, @log) } else { @top = :leaf(mutation) }
+  @log = proof_only(@log + [mutation])
 }
 
 // Returns the roots of the subtrees that are `levels` below `depth`, from left to right. The tree's
 // keys have to share their first `depth` bits, as those in a worker's share do.
 pub fn Tree.roots(edit self, depth: Depth, levels: Depth) -> List<Hash> {
   require depth + levels <= key_bits
+  proved require every a in @log { all_under(@log, a.key, depth) }
 
-  if edit @top is some(node) { node.roots(depth, levels) } else { empty_roots(levels) }
+  claim result == rebuild.roots(@log, depth, levels)
+  claim @log == old @log
+
+  proof empty_log_has_empty_roots(depth, levels)
+  if edit @top is some(node) { node.roots(depth, levels, @log) } else { empty_roots(levels) }
 }
 
 fn Node.key(self) -> Key {
@@ -36,25 +55,37 @@ fn Node.key(self) -> Key {
   }
 }
 
-fn Node.apply(edit self, mutation: Mutation) {
+fn Node.apply(edit self, mutation: Mutation, log: ProofOnly<List<Mutation>>) {
+  proved require holds(self, log)
+
+  claim holds(self, log + [mutation])
+
   shared = shared_bits(@key(), mutation.key)
   if edit self is :branch(branch) and shared >= branch.split {
     branch.root = none
+    proof sides_after(log, mutation, branch.split)
     if goes_right(mutation.key, branch.split) {
-      branch.right.apply(mutation)
+      branch.right.apply(mutation, proof_only(side(log, branch.split, true)))
     } else {
-      branch.left.apply(mutation)
+      branch.left.apply(mutation, proof_only(side(log, branch.split, false)))
     }
 
     return
   }
 
   earlier = replace(edit self, :leaf(mutation))
-  if shared < key_bits { self = fork(earlier, mutation, shared) }
+  if shared < key_bits { self = fork(earlier, mutation, shared, log) }
 }
 
 // Puts a new key beside the node whose keys it parts from at `split`.
-fn fork(take node: Node, mutation: Mutation, split: Depth) -> Node {
+fn fork(take node: Node, mutation: Mutation, split: Depth, log: ProofOnly<List<Mutation>>) -> Node {
+  proved require holds(node, log), split < key_bits, all_under(log, mutation.key, split)
+  proved require every earlier in log { bit(earlier.key, split) != bit(mutation.key, split) }
+
+  claim holds(result, log + [mutation])
+
+  proof sides_after(log, mutation, split)
+  proof all_on_one_side(log, split, not bit(mutation.key, split))
   if goes_right(mutation.key, split) {
     :branch(Branch { split, key: mutation.key, left: node, right: :leaf(mutation) })
   } else {
@@ -62,29 +93,58 @@ fn fork(take node: Node, mutation: Mutation, split: Depth) -> Node {
   }
 }
 
-fn Node.root(edit self) -> Hash {
+fn Node.root(edit self, log: ProofOnly<List<Mutation>>) -> Hash {
+  proved require holds(self, log)
+
+  claim holds(self, log), result == rebuild.root(log, 0)
+
   match edit self {
-    :leaf(mutation) => mutation.leaf
+    :leaf(mutation) => {
+      proof skip_levels(log, mutation.key, 0, key_bits)
+      mutation.leaf
+    }
     :branch(branch) => {
-      root = branch.root else hashes.join(branch.left.root(), branch.right.root())
+      proof root_at_split(log, branch.key, branch.split)
+      root = branch.root else hashes.join(
+        branch.left.root(proof_only(side(log, branch.split, false))),
+        branch.right.root(proof_only(side(log, branch.split, true))),
+      )
       branch.root = root
       root
     }
   }
 }
 
-fn Node.roots(edit self, depth: Depth, levels: Depth) -> List<Hash> {
+fn Node.roots(
+  edit self,
+  depth: Depth,
+  levels: Depth,
+  log: ProofOnly<List<Mutation>>,
+) -> List<Hash> {
   require depth + levels <= key_bits
+  proved require holds(self, log), every a in log { all_under(log, a.key, depth) }
 
-  if levels == 0 { return [@root()] }
+  claim holds(self, log), result == rebuild.roots(log, depth, levels)
+
+  if levels == 0 {
+    proof skip_levels(log, log[0].key, 0, depth)
+    return [@root(log)]
+  }
+
+  proof split_is_not_above(self, log, depth)
   if edit self is :branch(branch) and branch.split == depth {
-    return branch.left.roots(depth + 1, levels - 1) + branch.right.roots(depth + 1, levels - 1)
+    proof sides_share_a_bit_more(log, depth)
+    return branch.left.roots(depth + 1, levels - 1, proof_only(side(log, depth, false)))
+      + branch.right.roots(depth + 1, levels - 1, proof_only(side(log, depth, true)))
   }
 
   // The keys don't part at this depth, so they're all in one half.
-  half = @roots(depth + 1, levels - 1)
+  is_right = goes_right(@key(), depth)
+  proof all_on_one_side(log, depth, is_right)
+  proof empty_log_has_empty_roots(depth + 1, levels - 1)
+  half = @roots(depth + 1, levels - 1, log)
   other_half = empty_roots(levels - 1)
-  if goes_right(@key(), depth) { other_half + half } else { half + other_half }
+  if is_right { other_half + half } else { half + other_half }
 }
 
 fn empty_roots(levels: Depth) -> List<Hash> { List.filled(1 << levels, hashes.empty) }
