@@ -31,3 +31,21 @@ pub spec fn roots(log: [Mutation], depth: Int, levels: Int) -> [Hash] {
 pub spec fn all_under(log: [Mutation], key: Key, depth: Int) -> Bool {
   every mutation in log { same_prefix(mutation.key, key, depth) }
 }
+
+// Joins the roots of all the subtrees at one depth.
+pub spec fn joined(subtrees: [Hash]) -> Hash {
+  decreases subtrees.size
+
+  if subtrees.size <= 1 { return subtrees.first() else hashes.empty }
+  half = subtrees.size / 2
+  hashes.join(joined(subtrees[..half]), joined(subtrees[half..]))
+}
+
+// Joins them only as far up as the depth that has `count` subtrees.
+pub spec fn joined_into(subtrees: [Hash], count: Int) -> [Hash] {
+  decreases count
+
+  if count <= 1 { return [joined(subtrees)] }
+  half = subtrees.size / 2
+  joined_into(subtrees[..half], count / 2) + joined_into(subtrees[half..], count / 2)
+}

@@ -3,6 +3,8 @@ part proofs/shares
 
 import ./hashes { Hash }
 import ./keys { Key, bit, leading_number, same_prefix }
+import ./rebuild { joined, joined_into, side }
+import ./tree { Mutation }
 
 // Each worker has a thread, and so does the combiner. A program can start 256.
 pub type Workers = Int
@@ -26,6 +28,9 @@ test workers_for {
 }
 
 pub fn divide(workers: Workers) -> List<Share> {
+  claim result.size == workers
+  claim every worker, share in result { share.worker == worker and 1 << share.depth == workers }
+
   List.filled_by(workers, worker => Share { worker, depth: workers.trailing_zeros() })
 }
 
@@ -46,6 +51,8 @@ pub fn Share.has(self, leading_byte: u8) -> Bool {
 pub fn join_all(roots: [Hash]) -> Hash {
   require roots.size > 0
 
+  claim result == joined(roots)
+
   if roots.size == 1 { return roots[0] }
   half = roots.size / 2
   hashes.join(join_all(roots[..half]), join_all(roots[half..]))
@@ -55,8 +62,45 @@ pub fn join_all(roots: [Hash]) -> Hash {
 pub fn join_into(roots: [Hash], count: Size) -> List<Hash> {
   require 0 < count <= roots.size
 
-  width = roots.size / count
-  List.filled_by(count, index => join_all(roots[index * width..(index + 1) * width]))
+  claim result == joined_into(roots, count)
+
+  if count == 1 { return [join_all(roots)] }
+  half = roots.size / 2
+  join_into(roots[..half], count / 2) + join_into(roots[half..], count / 2)
+}
+
+pub proof fn every_key_has_one_owner(key: Key, workers: Workers) {
+  claim divide(workers).count(share => share.owns(key)) == 1
+
+  first_byte_decides(key, workers.trailing_zeros())
+  only_owner(divide(workers), key, leading_number(key, workers.trailing_zeros()))
+}
+
+// What the first `count` workers hand in between them, if each rebuilds just its own share.
+pub spec fn gathered(log: [Mutation], depth: Int, levels: Int, count: Int) -> [Hash] {
+  decreases count
+
+  if count <= 0 { return [] }
+  gathered(log, depth, levels, count - 1)
+    + rebuild.roots(owned(log, depth, count - 1), depth, levels)
+}
+
+pub spec fn owned(log: [Mutation], depth: Int, worker: Int) -> [Mutation] {
+  log.filter(mutation => leading_number(mutation.key, depth) == worker)
+}
+
+// Joining what all the workers hand in gives the root of a single-threaded rebuild, and its subtree
+// roots at any depth on the way.
+pub proof fn sharing_changes_no_root(log: [Mutation], depth: Int, levels: Int, published: Int) {
+  require 0 <= depth <= 7, 0 <= levels, depth + levels <= 56, 0 <= published <= depth + levels
+
+  spec handed_in = gathered(log, depth, levels, 1 << depth)
+  claim joined(handed_in) == rebuild.root(log, 0)
+  claim joined_into(handed_in, 1 << published) == rebuild.roots(log, 0, published)
+
+  shares_make_a_level(log, depth, levels)
+  level_joins_to_root(log, 0, depth + levels)
+  level_joins_to_level(log, 0, depth + levels, published)
 }
 
 test "every key is in exactly one share" {

@@ -21,3 +21,76 @@ pub proof fn same_number_is_same_prefix(a: Key, b: Key, bits: Int) {
 
   if bits > 0 { same_number_is_same_prefix(a, b, bits - 1) }
 }
+
+proof fn only_owner(all: [Share], key: Key, owner: Int) {
+  require every worker, share in all { share.owns(key) == (worker == owner) }
+  decreases all.size
+
+  claim all.count(share => share.owns(key)) == if 0 <= owner < all.size { 1 } else { 0 }
+
+  if all.size > 0 { only_owner(all[..all.size - 1], key, owner) }
+}
+
+proof fn share_halves(log: [Mutation], depth: Int, worker: Int) {
+  require depth >= 0
+  decreases log.size
+
+  claim side(owned(log, depth, worker), depth, false) == owned(log, depth + 1, 2 * worker)
+  claim side(owned(log, depth, worker), depth, true) == owned(log, depth + 1, 2 * worker + 1)
+
+  if log.size > 0 { share_halves(log[..log.size - 1], depth, worker) }
+}
+
+proof fn twice_the_workers(log: [Mutation], depth: Int, levels: Int, count: Int) {
+  require depth >= 0, levels >= 0, count >= 0
+  decreases count
+
+  claim gathered(log, depth + 1, levels, 2 * count) == gathered(log, depth, levels + 1, count)
+
+  if count > 0 {
+    twice_the_workers(log, depth, levels, count - 1)
+    share_halves(log, depth, count - 1)
+  }
+}
+
+proof fn shares_make_a_level(log: [Mutation], depth: Int, levels: Int) {
+  require depth >= 0, levels >= 0
+  decreases depth
+
+  claim gathered(log, depth, levels, 1 << depth) == rebuild.roots(log, 0, depth + levels)
+
+  if depth > 0 {
+    shares_make_a_level(log, depth - 1, levels + 1)
+    twice_the_workers(log, depth - 1, levels, 1 << (depth - 1))
+  } else {
+    prove owned(log, 0, 0) == log
+  }
+}
+
+proof fn level_joins_to_root(log: [Mutation], depth: Int, levels: Int) {
+  require depth >= 0, levels >= 0, depth + levels <= keys.key_bits
+  decreases levels
+
+  claim rebuild.roots(log, depth, levels).size == 1 << levels
+  claim joined(rebuild.roots(log, depth, levels)) == rebuild.root(log, depth)
+
+  if levels > 0 {
+    level_joins_to_root(side(log, depth, false), depth + 1, levels - 1)
+    level_joins_to_root(side(log, depth, true), depth + 1, levels - 1)
+  }
+}
+
+proof fn level_joins_to_level(log: [Mutation], depth: Int, levels: Int, upper: Int) {
+  require depth >= 0, 0 <= upper <= levels, depth + levels <= keys.key_bits
+  decreases upper
+
+  claim joined_into(rebuild.roots(log, depth, levels), 1 << upper)
+    == rebuild.roots(log, depth, upper)
+
+  level_joins_to_root(log, depth, levels)
+  if upper > 0 {
+    level_joins_to_root(side(log, depth, false), depth + 1, levels - 1)
+    level_joins_to_level(side(log, depth, false), depth + 1, levels - 1, upper - 1)
+    level_joins_to_level(side(log, depth, true), depth + 1, levels - 1, upper - 1)
+  }
+}
