@@ -1,7 +1,7 @@
 // Collects the workers' roots, and judges the checkpoints strictly in order. A worker may be any
 // number of checkpoints ahead of the others, and what it hands in waits until they've caught up.
 import ./checkpoints { Checkpoint }
-import ./compare { Disagreement }
+import ./compare { Disagreement, is_honest }
 import ./hashes { Hash }
 import ./replay { Obstacle }
 import ./shares { Workers }
@@ -17,43 +17,65 @@ pub type Combiner {
   pub readonly agreed: Size = 0,
   pub readonly verdict: Verdict? = none,
   waiting: List<Deque<Part>>,  // For each worker, its parts from checkpoint `agreed` on.
-  agreed_shares: List<Hash>,   // For each worker, its share's root at the checkpoint before that.
+  agreed_shares: List<Hash>,  // For each worker, its share's root at the checkpoint before that.
+  pub readonly handed: ProofOnly<List<List<Part>>>,  // For each worker, all its parts.
 }
+  claim @agreed <= @checkpoints.size, @waiting.size == @handed.size
+
+  // No checkpoint is passed over: each one that's behind us was rebuilt in full, and was honest.
+  claim every parts in @handed { parts.size >= @agreed }
+  claim every index in 0..@agreed { confirms(parts_for(@handed, index), @checkpoints[index]) }
+  claim (@verdict is some(:all_agree)) == (@agreed == @checkpoints.size)
+
+  // The operator is only accused of a checkpoint that was rebuilt in full, and wasn't honest.
+  claim if @verdict is some(:disagrees(_)) {
+    have_all_reached(@handed, @agreed)
+      and refutes(parts_for(@handed, @agreed), @checkpoints[@agreed])
+  }
+
+  claim if @verdict is some(:unverified(_)) {
+    have_all_reached(@handed, @agreed) and not is_complete(parts_for(@handed, @agreed))
+  }
+
+  // The verdict is only put off while some worker has yet to hand in its part.
+  claim if @verdict is none {
+    not have_all_reached(@handed, @agreed)
+      and every worker, parts in @handed { @waiting[worker].items() == parts[@agreed..] }
+  }
 
 pub fn Combiner.new(checkpoints: [Checkpoint], workers: Workers) -> Combiner {
   require checkpoints.size > 0
+
+  claim result.handed.size == workers, every parts in result.handed { parts.size == 0 }
+  claim result.checkpoints == checkpoints
 
   Combiner {
     checkpoints,
     waiting: List.filled(workers, Deque<Part>()),
     agreed_shares: List.filled(workers, hashes.empty),
+    handed: proof_only(range_list(0, workers).map(_ => List<Part>())),
   }
 }
 
 // Takes a worker's next part. One part can complete at most one checkpoint.
 pub fn Combiner.accept(edit self, worker: Int, take part: Part) {
-  require @verdict is none
+  require @verdict is none, 0 <= worker < @waiting.size
 
+  claim @handed == (old @handed).with_item_at(worker, (old @handed)[worker] + [old part])
+  claim @checkpoints == old @checkpoints
+
+  @handed = proof_only(@handed.with_item_at(worker, @handed[worker] + [part]))
   @waiting[worker].push_back(part)
+  prove every index in 0..@agreed { parts_for(@handed, index) == parts_for(old @handed, index) }
   if @waiting.any(parts => parts.is_empty()) { return }
 
-  var rebuilt = List<Hash>(), obstacles = List<Obstacle>()
-  for edit parts in @waiting {
-    match parts.pop_front() else panic("every worker has a part waiting") {
-      :roots(roots) => rebuilt.extend(roots)
-      :blocked(obstacle) => obstacles.push(obstacle)
-    }
+  parts = pop_each(edit @waiting)
+  prove parts == parts_for(@handed, @agreed)
+  rebuilt = gather(parts) catch obstacle {
+    @verdict = :unverified(obstacle)
+    return
   }
 
-  // Only a key's own worker notices some bad lines, so the first one can be any worker's.
-  if obstacles.min_by(obstacle => obstacle.line_number) is some(first) {
-    @verdict = :unverified(first)
-  } else {
-    @judge(rebuilt)
-  }
-}
-
-fn Combiner.judge(edit self, rebuilt: [Hash]) {
   checkpoint = @checkpoints[@agreed]
   if not compare.agrees(checkpoint, rebuilt) {
     @verdict = :disagrees(compare.explain(checkpoint, rebuilt, @agreed_shares))
@@ -63,4 +85,72 @@ fn Combiner.judge(edit self, rebuilt: [Hash]) {
   @agreed_shares = shares.join_into(rebuilt, @waiting.size)
   @agreed += 1
   if @agreed == @checkpoints.size { @verdict = :all_agree }
+}
+
+fn pop_each(edit waiting: [Deque<Part>]) -> List<Part> {
+  claim result.size == waiting.size
+  claim every worker, part in result {
+    [part] + waiting[worker].items() == (old waiting)[worker].items()
+  }
+
+  var firsts = List<Part>()
+  for worker in 0..waiting.size {
+    invariant firsts.size == worker
+    invariant every done in 0..worker {
+      [firsts[done]] + waiting[done].items() == (old waiting)[done].items()
+    }
+
+    invariant every later in worker..waiting.size {
+      waiting[later].items() == (old waiting)[later].items()
+    }
+
+    firsts.push(waiting[worker].pop_front() else panic("every worker has a part waiting"))
+  }
+
+  firsts
+}
+
+// Returns all the parts' roots in order, or fails with their first obstacle. Only a key's own
+// worker notices some bad lines, so that can be any worker's.
+fn gather(parts: [Part]) -> List<Hash> {
+  claim succeeds == is_complete(parts)
+  claim if succeeds { result == roots_in(parts) }
+
+  var rebuilt = List<Hash>(), obstacles = List<Obstacle>()
+  for done, part in parts {
+    invariant rebuilt == roots_in(parts[..done]), obstacles.is_empty() == is_complete(parts[..done])
+
+    match part {
+      :roots(roots) => rebuilt.extend(roots)
+      :blocked(obstacle) => obstacles.push(obstacle)
+    }
+  }
+
+  if obstacles.min_by(obstacle => obstacle.line_number) is some(first) { fail first }
+  rebuilt
+}
+
+spec fn have_all_reached(handed: [List<Part>], index: Int) -> Bool {
+  every parts in handed { parts.size > index }
+}
+
+// Each worker's part for one checkpoint.
+spec fn parts_for(handed: [List<Part>], index: Int) -> [Part] {
+  handed.map(parts => parts.get(index) else :roots([]))
+}
+
+spec fn is_complete(parts: [Part]) -> Bool {
+  every part in parts { part is :roots(_) }
+}
+
+spec fn roots_in(parts: [Part]) -> [Hash] {
+  parts.flat_map(part => if part is :roots(roots) { roots } else { [] })
+}
+
+spec fn confirms(parts: [Part], checkpoint: Checkpoint) -> Bool {
+  is_complete(parts) and is_honest(checkpoint, roots_in(parts))
+}
+
+spec fn refutes(parts: [Part], checkpoint: Checkpoint) -> Bool {
+  is_complete(parts) and not is_honest(checkpoint, roots_in(parts))
 }

@@ -1,6 +1,7 @@
 // Compares what the operator published at one checkpoint with what the workers rebuilt.
 import ./checkpoints { Checkpoint }
 import ./hashes { Hash }
+import ./rebuild { joined, joined_into }
 import ./shares { join_all, join_into }
 
 pub data Disagreement { rebuilt_root: Hash, subtrees: Subtrees }
@@ -13,9 +14,17 @@ pub type Subtrees =
 // for a share that has changed, the root that it had before.
 pub data Difference { depth: Int, index: Int, expected: Hash, rebuilt: Hash }
 
-// `rebuilt` has the roots at one depth, which is at least the checkpoint's. A wrong subtree root
-// counts even if the map's root is right, since the operator vouched for both.
+// A wrong subtree root counts even if the map's root is right, since the operator vouched for both.
+pub spec fn is_honest(checkpoint: Checkpoint, rebuilt: [Hash]) -> Bool {
+  published = checkpoint.subtrees
+  checkpoint.root == joined(rebuilt)
+    and (published.size == 0 or published == joined_into(rebuilt, published.size))
+}
+
+// `rebuilt` has the roots at one depth, which is at least the checkpoint's.
 pub fn agrees(checkpoint: Checkpoint, rebuilt: [Hash]) -> Bool {
+  claim result == is_honest(checkpoint, rebuilt)
+
   if join_all(rebuilt) != checkpoint.root { return false }
   checkpoint.subtrees.is_empty()
     or join_into(rebuilt, checkpoint.subtrees.size) == checkpoint.subtrees
@@ -34,6 +43,14 @@ pub fn explain(checkpoint: Checkpoint, rebuilt: [Hash], agreed_shares: [Hash]) -
 
 fn differences(expected: [Hash], rebuilt: [Hash]) -> List<Difference> {
   require expected.size == rebuilt.size
+
+  claim result.map(difference => difference.index)
+    == range_list(0, expected.size).filter(index => expected[index] != rebuilt[index])
+  claim every difference in result {
+    0 <= difference.index < expected.size
+      and difference.expected == expected[difference.index]
+      and difference.rebuilt == rebuilt[difference.index]
+  }
 
   depth = expected.size.trailing_zeros()
   var found = List<Difference>()
