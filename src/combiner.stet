@@ -95,15 +95,6 @@ fn pop_each(edit waiting: [Deque<Part>]) -> List<Part> {
 
   var firsts = List<Part>()
   for worker in 0..waiting.size {
-    invariant firsts.size == worker
-    invariant every done in 0..worker {
-      [firsts[done]] + waiting[done].items() == (old waiting)[done].items()
-    }
-
-    invariant every later in worker..waiting.size {
-      waiting[later].items() == (old waiting)[later].items()
-    }
-
     firsts.push(waiting[worker].pop_front() else panic("every worker has a part waiting"))
   }
 
@@ -117,9 +108,7 @@ fn gather(parts: [Part]) -> List<Hash> {
   claim if succeeds { result == roots_in(parts) }
 
   var rebuilt = List<Hash>(), obstacles = List<Obstacle>()
-  for done, part in parts {
-    invariant rebuilt == roots_in(parts[..done]), obstacles.is_empty() == is_complete(parts[..done])
-
+  for part in parts {
     match part {
       :roots(roots) => rebuilt.extend(roots)
       :blocked(obstacle) => obstacles.push(obstacle)

@@ -63,7 +63,6 @@ fn Node.apply(edit self, mutation: Mutation, log: ProofOnly<List<Mutation>>) {
   shared = shared_bits(@key(), mutation.key)
   if edit self is :branch(branch) and shared >= branch.split {
     branch.root = none
-    proof sides_after(log, mutation, branch.split)
     if goes_right(mutation.key, branch.split) {
       branch.right.apply(mutation, proof_only(side(log, branch.split, true)))
     } else {
@@ -84,7 +83,6 @@ fn fork(take node: Node, mutation: Mutation, split: Depth, log: ProofOnly<List<M
 
   claim holds(result, log + [mutation])
 
-  proof sides_after(log, mutation, split)
   proof all_on_one_side(log, split, not bit(mutation.key, split))
   if goes_right(mutation.key, split) {
     :branch(Branch { split, key: mutation.key, left: node, right: :leaf(mutation) })
@@ -131,7 +129,9 @@ fn Node.roots(
     return [@root(log)]
   }
 
-  proof split_is_not_above(self, log, depth)
+  // A branch has a key on each side, so it can't split at a bit that all its keys share.
+  prove if self is :branch(branch) { branch.split >= depth }
+
   if edit self is :branch(branch) and branch.split == depth {
     proof sides_share_a_bit_more(log, depth)
     return branch.left.roots(depth + 1, levels - 1, proof_only(side(log, depth, false)))

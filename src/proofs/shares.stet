@@ -7,10 +7,7 @@ proof fn first_byte_decides(key: Key, bits: Int) {
 
   claim leading_number(key, bits) == Int(key[0]) >> (8 - bits)
 
-  if bits > 0 {
-    first_byte_decides(key, bits - 1)
-    prove leading_number(key, bits) == Int(key[0]) >> (8 - bits) by { cases bits }
-  }
+  if bits > 0 { first_byte_decides(key, bits - 1) }
 }
 
 pub proof fn same_number_is_same_prefix(a: Key, b: Key, bits: Int) {

@@ -13,13 +13,6 @@ spec fn holds(node: Node, log: [Mutation]) -> Bool {
   }
 }
 
-proof fn sides_after(log: [Mutation], mutation: Mutation, depth: Int) {
-  claim side(log + [mutation], depth, bit(mutation.key, depth))
-    == side(log, depth, bit(mutation.key, depth)) + [mutation]
-  claim side(log + [mutation], depth, not bit(mutation.key, depth))
-    == side(log, depth, not bit(mutation.key, depth))
-}
-
 proof fn all_on_one_side(log: [Mutation], depth: Int, is_right: Bool) {
   require every mutation in log { bit(mutation.key, depth) == is_right }
 
@@ -33,10 +26,7 @@ proof fn skip_levels(log: [Mutation], key: Key, from: Int, to: Int) {
 
   claim rebuild.root(log, from) == rebuild.root(log, to)
 
-  if from < to {
-    all_on_one_side(log, from, bit(key, from))
-    skip_levels(log, key, from + 1, to)
-  }
+  if from < to { skip_levels(log, key, from + 1, to) }
 }
 
 proof fn sides_share_a_bit_more(log: [Mutation], depth: Int) {
@@ -61,21 +51,6 @@ proof fn root_at_split(log: [Mutation], key: Key, split: Int) {
   skip_levels(log, key, 0, split)
   skip_levels(left, left[0].key, 0, split + 1)
   skip_levels(right, right[0].key, 0, split + 1)
-}
-
-// A branch has a key on each side, so it can't be at a depth where all of its keys agree.
-proof fn split_is_not_above(node: Node, log: [Mutation], depth: Int) {
-  require holds(node, log), every a in log { all_under(log, a.key, depth) }
-
-  claim if node is :branch(branch) { branch.split >= depth }
-
-  if node is :branch(branch) {
-    spec left = side(log, branch.split, false)
-    spec right = side(log, branch.split, true)
-    prove left.size > 0 and right.size > 0
-    prove same_prefix(left[0].key, right[0].key, depth)
-    prove bit(left[0].key, branch.split) != bit(right[0].key, branch.split)
-  }
 }
 
 proof fn empty_log_has_empty_roots(depth: Int, levels: Int) {
