@@ -17,3 +17,17 @@
 4. The checkpoint that's reported is the earliest one that disagrees, whichever worker is fastest.
 5. I'm never told that the roots are honest unless every one of them was rebuilt and matched.
 6. A download that's cut short or can't be parsed is never reported as the operator's lie.
+
+## Other rules
+- A checkpoint with a wrong subtree root disagrees even if its map root is right.
+- The log is judged only as far as the verdict. Damage after the first disagreeing checkpoint, or
+  after the last checkpoint, isn't reported.
+- The roots file is refused as a whole if it's empty, has a bad line, or has a checkpoint with fewer
+  entries than the one before. Two checkpoints may have the same number of entries.
+- Checkpoints and entries are numbered from 1, by their lines. Neither file may have blank lines or
+  comments.
+- Deleting a key that has no value changes nothing. An empty value isn't a deletion.
+- The log has to be a regular file and not a pipe, since each worker reads it at its own pace.
+- Workers stop once there's a verdict, so a "worker finished" line may have `read` below `of`.
+- Memory grows with the number of different keys in the log, including deleted ones.
+- The program doesn't check signatures, so damage that leaves a line well formed looks like a lie.

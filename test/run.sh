@@ -1,7 +1,8 @@
 #!/bin/sh
 # Tests the built program, $PROGRAM, against an operator that's written in Python.
 set -eu
-publish="$(dirname "$0")/publish.py"
+project="$(dirname "$0")/.."
+publish="$project/test/publish.py"
 
 # Runs the program, saves what it prints in the files out and err, and checks its exit code.
 expect_exit() {
@@ -18,6 +19,10 @@ expect_exit() {
 expect_text() {
   grep -qF -- "$2" "$1" || { echo "expected '$2' in $1, but got: $(cat "$1")"; exit 1; }
 }
+
+expect_exit 1 "$project/sample/log" "$project/sample/roots"
+expect_text out 'checkpoint 2 disagrees, after 8 entries'
+expect_text out 'subtree 11* differs'
 
 python3 "$publish" 2000 100 0
 for workers in 1 2 16 128; do
