@@ -28,7 +28,8 @@ one disagrees, 2 if the arguments or files don't let it tell, and 3 if the repor
 On four cores, ten million entries with seven million keys took 7 seconds and 1.5 GB.
 
 ## The files
-Keys and hashes are 64 hex digits. Every line ends with LF or CR LF, even the last.
+Keys and hashes are 64 hex digits, in either case, and one space separates two fields. Every line
+ends with LF or CR LF, even the last.
 
 **The log** has a line for each entry, `set KEY VALUE` or `delete KEY`. The value is all the bytes
 after the space that follows the key, and may be empty.

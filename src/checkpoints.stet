@@ -1,6 +1,7 @@
 // The roots file has a line for each checkpoint: `ENTRIES ROOT [SUBTREE_ROOT...]`.
 import ./hashes { Hash }
 import ./keys { Depth }
+import ./lines { without_ending }
 
 // What the operator published once the log had `entries` entries. `subtrees` has the roots of all
 // the subtrees at one depth, from left to right, or is empty.
@@ -17,7 +18,7 @@ pub table Problem | message: LogLine {
   unfinished_line | "the line doesn't end, so the file may have been cut short"
   bad_fields      | "expected a number of entries and a root"
   bad_hash        | "expected each root to be 64 hex digits"
-  bad_subtrees    | "expected the number of subtree roots to be a power of two"
+  bad_subtrees    | "expected the number of subtree roots to be 2, 4, 8 or a higher power of two"
   out_of_order    | "the checkpoint has fewer entries than the one before"
 }
 
@@ -29,11 +30,13 @@ pub fn parse(file: [u8]) -> List<Checkpoint> {
     fail InvalidRoots { line_number: 1, problem: :no_checkpoints }
   }
 
-  lines = file.strip_suffix("\n")
-    else fail InvalidRoots { line_number: file.split('\n').count(), problem: :unfinished_line }
+  lines = file.split_inclusive('\n')
+  if not file.ends_with("\n") {
+    fail InvalidRoots { line_number: lines.size, problem: :unfinished_line }
+  }
 
   var checkpoints = List<Checkpoint>()
-  for line in lines.split('\n') {
+  for line in lines {
     line_number = checkpoints.size + 1
     checkpoint = parse_line(line) catch problem { fail InvalidRoots { line_number, problem } }
     if checkpoints.last() is some(previous) and checkpoint.entries < previous.entries {
@@ -47,13 +50,15 @@ pub fn parse(file: [u8]) -> List<Checkpoint> {
 }
 
 fn parse_line(line: [u8]) -> Checkpoint {
-  fields = line.words().list()
-  [count, root, ..] = fields else fail Problem.bad_fields
+  fields = without_ending(line).split(' ').list()
+  [count, root_digits, ..] = fields else fail Problem.bad_fields
   number = count.parse_digits(10) else fail Problem.bad_fields
   entries = Size.of(number) else fail Problem.bad_fields
+  root = parse_hash(root_digits)
   subtrees = fields[2..].map(digits => parse_hash(digits))
-  if not subtrees.is_empty() and not subtrees.size.is_power_of_two() { fail Problem.bad_subtrees }
-  Checkpoint { entries, root: parse_hash(root), subtrees }
+  is_level = subtrees.size >= 2 and subtrees.size.is_power_of_two()
+  if not subtrees.is_empty() and not is_level { fail Problem.bad_subtrees }
+  Checkpoint { entries, root, subtrees }
 }
 
 fn parse_hash(digits: [u8]) -> Hash { hashes.from_hex(digits) else fail Problem.bad_hash }

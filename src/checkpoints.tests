@@ -1,3 +1,6 @@
+import codec
+import ./model { Slip }
+
 const a = "aa".repeat(32)
 const b = "bb".repeat(32)
 
@@ -24,9 +27,36 @@ test "a bad line is refused by its number" {
     ("99999999999999999999 {a}\n", Problem.bad_fields),
     ("6 {a[1..]}\n", Problem.bad_hash),
     ("6 {a} {a} x{b[1..]}\n", Problem.bad_hash),
+    ("6\t{a}\n", Problem.bad_fields),
+    (" 6 {a}\n", Problem.bad_fields),
+    ("6  {a}\n", Problem.bad_hash),
+    ("6 {a} \n", Problem.bad_hash),
+    ("6 {a}\r\r\n", Problem.bad_hash),
+    ("6 {a} {b}\n", Problem.bad_subtrees),
     ("6 {a} {a} {b} {a}\n", Problem.bad_subtrees),
     ("4 {a}\n", Problem.out_of_order),
   )
   expect parse("5 {a}\n{line}") fails InvalidRoots(e)
     and e == InvalidRoots { line_number: 2, problem }
+}
+
+type PublishedDepth = Int where 0 <= it <= 2
+data Line { more_entries: u16, root: Hash, depth: PublishedDepth, has_cr: Bool }
+type Lines = List<Line> where 1 <= it.size <= 3
+
+test "a file with a slip in it is read just as README.md says" (drawn: Lines, slip: Slip?) {
+  var text = "", entries = 0
+  for line in drawn {
+    entries += line.more_entries
+    subtrees = if line.depth == 0 { "" } else { " {a} {b}".repeat(1 << (line.depth - 1)) }
+    text.add("{entries} {codec.hex(line.root)}{subtrees}{if line.has_cr { "\r\n" } else { "\n" }}")
+  }
+
+  file = slip.map(made => made.applied_to(text)) else copy text.bytes
+  if model.read_roots(file) is some(expected) {
+    expect parse(file).map(found => (Int(found.entries), [found.root] + found.subtrees)) == expected
+  } else {
+    expect slip is not none
+    expect parse(file) fails InvalidRoots(_)
+  }
 }

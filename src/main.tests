@@ -94,6 +94,14 @@ test "a damaged log accuses nobody" with scenarios {
   ])
 }
 
+test "a lone subtree root is a bad line, and not a lie" with scenarios {
+  with_files(log_text(entries), "4 {hex(model.root(entries))} {quarters(entries)[0]}\n", () => {
+    result = run_command("log roots")
+    expect result.exit_code == 2 and result.stdout == ""
+    expect result.stderr.starts_with("map-audit: line 1 of the roots: expected the number of")
+  })
+}
+
 test "the log has each worker's timings and the disagreeing checkpoint as fields" with scenarios {
   with_files(log_text(entries), honest_line(3) + "4 {hex(model.root(tampered))}\n", () => {
     logged = run_command("log roots -w 2").stderr

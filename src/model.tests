@@ -67,3 +67,59 @@ fn hash_leaves(leaves: [Leaf], depth: Int) -> [u8; 32] {
   if left.is_empty() or right.is_empty() { return hash_leaves(leaves, depth + 1) }
   sha256.sha256(concat([[1], hash_leaves(left, depth + 1), hash_leaves(right, depth + 1)]))
 }
+
+// Bytes that are in the forms, or that a lax parser might take for those that are.
+const stray_bytes = " \t\r\n+-_/:09@AFG`afgx".bytes
+
+// Replaces some bytes of a file with a stray one, or with nothing. Dropping 65 drops a whole hash.
+pub data Slip { at: u16, dropped: Dropped, stray: u8? }
+
+pub table Dropped | size: Size {
+  nothing         | 0
+  one_byte        | 1
+  one_hash        | 65
+}
+
+// Counts from the end, so that the small numbers which are drawn most often land near a line
+// ending.
+pub fn Slip.applied_to(self, file: [u8]) -> List<u8> {
+  to = file.size - Int(@at) % (file.size + 1)
+  var slipped = copy file[..max(to - @dropped.size, 0)]
+  if @stray is some(index) { slipped.push(stray_bytes[Int(index) % stray_bytes.size]) }
+  slipped + file[to..]
+}
+
+// Reads each line's number of entries, and its root followed by any subtree roots.
+pub fn read_roots(file: [u8]) -> List<(Int, List<[u8; 32]>)>? {
+  var found = List<(Int, List<[u8; 32]>)>(), at = 0
+  loop {
+    var entries = 0, roots = List<[u8; 32]>()
+    if not (try file.get(at)).is_digit() { return none }
+    while file.get(at) is some('0'..='9') {
+      entries = entries * 10 + Int(file[at] - '0')
+      at += 1
+    }
+
+    while file.get(at) == ' ' {
+      roots.push(try hash_at(file, at + 1))
+      at += 65
+    }
+
+    if file.get(at) == '\r' { at += 1 }
+    if file.get(at) != '\n' or not [0, 2, 4, 8, 16].has(roots.size - 1) { return none }
+    if found.any(earlier => earlier.0 > entries) { return none }
+    found.push((entries, roots))
+    at += 1
+    if at == file.size { return found }
+  }
+}
+
+fn hash_at(file: [u8], at: Int) -> [u8; 32]? {
+  var hash = [u8(0); 32]
+  for index in 0..64 {
+    digit = try "0123456789abcdef".bytes.find((try file.get(at + index)).lower_ascii())
+    hash[index / 2] = hash[index / 2] * 16 + u8(digit)
+  }
+
+  hash
+}

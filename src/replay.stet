@@ -4,6 +4,7 @@ import io
 import ./checkpoints { Checkpoint }
 import ./hashes { Hash }
 import ./keys
+import ./lines { without_ending }
 import ./mutations
 import ./rebuild
 import ./shares { Share }
@@ -50,10 +51,6 @@ pub fn Replay.add_line(edit self, line: [u8]) {
   }
 
   @lines_read += 1
-}
-
-fn without_ending(line: [u8]) -> [u8] {
-  line.strip_suffix("\r\n") else line.strip_suffix("\n") else line
 }
 
 pub fn Replay.obstacle(self, take cause: Cause) -> Obstacle {
