@@ -2,6 +2,7 @@
 // neither can be passed off as the other.
 import codec
 import sha256
+import ./forms
 
 pub type Hash = [u8; 32]
 
@@ -33,15 +34,15 @@ fn hash_pair(tag: u8, first: [u8; 32], second: [u8; 32]) -> Hash {
 
 // Reads the 64 hex digits of a hash or a key.
 pub fn from_hex(digits: [u8]) -> [u8; 32]? {
-  claim if result is some(bytes) {
-    digits.size == 64
-      and digits[0].to_digit(16) is some(high)
-      and digits[1].to_digit(16) is some(low)
-      and bytes[0] == high * 16 + low
-  }
+  claim result == forms.hash_of(digits)
 
   if digits.size != 64 { return none }
   var bytes = empty
   bytes.copy_from(try codec.from_hex(digits))
+  prove every at in 0..32 {
+    bytes[at] == 16 * digit_of(digits[2 * at]) + digit_of(digits[2 * at + 1])
+  }
+
+  prove forms.hash_of(digits) is some(hash) and every at in 0..32 { bytes[at] == hash[at] }
   bytes
 }

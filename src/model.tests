@@ -123,3 +123,11 @@ fn hash_at(file: [u8], at: Int) -> [u8; 32]? {
 
   hash
 }
+
+// Reads the key and the new leaf hash from a line of the log, without its ending.
+pub fn read_entry(line: [u8]) -> ([u8; 32], [u8; 32])? {
+  if line.starts_with("delete ") and line.size == 71 { return (try hash_at(line, 7), [0; 32]) }
+  if not line.starts_with("set ") or line.get(68) != ' ' { return none }
+  key = try hash_at(line, 4)
+  (key, sha256.sha256(concat([[0], key, sha256.sha256(line[69..])])))
+}

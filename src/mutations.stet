@@ -1,4 +1,5 @@
 // The mutation log has a line for each entry: `set KEY VALUE` or `delete KEY`.
+import ./forms
 import ./hashes
 import ./tree { Mutation }
 
@@ -23,4 +24,9 @@ pub fn Entry.mutation(self) -> Mutation? {
 
   key = try hashes.from_hex(@key_digits)
   Mutation { key, leaf: if @value is some(value) { hashes.leaf(key, value) } else { hashes.empty } }
+}
+
+// A line is accepted if it has one of the two forms and never otherwise, and means what they say.
+pub proof fn reads_just_the_forms(line: [u8]) {
+  claim split(line)?.mutation() == forms.mutation_in(line)
 }

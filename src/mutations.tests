@@ -1,5 +1,6 @@
 import codec
 import ./keys { Key }
+import ./model { Slip, Value }
 
 fn parse(line: [u8]) -> Mutation? { (try split(line)).mutation() }
 
@@ -27,4 +28,15 @@ test "any other line is refused" {
     "delete +{key[1..]}",
   )
   expect parse(line) is none
+}
+
+test "a line with a slip in it is read just as README.md says" (
+  key: Key,
+  value: Value?,
+  slip: Slip,
+) {
+  digits = codec.hex(key)
+  line =
+    slip.applied_to(if value is some(set) { "set {digits} {set.text}" } else { "delete {digits}" })
+  expect parse(line).map(mutation => (mutation.key, mutation.leaf)) == model.read_entry(line)
 }
