@@ -12,11 +12,21 @@ pub const empty: Hash = [0; 32]
 const leaf_tag: u8 = 0
 const branch_tag: u8 = 1
 
-pub fn leaf(key: [u8; 32], value: [u8]) -> Hash { hash_pair(leaf_tag, key, sha256.sha256(value)) }
+pub fn leaf(key: [u8; 32], value: [u8]) -> Hash {
+  claim result[..] == sha256.sha256_of([0] + key[..] + sha256.sha256_of(value))
+
+  hash_pair(leaf_tag, key, sha256.sha256(value))
+}
 
 // Returns a subtree's root, given those of its halves. If one half is empty, the other's root is
 // passed up unchanged, so a key costs a few hashes and not one for each of its 256 bits.
 pub fn join(left: Hash, right: Hash) -> Hash {
+  claim if left == empty { result == right }
+  claim if right == empty { result == left }
+  claim if left != empty and right != empty {
+    result[..] == sha256.sha256_of([1] + left[..] + right[..])
+  }
+
   claim never panics
   claim terminates
 
