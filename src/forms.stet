@@ -46,3 +46,10 @@ pub spec fn mutation_in(text: [u8]) -> Mutation? {
 
   none
 }
+
+// What a line of the log does, or none if it's a bad line.
+pub spec fn entry_in(line: [u8]) -> Mutation? {
+  opaque
+
+  if text_of(line) is some(text) { mutation_in(text) } else { none }
+}

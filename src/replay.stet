@@ -2,6 +2,7 @@
 // and applies only its share, so they need nothing from each other.
 import io
 import ./checkpoints { Checkpoint }
+import ./forms { entry_in }
 import ./hashes { Hash }
 import ./keys
 import ./lines { without_ending }
@@ -32,16 +33,30 @@ pub fn Replay.new(share: Share) -> Replay {
 // which would make an honest root look false.
 pub fn Replay.add_line(edit self, line: [u8]) {
   // A well-formed line is applied by its key's owner, and by nobody else.
-  claim if line.ends_with("\n")
-      and mutations.split(without_ending(line))?.mutation() is some(mutation) {
+  claim if entry_in(line) is some(mutation) {
     succeeds
       and @tree.log == old @tree.log + if @share.owns(mutation.key) { [mutation] } else { [] }
   }
 
+  // Nobody applies a bad line, and it stops at least one worker.
+  claim if entry_in(line) is none { @tree.log == old @tree.log }
+  claim if entry_in(line) is none and @share.worker == checker_of(line, @share.depth) { fails }
+
   claim if succeeds { line.ends_with("\n") and @lines_read == old @lines_read + 1 }
+  claim if fails obstacle {
+    @lines_read == old @lines_read
+      and obstacle.line_number == @lines_read + 1
+      and if line.ends_with("\n") {
+        obstacle.cause is :not_a_mutation
+      } else {
+        obstacle.cause is :unfinished_line
+      }
+  }
+
   claim @share == old @share
 
   if not line.ends_with("\n") { fail @obstacle(:unfinished_line) }
+  proof mutations.reads_just_the_forms(without_ending(line))
   entry = mutations.split(without_ending(line)) else fail @obstacle(:not_a_mutation)
   leading_byte = entry.leading_byte() else fail @obstacle(:not_a_mutation)
   if @share.has(leading_byte) {
@@ -51,6 +66,18 @@ pub fn Replay.add_line(edit self, line: [u8]) {
   }
 
   @lines_read += 1
+}
+
+// The worker that looks at the whole of a line. That's the one whose share has the two digits where
+// a key would begin, and if those aren't digits, every worker refuses the line.
+pub spec fn checker_of(line: [u8], depth: Int) -> Int {
+  require 0 <= depth <= 7
+
+  claim 0 <= result < 1 << depth
+
+  at = if line.starts_with("set ") { 4 } else { 7 }
+  if line.size < at + 2 { return 0 }
+  ((16 * digit_of(line[at]) + digit_of(line[at + 1])) % 256) >> (8 - depth)
 }
 
 pub fn Replay.obstacle(self, take cause: Cause) -> Obstacle {

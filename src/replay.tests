@@ -1,4 +1,4 @@
-import ./model { Entry }
+import ./model { Entry, Slip }
 
 type ShareDepth = Int where 0 <= it <= 7
 type PublishedDepth = Int where 0 <= it <= 8
@@ -55,4 +55,21 @@ test "a bad line stops at least one worker" {
     line_number: 1,
     cause: :not_a_mutation,
   }
+}
+
+test "a line with a slip in it is applied once if it's well formed, and else stops a worker" (
+  entry: Entry,
+  slip: Slip,
+  depth: ShareDepth,
+) {
+  text = slip.applied_to(entry.line().trim_suffix("\n"))
+  var applied = 0, stopped = 0
+  for share in shares.divide(1 << depth) {
+    var replay = Replay.new(share)
+    replay.add_line(concat([text, "\r\n"])) catch _ { stopped += 1 }
+    applied += replay.applied
+  }
+
+  is_well_formed = model.read_entry(text) is not none
+  expect applied == Int(is_well_formed) and (stopped == 0) == is_well_formed
 }
