@@ -1,7 +1,8 @@
 // The roots file has a line for each checkpoint: `ENTRIES ROOT [SUBTREE_ROOT...]`.
+import ./forms
 import ./hashes { Hash }
 import ./keys { Depth }
-import ./lines { without_ending }
+import ./lines { split_inclusive_gives_lines, without_ending }
 
 // What the operator published once the log had `entries` entries. `subtrees` has the roots of all
 // the subtrees at one depth, from left to right, or is empty.
@@ -11,6 +12,10 @@ pub data Checkpoint { entries: Size, root: Hash, subtrees: List<Hash> = [] }
 // The depth of the published subtrees, or 0 if there are none.
 pub fn Checkpoint.depth(self) -> Depth {
   if @subtrees.is_empty() { 0 } else { @subtrees.size.trailing_zeros() }
+}
+
+pub spec fn are_in_order(checkpoints: [Checkpoint]) -> Bool {
+  every at in 1..checkpoints.size { checkpoints[at - 1].entries <= checkpoints[at].entries }
 }
 
 pub table Problem | message: LogLine {
@@ -26,6 +31,10 @@ pub data InvalidRoots { line_number: Int, problem: Problem }
 
 // An empty file is refused, or a failed download would pass the audit.
 pub fn parse(file: [u8]) -> List<Checkpoint> {
+  claim succeeds == forms.is_roots_file(file)
+  claim if succeeds { forms.lists(file, result) and are_in_order(result) }
+
+  proof split_inclusive_gives_lines(file)
   if file.is_empty() {
     fail InvalidRoots { line_number: 1, problem: :no_checkpoints }
   }
@@ -50,6 +59,11 @@ pub fn parse(file: [u8]) -> List<Checkpoint> {
 }
 
 fn parse_line(line: [u8]) -> Checkpoint {
+  proved require line.ends_with("\n")
+
+  claim succeeds == forms.is_checkpoint(line)
+  claim if succeeds { forms.spells(line, result) }
+
   fields = without_ending(line).split(' ').list()
   [count, root_digits, ..] = fields else fail Problem.bad_fields
   number = count.parse_digits(10) else fail Problem.bad_fields
@@ -58,6 +72,12 @@ fn parse_line(line: [u8]) -> Checkpoint {
   subtrees = fields[2..].map(digits => parse_hash(digits))
   is_level = subtrees.size >= 2 and subtrees.size.is_power_of_two()
   if not subtrees.is_empty() and not is_level { fail Problem.bad_subtrees }
+  prove if is_level {
+    1 <= subtrees.size.trailing_zeros() <= 56
+      and fields.size == 2 + (1 << subtrees.size.trailing_zeros())
+  }
+
+  prove every at in 2..fields.size { forms.hash_of(fields[at]) == subtrees[at - 2] }
   Checkpoint { entries, root, subtrees }
 }
 

@@ -1,7 +1,17 @@
 // The forms that README.md gives for the two files, as definitions for claims to use. They share no
 // code with the parsers, and none of them is ever run.
+import ./checkpoints { Checkpoint }
 import ./hashes { Hash }
 import ./tree { Mutation }
+
+// A file's lines, with their endings. The last has none if the file was cut short.
+pub spec fn lines_of(file: [u8]) -> [[u8]] {
+  decreases file.size
+
+  if file.size == 0 { return [] }
+  end = file.find('\n') else return [file]
+  [file[..=end]] + lines_of(file[end + 1..])
+}
 
 // What a line says before its LF or CR LF, or none if it has no ending.
 pub spec fn text_of(line: [u8]) -> [u8]? {
@@ -52,4 +62,45 @@ pub spec fn entry_in(line: [u8]) -> Mutation? {
   opaque
 
   if text_of(line) is some(text) { mutation_in(text) } else { none }
+}
+
+// The fields of a line of the roots. It has none if it has no ending.
+pub spec fn fields_of(line: [u8]) -> [[u8]] {
+  if text_of(line) is some(text) { text.parts(' ') } else { [] }
+}
+
+// The number of entries that a line of the roots begins with.
+pub spec fn entries_in(line: [u8]) -> Int? {
+  if fields_of(line).first() is some(digits) { digits.parse_digits(10) } else { none }
+}
+
+// Whether a line is `ENTRIES ROOT`, and then none or 2, 4, 8 or more subtree roots.
+pub spec fn is_checkpoint(line: [u8]) -> Bool {
+  fields = fields_of(line)
+  entries_in(line) is some(entries)
+    and entries <= Size.largest()
+    and (fields.size == 2 or any depth in 1..=56 { fields.size == 2 + (1 << depth) })
+    and every at in 1..fields.size { hash_of(fields[at]) is not none }
+}
+
+pub spec fn is_roots_file(file: [u8]) -> Bool {
+  lines = lines_of(file)
+  lines.size > 0 and (every line in lines { is_checkpoint(line) }) and every at in 1..lines.size {
+    (entries_in(lines[at - 1]) else 0) <= (entries_in(lines[at]) else 0)
+  }
+}
+
+// Whether the checkpoint has the line's number and all its roots, in their order.
+pub spec fn spells(line: [u8], checkpoint: Checkpoint) -> Bool {
+  fields = fields_of(line)
+  fields.size == 2 + checkpoint.subtrees.size
+    and entries_in(line) == checkpoint.entries
+    and hash_of(fields[1]) == checkpoint.root
+    and every at, subtree in checkpoint.subtrees { hash_of(fields[2 + at]) == subtree }
+}
+
+// Whether there's a checkpoint for each line of the file, and it's the one that the line spells.
+pub spec fn lists(file: [u8], checkpoints: [Checkpoint]) -> Bool {
+  lines = lines_of(file)
+  checkpoints.size == lines.size and every at, line in lines { spells(line, checkpoints[at]) }
 }
