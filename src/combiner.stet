@@ -1,8 +1,9 @@
 // Collects the workers' roots, and judges the checkpoints strictly in order. A worker may be any
 // number of checkpoints ahead of the others, and what it hands in waits until they've caught up.
 import ./checkpoints { Checkpoint }
-import ./compare { Disagreement, is_honest }
+import ./compare { Disagreement, explains, is_honest }
 import ./hashes { Hash }
+import ./rebuild
 import ./replay { Obstacle }
 import ./shares { Workers }
 
@@ -17,10 +18,17 @@ pub type Combiner {
   pub readonly agreed: Size = 0,
   pub readonly verdict: Verdict? = none,
   waiting: List<Deque<Part>>,  // For each worker, its parts from checkpoint `agreed` on.
-  agreed_shares: List<Hash>,  // For each worker, its share's root at the checkpoint before that.
+  // For each worker, its share's root at the checkpoint before that.
+  pub readonly agreed_shares: List<Hash>,
   pub readonly handed: ProofOnly<List<List<Part>>>,  // For each worker, all its parts.
 }
   claim @agreed <= @checkpoints.size, @waiting.size == @handed.size
+  claim @agreed_shares.size == @handed.size, @agreed_shares.size.is_power_of_two()
+  claim if @agreed == 0 {
+    every root in @agreed_shares { root == hashes.empty }
+  } else {
+    @agreed_shares == rebuild.joined_into(roots_in(parts_for(@handed, @agreed - 1)), @handed.size)
+  }
 
   // No checkpoint is passed over: each one that's behind us was rebuilt in full, and was honest.
   claim every parts in @handed { parts.size >= @agreed }
@@ -28,9 +36,15 @@ pub type Combiner {
   claim (@verdict is some(:all_agree)) == (@agreed == @checkpoints.size)
 
   // The operator is only accused of a checkpoint that was rebuilt in full, and wasn't honest.
-  claim if @verdict is some(:disagrees(_)) {
+  claim if @verdict is some(:disagrees(found)) {
     have_all_reached(@handed, @agreed)
       and refutes(parts_for(@handed, @agreed), @checkpoints[@agreed])
+      and explains(
+        found,
+        @checkpoints[@agreed],
+        roots_in(parts_for(@handed, @agreed)),
+        @agreed_shares,
+      )
   }
 
   claim if @verdict is some(:unverified(_)) {

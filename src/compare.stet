@@ -30,8 +30,43 @@ pub fn agrees(checkpoint: Checkpoint, rebuilt: [Hash]) -> Bool {
     or join_into(rebuilt, checkpoint.subtrees.size) == checkpoint.subtrees
 }
 
+// Whether `found` has the rebuilt root, and names just the published subtrees that are wrong, or if
+// none were published, just the shares that have changed.
+pub spec fn explains(
+  found: Disagreement,
+  checkpoint: Checkpoint,
+  rebuilt: [Hash],
+  agreed_shares: [Hash],
+) -> Bool {
+  published = checkpoint.subtrees
+  found.rebuilt_root == joined(rebuilt) and match found.subtrees {
+    :differing(named) =>
+      published.size > 0 and names_exactly(named, published, joined_into(rebuilt, published.size))
+    :changed(named) => published.size == 0
+      and names_exactly(named, agreed_shares, joined_into(rebuilt, agreed_shares.size))
+  }
+}
+
+// Whether `named` has each subtree whose two roots differ, from left to right, and no other. Each
+// comes with both of its roots, and with the depth of the level that they're on.
+pub spec fn names_exactly(named: [Difference], expected: [Hash], rebuilt: [Hash]) -> Bool {
+  expected.size == rebuilt.size
+    and named.map(difference => difference.index)
+      == range_list(0, expected.size).filter(index => expected.get(index) != rebuilt.get(index))
+    and every difference in named {
+      expected.get(difference.index) == difference.expected
+        and rebuilt.get(difference.index) == difference.rebuilt
+        and difference.depth >= 0
+        and 1 << difference.depth == expected.size
+    }
+}
+
 // `agreed_shares` has each share's root at the checkpoint before.
 pub fn explain(checkpoint: Checkpoint, rebuilt: [Hash], agreed_shares: [Hash]) -> Disagreement {
+  proved require agreed_shares.size.is_power_of_two()
+
+  claim explains(result, checkpoint, rebuilt, agreed_shares)
+
   subtrees: Subtrees = if checkpoint.subtrees.is_empty() {
     :changed(differences(agreed_shares, join_into(rebuilt, agreed_shares.size)))
   } else {
@@ -43,14 +78,9 @@ pub fn explain(checkpoint: Checkpoint, rebuilt: [Hash], agreed_shares: [Hash]) -
 
 fn differences(expected: [Hash], rebuilt: [Hash]) -> List<Difference> {
   require expected.size == rebuilt.size
+  proved require expected.size.is_power_of_two()
 
-  claim result.map(difference => difference.index)
-    == range_list(0, expected.size).filter(index => expected[index] != rebuilt[index])
-  claim every difference in result {
-    0 <= difference.index < expected.size
-      and difference.expected == expected[difference.index]
-      and difference.rebuilt == rebuilt[difference.index]
-  }
+  claim names_exactly(result, expected, rebuilt)
 
   depth = expected.size.trailing_zeros()
   var found = List<Difference>()

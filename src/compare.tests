@@ -29,3 +29,12 @@ test "with no published subtrees, the shares that have changed are named" {
   expect explain(published(a, []), rebuilt, [a, c]).subtrees
     == :changed([Difference { depth: 1, index: 0, expected: a, rebuilt: left }])
 }
+
+test "whichever published subtrees are false, they're the ones named" (is_false: [Bool; 4]) {
+  subtrees = List.filled_by(4, index => if is_false[index] { root } else { rebuilt[index] })
+  :differing(named) =
+    explain(published(a, subtrees), rebuilt, [a]).subtrees else panic("expected `differing`")
+  expect named == [0, 1, 2, 3]
+    .filter(index => is_false[index])
+    .map(index => Difference { depth: 2, index, expected: root, rebuilt: rebuilt[index] })
+}

@@ -63,6 +63,7 @@ pub fn join_into(roots: [Hash], count: Size) -> List<Hash> {
   require 0 < count <= roots.size
 
   claim result == joined_into(roots, count)
+  claim if count.is_power_of_two() { result.size == count }
 
   if count == 1 { return [join_all(roots)] }
   half = roots.size / 2
