@@ -28,6 +28,7 @@
   comments.
 - Deleting a key that has no value changes nothing. An empty value isn't a deletion.
 - The log has to be a regular file and not a pipe, since each worker reads it at its own pace.
+- A worker reads only as far as the log went when it started, so finish the download first.
 - Workers stop once there's a verdict, so a "worker finished" line may have `read` below `of`.
 - Memory grows with the number of different keys in the log, including deleted ones.
 - The program doesn't check signatures, so damage that leaves a line well formed looks like a lie.

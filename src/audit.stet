@@ -3,12 +3,11 @@ import codec
 import cores
 import io
 import logging
-import streams
-import system
 import tasks
 import server/mailbox
 import ./checkpoints { Checkpoint }
 import ./combiner { Combiner, Part, Verdict }
+import ./lines
 import ./progress { Progress }
 import ./replay { Obstacle, Replay }
 import ./shares { Share, Workers }
@@ -80,23 +79,23 @@ fn log_verdict(verdict: Verdict, checkpoint: Checkpoint, numbers: [(LogLine, Int
   }
 }
 
-type Worker { replay: Replay, lines: streams.LineReader, progress: Progress }
+type Worker { replay: Replay, input: io.Reader, progress: Progress }
 
 fn work(log: io.File, checkpoints: [Checkpoint], share: Share) {
   var worker = Worker {
     replay: Replay.new(share),
-    lines: streams.LineReader.new_fail_fast(system.no_limit),
+    input: log.reader(),
     progress: Progress.start(checkpoints[checkpoints.size - 1].entries),
   }
 
-  worker.hand_in_all(log, checkpoints) catch Stopped(_) {}
+  worker.hand_in_all(checkpoints) catch Stopped(_) {}
   worker.progress.finish(worker.replay)
 }
 
-fn Worker.hand_in_all(edit self, log: io.File, checkpoints: [Checkpoint]) {
+fn Worker.hand_in_all(edit self, checkpoints: [Checkpoint]) {
   for checkpoint in checkpoints {
     @progress.enter(:replaying)
-    @replay_up_to(log, checkpoint.entries) catch Obstacle(obstacle) {
+    @replay_up_to(checkpoint.entries) catch Obstacle(obstacle) {
       return @hand_in(:blocked(obstacle))
     }
 
@@ -106,15 +105,16 @@ fn Worker.hand_in_all(edit self, log: io.File, checkpoints: [Checkpoint]) {
   }
 }
 
-fn Worker.replay_up_to(edit self, log: io.File, entries: Size) {
+fn Worker.replay_up_to(edit self, entries: Size) {
   while @replay.lines_read < entries {
-    has_line = log.next_line(edit @lines) catch e {
+    size = lines.fill_line(edit @input) catch e {
       if tasks.is_canceled() { fail Stopped {} }
       fail @replay.obstacle(:unreadable(e))
     }
 
-    if not has_line { fail @replay.obstacle(:log_ends) }
-    @replay.add_line(@lines.line_with_ending())
+    if size == 0 { fail @replay.obstacle(:log_ends) }
+    @replay.add_line(@input.buffered()[..size])
+    @input.skip(size)
     if @replay.lines_read % lines_per_batch == 0 {
       if not tasks.yield_now() { fail Stopped {} }
       @progress.log_if_due(@replay)
