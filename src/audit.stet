@@ -3,11 +3,13 @@ import codec
 import cores
 import io
 import logging
+import system
 import tasks
 import server/mailbox
-import ./checkpoints { Checkpoint }
+import ./checkpoints { Checkpoint, are_in_order }
 import ./combiner { Combiner, Part, Verdict }
-import ./lines
+import ./forms { lines_of }
+import ./lines { has_read }
 import ./progress { Progress }
 import ./replay { Obstacle, Replay }
 import ./shares { Share, Workers }
@@ -18,7 +20,7 @@ pub data Outcome { agreed: Size, verdict: Verdict }
 // The audit was canceled, or a worker's work is no longer wanted.
 pub data Stopped {}
 
-data Handoff { worker: Int, part: Part }
+data Handoff { worker: Int, index: Int, part: Part }  // `index` is the checkpoint's.
 data Receipt {}
 
 locked port Handoffs = mailbox.Mailbox<Handoff, Receipt>
@@ -27,6 +29,8 @@ locked port Handoffs = mailbox.Mailbox<Handoff, Receipt>
 const lines_per_batch = 16_384
 
 pub fn run(log: io.File, checkpoints: [Checkpoint], workers: Workers) -> Outcome {
+  proved require are_in_order(checkpoints)
+
   all_shares = shares.divide(workers)
   with Handoffs = mailbox.new() {
     // Once the combiner has a verdict, the race cancels any workers that are still going.
@@ -82,6 +86,25 @@ fn log_verdict(verdict: Verdict, checkpoint: Checkpoint, numbers: [(LogLine, Int
 type Worker { replay: Replay, input: io.Reader, progress: Progress }
 
 fn work(log: io.File, checkpoints: [Checkpoint], share: Share) {
+  proved require are_in_order(checkpoints)
+
+  // A worker hands in nothing but the truth about the log.
+  claim before mailbox.call<Handoff, Receipt>(_, handoff) {
+    handoff.worker == share.worker and every file: List<u8> {
+      if io.holds(log.name, file) {
+        checkpoints.get(handoff.index) is some(checkpoint)
+          and handoff.part.is_true(lines_of(file), share, checkpoint)
+      }
+    }
+  }
+
+  // It only says that the log is unreadable if a read has failed.
+  claim before mailbox.call<Handoff, Receipt>(_, handoff) {
+    if handoff.part is :blocked(obstacle) and obstacle.cause is :unreadable(_) {
+      io.Reader.fill failed _
+    }
+  }
+
   var worker = Worker {
     replay: Replay.new(share),
     input: log.reader(),
@@ -93,20 +116,51 @@ fn work(log: io.File, checkpoints: [Checkpoint], share: Share) {
 }
 
 fn Worker.hand_in_all(edit self, checkpoints: [Checkpoint]) {
-  for checkpoint in checkpoints {
+  proved require are_in_order(checkpoints), @replay.lines_read == 0
+  proved require @input.position() == 0, @input.end == system.no_limit
+
+  for index, checkpoint in checkpoints {
+    invariant @replay.share == old @replay.share and @input.name == old @input.name
+    invariant index == checkpoints.size or @replay.lines_read <= checkpoints[index].entries
+    invariant every file: List<u8> {
+      if io.holds(@input.name, file) { has_read(@input, file, @replay.lines) }
+    }
+
     @progress.enter(:replaying)
     @replay_up_to(checkpoint.entries) catch Obstacle(obstacle) {
-      return @hand_in(:blocked(obstacle))
+      return @hand_in(index, :blocked(obstacle))
     }
 
     @progress.enter(:hashing)
-    @hand_in(:roots(@replay.roots_for(checkpoint)))
+    @hand_in(index, :roots(@replay.roots_for(checkpoint)))
     @progress.log_if_due(@replay)
   }
 }
 
 fn Worker.replay_up_to(edit self, entries: Size) {
+  proved require @replay.lines_read <= entries
+
+  claim @replay.share == old @replay.share, @input.name == old @input.name
+  claim if succeeds { @replay.lines_read == entries }
+  claim if fails Obstacle(obstacle) { obstacle.line_number == @replay.lines_read + 1 <= entries }
+  claim if fails Obstacle(obstacle) and obstacle.cause is :unreadable(_) { io.Reader.fill failed _ }
+  claim every file: List<u8> {
+    if io.holds(@input.name, file) and has_read(old @input, file, old @replay.lines) {
+      (if succeeds { has_read(@input, file, @replay.lines) })
+        and @replay.lines.is_prefix_of(lines_of(file))
+        and if fails Obstacle(obstacle) { obstacle.is_in(lines_of(file)) }
+    }
+  }
+
   while @replay.lines_read < entries {
+    invariant @replay.share == old @replay.share and @input.name == old @input.name
+    invariant @replay.lines_read <= entries
+    invariant every file: List<u8> {
+      if io.holds(@input.name, file) and has_read(old @input, file, old @replay.lines) {
+        has_read(@input, file, @replay.lines)
+      }
+    }
+
     size = lines.fill_line(edit @input) catch e {
       if tasks.is_canceled() { fail Stopped {} }
       fail @replay.obstacle(:unreadable(e))
@@ -122,11 +176,11 @@ fn Worker.replay_up_to(edit self, entries: Size) {
   }
 }
 
-fn Worker.hand_in(edit self, take part: Part) {
+fn Worker.hand_in(edit self, index: Int, take part: Part) {
   @progress.enter(:waiting)
 
   // With no time limit, the call fails only when the combiner has ended.
-  _ = mailbox.call(Handoffs, Handoff { worker: @replay.share.worker, part }) catch _ {
+  _ = mailbox.call(Handoffs, Handoff { worker: @replay.share.worker, index, part }) catch _ {
     fail Stopped {}
   }
 }

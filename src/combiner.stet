@@ -2,13 +2,31 @@
 // number of checkpoints ahead of the others, and what it hands in waits until they've caught up.
 import ./checkpoints { Checkpoint }
 import ./compare { Disagreement, explains, is_honest }
+import ./forms { mutations_in }
 import ./hashes { Hash }
 import ./rebuild
-import ./replay { Obstacle }
-import ./shares { Workers }
+import ./replay { Obstacle, gets_past }
+import ./shares { Share, Workers, owned }
 
 // What a worker hands in for each checkpoint in turn. After `blocked` it hands in nothing more.
 pub type Part = roots(List<Hash>) | blocked(Obstacle)
+
+// Whether it's what a share's worker should hand in for a checkpoint, if the log has these lines.
+// That's the roots of its share of exactly the first `entries` lines, or an obstacle among those.
+pub spec fn Part.is_true(self, lines: [[u8]], share: Share, checkpoint: Checkpoint) -> Bool {
+  match self {
+    :roots(roots) => checkpoint.entries <= lines.size
+      and gets_past(share, lines[..checkpoint.entries])
+      and roots == rebuild.roots(
+        owned(mutations_in(lines[..checkpoint.entries]), share.depth, share.worker),
+        share.depth,
+        max(checkpoint.depth() - share.depth, 0),
+      )
+    :blocked(obstacle) => obstacle.line_number <= checkpoint.entries
+      and obstacle.is_in(lines)
+      and gets_past(share, lines[..obstacle.line_number - 1])
+  }
+}
 
 // A verdict is about the checkpoint after the last one that agreed, if there's one left.
 pub type Verdict = all_agree | disagrees(Disagreement) | unverified(Obstacle)

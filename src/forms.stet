@@ -1,5 +1,6 @@
 // The forms that README.md gives for the two files, as definitions for claims to use. They share no
 // code with the parsers, and none of them is ever run.
+import sha256 { sha256_of }
 import ./checkpoints { Checkpoint }
 import ./hashes { Hash }
 import ./tree { Mutation }
@@ -41,6 +42,18 @@ pub spec fn hash_of(digits: [u8]) -> Hash? {
   hash
 }
 
+// H(0x00, key, H(value)), for a value of any size.
+pub spec fn leaf_of(key: [u8; 32], value: [u8]) -> Hash {
+  opaque
+
+  claim result[..] == sha256_of([0] + key[..] + sha256_of(value))
+
+  digest = sha256_of([0] + key[..] + sha256_of(value))
+  var hash = hashes.empty
+  for at in 0..32 { hash[at] = digest[at] }
+  hash
+}
+
 // What `set KEY VALUE` or `delete KEY` does.
 pub spec fn mutation_in(text: [u8]) -> Mutation? {
   if text.size == 71 and text[..7] == "delete " and hash_of(text[7..]) is some(key) {
@@ -51,7 +64,7 @@ pub spec fn mutation_in(text: [u8]) -> Mutation? {
       and text[..4] == "set "
       and text[68] == ' '
       and hash_of(text[4..68]) is some(key) {
-    return Mutation { key, leaf: hashes.leaf(key, text[69..]) }
+    return Mutation { key, leaf: leaf_of(key, text[69..]) }
   }
 
   none
@@ -63,6 +76,12 @@ pub spec fn entry_in(line: [u8]) -> Mutation? {
 
   if text_of(line) is some(text) { mutation_in(text) } else { none }
 }
+
+pub spec fn are_entries(lines: [[u8]]) -> Bool {
+  every line in lines { entry_in(line) is not none }
+}
+
+pub spec fn mutations_in(lines: [[u8]]) -> [Mutation] { lines.filter_map(line => entry_in(line)) }
 
 // The fields of a line of the roots. It has none if it has no ending.
 pub spec fn fields_of(line: [u8]) -> [[u8]] {

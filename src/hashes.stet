@@ -13,7 +13,7 @@ const leaf_tag: u8 = 0
 const branch_tag: u8 = 1
 
 pub fn leaf(key: [u8; 32], value: [u8]) -> Hash {
-  claim result[..] == sha256.sha256_of([0] + key[..] + sha256.sha256_of(value))
+  claim result == forms.leaf_of(key, value)
 
   hash_pair(leaf_tag, key, sha256.sha256(value))
 }

@@ -44,6 +44,13 @@ pub fn fill_line(edit input: io.Reader) -> Size {
   searched
 }
 
+// Whether the input has read these lines of the file, and will go on to read all the others.
+pub spec fn has_read(input: io.Reader, file: [u8], done: [[u8]]) -> Bool {
+  input.end == system.no_limit
+    and input.position() <= file.size
+    and forms.lines_of(file) == done + forms.lines_of(file[input.position()..])
+}
+
 pub proof fn split_inclusive_gives_lines(file: [u8]) {
   decreases file.size
 

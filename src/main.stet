@@ -20,6 +20,9 @@ Options is cli.Cli {
   log as "LOG", roots as "ROOTS", workers as "-w --workers N", log_level as "--log-level"
 }
 
+// A write between two reads would void all that's claimed about what the log holds.
+claim never uses files except [files.read]
+
 fn run(options: Options) -> u8 {
   published = checkpoints.parse(io.read(options.roots.path()))
   log = io.open(options.log.path())

@@ -2,13 +2,13 @@
 // and applies only its share, so they need nothing from each other.
 import io
 import ./checkpoints { Checkpoint }
-import ./forms { entry_in }
+import ./forms { entry_in, mutations_in }
 import ./hashes { Hash }
 import ./keys
 import ./lines { without_ending }
 import ./mutations
 import ./rebuild
-import ./shares { Share }
+import ./shares { Share, owned }
 import ./tree { Tree }
 
 pub type Replay {
@@ -16,15 +16,29 @@ pub type Replay {
   pub readonly lines_read: Size = 0,
   pub readonly applied: Size = 0,
   pub readonly tree: Tree,
+  pub readonly lines: ProofOnly<List<List<u8>>> = proof_only([]),  // All that it has got past.
 }
+  claim @lines.size == @lines_read, gets_past(@share, @lines)
+  claim @tree.log == owned(mutations_in(@lines), @share.depth, @share.worker)
   claim every mutation in @tree.log { @share.owns(mutation.key) }
 
 // Why a worker can't get past a line of the log.
 pub data Obstacle { line_number: Int, cause: Cause }
 pub type Cause = not_a_mutation | unfinished_line | log_ends | unreadable(io.Error)
 
+// Whether the log with these lines does have that fault there. Any read may fail.
+pub spec fn Obstacle.is_in(self, lines: [[u8]]) -> Bool {
+  line = lines.get(@line_number - 1)
+  1 <= @line_number <= lines.size + 1 and match @cause {
+    :not_a_mutation => line is some(bad) and bad.ends_with("\n") and entry_in(bad) is none
+    :unfinished_line => line is some(cut) and not cut.ends_with("\n")
+    :log_ends => line is none
+    :unreadable(_) => true
+  }
+}
+
 pub fn Replay.new(share: Share) -> Replay {
-  claim result.share == share, result.tree.log.size == 0
+  claim result.share == share, result.tree.log.size == 0, result.lines.size == 0
 
   Replay { share, tree: Tree.new() }
 }
@@ -43,6 +57,7 @@ pub fn Replay.add_line(edit self, line: [u8]) {
   claim if entry_in(line) is none and @share.worker == checker_of(line, @share.depth) { fails }
 
   claim if succeeds { line.ends_with("\n") and @lines_read == old @lines_read + 1 }
+  claim @lines == if succeeds { old @lines + [line] } else { old @lines }
   claim if fails obstacle {
     @lines_read == old @lines_read
       and obstacle.line_number == @lines_read + 1
@@ -65,7 +80,17 @@ pub fn Replay.add_line(edit self, line: [u8]) {
     @applied += 1
   }
 
+  prove mutations_in(@lines + [line])
+    == mutations_in(@lines) + if entry_in(line) is some(added) { [added] } else { [] }
   @lines_read += 1
+  @lines = proof_only(@lines + [line])
+}
+
+// Whether none of the lines is a bad one that it's up to this worker to notice.
+pub spec fn gets_past(share: Share, lines: [[u8]]) -> Bool {
+  every line in lines {
+    entry_in(line) is not none or checker_of(line, share.depth) != share.worker
+  }
 }
 
 // The worker that looks at the whole of a line. That's the one whose share has the two digits where
@@ -89,6 +114,7 @@ pub fn Replay.obstacle(self, take cause: Cause) -> Obstacle {
 pub fn Replay.roots_for(edit self, checkpoint: Checkpoint) -> List<Hash> {
   claim result == rebuild.roots(@tree.log, @share.depth, max(checkpoint.depth() - @share.depth, 0))
   claim @tree.log == old @tree.log, @share == old @share, @lines_read == old @lines_read
+  claim @lines == old @lines
 
   prove every a in @tree.log {
     every b in @tree.log { keys.same_prefix(b.key, a.key, @share.depth) }
