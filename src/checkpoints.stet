@@ -11,6 +11,8 @@ pub data Checkpoint { entries: Size, root: Hash, subtrees: List<Hash> = [] }
 
 // The depth of the published subtrees, or 0 if there are none.
 pub fn Checkpoint.depth(self) -> Depth {
+  claim result <= 56, if @subtrees.is_empty() { result == 0 } else { 1 << result == @subtrees.size }
+
   if @subtrees.is_empty() { 0 } else { @subtrees.size.trailing_zeros() }
 }
 

@@ -1,5 +1,7 @@
 // Collects the workers' roots, and judges the checkpoints strictly in order. A worker may be any
 // number of checkpoints ahead of the others, and what it hands in waits until they've caught up.
+part proofs/combiner
+
 import ./checkpoints { Checkpoint }
 import ./compare { Disagreement, explains, is_honest }
 import ./forms { mutations_in }
@@ -7,6 +9,8 @@ import ./hashes { Hash }
 import ./rebuild
 import ./replay { Obstacle, gets_past }
 import ./shares { Share, Workers, owned }
+import ./tree { Mutation }
+import ./truth
 
 // What a worker hands in for each checkpoint in turn. After `blocked` it hands in nothing more.
 pub type Part = roots(List<Hash>) | blocked(Obstacle)
@@ -65,8 +69,8 @@ pub type Combiner {
       )
   }
 
-  claim if @verdict is some(:unverified(_)) {
-    have_all_reached(@handed, @agreed) and not is_complete(parts_for(@handed, @agreed))
+  claim if @verdict is some(:unverified(obstacle)) {
+    have_all_reached(@handed, @agreed) and is_earliest(obstacle, parts_for(@handed, @agreed))
   }
 
   // The verdict is only put off while some worker has yet to hand in its part.
@@ -119,6 +123,53 @@ pub fn Combiner.accept(edit self, worker: Int, take part: Part) {
   if @agreed == @checkpoints.size { @verdict = :all_agree }
 }
 
+// Whether all that each worker has handed in is the truth about a log with these lines.
+pub spec fn Combiner.was_told_truth(self, lines: [[u8]], depth: Int) -> Bool {
+  0 <= depth <= 7 and @handed.size == 1 << depth and every worker in 0..@handed.size {
+    every index, part in @handed[worker] {
+      @checkpoints.get(index) is some(checkpoint)
+        and part.is_true(lines, Share { worker, depth }, checkpoint)
+    }
+  }
+}
+
+pub proof fn true_parts_make_a_true_verdict(combiner: Combiner, lines: [[u8]], depth: Int) {
+  require combiner.was_told_truth(lines, depth)
+
+  claim if combiner.verdict is some(verdict) {
+    truth.is_right(combiner.agreed, verdict, lines, combiner.checkpoints, depth)
+  }
+
+  spec (handed, agreed, checkpoints) = (combiner.handed, combiner.agreed, combiner.checkpoints)
+  prove every index in 0..agreed { truth.is_confirmed(checkpoints[index], lines) } by {
+    complete_parts_make_a_rebuild(parts_for(handed, index), lines, depth, checkpoints[index])
+  }
+
+  if combiner.verdict is some(:unverified(obstacle)) {
+    earliest_obstacle_is_first(
+      parts_for(handed, agreed),
+      lines,
+      depth,
+      checkpoints[agreed],
+      obstacle,
+    )
+  }
+
+  if combiner.verdict is some(:disagrees(_)) {
+    complete_parts_make_a_rebuild(parts_for(handed, agreed), lines, depth, checkpoints[agreed])
+    if agreed == 0 {
+      tree.empty_log_has_empty_roots(0, depth)
+    } else {
+      complete_parts_make_a_rebuild(
+        parts_for(handed, agreed - 1),
+        lines,
+        depth,
+        checkpoints[agreed - 1],
+      )
+    }
+  }
+}
+
 fn pop_each(edit waiting: [Deque<Part>]) -> List<Part> {
   claim result.size == waiting.size
   claim every worker, part in result {
@@ -138,9 +189,12 @@ fn pop_each(edit waiting: [Deque<Part>]) -> List<Part> {
 fn gather(parts: [Part]) -> List<Hash> {
   claim succeeds == is_complete(parts)
   claim if succeeds { result == roots_in(parts) }
+  claim if fails obstacle { is_earliest(obstacle, parts) }
 
   var rebuilt = List<Hash>(), obstacles = List<Obstacle>()
-  for part in parts {
+  for at, part in parts {
+    invariant identical(obstacles, obstacles_in(parts[..at]))
+
     match part {
       :roots(roots) => rebuilt.extend(roots)
       :blocked(obstacle) => obstacles.push(obstacle)
@@ -162,6 +216,16 @@ spec fn parts_for(handed: [List<Part>], index: Int) -> [Part] {
 
 spec fn is_complete(parts: [Part]) -> Bool {
   every part in parts { part is :roots(_) }
+}
+
+spec fn obstacles_in(parts: [Part]) -> [Obstacle] {
+  parts.filter_map(part => if part is :blocked(obstacle) { obstacle } else { none })
+}
+
+// Whether some part has this obstacle, and none has one on an earlier line.
+spec fn is_earliest(obstacle: Obstacle, parts: [Part]) -> Bool {
+  (any found in obstacles_in(parts) { identical(found, obstacle) })
+    and every other in obstacles_in(parts) { obstacle.line_number <= other.line_number }
 }
 
 spec fn roots_in(parts: [Part]) -> [Hash] {

@@ -53,7 +53,7 @@ proof fn root_at_split(log: [Mutation], key: Key, split: Int) {
   skip_levels(right, right[0].key, 0, split + 1)
 }
 
-proof fn empty_log_has_empty_roots(depth: Int, levels: Int) {
+pub proof fn empty_log_has_empty_roots(depth: Int, levels: Int) {
   require levels >= 0
   decreases levels
 

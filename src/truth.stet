@@ -1,0 +1,87 @@
+// What an audit has to find, given the log's lines and the checkpoints, as a definition for claims
+// to use. It's put in terms of a single-threaded rebuild, and none of it is ever run.
+import ./checkpoints { Checkpoint }
+import ./combiner { Verdict }
+import ./compare { Disagreement, names_exactly }
+import ./forms { are_entries, mutations_in }
+import ./rebuild
+import ./replay { Obstacle }
+import ./tree { Mutation }
+
+// Whether the first `agreed` checkpoints are honest, and the verdict is the truth about the next.
+// The workers' shares are the subtrees at `share_depth`.
+pub spec fn is_right(
+  agreed: Int,
+  verdict: Verdict,
+  lines: [[u8]],
+  checkpoints: [Checkpoint],
+  share_depth: Int,
+) -> Bool {
+  0 <= agreed <= checkpoints.size
+    and (every index in 0..agreed { is_confirmed(checkpoints[index], lines) })
+    and match verdict {
+      :all_agree => agreed == checkpoints.size
+      :disagrees(found) => agreed < checkpoints.size
+        and is_refuted(checkpoints[agreed], lines)
+        and is_evidence(
+          found,
+          checkpoints[agreed],
+          log_at(checkpoints[agreed], lines),
+          if agreed == 0 { [] } else { log_at(checkpoints[agreed - 1], lines) },
+          share_depth,
+        )
+      :unverified(obstacle) =>
+        agreed < checkpoints.size and is_first_obstacle(obstacle, checkpoints[agreed], lines)
+    }
+}
+
+pub spec fn is_confirmed(checkpoint: Checkpoint, lines: [[u8]]) -> Bool {
+  can_be_checked(checkpoint, lines) and matches(checkpoint, log_at(checkpoint, lines))
+}
+
+pub spec fn is_refuted(checkpoint: Checkpoint, lines: [[u8]]) -> Bool {
+  can_be_checked(checkpoint, lines) and not matches(checkpoint, log_at(checkpoint, lines))
+}
+
+// Whether the log has all the lines that the checkpoint covers, and each is whole and well formed.
+pub spec fn can_be_checked(checkpoint: Checkpoint, lines: [[u8]]) -> Bool {
+  checkpoint.entries <= lines.size and are_entries(lines[..checkpoint.entries])
+}
+
+pub spec fn log_at(checkpoint: Checkpoint, lines: [[u8]]) -> [Mutation] {
+  mutations_in(lines[..min(checkpoint.entries, lines.size)])
+}
+
+pub spec fn matches(checkpoint: Checkpoint, log: [Mutation]) -> Bool {
+  checkpoint.root == rebuild.root(log, 0)
+    and (checkpoint.subtrees.size == 0
+      or checkpoint.subtrees == rebuild.roots(log, 0, checkpoint.depth()))
+}
+
+// Whether `found` has the log's root, and names just the published subtrees that are wrong, or if
+// none were published, just the shares whose roots were different at the checkpoint before.
+pub spec fn is_evidence(
+  found: Disagreement,
+  checkpoint: Checkpoint,
+  log: [Mutation],
+  log_before: [Mutation],
+  share_depth: Int,
+) -> Bool {
+  found.rebuilt_root == rebuild.root(log, 0) and match found.subtrees {
+    :differing(named) => checkpoint.subtrees.size > 0
+      and names_exactly(named, checkpoint.subtrees, rebuild.roots(log, 0, checkpoint.depth()))
+    :changed(named) => checkpoint.subtrees.size == 0
+      and names_exactly(
+        named,
+        rebuild.roots(log_before, 0, share_depth),
+        rebuild.roots(log, 0, share_depth),
+      )
+  }
+}
+
+// Whether it's real, is among the lines that the checkpoint covers, and follows no bad line.
+pub spec fn is_first_obstacle(obstacle: Obstacle, checkpoint: Checkpoint, lines: [[u8]]) -> Bool {
+  obstacle.line_number <= checkpoint.entries
+    and obstacle.is_in(lines)
+    and are_entries(lines[..obstacle.line_number - 1])
+}
