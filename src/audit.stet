@@ -7,12 +7,13 @@ import system
 import tasks
 import server/mailbox
 import ./checkpoints { Checkpoint, are_in_order }
-import ./combiner { Combiner, Part, Verdict }
+import ./combiner { Combiner, Part, Verdict, true_parts_make_a_true_verdict }
 import ./forms { lines_of }
 import ./lines { has_read }
 import ./progress { Progress }
 import ./replay { Obstacle, Replay }
 import ./shares { Share, Workers }
+import ./truth
 
 // The first `agreed` checkpoints are honest, and the verdict is about the next.
 pub data Outcome { agreed: Size, verdict: Verdict }
@@ -24,6 +25,18 @@ data Handoff { worker: Int, index: Int, part: Part }  // `index` is the checkpoi
 data Receipt {}
 
 locked port Handoffs = mailbox.Mailbox<Handoff, Receipt>
+
+spec fn Handoff.is_true(self, lines: [[u8]], checkpoints: [Checkpoint], depth: Int) -> Bool {
+  0 <= depth <= 7
+    and checkpoints.get(@index) is some(checkpoint)
+    and @part.is_true(lines, Share { worker: @worker, depth }, checkpoint)
+}
+
+spec fn has_received_only_truth(lines: [[u8]], checkpoints: [Checkpoint], depth: Int) -> Bool {
+  every mailbox.receive<Handoff, Receipt>(_) returned received {
+    if received is some((_, handoff)) { handoff.is_true(lines, checkpoints, depth) }
+  }
+}
 
 // How many lines a worker reads between looks at the clock, and at whether it should stop.
 const lines_per_batch = 16_384
@@ -49,11 +62,25 @@ pub fn run(log: io.File, checkpoints: [Checkpoint], workers: Workers) -> Outcome
 
 // Returns none if it's canceled before there's a verdict.
 fn combine(checkpoints: [Checkpoint], workers: Workers) -> Outcome? {
+  spec depth = workers.trailing_zeros()
+  claim every file: List<u8> {
+    if result is some(outcome) and has_received_only_truth(lines_of(file), checkpoints, depth) {
+      truth.is_right(outcome.agreed, outcome.verdict, lines_of(file), checkpoints, depth)
+    }
+  }
+
   var combiner = Combiner.new(checkpoints, workers)
   loop {
+    invariant combiner.checkpoints == checkpoints
+    invariant every file: List<u8> {
+      if has_received_only_truth(lines_of(file), checkpoints, depth) {
+        combiner.was_told_truth(lines_of(file), depth)
+      }
+    }
+
     (ticket, handoff) = try mailbox.receive(Handoffs)
     index = combiner.agreed
-    combiner.accept(handoff.worker, handoff.part)
+    combiner.accept(handoff.worker, handoff.index, handoff.part)
     Handoffs.reply(ticket, Receipt {})
 
     numbers: [(LogLine, Int); 2] = [
@@ -63,6 +90,14 @@ fn combine(checkpoints: [Checkpoint], workers: Workers) -> Outcome? {
     if combiner.agreed > index { logging.log(:debug, "checkpoint agrees", numbers: numbers) }
     verdict = combiner.verdict else continue
     log_verdict(verdict, checkpoints[index], numbers)
+    prove every file: List<u8> {
+      if combiner.was_told_truth(lines_of(file), depth) {
+        truth.is_right(combiner.agreed, verdict, lines_of(file), checkpoints, depth)
+      }
+    } by {
+      true_parts_make_a_true_verdict(combiner, lines_of(file), depth)
+    }
+
     return Outcome { agreed: combiner.agreed, verdict }
   }
 }
@@ -90,11 +125,8 @@ fn work(log: io.File, checkpoints: [Checkpoint], share: Share) {
 
   // A worker hands in nothing but the truth about the log.
   claim before mailbox.call<Handoff, Receipt>(_, handoff) {
-    handoff.worker == share.worker and every file: List<u8> {
-      if io.holds(log.name, file) {
-        checkpoints.get(handoff.index) is some(checkpoint)
-          and handoff.part.is_true(lines_of(file), share, checkpoint)
-      }
+    every file: List<u8> {
+      if io.holds(log.name, file) { handoff.is_true(lines_of(file), checkpoints, share.depth) }
     }
   }
 

@@ -93,16 +93,18 @@ pub fn Combiner.new(checkpoints: [Checkpoint], workers: Workers) -> Combiner {
   }
 }
 
-// Takes a worker's next part. One part can complete at most one checkpoint.
-pub fn Combiner.accept(edit self, worker: Int, take part: Part) {
+// Takes a worker's part for the checkpoint at `index`, which has to be the next that it owes. One
+// part can complete at most one checkpoint.
+pub fn Combiner.accept(edit self, worker: Int, index: Int, take part: Part) {
   require @verdict is none, 0 <= worker < @waiting.size
+  require index == @agreed + @waiting[worker].size
 
   claim @handed == (old @handed).with_item_at(worker, (old @handed)[worker] + [old part])
   claim @checkpoints == old @checkpoints
 
   @handed = proof_only(@handed.with_item_at(worker, @handed[worker] + [part]))
   @waiting[worker].push_back(part)
-  prove every index in 0..@agreed { parts_for(@handed, index) == parts_for(old @handed, index) }
+  prove every done in 0..@agreed { parts_for(@handed, done) == parts_for(old @handed, done) }
   if @waiting.any(parts => parts.is_empty()) { return }
 
   parts = pop_each(edit @waiting)

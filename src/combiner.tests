@@ -31,7 +31,7 @@ test "the verdict is about the earliest bad checkpoint, in whatever order parts 
     worker = Int(is_right)
     index = handed[worker]
     if index == outcomes.size or combiner.verdict is not none { continue }
-    combiner.accept(worker, part_for(worker, index, outcomes[index]))
+    combiner.accept(worker, index, part_for(worker, index, outcomes[index]))
     handed[worker] += 1
   }
 
@@ -48,7 +48,7 @@ test "of two workers' obstacles, the one on the earlier line is reported" {
   published = [checkpoint_for(0, :honest)]
   early_worker = each(0, 1)
   var combiner = Combiner.new(published, 2)
-  combiner.accept(1 - early_worker, blocked_at(9))
-  combiner.accept(early_worker, blocked_at(4))
+  combiner.accept(1 - early_worker, 0, blocked_at(9))
+  combiner.accept(early_worker, 0, blocked_at(4))
   expect combiner.verdict is some(:unverified(obstacle)) and obstacle.line_number == 4
 }
