@@ -1,4 +1,6 @@
 // Runs the workers and the combiner at the same time, each on a thread of its own.
+part proofs/audit
+
 import codec
 import cores
 import io
@@ -26,23 +28,19 @@ data Receipt {}
 
 locked port Handoffs = mailbox.Mailbox<Handoff, Receipt>
 
-spec fn Handoff.is_true(self, lines: [[u8]], checkpoints: [Checkpoint], depth: Int) -> Bool {
-  0 <= depth <= 7
-    and checkpoints.get(@index) is some(checkpoint)
-    and @part.is_true(lines, Share { worker: @worker, depth }, checkpoint)
-}
-
-spec fn has_received_only_truth(lines: [[u8]], checkpoints: [Checkpoint], depth: Int) -> Bool {
-  every mailbox.receive<Handoff, Receipt>(_) returned received {
-    if received is some((_, handoff)) { handoff.is_true(lines, checkpoints, depth) }
-  }
-}
-
 // How many lines a worker reads between looks at the clock, and at whether it should stop.
 const lines_per_batch = 16_384
 
 pub fn run(log: io.File, checkpoints: [Checkpoint], workers: Workers) -> Outcome {
   proved require are_in_order(checkpoints)
+
+  // The outcome is the truth about the file, however the workers' reads and handoffs interleave.
+  spec depth = workers.trailing_zeros()
+  claim every file: List<u8> {
+    if succeeds and io.holds(log.name, file) and has_received_only_what_was_sent() {
+      truth.is_right(result.agreed, result.verdict, lines_of(file), checkpoints, depth)
+    }
+  }
 
   all_shares = shares.divide(workers)
   with Handoffs = mailbox.new() {
@@ -55,6 +53,22 @@ pub fn run(log: io.File, checkpoints: [Checkpoint], workers: Workers) -> Outcome
       }),
       () => combine(checkpoints, workers),
     )
+
+    prove every file: List<u8> {
+      if outcome is some(found) and has_received_only_truth(lines_of(file), checkpoints, depth) {
+        truth.is_right(found.agreed, found.verdict, lines_of(file), checkpoints, depth)
+      }
+    }
+
+    prove every file: List<u8> {
+      if io.holds(log.name, file) { has_sent_only_truth(lines_of(file), checkpoints, depth) }
+    }
+
+    prove every file: List<u8> {
+      if io.holds(log.name, file) and has_received_only_what_was_sent() {
+        has_received_only_truth(lines_of(file), checkpoints, depth)
+      }
+    }
 
     outcome else fail Stopped {}
   }
@@ -124,9 +138,9 @@ fn work(log: io.File, checkpoints: [Checkpoint], share: Share) {
   proved require are_in_order(checkpoints)
 
   // A worker hands in nothing but the truth about the log.
-  claim before mailbox.call<Handoff, Receipt>(_, handoff) {
-    every file: List<u8> {
-      if io.holds(log.name, file) { handoff.is_true(lines_of(file), checkpoints, share.depth) }
+  claim every file: List<u8> {
+    if io.holds(log.name, file) {
+      has_sent_only_truth(lines_of(file), checkpoints, share.depth)
     }
   }
 
@@ -215,4 +229,21 @@ fn Worker.hand_in(edit self, index: Int, take part: Part) {
   _ = mailbox.call(Handoffs, Handoff { worker: @replay.share.worker, index, part }) catch _ {
     fail Stopped {}
   }
+}
+
+// All that's assumed of the mailbox, which has no claims. It may still lose, repeat or reorder
+// handoffs, since the combiner refuses one that isn't the next that its worker owes.
+spec fn has_received_only_what_was_sent() -> Bool {
+  every handoff: Handoff { not was_received(handoff) or was_sent(handoff) }
+}
+
+spec fn was_received(handoff: Handoff) -> Bool {
+  any mailbox.receive<Handoff, Receipt>(_) returned received {
+    received is some((_, got)) and identical(got, handoff)
+  }
+}
+
+spec fn was_sent(handoff: Handoff) -> Bool {
+  (any mailbox.call<Handoff, Receipt>(_, sent) returned _ { identical(sent, handoff) })
+    or (any mailbox.call<Handoff, Receipt>(_, sent) failed _ { identical(sent, handoff) })
 }

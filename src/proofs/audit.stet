@@ -1,0 +1,23 @@
+// How the truth of the handoffs is followed from the workers to the combiner.
+part of audit
+
+spec fn has_sent_only_truth(lines: [[u8]], checkpoints: [Checkpoint], depth: Int) -> Bool {
+  (every mailbox.call<Handoff, Receipt>(_, sent) returned _ {
+    sent.is_true(lines, checkpoints, depth)
+  })
+    and (every mailbox.call<Handoff, Receipt>(_, sent) failed _ {
+      sent.is_true(lines, checkpoints, depth)
+    })
+}
+
+spec fn has_received_only_truth(lines: [[u8]], checkpoints: [Checkpoint], depth: Int) -> Bool {
+  every mailbox.receive<Handoff, Receipt>(_) returned received {
+    if received is some((_, handoff)) { handoff.is_true(lines, checkpoints, depth) }
+  }
+}
+
+spec fn Handoff.is_true(self, lines: [[u8]], checkpoints: [Checkpoint], depth: Int) -> Bool {
+  0 <= depth <= 7
+    and checkpoints.get(@index) is some(checkpoint)
+    and @part.is_true(lines, Share { worker: @worker, depth }, checkpoint)
+}
