@@ -5,6 +5,7 @@ import io
 import logging
 import ./audit
 import ./checkpoints { InvalidRoots }
+import ./forms
 import ./report
 import ./shares { Workers }
 
@@ -24,6 +25,22 @@ Options is cli.Cli {
 claim never uses files except [files.read]
 
 fn run(options: Options) -> u8 {
+  // The one audit is of the log that was named, against every checkpoint in the roots file.
+  claim audit.run.calls.size <= 1
+  claim before audit.run(log, checkpoints, _) {
+    log.name == options.log.path().display() and any io.read(path, _) returned file {
+      path == options.roots.path() and forms.is_roots_file(file) and forms.lists(file, checkpoints)
+    }
+  }
+
+  // Unless it's lost, all that's printed is the report of that audit's outcome.
+  claim if succeeds and result != 3 {
+    any audit.run(_, checkpoints, _) returned outcome {
+      io.printed() == report.text(checkpoints, outcome).bytes
+        and result == report.exit_code(outcome)
+    }
+  }
+
   published = checkpoints.parse(io.read(options.roots.path()))
   log = io.open(options.log.path())
 
@@ -44,6 +61,14 @@ fn run(options: Options) -> u8 {
 
 // No failure may leave main, since that would exit with 1, which accuses the operator.
 fn main() -> u8 {
+  claim if result == 1 {
+    any audit.run returned outcome { outcome.verdict is :disagrees(_) }
+  }
+
+  claim if result == 0 {
+    cli.read<Options> failed _ or any audit.run returned outcome { outcome.verdict is :all_agree }
+  }
+
   options = cli.read<Options>("map-audit") catch e { return cli.report(e) }
   run(options) catch e {
     match e {

@@ -6,6 +6,10 @@ import ./compare { Difference, Disagreement, Subtrees }
 import ./replay { Obstacle }
 
 pub fn exit_code(outcome: Outcome) -> u8 {
+  claim (result == 0) == (outcome.verdict is :all_agree)
+  claim (result == 1) == (outcome.verdict is :disagrees(_))
+  claim result <= 2
+
   match outcome.verdict {
     :all_agree => 0
     :disagrees(_) => 1
@@ -14,18 +18,24 @@ pub fn exit_code(outcome: Outcome) -> u8 {
 }
 
 pub fn text(checkpoints: [Checkpoint], outcome: Outcome) -> Text {
+  claim result.starts_with("every checkpoint agrees") == (outcome.verdict is :all_agree)
+
   finding = match outcome.verdict {
     :all_agree => "every checkpoint agrees\n"
     :disagrees(found) => describe(outcome.agreed + 1, checkpoints[outcome.agreed], found)
     :unverified(obstacle) => "checkpoint {outcome.agreed + 1} can't be checked: {why(obstacle)}\n"
   }
 
+  // The other findings begin with "checkpoint".
+  prove finding.size > 0 and (outcome.verdict is :all_agree or finding[0] == 'c')
   entries = checkpoints[..outcome.agreed].last()?.entries else 0
   "{finding}verified {outcome.agreed.with_commas()} of {checkpoints.size.with_noun("checkpoint")}, "
     + "covering {entries.with_noun("entry", "entries")}\n"
 }
 
 fn describe(number: Int, checkpoint: Checkpoint, found: Disagreement) -> Text {
+  claim result.size > 0 and result[0] == 'c'
+
   "checkpoint {number} disagrees, after {checkpoint.entries.with_noun("entry", "entries")}\n"
     + "  published {codec.hex(checkpoint.root)}\n"
     + "  rebuilt   {codec.hex(found.rebuilt_root)}\n"
