@@ -123,3 +123,19 @@ pub spec fn lists(file: [u8], checkpoints: [Checkpoint]) -> Bool {
   lines = lines_of(file)
   checkpoints.size == lines.size and every at, line in lines { spells(line, checkpoints[at]) }
 }
+
+pub proof fn a_cut_changes_no_whole_line(file: [u8], size: Int) {
+  require 0 <= size <= file.size
+  decreases size
+
+  claim lines_of(file[..size]).size <= lines_of(file).size
+  claim every at, line in lines_of(file[..size]) {
+    if line.ends_with("\n") { lines_of(file).get(at) == line }
+  }
+
+  if file[..size].find('\n') is some(end) {
+    prove file.find('\n') == end
+    prove file[..size][end + 1..] == file[end + 1..][..size - end - 1]
+    a_cut_changes_no_whole_line(file[end + 1..], size - end - 1)
+  }
+}

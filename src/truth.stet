@@ -3,7 +3,7 @@
 import ./checkpoints { Checkpoint }
 import ./combiner { Verdict }
 import ./compare { Disagreement, names_exactly }
-import ./forms { are_entries, mutations_in }
+import ./forms { are_entries, entry_in, lines_of, mutations_in }
 import ./rebuild
 import ./replay { Obstacle }
 import ./tree { Mutation }
@@ -84,4 +84,31 @@ pub spec fn is_first_obstacle(obstacle: Obstacle, checkpoint: Checkpoint, lines:
   obstacle.line_number <= checkpoint.entries
     and obstacle.is_in(lines)
     and are_entries(lines[..obstacle.line_number - 1])
+}
+
+// Wherever a download of the log stops, an honest checkpoint isn't taken for a lie.
+pub proof fn a_cut_log_accuses_nobody(log: [u8], size: Int, checkpoint: Checkpoint) {
+  require 0 <= size <= log.size, is_confirmed(checkpoint, lines_of(log))
+
+  claim not is_refuted(checkpoint, lines_of(log[..size]))
+
+  forms.a_cut_changes_no_whole_line(log, size)
+  spec cut = lines_of(log[..size])
+  if can_be_checked(checkpoint, cut) {
+    prove every at in 0..checkpoint.entries {
+      entry_in(cut[at]) is not none and cut[at].ends_with("\n")
+    }
+
+    prove cut[..checkpoint.entries] == lines_of(log)[..checkpoint.entries]
+  }
+}
+
+// Wherever a download of the roots stops, it's refused, or has only lines that were published.
+pub proof fn cut_roots_invent_nothing(roots: [u8], size: Int) {
+  require 0 <= size <= roots.size, forms.is_roots_file(roots[..size])
+
+  claim lines_of(roots[..size]).is_prefix_of(lines_of(roots))
+
+  forms.a_cut_changes_no_whole_line(roots, size)
+  prove every line in lines_of(roots[..size]) { line.ends_with("\n") }
 }
