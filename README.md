@@ -35,8 +35,9 @@ ends with LF or CR LF, even the last.
 after the space that follows the key, and may be empty.
 
 **The roots** have a line for each checkpoint, in order: `ENTRIES ROOT`, where ENTRIES is how many of
-the log's entries it covers. The roots of all the subtrees at one depth (2, 4, 8 or more of them) may
-follow, from left to right. Without those, nobody can tell in which subtree a false root went wrong.
+the log's entries it covers, in decimal and at most 2^56. The roots of all the subtrees at one depth
+(2, 4, 8 or more of them) may follow, from left to right. Without those, nobody can tell in which
+subtree a false root went wrong.
 
 **The tree** is binary, and a key's bits are its path, with 0 for left. With SHA-256 as H:
 

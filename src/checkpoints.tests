@@ -14,6 +14,8 @@ test "checkpoints are read with or without subtrees, and may repeat a size" {
   expect checkpoints.map(checkpoint => checkpoint.depth()) == [0, 1, 0]
 }
 
+expect parse("{1 << 56} {a}\n")[0].entries == 1 << 56
+
 test "an empty file is refused" {
   expect parse("") fails InvalidRoots { line_number: 1, problem: :no_checkpoints }
 }
@@ -25,6 +27,8 @@ test "a bad line is refused by its number" {
     ("6\n", Problem.bad_fields),
     ("-6 {a}\n", Problem.bad_fields),
     ("99999999999999999999 {a}\n", Problem.bad_fields),
+    ("10000000000000000000 {a}\n", Problem.bad_fields),
+    ("{(1 << 56) + 1} {a}\n", Problem.bad_fields),
     ("6 {a[1..]}\n", Problem.bad_hash),
     ("6 {a} {a} x{b[1..]}\n", Problem.bad_hash),
     ("6\t{a}\n", Problem.bad_fields),

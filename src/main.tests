@@ -137,3 +137,114 @@ test "a report that nobody gets isn't a pass" with scenarios {
     expect process.wait_for_exit(1m) == 3
   })
 }
+
+type Depth = Int where 0 <= it <= 3
+type FewEntries = List<Entry> where it.size <= 4
+type Lie = in_root | in_subtree(u8)
+
+// Some entries, and the checkpoint that's published after them, with its subtrees at `depth`.
+data Epoch { added: FewEntries, depth: Depth, lie: Lie? }
+type Epochs = List<Epoch> where 1 <= it.size <= 4
+
+// What became of one line of the log. Only the key's own worker notices a `bad_digit`.
+type Damage = bad_digit | cut_inside | cut_before
+
+// The map's root and then its subtree roots, as the operator publishes them.
+fn Epoch.published(self, log: [Entry]) -> List<[u8; 32]> {
+  var roots: List<[u8; 32]> = [model.root(log)]
+  if @depth > 0 { roots.append(model.subtree_roots(log, @depth)) }
+  if @lie is some(lie) {
+    at = if lie is :in_subtree(index) and @depth > 0 { 1 + Int(index) % (1 << @depth) } else { 0 }
+    roots[at][31] ^= 1
+  }
+
+  roots
+}
+
+fn damaged(log: [Entry], at: Size, damage: Damage) -> (Text, Text) {
+  (before, line, after) = (log_text(log[..at]), log[at].line(), log_text(log[at + 1..]))
+  match damage {
+    :bad_digit => (
+      "{before}{line[..40]}g{line[41..]}{after}",
+      "line {at + 1} of the log isn't `set KEY VALUE` or `delete KEY`",
+    )
+    :cut_inside => (
+      before + line.trim_suffix("\n"),
+      "line {at + 1} of the log doesn't end, so it may have been cut short",
+    )
+    :cut_before => (before, "the log ends after {at.with_noun("entry", "entries")}")
+  }
+}
+
+// The lines of a report about the subtrees whose roots aren't the `expected` ones.
+fn subtree_lines(log: [Entry], depth: Int, expected: [[u8; 32]], verb: Str, label: Str) -> Text {
+  var lines = ""
+  for index, root in model.subtree_roots(log, depth) {
+    if root == expected[index] { continue }
+    bits = List.filled_by(depth, bit => "{(index >> (depth - 1 - bit)) & 1}").join("")
+    lines.add("subtree {bits}* {verb}\n  {label} {hex(expected[index])}\n  rebuilt   {hex(root)}\n")
+  }
+
+  lines
+}
+
+// What's said of a false checkpoint, below the report's first line.
+fn Epoch.evidence(self, log: [Entry], share_depth: Int) -> Text {
+  published = @published(log)
+  roots = "  published {hex(published[0])}\n  rebuilt   {hex(model.root(log))}\n"
+  if @depth == 0 {
+    before = model.subtree_roots(log[..log.size - @added.size], share_depth)
+    return "{roots}it has no subtree roots, so the fault could be in any subtree\n" + subtree_lines(
+      log,
+      share_depth,
+      before,
+      "has changed since the checkpoint before",
+      "before   ",
+    )
+  }
+
+  if @lie == :in_root {
+    return "{roots}its subtree roots are all right, but its root isn't the one that they make\n"
+  }
+
+  roots + subtree_lines(log, @depth, published[1..], "differs", "published")
+}
+
+test "the whole report is the model's, for any lies, damage and number of workers" (
+  epochs: Epochs,
+  accident: (u8, Damage)?,
+  share_depth: Depth,
+) with scenarios {
+  var log = List<Entry>(), roots = ""
+  for epoch in epochs {
+    log.extend(epoch.added)
+    roots.add("{log.size} {epoch.published(log).map(root => hex(root)).join(" ")}\n")
+  }
+
+  var file = log_text(log), sound_lines = log.size, reason = ""
+  if accident is some((line, damage)) and not log.is_empty() {
+    sound_lines = Int(line) % log.size
+    (file, reason) = damaged(log, sound_lines, damage)
+  }
+
+  var finding = "every checkpoint agrees\n", exit_code: u8 = 0, agreed = 0, covered = 0
+  for epoch in epochs {
+    size = covered + epoch.added.size
+    if size > sound_lines {
+      (finding, exit_code) = ("checkpoint {agreed + 1} can't be checked: {reason}\n", 2)
+      break
+    }
+
+    if epoch.lie is not none {
+      heading = "checkpoint {agreed + 1} disagrees, after {size.with_noun("entry", "entries")}\n"
+      (finding, exit_code) = (heading + epoch.evidence(log[..size], share_depth), 1)
+      break
+    }
+
+    (agreed, covered) = (agreed + 1, size)
+  }
+
+  expect_report(file, roots, 1 << share_depth, exit_code, [
+    "{finding}verified {agreed} of {epochs.size.with_noun("checkpoint")}, covering {covered.with_noun("entry", "entries")}",
+  ])
+}

@@ -97,6 +97,7 @@ pub fn read_roots(file: [u8]) -> List<(Int, List<[u8; 32]>)>? {
     if not (try file.get(at)).is_digit() { return none }
     while file.get(at) is some('0'..='9') {
       entries = entries * 10 + Int(file[at] - '0')
+      if entries > 1 << 56 { return none }
       at += 1
     }
 
