@@ -54,6 +54,7 @@ pub fn run(log: io.File, checkpoints: [Checkpoint], workers: Workers) -> Outcome
       () => combine(checkpoints, workers),
     )
 
+    // The combiner is right if it receives only the truth, and that's all that the workers send.
     prove every file: List<u8> {
       if outcome is some(found) and has_received_only_truth(lines_of(file), checkpoints, depth) {
         truth.is_right(found.agreed, found.verdict, lines_of(file), checkpoints, depth)
@@ -85,7 +86,6 @@ fn combine(checkpoints: [Checkpoint], workers: Workers) -> Outcome? {
 
   var combiner = Combiner.new(checkpoints, workers)
   loop {
-    invariant combiner.checkpoints == checkpoints
     invariant every file: List<u8> {
       if has_received_only_truth(lines_of(file), checkpoints, depth) {
         combiner.was_told_truth(lines_of(file), depth)

@@ -134,8 +134,6 @@ pub proof fn a_cut_changes_no_whole_line(file: [u8], size: Int) {
   }
 
   if file[..size].find('\n') is some(end) {
-    prove file.find('\n') == end
-    prove file[..size][end + 1..] == file[end + 1..][..size - end - 1]
     a_cut_changes_no_whole_line(file[end + 1..], size - end - 1)
   }
 }

@@ -32,8 +32,6 @@ pub fn fill_line(edit input: io.Reader) -> Size {
 
   var searched: Size = 0
   while input.fill(searched + 1) > searched {
-    invariant input.name == old input.name and input.end == old input.end
-    invariant input.position() == (old input).position()
     invariant searched <= input.buffered().size
       and every at in 0..searched { input.buffered()[at] != '\n' }
 

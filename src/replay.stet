@@ -80,8 +80,6 @@ pub fn Replay.add_line(edit self, line: [u8]) {
     @applied += 1
   }
 
-  prove mutations_in(@lines + [line])
-    == mutations_in(@lines) + if entry_in(line) is some(added) { [added] } else { [] }
   @lines_read += 1
   @lines = proof_only(@lines + [line])
 }

@@ -52,7 +52,6 @@ proof fn complete_parts_make_a_rebuild(
   }
 
   spec levels = max(checkpoint.depth() - depth, 0)
-  prove parts[0].is_true(lines, Share { worker: 0, depth }, checkpoint)
   none_is_bad(lines[..checkpoint.entries], depth)
   roots_are_gathered(parts, log, depth, levels)
   shares.sharing_changes_no_root(log, depth, levels, depth)
@@ -69,8 +68,6 @@ proof fn earliest_obstacle_is_first(
   require are_true(parts, lines, depth, checkpoint), is_earliest(obstacle, parts)
 
   claim truth.is_first_obstacle(obstacle, checkpoint, lines)
-
-  prove obstacle.line_number <= checkpoint.entries and obstacle.is_in(lines)
 
   none_is_bad(lines[..obstacle.line_number - 1], depth)
 }
