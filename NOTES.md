@@ -17,6 +17,7 @@
 4. The checkpoint that's reported is the earliest one that disagrees, whichever worker is fastest.
 5. I'm never told that the roots are honest unless every one of them was rebuilt and matched.
 6. A download that's cut short or can't be parsed is never reported as the operator's lie.
+7. The subtrees that are named as differing are exactly the published ones that are wrong.
 
 ## Other rules
 - A checkpoint with a wrong subtree root disagrees even if its map root is right.
@@ -24,6 +25,7 @@
   after the last checkpoint, isn't reported.
 - The roots file is refused as a whole if it's empty, has a bad line, or has a checkpoint with fewer
   entries than the one before. Two checkpoints may have the same number of entries.
+- A roots file that was cut exactly at the end of a line looks whole, and is judged as it stands.
 - Checkpoints and entries are numbered from 1, by their lines. Neither file may have blank lines or
   comments.
 - Deleting a key that has no value changes nothing. An empty value isn't a deletion.

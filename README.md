@@ -51,20 +51,43 @@ subtree a false root went wrong.
 test/publish.py plays an operator, and writes both files at any size.
 
 ## What's proved, and what's tested
-Proved, for calls that return:
-- Every key is in exactly one worker's share. A line that parses is applied by that worker alone.
-- A worker's roots are those of a rebuild of what it has applied, in which each key's last mutation
-  decides its value (src/rebuild.stet). So a remembered hash is never stale.
-- Joining all the shares' roots gives the root and the subtree roots of a single-threaded rebuild,
-  for any number of workers.
-- In whatever order the workers' roots arrive, the combiner's verdict is about the earliest
-  checkpoint that they don't confirm. It finds that all agree only if each one matched, and that one
-  disagrees only if every worker handed in its roots and they didn't match.
+**Proved,** from the bytes of the two files to the exit code, for any number of workers and however
+their threads interleave. src/forms.stet has the forms above as definitions, and src/truth.stet says
+what an audit has to find.
+- The roots file is accepted just when it has the form above, and the audit is against all its lines.
+- A line of the log is applied just when it has one of the two forms, and then only by the one worker
+  whose share has its key. Any other line stops at least one worker.
+- A checkpoint counts as verified only if the log's first ENTRIES lines are whole and well formed,
+  and a single-threaded rebuild of just those gives its root and all its subtree roots. In a rebuild,
+  each key's last mutation decides its value (src/rebuild.stet).
+- The verdict is about the first checkpoint that isn't verified, or else that there's none.
+- It's "disagrees" only if those lines are whole and well formed, and their rebuild doesn't match.
+  The verdict then has the rebuilt root, and exactly the published subtrees that are wrong, each with
+  both its roots. If none were published, it has exactly the shares that have changed.
+- It's "can't be checked" only if a read failed, or for the first of those lines that's bad, unfinished
+  or missing.
+- Cutting either file short, at any byte, can't make an honest checkpoint disagree.
+- The exit code is 1 only for "disagrees". It's 0 only if every checkpoint was verified, or if the
+  command line asked for no audit, as `--help` does. The report begins with "every checkpoint
+  agrees" just when they all do.
 
-Only tested:
-- Parsing the files, the hashes themselves, and which subtrees the report names. Those are compared
-  with a slow rebuild in the tests, and with test/publish.py on two million entries.
-- That each worker stops at the right line for each checkpoint, that its roots reach the combiner,
-  and that the report and the exit code match the verdict. Simulations reorder the workers and fail
-  their reads, and one checks at every step that no later checkpoint has been reported first.
-- That a file which is cut short or can't be parsed is never blamed on the operator.
+**Where the proofs stop:**
+- They assume that the log isn't changed while it's read, and that the mailbox delivers nothing that
+  wasn't sent. They rely on the claims of Stet's library, such as that its SHA-256 is SHA-256.
+- The rebuild joins two roots with the program's own function, which is proved to follow the table
+  above, taking a root of 32 zero bytes to mean no values.
+- They're about runs that end with a verdict. That a run does, and doesn't hang or panic, is only
+  tested.
+
+**Checked at run time:** each worker's roots reach the combiner once, in the order of the
+checkpoints. If they ever came twice or out of order, it would panic (exit code 101) with no verdict.
+
+**Only tested:**
+- The rest of the report's words, including how it spells a subtree's bits. Whole reports are compared
+  with a slow model's, for drawn logs, lies and damage, and the built program is run against
+  test/publish.py on two million entries.
+- The command line, the lines logged on standard error, and that workers stop at a verdict.
+  Simulations reorder the workers and fail their reads, and one checks at every step that no later
+  checkpoint has been logged first.
+- That the definitions say what this page does. Both parsers are compared with a separate model, on
+  drawn files with a slip in them.
