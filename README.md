@@ -54,22 +54,23 @@ test/publish.py plays an operator, and writes both files at any size.
 **Proved,** from the bytes of the two files to the exit code, for any number of workers and however
 their threads interleave. src/forms.stet has the forms above as definitions, and src/truth.stet says
 what an audit has to find.
-- The roots file is accepted just when it has the form above, and the audit is against all its lines.
-- A line of the log is applied just when it has one of the two forms, and then only by the one worker
-  whose share has its key. Any other line stops at least one worker.
+- The roots file is accepted just when it has the form above, and the audit is against all its
+  lines.
+- A line of the log is applied just when it has one of the two forms, and then only by the one
+  worker whose share has its key. Any other line stops at least one worker.
 - A checkpoint counts as verified only if the log's first ENTRIES lines are whole and well formed,
-  and a single-threaded rebuild of just those gives its root and all its subtree roots. In a rebuild,
-  each key's last mutation decides its value (src/rebuild.stet).
+  and a single-threaded rebuild of just those gives its root and all its subtree roots. In a
+  rebuild, each key's last mutation decides its value (src/rebuild.stet).
 - The verdict is about the first checkpoint that isn't verified, or else that there's none.
 - It's "disagrees" only if those lines are whole and well formed, and their rebuild doesn't match.
-  The verdict then has the rebuilt root, and exactly the published subtrees that are wrong, each with
-  both its roots. If none were published, it has exactly the shares that have changed.
-- It's "can't be checked" only if a read failed, or for the first of those lines that's bad, unfinished
-  or missing.
+  The verdict then has the rebuilt root, and exactly the published subtrees that are wrong, each
+  with both its roots. If none were published, it has exactly the shares that have changed.
+- It's "can't be checked" only if a read failed, or for the first of those lines that's bad,
+  unfinished or missing.
 - Cutting either file short, at any byte, can't make an honest checkpoint disagree.
-- The exit code is 1 only for "disagrees". It's 0 only if every checkpoint was verified, or if the
-  command line asked for no audit, as `--help` does. The report begins with "every checkpoint
-  agrees" just when they all do.
+- A verdict's report is printed and its exit code returned, unless printing fails. Once the command
+  line is accepted, nothing else exits with 0 or 1. The report begins with "every checkpoint agrees"
+  just when they all do.
 
 **Where the proofs stop:**
 - They assume that the log isn't changed while it's read, and that the mailbox delivers nothing that
@@ -80,12 +81,13 @@ what an audit has to find.
   tested.
 
 **Checked at run time:** each worker's roots reach the combiner once, in the order of the
-checkpoints. If they ever came twice or out of order, it would panic (exit code 101) with no verdict.
+checkpoints. If they ever came twice or out of order, it would panic (exit code 101) with no
+verdict.
 
 **Only tested:**
-- The rest of the report's words, including how it spells a subtree's bits. Whole reports are compared
-  with a slow model's, for drawn logs, lies and damage, and the built program is run against
-  test/publish.py on two million entries.
+- The rest of the report's words, including how it spells a subtree's bits. Whole reports are
+  compared with a slow model's, for drawn logs, lies and damage, and the built program is run
+  against test/publish.py on two million entries.
 - The command line, the lines logged on standard error, and that workers stop at a verdict.
   Simulations reorder the workers and fail their reads, and one checks at every step that no later
   checkpoint has been logged first.

@@ -61,6 +61,9 @@ fn run(options: Options) -> u8 {
 
 // No failure may leave main, since that would exit with 1, which accuses the operator.
 fn main() -> u8 {
+  claim every audit.run returned outcome { result == report.exit_code(outcome) or result == 3 }
+  claim result != 3 or io.write_stdout failed _
+
   claim if result == 1 {
     any audit.run returned outcome { outcome.verdict is :disagrees(_) }
   }
