@@ -1,5 +1,6 @@
 // These tests run the real main on a simulated machine.
 import codec { hex }
+import sim
 import server/scenarios { CommandResult, run_command, start_command, write_file }
 import ./model { Entry }
 
@@ -135,6 +136,41 @@ test "a report that nobody gets isn't a pass" with scenarios {
     process = start_command("log roots")
     process.close_output()
     expect process.wait_for_exit(1m) == 3
+  })
+}
+
+// Returns what each of several audits of the log `before` gave. Another program writes `after` over
+// it, just ahead of the first file operation of the first audit, the second of the next, and so on.
+fn audits_during_rewrite(before: Str, after: Str, workers: Int) -> List<CommandResult> {
+  var results = List<CommandResult>()
+  loop {
+    write_file("log", before)
+    (result, rewrite) = sim.pause_at_file_operation(
+      results.size + 1,
+      1m,
+      () => run_command("log roots -w {workers} --log-level warn"),
+      _ => write_file("log", after),
+    )
+    if rewrite is none { return results }
+    results.push(result)
+  }
+}
+
+// Lines that change no root, and are too many for a worker to get in one read.
+fn filler() -> Text {
+  Entry { name: :half, value: none }.line().repeat(filler_lines)
+}
+
+const filler_lines = 100
+
+test "two false logs don't pass as one honest log" with scenarios {
+  (first, last) = (entries[0].line(), entries[1].line())
+  ends_false = first + filler() + last.replace("two", "ten")
+  starts_false = first.replace("red", "tan") + filler() + last
+  with_files(ends_false, "{filler_lines + 2} {hex(model.root(entries[..2]))}\n", () => {
+    for result in audits_during_rewrite(ends_false, starts_false, 2) {
+      expect result.exit_code != 0
+    }
   })
 }
 
