@@ -157,10 +157,9 @@ fn audits_during_rewrite(before: Str, after: Str, workers: Int) -> List<CommandR
 }
 
 // Lines that change no root, and are too many for a worker to get in one read.
-fn filler() -> Text {
-  Entry { name: :half, value: none }.line().repeat(filler_lines)
-}
+fn filler() -> Text { filler_entry.line().repeat(filler_lines) }
 
+const filler_entry = Entry { name: :half, value: none }
 const filler_lines = 100
 
 test "two false logs don't pass as one honest log" with scenarios {
@@ -283,4 +282,36 @@ test "the whole report is the model's, for any lies, damage and number of worker
   expect_report(file, roots, 1 << share_depth, exit_code, [
     "{finding}verified {agreed} of {epochs.size.with_noun("checkpoint")}, covering {covered.with_noun("entry", "entries")}",
   ])
+}
+
+// A log with some entries on each side of the filler.
+data Version { early: FewEntries, late: FewEntries }
+
+fn Version.text(self) -> Text { log_text(@early) + filler() + log_text(@late) }
+
+fn Version.honest_roots(self) -> Text {
+  log = @early + List.filled(filler_lines, filler_entry) + @late
+  [@early.size, log.size].map(count => "{count} {hex(model.root(log[..count]))}\n").join("")
+}
+
+test "whenever the log is written over, a verdict is about one whole version of it" (
+  before: Version,
+  after: Version,
+  roots_are_older: Bool,
+  share_depth: Depth,
+) with scenarios {
+  workers = 1 << share_depth
+  with_files("", (if roots_are_older { before } else { after }).honest_roots(), () => {
+    var allowed: List<(Int, Text)> = [(2, "")]
+    for version in [before, after] {
+      write_file("log", version.text())
+      undisturbed = run_command("log roots -w {workers}")
+      allowed.push((undisturbed.exit_code, undisturbed.stdout))
+    }
+
+    for result in audits_during_rewrite(before.text(), after.text(), workers) {
+      expect allowed.has((result.exit_code, result.stdout))
+      expect result.stderr.contains("checkpoint disagrees") == (result.exit_code == 1)
+    }
+  })
 }
