@@ -18,6 +18,7 @@
 5. I'm never told that the roots are honest unless every one of them was rebuilt and matched.
 6. A download that's cut short or can't be parsed is never reported as the operator's lie.
 7. The subtrees that are named as differing are exactly the published ones that are wrong.
+8. A verdict is about one whole version of the log, and never about pieces of two.
 
 ## Other rules
 - A checkpoint with a wrong subtree root disagrees even if its map root is right.
@@ -30,7 +31,8 @@
   comments.
 - Deleting a key that has no value changes nothing. An empty value isn't a deletion.
 - The log has to be a regular file and not a pipe, since each worker reads it at its own pace.
-- A worker reads only as far as the log went when it started, so finish the download first.
+- A log that's written to during the audit gets no verdict, even if it only grew, so finish the
+  download first. Renaming another file over it does no harm.
 - Workers stop once there's a verdict, so a "worker finished" line may have `read` below `of`.
 - Memory grows with the number of different keys in the log, including deleted ones.
 - The program doesn't check signatures, so damage that leaves a line well formed looks like a lie.

@@ -80,9 +80,11 @@ what an audit has to find.
 - They're about runs that end with a verdict. That a run does, and doesn't hang or panic, is only
   tested.
 
-**Checked at run time:** each worker's roots reach the combiner once, in the order of the
-checkpoints. If they ever came twice or out of order, it would panic (exit code 101) with no
-verdict.
+**Checked at run time:**
+- The log has the same size and modification time after the audit as before it. If not, there's no
+  verdict, and the exit code is 2. A change that keeps both isn't noticed.
+- Each worker's roots reach the combiner once, in the order of the checkpoints. If they ever came
+  twice or out of order, it would panic (exit code 101) with no verdict.
 
 **Only tested:**
 - The rest of the report's words, including how it spells a subtree's bits. Whole reports are

@@ -42,8 +42,9 @@ pub fn run(log: io.File, checkpoints: [Checkpoint], workers: Workers) -> Outcome
     }
   }
 
+  at_start = log.stat()
   all_shares = shares.divide(workers)
-  with Handoffs = mailbox.new() {
+  found = with Handoffs = mailbox.new() {
     // Once the combiner has a verdict, the race cancels any workers that are still going.
     (_, outcome) = tasks.race(
       () => cores.each(workers + 1, core => {
@@ -56,8 +57,8 @@ pub fn run(log: io.File, checkpoints: [Checkpoint], workers: Workers) -> Outcome
 
     // The combiner is right if it receives only the truth, and that's all that the workers send.
     prove every file: List<u8> {
-      if outcome is some(found) and has_received_only_truth(lines_of(file), checkpoints, depth) {
-        truth.is_right(found.agreed, found.verdict, lines_of(file), checkpoints, depth)
+      if outcome is some(ended) and has_received_only_truth(lines_of(file), checkpoints, depth) {
+        truth.is_right(ended.agreed, ended.verdict, lines_of(file), checkpoints, depth)
       }
     }
 
@@ -73,6 +74,12 @@ pub fn run(log: io.File, checkpoints: [Checkpoint], workers: Workers) -> Outcome
 
     outcome else fail Stopped {}
   }
+
+  // Otherwise the workers may have read pieces of two different logs. A longer file counts too,
+  // since nothing shows whether it was added to or written again.
+  if log.stat() != at_start { fail log.error(:changed) }
+  log_verdict(found, checkpoints)
+  found
 }
 
 // Returns none if it's canceled before there's a verdict.
@@ -97,13 +104,11 @@ fn combine(checkpoints: [Checkpoint], workers: Workers) -> Outcome? {
     combiner.accept(handoff.worker, handoff.index, handoff.part)
     Handoffs.reply(ticket, Receipt {})
 
-    numbers: [(LogLine, Int); 2] = [
-      ("checkpoint", index + 1),
-      ("entries", checkpoints[index].entries),
-    ]
-    if combiner.agreed > index { logging.log(:debug, "checkpoint agrees", numbers: numbers) }
+    if combiner.agreed > index {
+      logging.log(:debug, "checkpoint agrees", numbers: numbers_of(checkpoints, index))
+    }
+
     verdict = combiner.verdict else continue
-    log_verdict(verdict, checkpoints[index], numbers)
     prove every file: List<u8> {
       if combiner.was_told_truth(lines_of(file), depth) {
         truth.is_right(combiner.agreed, verdict, lines_of(file), checkpoints, depth)
@@ -116,15 +121,21 @@ fn combine(checkpoints: [Checkpoint], workers: Workers) -> Outcome? {
   }
 }
 
-fn log_verdict(verdict: Verdict, checkpoint: Checkpoint, numbers: [(LogLine, Int)]) {
-  match verdict {
+fn numbers_of(checkpoints: [Checkpoint], index: Int) -> [(LogLine, Int); 2] {
+  [("checkpoint", index + 1), ("entries", checkpoints[index].entries)]
+}
+
+fn log_verdict(outcome: Outcome, checkpoints: [Checkpoint]) {
+  index = if outcome.verdict is :all_agree { checkpoints.size - 1 } else { outcome.agreed }
+  numbers = numbers_of(checkpoints, index)
+  match outcome.verdict {
     :all_agree => logging.log(:info, "every checkpoint agrees", numbers: numbers)
     :unverified(_) => logging.log(:error, "checkpoint can't be checked", numbers: numbers)
     :disagrees(found) => logging.log(
       :warn,
       "checkpoint disagrees",
       fields: [
-        ("published", "{codec.hex(checkpoint.root)}"),
+        ("published", "{codec.hex(checkpoints[index].root)}"),
         ("rebuilt", "{codec.hex(found.rebuilt_root)}"),
       ],
       numbers: numbers,

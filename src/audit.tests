@@ -50,7 +50,12 @@ test "when reads fail, the verdict is the right one or says that the log is unre
   false_from = each(2, 5)
   published = publish(five_epochs(false_from))
   log = io.open("log")
-  outcome = simulate(() => run(log, published, 4))
+  outcome = simulate(() => run(log, published, 4)) catch e {
+    // Without the file's size and time, there's no telling whether it has changed.
+    expect e is io.Error(_) and Disk.stat_file.calls.any(call => call.result is :failed(_))
+    return
+  }
+
   match outcome.verdict {
     :all_agree => expect outcome.agreed == 5 and false_from == 5
     :disagrees(_) => expect outcome.agreed == false_from
