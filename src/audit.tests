@@ -1,3 +1,4 @@
+import sim
 import system { FakeDisk, FakeLog }
 import ./model { Entry }
 
@@ -113,4 +114,19 @@ test "a verdict stops the workers that are still replaying" {
   finished = Log.lines.filter(line => line.contains("worker finished"))
   expect finished.size == 2
     and not finished.any(line => line.contains(" read={4 * lines_per_batch} "))
+}
+
+// How many bytes an audit of the saved log asks the heap for.
+fn memory_for(published: [Checkpoint], workers: Workers) -> Int {
+  log = io.open("log")
+  sim.bytes_allocated(() => { _ = run(log, published, workers) })
+}
+
+test "the blank end of an unfinished download isn't held by every worker" {
+  run_as_written()  // Damage to so large a log takes long, and shows nothing new.
+
+  published = publish(five_epochs(5))
+  blank = List.filled(2_000_000, u8(0))
+  io.save("log", io.read("log")[..100] + blank)
+  expect memory_for(published, 16) < 4 * blank.size
 }
