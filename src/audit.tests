@@ -130,3 +130,22 @@ test "the blank end of an unfinished download isn't held by every worker" {
   io.save("log", io.read("log")[..100] + blank)
   expect memory_for(published, 16) < 4 * blank.size
 }
+
+// What a long line begins with: some or all of an entry, or none of one.
+data LongLine { entry: Entry, kept_bytes: u8, padding: u8, has_ending: Bool }
+
+test "whatever a long line has in it, no more than one worker holds it" (
+  long: LongLine,
+  before: Epoch,
+  depth: ShareDepth,
+) {
+  published = publish([before, Epoch { entries: [long.entry], depth: 0, is_false: false }])
+  start = before.entries.map(entry => entry.line()).join("")
+    + long.entry.line().trim_suffix("\n").first_bytes(long.kept_bytes)
+  padding = List.filled(2_000_000, if long.padding == '\n' { 0 } else { long.padding })
+  io.save("log", concat([start, padding, if long.has_ending { "\n" } else { "" }]))
+
+  // A buffer may grow to twice what's in it, and each worker has a small one of its own.
+  workers = 1 << depth
+  expect memory_for(published, workers) < 2 * padding.size + workers * 400_000
+}
