@@ -34,5 +34,6 @@
 - A log that's written to during the audit gets no verdict, even if it only grew, so finish the
   download first. Renaming another file over it does no harm.
 - Workers stop once there's a verdict, so a "worker finished" line may have `read` below `of`.
-- Memory grows with the number of different keys in the log, including deleted ones.
+- Memory grows with the number of different keys in the log, including deleted ones. A value may
+  have any length, and only its key's worker holds it.
 - The program doesn't check signatures, so damage that leaves a line well formed looks like a lie.

@@ -218,14 +218,11 @@ fn Worker.replay_up_to(edit self, entries: Size) {
       }
     }
 
-    size = lines.fill_line(edit @input) catch e {
+    @replay.read_line(edit @input) catch io.Error(e) {
       if tasks.is_canceled() { fail Stopped {} }
       fail @replay.obstacle(:unreadable(e))
     }
 
-    if size == 0 { fail @replay.obstacle(:log_ends) }
-    @replay.add_line(@input.buffered()[..size])
-    @input.skip(size)
     if @replay.lines_read % lines_per_batch == 0 {
       if not tasks.yield_now() { fail Stopped {} }
       @progress.log_if_due(@replay)

@@ -77,6 +77,44 @@ pub spec fn entry_in(line: [u8]) -> Mutation? {
   if text_of(line) is some(text) { mutation_in(text) } else { none }
 }
 
+// The byte that the first two digits of a line's key spell, whatever follows them.
+pub spec fn leading_byte_in(line: [u8]) -> u8? {
+  at = if line.starts_with("set ") {
+    4
+  } else if line.starts_with("delete ") {
+    7
+  } else {
+    return none
+  }
+
+  if line.size < at + 2 or digit_of(line[at]) >= 16 or digit_of(line[at + 1]) >= 16 { return none }
+  u8(16 * digit_of(line[at]) + digit_of(line[at + 1]))
+}
+
+pub proof fn an_entry_shows_its_leading_byte(line: [u8]) {
+  claim if entry_in(line) is some(mutation) { leading_byte_in(line) == mutation.key[0] }
+
+  unfold entry_in(line)
+}
+
+// A file's first nine bytes, or more, show the same leading byte as its first line.
+pub proof fn a_head_shows_the_leading_byte(file: [u8], head: [u8]) {
+  require file.size > 0, head.is_prefix_of(file), head.size >= min(9, file.size)
+
+  claim leading_byte_in(head) == leading_byte_in(lines_of(file)[0])
+}
+
+// Whether `line` is what a reader that had buffered `head` may go on to find.
+pub spec fn begins_as(line: [u8], head: [u8]) -> Bool {
+  head.is_prefix_of(line) or (line.is_prefix_of(head) and line.ends_with("\n"))
+}
+
+pub proof fn a_leading_byte_stays(line: [u8], head: [u8]) {
+  require begins_as(line, head)
+
+  claim if leading_byte_in(head) is some(byte) { leading_byte_in(line) == byte }
+}
+
 pub spec fn are_entries(lines: [[u8]]) -> Bool {
   every line in lines { entry_in(line) is not none }
 }

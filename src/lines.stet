@@ -14,7 +14,11 @@ pub fn without_ending(line: [u8]) -> [u8] {
 pub fn fill_line(edit input: io.Reader) -> Size {
   claim input.name == old input.name, input.end == old input.end
   claim input.position() == (old input).position()
-  claim if succeeds { result <= input.buffered().size }
+  claim if succeeds {
+    result <= input.buffered().size
+      and forms.begins_as(input.buffered()[..result], (old input).buffered())
+  }
+
   claim every file: List<u8> {
     if succeeds
         and input.end == system.no_limit
@@ -32,6 +36,7 @@ pub fn fill_line(edit input: io.Reader) -> Size {
 
   var searched: Size = 0
   while input.fill(searched + 1) > searched {
+    invariant (old input).buffered().is_prefix_of(input.buffered())
     invariant searched <= input.buffered().size
       and every at in 0..searched { input.buffered()[at] != '\n' }
 
@@ -40,6 +45,51 @@ pub fn fill_line(edit input: io.Reader) -> Size {
   }
 
   searched
+}
+
+// A line that was read and not kept.
+pub data Skipped { has_ending: Bool, line: ProofOnly<List<u8>> }
+
+// Gets past the input's next line, a chunk at a time, however long it is.
+pub fn skip_line(edit input: io.Reader) -> Skipped {
+  claim input.name == old input.name, input.end == old input.end
+  claim if succeeds { result.has_ending == result.line.ends_with("\n") }
+  claim if succeeds { forms.begins_as(result.line, (old input).buffered()) }
+  spec start = (old input).position()
+  claim every file: List<u8> {
+    if succeeds
+        and input.end == system.no_limit
+        and io.holds(input.name, file)
+        and start < file.size {
+      input.position() <= file.size
+        and forms.lines_of(file[start..])
+          == [result.line] + forms.lines_of(file[input.position()..])
+    }
+  }
+
+  var line: ProofOnly<List<u8>> = proof_only([])
+  while input.fill(1) > 0 {
+    invariant input.name == old input.name and input.end == old input.end
+    invariant (old input).buffered().is_prefix_of(line)
+      or (line.size == 0 and (old input).buffered().is_prefix_of(input.buffered()))
+    invariant input.position() == start + line.size and every byte in line { byte != '\n' }
+    invariant every file: List<u8> {
+      if input.end == system.no_limit and io.holds(input.name, file) and start < file.size {
+        input.position() <= file.size and line == file[start..input.position()]
+      }
+    }
+
+    if input.buffered().find('\n') is some(at) {
+      line = proof_only(line + input.buffered()[..=at])
+      input.skip(at + 1)
+      return Skipped { has_ending: true, line }
+    }
+
+    line = proof_only(line + input.buffered())
+    input.skip(input.buffered().size)
+  }
+
+  Skipped { has_ending: false, line }
 }
 
 // Whether the input has read these lines of the file, and will go on to read all the others.

@@ -15,3 +15,11 @@ test "a line is read whole, wherever the chunks end" {
 
   expect fill_line(edit input) == 0
 }
+
+test "a line is skipped to its end, wherever the chunks end" {
+  long = "x".repeat(each(0, 4094, 4095, 4096, 200_000))
+  io.save("log", "{long}\r\ncut {long}")
+  var input = io.reader("log")
+  expect skip_line(edit input).has_ending and input.position() == long.size + 2
+  expect not skip_line(edit input).has_ending and input.fill(1) == 0
+}

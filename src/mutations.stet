@@ -3,30 +3,27 @@ import ./forms
 import ./hashes
 import ./tree { Mutation }
 
-// A line that's been cut into its fields. Its key isn't decoded yet, nor its value hashed, since
-// every worker reads every line and only one of them needs that.
-pub type Entry { key_digits: [u8], value: [u8]? }
+// A line's first few bytes are enough to tell whose share it's in.
+pub const head_size = "delete 00".size
 
-pub fn split(line: [u8]) -> Entry? {
-  if line.strip_prefix("delete ") is some(key_digits) { return Entry { key_digits, value: none } }
-  (key_digits, value) = (try line.strip_prefix("set ")).cut(' ')
-  Entry { key_digits, value: try value }
-}
+// Returns the first byte of the key, given at least the head of a line.
+pub fn leading_byte(head: [u8]) -> u8? {
+  claim result == forms.leading_byte_in(head)
 
-// Returns the key's first byte, which is enough to tell whose share it's in.
-pub fn Entry.leading_byte(self) -> u8? {
-  [high, low, ..] = @key_digits else return none
+  [high, low, ..] =
+    try (head.strip_prefix("set ") else head.strip_prefix("delete ")) else return none
   u8((try high.to_digit(16)) * 16 + (try low.to_digit(16)))
 }
 
-pub fn Entry.mutation(self) -> Mutation? {
-  claim if result is some(mutation) { @leading_byte() == mutation.key[0] }
-
-  key = try hashes.from_hex(@key_digits)
-  Mutation { key, leaf: if @value is some(value) { hashes.leaf(key, value) } else { hashes.empty } }
-}
-
 // A line is accepted if it has one of the two forms and never otherwise, and means what they say.
-pub proof fn reads_just_the_forms(line: [u8]) {
-  claim split(line)?.mutation() == forms.mutation_in(line)
+pub fn parse(text: [u8]) -> Mutation? {
+  claim result == forms.mutation_in(text)
+
+  if text.strip_prefix("delete ") is some(key_digits) {
+    return Mutation { key: try hashes.from_hex(key_digits), leaf: hashes.empty }
+  }
+
+  (key_digits, value) = (try text.strip_prefix("set ")).cut(' ')
+  key = try hashes.from_hex(key_digits)
+  Mutation { key, leaf: hashes.leaf(key, try value) }
 }

@@ -2,13 +2,11 @@ import codec
 import ./keys { Key }
 import ./model { Slip, Value }
 
-fn parse(line: [u8]) -> Mutation? { (try split(line)).mutation() }
-
 test "a mutation reads back as it was written" (key: Key, value: List<u8>, in_capitals: Bool) {
   digits = if in_capitals { codec.hex(key).upper_ascii() } else { codec.hex(key) }
   expect parse(concat(["set {digits} ", value])) == Mutation { key, leaf: hashes.leaf(key, value) }
   expect parse("delete {digits}") == Mutation { key, leaf: hashes.empty }
-  expect split("delete {digits}")?.leading_byte() == key[0]
+  expect leading_byte("delete {digits}"[..head_size]) == key[0]
 }
 
 test "any other line is refused" {

@@ -2,10 +2,10 @@
 // and applies only its share, so they need nothing from each other.
 import io
 import ./checkpoints { Checkpoint }
-import ./forms { entry_in, mutations_in }
+import ./forms { entry_in, leading_byte_in, lines_of, mutations_in }
 import ./hashes { Hash }
 import ./keys
-import ./lines { without_ending }
+import ./lines { Skipped, has_read, without_ending }
 import ./mutations
 import ./rebuild
 import ./shares { Share, owned }
@@ -43,45 +43,88 @@ pub fn Replay.new(share: Share) -> Replay {
   Replay { share, tree: Tree.new() }
 }
 
-// Takes the log's next line, with its ending. A line without one may have lost part of its value,
-// which would make an honest root look false.
-pub fn Replay.add_line(edit self, line: [u8]) {
-  // A well-formed line is applied by its key's owner, and by nobody else.
-  claim if entry_in(line) is some(mutation) {
-    succeeds
-      and @tree.log == old @tree.log + if @share.owns(mutation.key) { [mutation] } else { [] }
+// Reads the log's next line. Only the worker whose share has its key holds the whole of it.
+pub fn Replay.read_line(edit self, edit input: io.Reader) {
+  claim @share == old @share, input.name == old input.name
+  claim @lines_read == old @lines_read + Int(succeeds)
+  claim if fails { @lines == old @lines }
+  claim if fails io.Error(_) { io.Reader.fill failed _ }
+  claim if fails Obstacle(obstacle) {
+    obstacle.line_number == @lines_read + 1 and obstacle.cause is not :unreadable(_)
   }
 
-  // Nobody applies a bad line, and it stops at least one worker.
-  claim if entry_in(line) is none { @tree.log == old @tree.log }
-  claim if entry_in(line) is none and @share.worker == checker_of(line, @share.depth) { fails }
+  claim every file: List<u8> {
+    if io.holds(input.name, file) and has_read(old input, file, old @lines) {
+      (if succeeds { has_read(input, file, @lines) })
+        and if fails Obstacle(obstacle) { obstacle.is_in(lines_of(file)) }
+    }
+  }
 
-  claim if succeeds { line.ends_with("\n") and @lines_read == old @lines_read + 1 }
+  if input.fill(mutations.head_size) == 0 { fail @obstacle(:log_ends) }
+  leading_byte = mutations.leading_byte(input.buffered())
+  prove every file: List<u8> {
+    if io.holds(input.name, file) and has_read(old input, file, @lines) {
+      input.position() < file.size
+        and leading_byte == leading_byte_in(lines_of(file[input.position()..])[0])
+    }
+  } by {
+    forms.a_head_shows_the_leading_byte(file[input.position()..], input.buffered())
+  }
+
+  spec head = input.buffered()
+  if leading_byte is some(byte) and @share.has(byte) {
+    size = lines.fill_line(edit input)
+    proof forms.a_leading_byte_stays(input.buffered()[..size], head)
+    @apply(input.buffered()[..size])
+    input.skip(size)
+  } else {
+    skipped = lines.skip_line(edit input)
+    proof forms.a_leading_byte_stays(skipped.line, head)
+    @pass_over(skipped, leading_byte)
+  }
+}
+
+// A line without an ending may have lost part of its value, which would make an honest root look
+// false.
+fn Replay.apply(edit self, line: [u8]) {
+  proved require leading_byte_in(line) is some(byte) and @share.has(byte)
+
+  claim succeeds == (entry_in(line) is not none)
   claim @lines == if succeeds { old @lines + [line] } else { old @lines }
-  claim if fails obstacle {
-    @lines_read == old @lines_read
-      and obstacle.line_number == @lines_read + 1
-      and if line.ends_with("\n") {
-        obstacle.cause is :not_a_mutation
-      } else {
-        obstacle.cause is :unfinished_line
-      }
-  }
-
   claim @share == old @share
+  claim if fails obstacle { obstacle.refuses(line, @lines_read + 1) }
 
+  proof forms.an_entry_shows_its_leading_byte(line)
   if not line.ends_with("\n") { fail @obstacle(:unfinished_line) }
-  proof mutations.reads_just_the_forms(without_ending(line))
-  entry = mutations.split(without_ending(line)) else fail @obstacle(:not_a_mutation)
-  leading_byte = entry.leading_byte() else fail @obstacle(:not_a_mutation)
-  if @share.has(leading_byte) {
-    mutation = entry.mutation() else fail @obstacle(:not_a_mutation)
-    @tree.apply(mutation)
-    @applied += 1
-  }
-
+  @tree.apply(mutations.parse(without_ending(line)) else fail @obstacle(:not_a_mutation))
+  @applied += 1
   @lines_read += 1
   @lines = proof_only(@lines + [line])
+}
+
+fn Replay.pass_over(edit self, skipped: Skipped, leading_byte: u8?) {
+  proved require skipped.has_ending == skipped.line.ends_with("\n")
+  proved require if leading_byte is some(byte) {
+    leading_byte_in(skipped.line) == byte and not @share.has(byte)
+  }
+
+  claim @lines == if succeeds { old @lines + [skipped.line] } else { old @lines }
+  claim @share == old @share
+  claim if fails obstacle and leading_byte == leading_byte_in(skipped.line) {
+    obstacle.refuses(skipped.line, @lines_read + 1)
+  }
+
+  proof forms.an_entry_shows_its_leading_byte(skipped.line)
+  if not skipped.has_ending { fail @obstacle(:unfinished_line) }
+  if leading_byte is none { fail @obstacle(:not_a_mutation) }
+  @lines_read += 1
+  @lines = proof_only(@lines + [skipped.line])
+}
+
+spec fn Obstacle.refuses(self, line: [u8], line_number: Int) -> Bool {
+  @line_number == line_number
+    and entry_in(line) is none
+    and if line.ends_with("\n") { @cause is :not_a_mutation } else { @cause is :unfinished_line }
 }
 
 // Whether none of the lines is a bad one that it's up to this worker to notice.
@@ -92,15 +135,13 @@ pub spec fn gets_past(share: Share, lines: [[u8]]) -> Bool {
 }
 
 // The worker that looks at the whole of a line. That's the one whose share has the two digits where
-// a key would begin, and if those aren't digits, every worker refuses the line.
+// a key would begin, and if there are no such digits, every worker refuses the line.
 pub spec fn checker_of(line: [u8], depth: Int) -> Int {
   require 0 <= depth <= 7
 
   claim 0 <= result < 1 << depth
 
-  at = if line.starts_with("set ") { 4 } else { 7 }
-  if line.size < at + 2 { return 0 }
-  ((16 * digit_of(line[at]) + digit_of(line[at + 1])) % 256) >> (8 - depth)
+  Int(leading_byte_in(line) else 0) >> (8 - depth)
 }
 
 pub fn Replay.obstacle(self, take cause: Cause) -> Obstacle {

@@ -1,3 +1,4 @@
+import system { FakeDisk }
 import ./model { Entry, Slip }
 
 type ShareDepth = Int where 0 <= it <= 7
@@ -6,9 +7,16 @@ type PublishedDepth = Int where 0 <= it <= 8
 const key = "ab".repeat(32)
 const whole_map = Share { worker: 0, depth: 0 }
 
+with Fs, Disk, FileInfo, FileControl = FakeDisk.new()
+
+fn reader_of(log: [u8]) -> io.Reader {
+  Fs.files["log"] = log
+  io.reader("log")
+}
+
 fn replay_of(share: Share, lines: [Text]) -> Replay {
-  var replay = Replay.new(share)
-  for line in lines { replay.add_line(line) }
+  var replay = Replay.new(share), input = reader_of(lines.join(""))
+  for _ in lines { replay.read_line(edit input) }
   replay
 }
 
@@ -63,13 +71,14 @@ test "a line with a slip in it is applied once if it's well formed, and else sto
   depth: ShareDepth,
 ) {
   text = slip.applied_to(entry.line().trim_suffix("\n"))
+  file = concat([text, "\r\n"])
   var applied = 0, stopped = 0
   for share in shares.divide(1 << depth) {
-    var replay = Replay.new(share)
-    replay.add_line(concat([text, "\r\n"])) catch _ { stopped += 1 }
+    var replay = Replay.new(share), input = reader_of(file)
+    replay.read_line(edit input) catch _ { stopped += 1 }
     applied += replay.applied
   }
 
-  is_well_formed = model.read_entry(text) is not none
+  is_well_formed = model.read_entry(text.cut('\n').0) is not none
   expect applied == Int(is_well_formed) and (stopped == 0) == is_well_formed
 }
