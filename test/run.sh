@@ -45,3 +45,10 @@ expect_exit 1 log roots --workers 4
 diff single_threaded out
 expect_text out 'checkpoint 3 disagrees, after 2,000,000 entries'
 test "$(grep '^subtree' out)" = "subtree $prefix* differs"
+
+# A checkpoint after every entry, with the most workers. This takes a few seconds.
+nothing=$(printf '%064d' 0)
+seq 200000 | sed "s/.*/delete $nothing/" > log
+seq 200000 | sed "s/$/ $nothing/" > roots
+timeout 60 "$PROGRAM" log roots --workers 128 > out 2> err || { echo "exit code $?"; exit 1; }
+expect_text out 'verified 200,000 of 200,000 checkpoints'
