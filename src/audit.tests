@@ -149,3 +149,41 @@ test "whatever a long line has in it, no more than one worker holds it" (
   workers = 1 << depth
   expect memory_for(published, workers) < 2 * padding.size + workers * 400_000
 }
+
+// Some checkpoints, each of which has `gap` more entries than the one before.
+data Stretch { count: u8, gap: Gap }
+type Stretches = List<Stretch> where it.size <= 3
+
+table Gap    | entries: Size {
+  no_entries | 0
+  one_entry  | 1
+  a_few      | 40
+}
+
+test "however close the checkpoints are, a worker seldom waits for the combiner" (
+  stretches: Stretches,
+) {
+  var published: List<Checkpoint> = [Checkpoint { entries: 0, root: model.root([]) }]
+  var entries: Size = 0
+  for stretch in stretches {
+    for _ in 0..Int(stretch.count) {
+      entries += stretch.gap.entries
+      published.push(Checkpoint { entries, root: model.root([]) })
+    }
+  }
+
+  io.save("log", Entry { name: :lowest, value: none }.line().repeat(entries))
+  log = io.open("log")
+  var waits = 0
+  with Handoffs = mailbox.new() {
+    _ = tasks.race(
+      () => mailbox.serve(Handoffs, _ => {
+        waits += 1
+        Receipt {}
+      }),
+      () => work(log, published, Share { worker: 1, depth: 1 }),
+    )
+  }
+
+  expect 1 <= waits <= 1 + published.size / 100 + entries / 5_000
+}
