@@ -23,7 +23,8 @@ pub data Outcome { agreed: Size, verdict: Verdict }
 // The audit was canceled, or a worker's work is no longer wanted.
 pub data Stopped {}
 
-data Handoff { worker: Int, index: Int, part: Part }  // `index` is the checkpoint's.
+// A worker's parts for some checkpoints in a row, from the one at index `first`.
+data Handoff { worker: Int, first: Int, parts: List<Part> }
 data Receipt {}
 
 locked port Handoffs = mailbox.Mailbox<Handoff, Receipt>
@@ -31,7 +32,16 @@ locked port Handoffs = mailbox.Mailbox<Handoff, Receipt>
 // How many lines a worker reads between looks at the clock, and at whether it should stop.
 const lines_per_batch = 16_384
 
-pub fn run(log: io.File, checkpoints: [Checkpoint], workers: Workers) -> Outcome {
+// A handoff takes far longer than an entry does, so close checkpoints share one.
+const usual_max_parts = 1_024
+
+// `max_parts` is the most parts that a worker puts in one handoff.
+pub fn run(
+  log: io.File,
+  checkpoints: [Checkpoint],
+  workers: Workers,
+  max_parts: Size = usual_max_parts,
+) -> Outcome {
   proved require are_in_order(checkpoints)
 
   // The outcome is the truth about the file, however the workers' reads and handoffs interleave.
@@ -50,7 +60,7 @@ pub fn run(log: io.File, checkpoints: [Checkpoint], workers: Workers) -> Outcome
       () => cores.each(workers + 1, core => {
         // Core 0 is left to the combiner, so that no worker's hashing holds up the others'
         // receipts.
-        if core > 0 { work(log, checkpoints, all_shares[core - 1]) }
+        if core > 0 { work(log, checkpoints, all_shares[core - 1], max_parts) }
       }),
       () => combine(checkpoints, workers),
     )
@@ -100,14 +110,8 @@ fn combine(checkpoints: [Checkpoint], workers: Workers) -> Outcome? {
     }
 
     (ticket, handoff) = try mailbox.receive(Handoffs)
-    index = combiner.agreed
-    combiner.accept(handoff.worker, handoff.index, handoff.part)
     Handoffs.reply(ticket, Receipt {})
-
-    if combiner.agreed > index {
-      logging.log(:debug, "checkpoint agrees", numbers: numbers_of(checkpoints, index))
-    }
-
+    accept_all(edit combiner, handoff)
     verdict = combiner.verdict else continue
     prove every file: List<u8> {
       if combiner.was_told_truth(lines_of(file), depth) {
@@ -118,6 +122,38 @@ fn combine(checkpoints: [Checkpoint], workers: Workers) -> Outcome? {
     }
 
     return Outcome { agreed: combiner.agreed, verdict }
+  }
+}
+
+// Gives the combiner each of the parts in turn, until it has a verdict.
+fn accept_all(edit combiner: Combiner, handoff: Handoff) {
+  claim combiner.checkpoints == old combiner.checkpoints
+  claim every file: List<u8> {
+    every depth in 0..=7 {
+      if handoff.is_true(lines_of(file), combiner.checkpoints, depth)
+          and (old combiner).was_told_truth(lines_of(file), depth) {
+        combiner.was_told_truth(lines_of(file), depth)
+      }
+    }
+  }
+
+  for at, part in handoff.parts {
+    invariant combiner.checkpoints == old combiner.checkpoints
+    invariant every file: List<u8> {
+      every depth in 0..=7 {
+        if handoff.is_true(lines_of(file), combiner.checkpoints, depth)
+            and (old combiner).was_told_truth(lines_of(file), depth) {
+          combiner.was_told_truth(lines_of(file), depth)
+        }
+      }
+    }
+
+    if combiner.verdict is not none { return }
+    index = combiner.agreed
+    combiner.accept(handoff.worker, handoff.first + at, part)
+    if combiner.agreed > index {
+      logging.log(:debug, "checkpoint agrees", numbers: numbers_of(combiner.checkpoints, index))
+    }
   }
 }
 
@@ -145,7 +181,7 @@ fn log_verdict(outcome: Outcome, checkpoints: [Checkpoint]) {
 
 type Worker { replay: Replay, input: io.Reader, progress: Progress }
 
-fn work(log: io.File, checkpoints: [Checkpoint], share: Share) {
+fn work(log: io.File, checkpoints: [Checkpoint], share: Share, max_parts: Size) {
   proved require are_in_order(checkpoints)
 
   // A worker hands in nothing but the truth about the log.
@@ -157,9 +193,9 @@ fn work(log: io.File, checkpoints: [Checkpoint], share: Share) {
 
   // It only says that the log is unreadable if a read has failed.
   claim before mailbox.call<Handoff, Receipt>(_, handoff) {
-    if handoff.part is :blocked(obstacle) and obstacle.cause is :unreadable(_) {
-      io.Reader.fill failed _
-    }
+    (every part in handoff.parts {
+      not (part is :blocked(obstacle) and obstacle.cause is :unreadable(_))
+    }) or io.Reader.fill failed _
   }
 
   var worker = Worker {
@@ -168,30 +204,49 @@ fn work(log: io.File, checkpoints: [Checkpoint], share: Share) {
     progress: Progress.start(checkpoints[checkpoints.size - 1].entries),
   }
 
-  worker.hand_in_all(checkpoints) catch Stopped(_) {}
+  worker.hand_in_all(checkpoints, max_parts) catch Stopped(_) {}
   worker.progress.finish(worker.replay)
 }
 
-fn Worker.hand_in_all(edit self, checkpoints: [Checkpoint]) {
+fn Worker.hand_in_all(edit self, checkpoints: [Checkpoint], max_parts: Size) {
   proved require are_in_order(checkpoints), @replay.lines_read == 0
   proved require @input.position() == 0, @input.end == system.no_limit
 
+  var handoff = Handoff { worker: @replay.share.worker, first: 0, parts: [] }
   for index, checkpoint in checkpoints {
     invariant @replay.share == old @replay.share and @input.name == old @input.name
     invariant index == checkpoints.size or @replay.lines_read <= checkpoints[index].entries
+    invariant handoff.worker == @replay.share.worker
+    invariant 0 <= handoff.first == index - handoff.parts.size
+    invariant every part in handoff.parts { part is :roots(_) }
     invariant every file: List<u8> {
-      if io.holds(@input.name, file) { has_read(@input, file, @replay.lines) }
+      if io.holds(@input.name, file) {
+        has_read(@input, file, @replay.lines)
+          and handoff.is_true(lines_of(file), checkpoints, @replay.share.depth)
+      }
     }
 
     @progress.enter(:replaying)
     @replay_up_to(checkpoint.entries) catch Obstacle(obstacle) {
-      return @hand_in(index, :blocked(obstacle))
+      handoff.parts.push(:blocked(obstacle))
+      return @hand_in(handoff)
     }
 
     @progress.enter(:hashing)
-    @hand_in(index, :roots(@replay.roots_for(checkpoint)))
+    handoff.parts.push(:roots(@replay.roots_for(checkpoint)))
+    if handoff.is_due(checkpoints, max_parts) {
+      @hand_in(handoff)
+      handoff = Handoff { worker: @replay.share.worker, first: index + 1, parts: [] }
+    }
+
     @progress.log_if_due(@replay)
   }
+}
+
+// No part is held back for more than one batch of lines, since it may settle the verdict.
+fn Handoff.is_due(self, checkpoints: [Checkpoint], max_parts: Size) -> Bool {
+  next = checkpoints.get(@first + @parts.size) else return true
+  @parts.size >= max_parts or next.entries - checkpoints[@first].entries > lines_per_batch
 }
 
 fn Worker.replay_up_to(edit self, entries: Size) {
@@ -230,17 +285,15 @@ fn Worker.replay_up_to(edit self, entries: Size) {
   }
 }
 
-fn Worker.hand_in(edit self, index: Int, take part: Part) {
+fn Worker.hand_in(edit self, take handoff: Handoff) {
   @progress.enter(:waiting)
 
   // With no time limit, the call fails only when the combiner has ended.
-  _ = mailbox.call(Handoffs, Handoff { worker: @replay.share.worker, index, part }) catch _ {
-    fail Stopped {}
-  }
+  _ = mailbox.call(Handoffs, handoff) catch _ { fail Stopped {} }
 }
 
 // All that's assumed of the mailbox, which has no claims. It may still lose, repeat or reorder
-// handoffs, since the combiner refuses one that isn't the next that its worker owes.
+// handoffs, since the combiner refuses a part that isn't the next that its worker owes.
 spec fn has_received_only_what_was_sent() -> Bool {
   every handoff: Handoff { not was_received(handoff) or was_sent(handoff) }
 }

@@ -3,6 +3,7 @@ import system { FakeDisk, FakeLog }
 import ./model { Entry }
 
 type ShareDepth = Int where 0 <= it <= 3
+type MaxParts = Int where 1 <= it <= 5
 
 // Some entries, and the checkpoint that's published after them.
 data Epoch { entries: List<Entry>, depth: ShareDepth, is_false: Bool }
@@ -37,9 +38,13 @@ fn five_epochs(false_from: Int) -> List<Epoch> {
   })
 }
 
-test "any number of workers finds the first false root" (epochs: Epochs, depth: ShareDepth) {
+test "any number of workers finds the first false root" (
+  epochs: Epochs,
+  depth: ShareDepth,
+  max_parts: MaxParts,
+) {
   published = publish(epochs)
-  outcome = run(io.open("log"), published, 1 << depth)
+  outcome = run(io.open("log"), published, 1 << depth, max_parts)
   if epochs.find_where(epoch => epoch.is_false) is some(first) {
     expect outcome.agreed == first and outcome.verdict is :disagrees(_)
   } else {
@@ -51,7 +56,8 @@ test "when reads fail, the verdict is the right one or says that the log is unre
   false_from = each(2, 5)
   published = publish(five_epochs(false_from))
   log = io.open("log")
-  outcome = simulate(() => run(log, published, 4)) catch e {
+  max_parts = each(1, 3)
+  outcome = simulate(() => run(log, published, 4, max_parts)) catch e {
     // Without the file's size and time, there's no telling whether it has changed.
     expect e is io.Error(_) and Disk.stat_file.calls.any(call => call.result is :failed(_))
     return
@@ -95,9 +101,10 @@ test "at no step has a later checkpoint been reported first" {
     List.filled_by(false_from, index => "debug: checkpoint agrees checkpoint={index + 1} ")
   expected.push("warn: checkpoint disagrees")
 
+  max_parts = each(1, 3)
   outcome = always(
     () => has_announced_only(expected),
-    () => simulate(only: [], () => run(log, published, 4)),
+    () => simulate(only: [], () => run(log, published, 4, max_parts)),
   )
   expect outcome.agreed == false_from
   expect Log.lines.count(line => line.contains("disagrees")) == 1
@@ -181,7 +188,7 @@ test "however close the checkpoints are, a worker seldom waits for the combiner"
         waits += 1
         Receipt {}
       }),
-      () => work(log, published, Share { worker: 1, depth: 1 }),
+      () => work(log, published, Share { worker: 1, depth: 1 }, usual_max_parts),
     )
   }
 

@@ -27,7 +27,7 @@ claim never uses files except [files.read]
 fn run(options: Options) -> u8 {
   // The one audit is of the log that was named, against every checkpoint in the roots file.
   claim audit.run.calls.size <= 1
-  claim before audit.run(log, checkpoints, _) {
+  claim before audit.run(log, checkpoints, _, _) {
     log.name == options.log.path().display() and any io.read(path, _) returned file {
       path == options.roots.path() and forms.is_roots_file(file) and forms.lists(file, checkpoints)
     }
@@ -35,7 +35,7 @@ fn run(options: Options) -> u8 {
 
   // Unless it's lost, all that's printed is the report of that audit's outcome.
   claim if succeeds and result != 3 {
-    any audit.run(_, checkpoints, _) returned outcome {
+    any audit.run(_, checkpoints, _, _) returned outcome {
       io.printed() == report.text(checkpoints, outcome).bytes
         and result == report.exit_code(outcome)
     }

@@ -17,7 +17,8 @@ spec fn has_received_only_truth(lines: [[u8]], checkpoints: [Checkpoint], depth:
 }
 
 spec fn Handoff.is_true(self, lines: [[u8]], checkpoints: [Checkpoint], depth: Int) -> Bool {
-  0 <= depth <= 7
-    and checkpoints.get(@index) is some(checkpoint)
-    and @part.is_true(lines, Share { worker: @worker, depth }, checkpoint)
+  0 <= depth <= 7 and every at, part in @parts {
+    checkpoints.get(@first + at) is some(checkpoint)
+      and part.is_true(lines, Share { worker: @worker, depth }, checkpoint)
+  }
 }
