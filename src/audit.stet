@@ -20,6 +20,10 @@ import ./truth
 // The first `agreed` checkpoints are honest, and the verdict is about the next.
 pub data Outcome { agreed: Size, verdict: Verdict }
 
+spec fn Outcome.blames_a_read(self) -> Bool {
+  @verdict is :unverified(obstacle) and obstacle.cause is :unreadable(_)
+}
+
 // The audit was canceled, or a worker's work is no longer wanted.
 pub data Stopped {}
 
@@ -52,6 +56,10 @@ pub fn run(
     }
   }
 
+  // The truth about a file can't say whether reading it works, so that's no excuse unless it's so.
+  claim not (succeeds and has_received_only_what_was_sent() and result.blames_a_read())
+    or io.Reader.fill failed _
+
   at_start = log.stat()
   all_shares = shares.divide(workers)
   found = with Handoffs = mailbox.new() {
@@ -82,6 +90,12 @@ pub fn run(
       }
     }
 
+    // Likewise for a read that's said to have failed.
+    prove if outcome is some(ended) and has_heard_of_no_failed_read() { not ended.blames_a_read() }
+    prove has_told_of_no_failed_read() or io.Reader.fill failed _
+    prove not (has_told_of_no_failed_read() and has_received_only_what_was_sent())
+      or has_heard_of_no_failed_read()
+
     outcome else fail Stopped {}
   }
 
@@ -101,8 +115,11 @@ fn combine(checkpoints: [Checkpoint], workers: Workers) -> Outcome? {
     }
   }
 
+  claim if result is some(outcome) and has_heard_of_no_failed_read() { not outcome.blames_a_read() }
+
   var combiner = Combiner.new(checkpoints, workers)
   loop {
+    invariant if has_heard_of_no_failed_read() { combiner.was_told_of_no_failed_read() }
     invariant every file: List<u8> {
       if has_received_only_truth(lines_of(file), checkpoints, depth) {
         combiner.was_told_truth(lines_of(file), depth)
@@ -128,6 +145,10 @@ fn combine(checkpoints: [Checkpoint], workers: Workers) -> Outcome? {
 // Gives the combiner each of the parts in turn, until it has a verdict.
 fn accept_all(edit combiner: Combiner, handoff: Handoff) {
   claim combiner.checkpoints == old combiner.checkpoints
+  claim if handoff.blames_no_read() and (old combiner).was_told_of_no_failed_read() {
+    combiner.was_told_of_no_failed_read()
+  }
+
   claim every file: List<u8> {
     every depth in 0..=7 {
       if handoff.is_true(lines_of(file), combiner.checkpoints, depth)
@@ -139,6 +160,10 @@ fn accept_all(edit combiner: Combiner, handoff: Handoff) {
 
   for at, part in handoff.parts {
     invariant combiner.checkpoints == old combiner.checkpoints
+    invariant if handoff.blames_no_read() and (old combiner).was_told_of_no_failed_read() {
+      combiner.was_told_of_no_failed_read()
+    }
+
     invariant every file: List<u8> {
       every depth in 0..=7 {
         if handoff.is_true(lines_of(file), combiner.checkpoints, depth)
@@ -192,11 +217,7 @@ fn work(log: io.File, checkpoints: [Checkpoint], share: Share, max_parts: Size) 
   }
 
   // It only says that the log is unreadable if a read has failed.
-  claim before mailbox.call<Handoff, Receipt>(_, handoff) {
-    (every part in handoff.parts {
-      not (part is :blocked(obstacle) and obstacle.cause is :unreadable(_))
-    }) or io.Reader.fill failed _
-  }
+  claim has_told_of_no_failed_read() or io.Reader.fill failed _
 
   var worker = Worker {
     replay: Replay.new(share),

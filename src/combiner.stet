@@ -32,6 +32,10 @@ pub spec fn Part.is_true(self, lines: [[u8]], share: Share, checkpoint: Checkpoi
   }
 }
 
+pub spec fn Part.blames_a_read(self) -> Bool {
+  self is :blocked(obstacle) and obstacle.cause is :unreadable(_)
+}
+
 // A verdict is about the checkpoint after the last one that agreed, if there's one left.
 pub type Verdict = all_agree | disagrees(Disagreement) | unverified(Obstacle)
 
@@ -132,6 +136,12 @@ pub spec fn Combiner.was_told_truth(self, lines: [[u8]], depth: Int) -> Bool {
       @checkpoints.get(index) is some(checkpoint)
         and part.is_true(lines, Share { worker, depth }, checkpoint)
     }
+  }
+}
+
+pub spec fn Combiner.was_told_of_no_failed_read(self) -> Bool {
+  every parts in @handed {
+    every part in parts { not part.blames_a_read() }
   }
 }
 

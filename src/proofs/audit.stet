@@ -22,3 +22,18 @@ spec fn Handoff.is_true(self, lines: [[u8]], checkpoints: [Checkpoint], depth: I
       and part.is_true(lines, Share { worker: @worker, depth }, checkpoint)
   }
 }
+
+spec fn has_told_of_no_failed_read() -> Bool {
+  (every mailbox.call<Handoff, Receipt>(_, sent) returned _ { sent.blames_no_read() })
+    and (every mailbox.call<Handoff, Receipt>(_, sent) failed _ { sent.blames_no_read() })
+}
+
+spec fn has_heard_of_no_failed_read() -> Bool {
+  every mailbox.receive<Handoff, Receipt>(_) returned received {
+    if received is some((_, handoff)) { handoff.blames_no_read() }
+  }
+}
+
+spec fn Handoff.blames_no_read(self) -> Bool {
+  every part in @parts { not part.blames_a_read() }
+}
