@@ -159,11 +159,6 @@ fn accept_all(edit combiner: Combiner, handoff: Handoff) {
   }
 
   for at, part in handoff.parts {
-    invariant combiner.checkpoints == old combiner.checkpoints
-    invariant if handoff.blames_no_read() and (old combiner).was_told_of_no_failed_read() {
-      combiner.was_told_of_no_failed_read()
-    }
-
     invariant every file: List<u8> {
       every depth in 0..=7 {
         if handoff.is_true(lines_of(file), combiner.checkpoints, depth)

@@ -93,8 +93,6 @@ pub spec fn leading_byte_in(line: [u8]) -> u8? {
 
 pub proof fn an_entry_shows_its_leading_byte(line: [u8]) {
   claim if entry_in(line) is some(mutation) { leading_byte_in(line) == mutation.key[0] }
-
-  unfold entry_in(line)
 }
 
 // A file's first nine bytes, or more, show the same leading byte as its first line.

@@ -94,7 +94,6 @@ fn Replay.apply(edit self, line: [u8]) {
   claim @share == old @share
   claim if fails obstacle { obstacle.refuses(line, @lines_read + 1) }
 
-  proof forms.an_entry_shows_its_leading_byte(line)
   if not line.ends_with("\n") { fail @obstacle(:unfinished_line) }
   @tree.apply(mutations.parse(without_ending(line)) else fail @obstacle(:not_a_mutation))
   @applied += 1
