@@ -8,6 +8,19 @@
   can't say where two trees differ. So a checkpoint may also list subtree roots, and the report then
   names exactly those that differ. Without them, it says that the place can't be told, and lists the
   workers' subtrees that have changed since the last checkpoint that agreed.
+- **Should a pass say that the log goes on past the last checkpoint?** It doesn't, and exits with 0.
+  So roots that were cut exactly at a line's end pass, and so does one checkpoint of 0 entries
+  beside any log. Only "covering N entries" shows it. The alternative is to read on, and warn.
+- **May a value have zero bytes in it?** It may. But a download in segments that was interrupted
+  leaves a run of zeros, and if that begins inside a value, the line is well formed and an honest
+  operator is accused. Refusing zero bytes would stop that, and rule out binary values.
+- **Can a value end with CR?** Before an LF, it's taken as part of the ending, so an operator who
+  hashed it is accused. The alternative is to allow only LF in the log.
+- **Should a bad line in the roots hide a lie before it?** It does, since the file is refused as a
+  whole with 2, even where the only fault is that ENTRIES goes down. The alternative is to audit the
+  checkpoints before that line.
+- **Does anyone audit a log that's still being added to?** That's refused, since it looks like a
+  longer log being written over the old one. Allowing it would take a second reading of the log.
 
 ## Rules that must always hold
 1. Every key is in exactly one worker's share.

@@ -87,9 +87,11 @@ what an audit has to find.
   twice or out of order, it would panic (exit code 101) with no verdict.
 
 **Only tested:**
-- The rest of the report's words, including how it spells a subtree's bits. Whole reports are
-  compared with a slow model's, for drawn logs, lies and damage, and the built program is run
-  against test/publish.py on two million entries.
+- That the rest of the report says what the verdict does: the checkpoint's number, the roots and
+  each subtree's bits. Whole reports are compared with a slow model's, for drawn logs, lies and
+  damage, and the built program is run against test/publish.py on two million entries.
+- That a log which is written over mid-audit never gets a verdict on a mixture of the two.
+- That only one worker holds a long line, and that close checkpoints don't keep the workers waiting.
 - The command line, the lines logged on standard error, and that workers stop at a verdict.
   Simulations reorder the workers and fail their reads, and one checks at every step that no later
   checkpoint has been logged first.

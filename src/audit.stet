@@ -56,7 +56,7 @@ pub fn run(
     }
   }
 
-  // The truth about a file can't say whether reading it works, so that's no excuse unless it's so.
+  // It only says that the log is unreadable if a read has failed.
   claim not (succeeds and has_received_only_what_was_sent() and result.blames_a_read())
     or io.Reader.fill failed _
 
