@@ -315,3 +315,52 @@ test "whenever the log is written over, a verdict is about one whole version of 
     }
   })
 }
+
+// A log that an auditor downloaded, and what its operator published after 2, 4 and 6 entries.
+const downloaded: List<Text> = [
+  "set 1a978112ca1bbdcafac231b39a23dc4da786eff8147c4e72b9807785afee48bb pk-a1\n",
+  "set 9c7d2c03a9507ae265ecf5b5356885a53393a2029d241394997265a1a25aefc6 pk-c1\n",
+  "set ddac3e7343f016890c510e93f935261169d9e3f565436429830faf0934f4f8e4 pk-d1 rotated\n",
+  "set 5b23e8160039594a33894f6564e1b1348bbd7a0088d42c4acb73eeaed59c009d pk-b1\n",
+  "delete 1a978112ca1bbdcafac231b39a23dc4da786eff8147c4e72b9807785afee48bb\n",
+  "set 9c7d2c03a9507ae265ecf5b5356885a53393a2029d241394997265a1a25aefc6 pk-c2\n",
+]
+
+const root_2 = "576b2004add46a0a093c300655dbfb854f2d13ebbc62582198e02619f4f23d9e"
+const left_2 = "001837fb6f6e1c03f899254eb37796621a350631baefc560076b457735a35a81"
+const right_2 = "6459c4b42f24c54aee911231d23ac0aebe414db2e87a934aedb0247ffbd8d586"
+const root_4 = "c006d2e05614a4f3687ad1809c3be59d7fa761904a3c15523dceb2ed63e97853"
+const left_4 = "ded5d521cc3615ca3e809c91df67234f04e108c0671cff8dbb8f9d325ccbe647"
+const right_4 = "b3b0be366502d32391e16e5ab458512a2fad3fc86a5f971bf2ffecc7c92ef648"
+const left_6 = "d947b591866a6f5dd8dd1cc8a2983975b9e71ab0f540bd93c099ea4456779cad"
+const honest_2 = "2 {root_2} {left_2} {right_2}\n"
+const honest_4 = "4 {root_4} {left_4} {right_4}\n"
+
+// What an interrupted download in segments leaves, with zeros in place of some bytes.
+fn with_gap(file: Str, from: Int, size: Int) -> Text {
+  file[..from] + "\0".repeat(size) + file[from + size..]
+}
+
+test "a gap that begins inside a value accuses nobody" with scenarios {
+  log = with_gap(downloaded.join(""), downloaded[..2].join("").size + 72, 30)
+  expect_report(log, honest_2 + honest_4, 4, 2, [
+    "checkpoint 2 can't be checked: line 3 of the log has a zero byte in its value, so the download may have a gap",
+    "verified 1 of 2 checkpoints, covering 2 entries",
+  ])
+}
+
+test "a gap doesn't hide a lie before it" with scenarios {
+  false_4 = "c02533451ed6be29cc108bad46dd4619c1c053ebf13478711d9f7cc159f85902"
+  false_6 = "bd67284091cd67655286cbf70bcf9b7f2a117dbee060250c1a05550b52d4268f"
+  false_right_6 = "50d48991b624a2dedf84637ef1072cfacc22bc62dacde9165703ff43d397a1c3"
+  roots = "{honest_2}4 {false_4} {left_4} {right_2}\n6 {false_6} {left_6} {false_right_6}\n"
+  expect_report(downloaded.join("").replace("pk-c2", "p\0\0c2"), roots, 2, 1, [
+    "checkpoint 2 disagrees, after 4 entries",
+    "  published {false_4}",
+    "  rebuilt   {root_4}",
+    "subtree 1* differs",
+    "  published {right_2}",
+    "  rebuilt   {right_4}",
+    "verified 1 of 3 checkpoints, covering 2 entries",
+  ])
+}
