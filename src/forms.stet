@@ -173,3 +173,60 @@ pub proof fn a_cut_changes_no_whole_line(file: [u8], size: Int) {
     a_cut_changes_no_whole_line(file[end + 1..], size - end - 1)
   }
 }
+
+// Whether `download` is the file with zeros in place of any of its bytes, in any number of gaps.
+pub spec fn has_only_gaps(download: [u8], file: [u8]) -> Bool {
+  download.size == file.size and every at, byte in download { byte == file[at] or byte == 0 }
+}
+
+pub proof fn gaps_change_no_earlier_line(download: [u8], file: [u8], count: Int) {
+  require has_only_gaps(download, file), 0 <= count <= lines_of(download).size
+  require every at in 0..count { not lines_of(download)[at].has(0) }
+  decreases count
+
+  claim count <= lines_of(file).size and lines_of(download)[..count] == lines_of(file)[..count]
+
+  if count > 0 {
+    prove not lines_of(download)[0].has(0)
+    if download.find('\n') is some(end) {
+      prove download[..=end] == file[..=end]
+      prove file.find('\n') == end
+      prove every at in 0..count - 1 {
+        lines_of(download[end + 1..])[at] == lines_of(download)[at + 1]
+      }
+
+      gaps_change_no_earlier_line(download[end + 1..], file[end + 1..], count - 1)
+    } else {
+      prove download == file
+    }
+  }
+}
+
+pub proof fn an_entry_has_no_zero(line: [u8]) {
+  claim if entry_in(line) is not none { not line.has(0) }
+}
+
+pub proof fn a_checkpoint_has_no_zero(line: [u8]) {
+  claim if is_checkpoint(line) { not line.has(0) }
+
+  if is_checkpoint(line) and text_of(line) is some(text) {
+    prove every at in 0..fields_of(line).size { not fields_of(line)[at].has(0) }
+    a_zero_is_in_some_field(text)
+  }
+}
+
+proof fn a_zero_is_in_some_field(text: [u8]) {
+  decreases text.size
+
+  claim if text.has(0) {
+    any field in text.parts(' ') { field.has(0) }
+  }
+
+  if text.find(' ') is some(at) {
+    parts_join(text[..at], ' ', text[at + 1..])
+    prove text == text[..at] + [' '] + text[at + 1..]
+    a_zero_is_in_some_field(text[at + 1..])
+  } else {
+    parts_one(text, ' ')
+  }
+}

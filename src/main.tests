@@ -364,3 +364,39 @@ test "a gap doesn't hide a lie before it" with scenarios {
     "verified 1 of 3 checkpoints, covering 2 entries",
   ])
 }
+
+// Zeros over a stretch of a file, which may be longer than a line. Its start is counted from the
+// end of a line, so that the small numbers which are drawn most often land in a value.
+data Gap { line: u8, before_its_end: u8, size: u8 }
+type Gaps = List<Gap> where it.size <= 2
+
+fn with_gaps(lines: [Text], gaps: [Gap]) -> Text {
+  var file = lines.join("")
+  for gap in gaps {
+    from = max(lines[..Int(gap.line) % (lines.size + 1)].join("").size - Int(gap.before_its_end), 0)
+    file = with_gap(file, from, min(Int(gap.size), file.size - from))
+  }
+
+  file
+}
+
+test "zeros over any stretches of either file never make an honest checkpoint disagree" (
+  epochs: Epochs,
+  log_gaps: Gaps,
+  roots_gaps: Gaps,
+  share_depth: Depth,
+) with scenarios {
+  var log = List<Entry>(), lines = List<Text>()
+  for epoch in epochs {
+    log.extend(epoch.added)
+    published = Epoch { ..epoch, lie: none }.published(log)
+    lines.push("{log.size} {published.map(root => hex(root)).join(" ")}\n")
+  }
+
+  log_file = with_gaps(log.map(entry => entry.line()), log_gaps)
+  roots_file = with_gaps(lines, roots_gaps)
+  is_whole = log_file == log_text(log) and roots_file == lines.join("")
+  with_files(log_file, roots_file, () => {
+    expect run_command("log roots -w {1 << share_depth}").exit_code == if is_whole { 0 } else { 2 }
+  })
+}

@@ -109,3 +109,33 @@ pub proof fn cut_roots_invent_nothing(roots: [u8], size: Int) {
 
   forms.a_cut_changes_no_whole_line(roots, size)
 }
+
+// Wherever a download of the log has gaps, an honest checkpoint isn't taken for a lie.
+pub proof fn gaps_in_the_log_accuse_nobody(download: [u8], log: [u8], checkpoint: Checkpoint) {
+  require forms.has_only_gaps(download, log), is_confirmed(checkpoint, lines_of(log))
+
+  claim not is_refuted(checkpoint, lines_of(download))
+
+  spec lines = lines_of(download)
+  if can_be_checked(checkpoint, lines) {
+    prove every at in 0..checkpoint.entries { not lines[at].has(0) } by {
+      forms.an_entry_has_no_zero(lines[at])
+    }
+
+    forms.gaps_change_no_earlier_line(download, log, checkpoint.entries)
+  }
+}
+
+// Wherever a download of the roots has gaps, it's refused, or has only lines that were published.
+pub proof fn gaps_in_the_roots_invent_nothing(download: [u8], roots: [u8]) {
+  require forms.has_only_gaps(download, roots), forms.is_roots_file(download)
+
+  claim lines_of(download).is_prefix_of(lines_of(roots))
+
+  spec lines = lines_of(download)
+  prove every at in 0..lines.size { not lines[at].has(0) } by {
+    forms.a_checkpoint_has_no_zero(lines[at])
+  }
+
+  forms.gaps_change_no_earlier_line(download, roots, lines.size)
+}
