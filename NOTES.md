@@ -11,11 +11,6 @@
 - **Should a pass say that the log goes on past the last checkpoint?** It doesn't, and exits with 0.
   So roots that were cut exactly at a line's end pass, and so does one checkpoint of 0 entries
   beside any log. Only "covering N entries" shows it. The alternative is to read on, and warn.
-- **May a value have zero bytes in it?** It may. But a download in segments that was interrupted
-  leaves a run of zeros, and if that begins inside a value, the line is well formed and an honest
-  operator is accused. Refusing zero bytes would stop that, and rule out binary values.
-- **Can a value end with CR?** Before an LF, it's taken as part of the ending, so an operator who
-  hashed it is accused. The alternative is to allow only LF in the log.
 - **Should a bad line in the roots hide a lie before it?** It does, since the file is refused as a
   whole with 2, even where the only fault is that ENTRIES goes down. The alternative is to audit the
   checkpoints before that line.
@@ -29,7 +24,8 @@
    many workers there are.
 4. The checkpoint that's reported is the earliest one that disagrees, whichever worker is fastest.
 5. I'm never told that the roots are honest unless every one of them was rebuilt and matched.
-6. A download that's cut short or can't be parsed is never reported as the operator's lie.
+6. A download that's cut short or can't be parsed is never reported as the operator's lie, and
+   zeros written over any stretch of either file never make an honest checkpoint disagree.
 7. The subtrees that are named as differing are exactly the published ones that are wrong.
 8. A verdict is about one whole version of the log, and never about pieces of two.
 
@@ -42,6 +38,7 @@
 - A roots file that was cut exactly at the end of a line looks whole, and is judged as it stands.
 - Checkpoints and entries are numbered from 1, by their lines. Neither file may have blank lines or
   comments.
+- A zero byte is only named as the fault in a `set` line that's whole and otherwise well formed.
 - Deleting a key that has no value changes nothing. An empty value isn't a deletion.
 - The log has to be a regular file and not a pipe, since each worker reads it at its own pace.
 - A log that's written to during the audit gets no verdict, even if it only grew, so finish the

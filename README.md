@@ -32,7 +32,8 @@ Keys and hashes are 64 hex digits, in either case, and one space separates two f
 ends with LF or CR LF, even the last.
 
 **The log** has a line for each entry, `set KEY VALUE` or `delete KEY`. The value is all the bytes
-after the space that follows the key, and may be empty.
+after the space that follows the key, and may be empty. It may not have a zero byte, since that's what
+a gap in a download looks like. A CR just before the LF belongs to the ending, never to the value.
 
 **The roots** have a line for each checkpoint, in order: `ENTRIES ROOT`, where ENTRIES is how many of
 the log's entries it covers, in decimal and at most 2^56. The roots of all the subtrees at one depth

@@ -12,7 +12,7 @@ fn checkpoint_for(index: Int, outcome: Outcome) -> Checkpoint {
 }
 
 fn blocked_at(line_number: Int) -> Part {
-  :blocked(Obstacle { line_number, cause: Cause.not_a_mutation })
+  :blocked(Obstacle { line_number, cause: Cause.bad_line(:not_a_mutation) })
 }
 
 fn part_for(worker: Int, index: Int, outcome: Outcome) -> Part {

@@ -54,17 +54,24 @@ pub spec fn leaf_of(key: [u8; 32], value: [u8]) -> Hash {
   hash
 }
 
-// What `set KEY VALUE` or `delete KEY` does.
+// The key and the value of `set KEY VALUE`, whatever bytes the value has.
+spec fn set_in(text: [u8]) -> ([u8; 32], [u8])? {
+  if text.size < 69 or text[..4] != "set " or text[68] != ' ' { return none }
+  (try hash_of(text[4..68]), text[69..])
+}
+
+pub spec fn has_zero_in_value(text: [u8]) -> Bool {
+  set_in(text) is some((_, value)) and value.has(0)
+}
+
+// What `set KEY VALUE` or `delete KEY` does. A value may not have a zero byte.
 pub spec fn mutation_in(text: [u8]) -> Mutation? {
   if text.size == 71 and text[..7] == "delete " and hash_of(text[7..]) is some(key) {
     return Mutation { key, leaf: hashes.empty }
   }
 
-  if text.size >= 69
-      and text[..4] == "set "
-      and text[68] == ' '
-      and hash_of(text[4..68]) is some(key) {
-    return Mutation { key, leaf: leaf_of(key, text[69..]) }
+  if set_in(text) is some((key, value)) and not value.has(0) {
+    return Mutation { key, leaf: leaf_of(key, value) }
   }
 
   none

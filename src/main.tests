@@ -87,6 +87,10 @@ test "a damaged log accuses nobody" with scenarios {
   (rest, reason) = each(
     ("", "the log ends after 2 entries"),
     ("set ff", "line 3 of the log doesn't end, so it may have been cut short"),
+    (
+      entries[2].line().replace("\n", "\0\0"),
+      "line 3 of the log doesn't end, so it may have been cut short",
+    ),
     ("delete ff\njunk\n", "line 3 of the log isn't `set KEY VALUE` or `delete KEY`"),
   )
   expect_report(log_text(entries[..2]) + rest, honest_line(2) + honest_line(4), each(1, 4), 2, [
@@ -181,8 +185,8 @@ type Lie = in_root | in_subtree(u8)
 data Epoch { added: FewEntries, depth: Depth, lie: Lie? }
 type Epochs = List<Epoch> where 1 <= it.size <= 4
 
-// What became of one line of the log. Only the key's own worker notices a `bad_digit`.
-type Damage = bad_digit | cut_inside | cut_before
+// What became of one line of the log. Only the key's own worker notices the first two.
+type Damage = bad_digit | zero_in_value | cut_inside | cut_before
 
 // The map's root and then its subtree roots, as the operator publishes them.
 fn Epoch.published(self, log: [Entry]) -> List<[u8; 32]> {
@@ -202,6 +206,10 @@ fn damaged(log: [Entry], at: Size, damage: Damage) -> (Text, Text) {
     :bad_digit => (
       "{before}{line[..40]}g{line[41..]}{after}",
       "line {at + 1} of the log isn't `set KEY VALUE` or `delete KEY`",
+    )
+    :zero_in_value => (
+      "{before}set {hex(log[at].name.key())} r\0d\n{after}",
+      "line {at + 1} of the log has a zero byte in its value, so the download may have a gap",
     )
     :cut_inside => (
       before + line.trim_suffix("\n"),

@@ -69,7 +69,7 @@ fn hash_leaves(leaves: [Leaf], depth: Int) -> [u8; 32] {
 }
 
 // Bytes that are in the forms, or that a lax parser might take for those that are.
-const stray_bytes = " \t\r\n+-_/:09@AFG`afgx".bytes
+const stray_bytes = " \t\r\n+-_/:09@AFG`afgx\0".bytes
 
 // Replaces some bytes of a file with a stray one, or with nothing. Dropping 65 drops a whole hash.
 pub data Slip { at: u16, dropped: Dropped, stray: u8? }
@@ -128,7 +128,7 @@ fn hash_at(file: [u8], at: Int) -> [u8; 32]? {
 // Reads the key and the new leaf hash from a line of the log, without its ending.
 pub fn read_entry(line: [u8]) -> ([u8; 32], [u8; 32])? {
   if line.starts_with("delete ") and line.size == 71 { return (try hash_at(line, 7), [0; 32]) }
-  if not line.starts_with("set ") or line.get(68) != ' ' { return none }
+  if not line.starts_with("set ") or line.get(68) != ' ' or line[69..].has(0) { return none }
   key = try hash_at(line, 4)
   (key, sha256.sha256(concat([[0], key, sha256.sha256(line[69..])])))
 }

@@ -1,6 +1,7 @@
 // The mutation log has a line for each entry: `set KEY VALUE` or `delete KEY`.
 import ./forms
 import ./hashes
+import ./keys { Key }
 import ./tree { Mutation }
 
 // A line's first few bytes are enough to tell whose share it's in.
@@ -15,15 +16,30 @@ pub fn leading_byte(head: [u8]) -> u8? {
   u8((try high.to_digit(16)) * 16 + (try low.to_digit(16)))
 }
 
+pub type Flaw = not_a_mutation | zero_in_value
+
+// What's wrong with a line that's whole, and isn't a mutation.
+pub spec fn flaw_in(text: [u8]) -> Flaw {
+  if forms.has_zero_in_value(text) { :zero_in_value } else { :not_a_mutation }
+}
+
 // A line is accepted if it has one of the two forms and never otherwise, and means what they say.
-pub fn parse(text: [u8]) -> Mutation? {
-  claim result == forms.mutation_in(text)
+pub fn parse(text: [u8]) -> Mutation {
+  claim succeeds == (forms.mutation_in(text) is not none)
+  claim if succeeds { forms.mutation_in(text) == result }
+  claim if fails flaw { flaw == flaw_in(text) }
 
   if text.strip_prefix("delete ") is some(key_digits) {
-    return Mutation { key: try hashes.from_hex(key_digits), leaf: hashes.empty }
+    return Mutation { key: parse_key(key_digits), leaf: hashes.empty }
   }
 
-  (key_digits, value) = (try text.strip_prefix("set ")).cut(' ')
-  key = try hashes.from_hex(key_digits)
-  Mutation { key, leaf: hashes.leaf(key, try value) }
+  fields = text.strip_prefix("set ") else fail Flaw.not_a_mutation
+  (key_digits, some(value)) = fields.cut(' ') else fail Flaw.not_a_mutation
+  key = parse_key(key_digits)
+
+  // A gap in a download is a run of zeros. Hashing one would make an honest root look false.
+  if value.has(0) { fail Flaw.zero_in_value }
+  Mutation { key, leaf: hashes.leaf(key, value) }
 }
+
+fn parse_key(digits: [u8]) -> Key { hashes.from_hex(digits) else fail Flaw.not_a_mutation }

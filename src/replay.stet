@@ -6,7 +6,7 @@ import ./forms { entry_in, leading_byte_in, lines_of, mutations_in }
 import ./hashes { Hash }
 import ./keys
 import ./lines { Skipped, has_read, without_ending }
-import ./mutations
+import ./mutations { Flaw }
 import ./rebuild
 import ./shares { Share, owned }
 import ./tree { Tree }
@@ -24,17 +24,21 @@ pub type Replay {
 
 // Why a worker can't get past a line of the log.
 pub data Obstacle { line_number: Int, cause: Cause }
-pub type Cause = not_a_mutation | unfinished_line | log_ends | unreadable(io.Error)
+pub type Cause = bad_line(Flaw) | unfinished_line | log_ends | unreadable(io.Error)
 
 // Whether the log with these lines does have that fault there. Any read may fail.
 pub spec fn Obstacle.is_in(self, lines: [[u8]]) -> Bool {
   line = lines.get(@line_number - 1)
   1 <= @line_number <= lines.size + 1 and match @cause {
-    :not_a_mutation => line is some(bad) and bad.ends_with("\n") and entry_in(bad) is none
+    :bad_line(flaw) => line is some(bad) and has_flaw(bad, flaw)
     :unfinished_line => line is some(cut) and not cut.ends_with("\n")
     :log_ends => line is none
     :unreadable(_) => true
   }
+}
+
+spec fn has_flaw(line: [u8], flaw: Flaw) -> Bool {
+  entry_in(line) is none and forms.text_of(line) is some(text) and flaw == mutations.flaw_in(text)
 }
 
 pub fn Replay.new(share: Share) -> Replay {
@@ -95,7 +99,8 @@ fn Replay.apply(edit self, line: [u8]) {
   claim if fails obstacle { obstacle.refuses(line, @lines_read + 1) }
 
   if not line.ends_with("\n") { fail @obstacle(:unfinished_line) }
-  @tree.apply(mutations.parse(without_ending(line)) else fail @obstacle(:not_a_mutation))
+  mutation = mutations.parse(without_ending(line)) catch flaw { fail @obstacle(:bad_line(flaw)) }
+  @tree.apply(mutation)
   @applied += 1
   @lines_read += 1
   @lines = proof_only(@lines + [line])
@@ -115,7 +120,7 @@ fn Replay.pass_over(edit self, skipped: Skipped, leading_byte: u8?) {
 
   proof forms.an_entry_shows_its_leading_byte(skipped.line)
   if not skipped.has_ending { fail @obstacle(:unfinished_line) }
-  if leading_byte is none { fail @obstacle(:not_a_mutation) }
+  if leading_byte is none { fail @obstacle(:bad_line(:not_a_mutation)) }
   @lines_read += 1
   @lines = proof_only(@lines + [skipped.line])
 }
@@ -123,7 +128,11 @@ fn Replay.pass_over(edit self, skipped: Skipped, leading_byte: u8?) {
 spec fn Obstacle.refuses(self, line: [u8], line_number: Int) -> Bool {
   @line_number == line_number
     and entry_in(line) is none
-    and if line.ends_with("\n") { @cause is :not_a_mutation } else { @cause is :unfinished_line }
+    and if line.ends_with("\n") {
+      @cause is :bad_line(flaw) and has_flaw(line, flaw)
+    } else {
+      @cause is :unfinished_line
+    }
 }
 
 // Whether none of the lines is a bad one that it's up to this worker to notice.

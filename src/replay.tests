@@ -61,7 +61,7 @@ test "a bad line stops at least one worker" {
   line = each("\n", "put {key} red\n", "delete x{key[1..]}\n", "delete {key[1..]}x\n", "delete a\n")
   expect shares.divide(4).map(share => replay_of(share, [line]).lines_read) fails Obstacle {
     line_number: 1,
-    cause: :not_a_mutation,
+    cause: :bad_line(:not_a_mutation),
   }
 }
 

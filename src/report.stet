@@ -72,7 +72,9 @@ fn prefix(subtree: Difference) -> Text {
 fn why(obstacle: Obstacle) -> Text {
   line = obstacle.line_number
   match obstacle.cause {
-    :not_a_mutation => "line {line} of the log isn't `set KEY VALUE` or `delete KEY`"
+    :bad_line(:not_a_mutation) => "line {line} of the log isn't `set KEY VALUE` or `delete KEY`"
+    :bad_line(:zero_in_value) =>
+      "line {line} of the log has a zero byte in its value, so the download may have a gap"
     :unfinished_line => "line {line} of the log doesn't end, so it may have been cut short"
     :log_ends => "the log ends after {(line - 1).with_noun("entry", "entries")}"
     :unreadable(error) => "line {line} of the log can't be read: {error}"
