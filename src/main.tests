@@ -408,3 +408,44 @@ test "zeros over any stretches of either file never make an honest checkpoint di
     expect run_command("log roots -w {1 << share_depth}").exit_code == if is_whole { 0 } else { 2 }
   })
 }
+
+const right_6 = "25ac0179ed4734e6500a85788d6e19dac73b8e2e906eadc037ba244cd283cbce"
+
+// The root after 4 entries, if the third is left out.
+const root_without_3 = "95f714c3b4beb7c89f2ed96f001406451fcef79f9c9985196e3da562a9d32579"
+
+test "roots that are cut short don't hide a lie before the cut" with scenarios {
+  roots = "{honest_2}4 {root_without_3} {left_2} {right_4}\n"
+    + "6 {right_6} {"0".repeat(64)} {right_6[..55]}"
+  expect_report(downloaded.join(""), roots, 4, 1, [
+    "checkpoint 2 disagrees, after 4 entries",
+    "  published {root_without_3}",
+    "  rebuilt   {root_4}",
+    "subtree 0* differs",
+    "  published {left_2}",
+    "  rebuilt   {left_4}",
+    "verified 1 of 3 checkpoints, covering 2 entries",
+  ])
+}
+
+test "honest roots are verified up to a bad line, and nothing after it is judged" with scenarios {
+  false_6 = "67cf20cefa8d2041bdb0010d118a78c0f99aea4ab1c9a60acae7ef9606ce0ecd"
+  roots = "{honest_2}4 {root_4}\n3 {root_without_3} {left_2} {right_4}\n"
+    + "6 {false_6} {left_4} {right_6}\n6 ab"
+  expect_report(downloaded.join(""), roots, 1, 2, [
+    "checkpoint 3 can't be checked: line 3 of the roots: the checkpoint has fewer entries than the one before",
+    "verified 2 of 5 checkpoints, covering 4 entries",
+  ])
+}
+
+test "roots that are empty or begin with a bad line get no report" with scenarios {
+  (roots, reason) = each(
+    ("", "expected a checkpoint"),
+    ("entries root\n{honest_2}{honest_4.trim()}", "expected a number of entries and a root"),
+    (honest_2.trim(), "the line doesn't end, so the file may have been cut short"),
+  )
+  with_files(downloaded.join(""), roots, () => {
+    expect run_command("log roots --workers 2")
+      == CommandResult { exit_code: 2, stderr: "map-audit: line 1 of the roots: {reason}\n" }
+  })
+}
