@@ -33,6 +33,7 @@ fn expect_report(log: Str, roots: Str, workers: Int, exit_code: u8, lines: [Str]
     result = run_command("log roots --workers {workers}")
     expect result.stdout == lines.join("\n") + "\n"
     expect result.exit_code == exit_code
+    expect result.stderr.contains("every checkpoint agrees") == (exit_code == 0)
   })
 }
 
@@ -219,6 +220,31 @@ fn damaged(log: [Entry], at: Size, damage: Damage) -> (Text, Text) {
   }
 }
 
+// What became of one line of the roots.
+table Spoiling | reason: Str {
+  cut_short    | "the line doesn't end, so the file may have been cut short"
+  blanked      | "expected a number of entries and a root"
+  zeroed_digit | "expected each root to be 64 hex digits"
+  extra_root   | "expected the number of subtree roots to be 2, 4, 8 or a higher power of two"
+  gone_back    | "the checkpoint has fewer entries than the one before"
+}
+
+// Spoils the line at index `at`, which follows a checkpoint of `earlier_entries`. Returns none if
+// that can't be done in this way.
+fn Spoiling.applied_to(self, lines: [Text], at: Size, earlier_entries: Int) -> List<Text>? {
+  text = lines[at].trim_suffix("\n")
+  root = hex(model.root([]))
+  line = match self {
+    :cut_short => return lines[..at] + [copy text]
+    :blanked => "\n"
+    :zeroed_digit => with_gap(lines[at], text.size - 1, 1)
+    :extra_root => "{text} {root}\n"
+    :gone_back => "{try Size.of(earlier_entries - 1)} {root}\n"
+  }
+
+  lines[..at] + [line] + lines[at + 1..]
+}
+
 // The lines of a report about the subtrees whose roots aren't the `expected` ones.
 fn subtree_lines(log: [Entry], depth: Int, expected: [[u8; 32]], verb: Str, label: Str) -> Text {
   var lines = ""
@@ -256,12 +282,24 @@ fn Epoch.evidence(self, log: [Entry], share_depth: Int) -> Text {
 test "the whole report is the model's, for any lies, damage and number of workers" (
   epochs: Epochs,
   accident: (u8, Damage)?,
+  roots_accident: (u8, Spoiling)?,
   share_depth: Depth,
 ) with scenarios {
-  var log = List<Entry>(), roots = ""
+  var log = List<Entry>(), roots = List<Text>()
   for epoch in epochs {
     log.extend(epoch.added)
-    roots.add("{log.size} {epoch.published(log).map(root => hex(root)).join(" ")}\n")
+    roots.push("{log.size} {epoch.published(log).map(root => hex(root)).join(" ")}\n")
+  }
+
+  // A bad first line gets no report, and has a test of its own.
+  var sound_roots = roots.size, roots_reason = ""
+  if roots_accident is some((line, spoiling)) and roots.size > 1 {
+    at = 1 + Int(line) % (roots.size - 1)
+    earlier_entries = epochs[..at].sum(epoch => epoch.added.size)
+    if spoiling.applied_to(roots, at, earlier_entries) is some(spoiled) {
+      (roots, sound_roots) = (spoiled, at)
+      roots_reason = "line {at + 1} of the roots: {spoiling.reason}"
+    }
   }
 
   var file = log_text(log), sound_lines = log.size, reason = ""
@@ -272,6 +310,11 @@ test "the whole report is the model's, for any lies, damage and number of worker
 
   var finding = "every checkpoint agrees\n", exit_code: u8 = 0, agreed = 0, covered = 0
   for epoch in epochs {
+    if agreed == sound_roots {
+      (finding, exit_code) = ("checkpoint {agreed + 1} can't be checked: {roots_reason}\n", 2)
+      break
+    }
+
     size = covered + epoch.added.size
     if size > sound_lines {
       (finding, exit_code) = ("checkpoint {agreed + 1} can't be checked: {reason}\n", 2)
@@ -287,8 +330,8 @@ test "the whole report is the model's, for any lies, damage and number of worker
     (agreed, covered) = (agreed + 1, size)
   }
 
-  expect_report(file, roots, 1 << share_depth, exit_code, [
-    "{finding}verified {agreed} of {epochs.size.with_noun("checkpoint")}, covering {covered.with_noun("entry", "entries")}",
+  expect_report(file, roots.join(""), 1 << share_depth, exit_code, [
+    "{finding}verified {agreed} of {roots.size.with_noun("checkpoint")}, covering {covered.with_noun("entry", "entries")}",
   ])
 }
 
@@ -447,5 +490,19 @@ test "roots that are empty or begin with a bad line get no report" with scenario
   with_files(downloaded.join(""), roots, () => {
     expect run_command("log roots --workers 2")
       == CommandResult { exit_code: 2, stderr: "map-audit: line 1 of the roots: {reason}\n" }
+  })
+}
+
+test "whatever bytes follow a false checkpoint's line, the lie is reported" (
+  rest: List<u8>,
+  share_depth: Depth,
+) with scenarios {
+  with_files(downloaded.join(""), "", () => {
+    write_file("roots", concat([honest_2, "4 {root_without_3}\n", rest]))
+    result = run_command("log roots -w {1 << share_depth}")
+    expect result.exit_code == 1 and result.stdout.starts_with("checkpoint 2 disagrees")
+
+    lines = 2 + rest.count(byte => byte == '\n') + Int(rest.last() is not (none | some('\n')))
+    expect result.stdout.ends_with("verified 1 of {lines} checkpoints, covering 2 entries\n")
   })
 }
