@@ -11,11 +11,6 @@
 - **Should a pass say that the log goes on past the last checkpoint?** It doesn't, and exits with 0.
   So roots that were cut exactly at a line's end pass, and so does one checkpoint of 0 entries
   beside any log. Only "covering N entries" shows it. The alternative is to read on, and warn.
-- **Should a bad line in the roots hide a lie before it?** It does, since the file is refused as a
-  whole with 2, even where the only fault is that ENTRIES goes down. The alternative is to audit the
-  checkpoints before that line.
-- **Does anyone audit a log that's still being added to?** That's refused, since it looks like a
-  longer log being written over the old one. Allowing it would take a second reading of the log.
 
 ## Rules that must always hold
 1. Every key is in exactly one worker's share.
@@ -28,13 +23,16 @@
    zeros written over any stretch of either file never make an honest checkpoint disagree.
 7. The subtrees that are named as differing are exactly the published ones that are wrong.
 8. A verdict is about one whole version of the log, and never about pieces of two.
+9. Damage to later lines of the roots never hides an earlier lie, and roots with a bad line never
+   pass.
 
 ## Other rules
 - A checkpoint with a wrong subtree root disagrees even if its map root is right.
 - The log is judged only as far as the verdict. Damage after the first disagreeing checkpoint, or
   after the last checkpoint, isn't reported.
-- The roots file is refused as a whole if it's empty, has a bad line, or has a checkpoint with fewer
-  entries than the one before. Two checkpoints may have the same number of entries.
+- Two checkpoints may have the same number of entries.
+- The verdict that's logged for a bad line of the roots has the checkpoint's number, and no `entries`.
+- The roots file is read whole, so it has to fit in memory, bad lines and all.
 - A roots file that was cut exactly at the end of a line looks whole, and is judged as it stands.
 - Checkpoints and entries are numbered from 1, by their lines. Neither file may have blank lines or
   comments.

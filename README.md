@@ -40,6 +40,12 @@ the log's entries it covers, in decimal and at most 2^56. The roots of all the s
 (2, 4, 8 or more of them) may follow, from left to right. Without those, nobody can tell in which
 subtree a false root went wrong.
 
+A line of the roots is bad if it has any other form, has no ending, or has fewer entries than the one
+before. The checkpoints before the first bad line are audited as if they were the whole file. If they
+all agree, the report says that the next can't be checked, and the exit code is 2. Nothing after that
+line is judged, but the report's total counts every line. A file that's empty, or whose first line is
+bad, is refused with no report.
+
 **The tree** is binary, and a key's bits are its path, with 0 for left. With SHA-256 as H:
 
 | A subtree with | Has the root |

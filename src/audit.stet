@@ -8,7 +8,7 @@ import logging
 import system
 import tasks
 import server/mailbox
-import ./checkpoints { Checkpoint, are_in_order }
+import ./checkpoints { Checkpoint, Roots, are_in_order }
 import ./combiner { Combiner, Part, Verdict, true_parts_make_a_true_verdict }
 import ./forms { lines_of }
 import ./lines { has_read }
@@ -42,17 +42,17 @@ const usual_max_parts = 1_024
 // `max_parts` is the most parts that a worker puts in one handoff.
 pub fn run(
   log: io.File,
-  checkpoints: [Checkpoint],
+  roots: Roots,
   workers: Workers,
   max_parts: Size = usual_max_parts,
 ) -> Outcome {
-  proved require are_in_order(checkpoints)
+  proved require are_in_order(roots.checkpoints)
 
   // The outcome is the truth about the file, however the workers' reads and handoffs interleave.
   spec depth = workers.trailing_zeros()
   claim every file: List<u8> {
     if succeeds and io.holds(log.name, file) and has_received_only_what_was_sent() {
-      truth.is_right(result.agreed, result.verdict, lines_of(file), checkpoints, depth)
+      truth.is_right(result.agreed, result.verdict, lines_of(file), roots, depth)
     }
   }
 
@@ -60,6 +60,7 @@ pub fn run(
   claim not (succeeds and has_received_only_what_was_sent() and result.blames_a_read())
     or io.Reader.fill failed _
 
+  checkpoints = roots.checkpoints
   at_start = log.stat()
   all_shares = shares.divide(workers)
   found = with Handoffs = mailbox.new() {
@@ -70,13 +71,13 @@ pub fn run(
         // receipts.
         if core > 0 { work(log, checkpoints, all_shares[core - 1], max_parts) }
       }),
-      () => combine(checkpoints, workers),
+      () => combine(roots, workers),
     )
 
     // The combiner is right if it receives only the truth, and that's all that the workers send.
     prove every file: List<u8> {
       if outcome is some(ended) and has_received_only_truth(lines_of(file), checkpoints, depth) {
-        truth.is_right(ended.agreed, ended.verdict, lines_of(file), checkpoints, depth)
+        truth.is_right(ended.agreed, ended.verdict, lines_of(file), roots, depth)
       }
     }
 
@@ -107,17 +108,18 @@ pub fn run(
 }
 
 // Returns none if it's canceled before there's a verdict.
-fn combine(checkpoints: [Checkpoint], workers: Workers) -> Outcome? {
+fn combine(roots: Roots, workers: Workers) -> Outcome? {
+  spec checkpoints = roots.checkpoints
   spec depth = workers.trailing_zeros()
   claim every file: List<u8> {
     if result is some(outcome) and has_received_only_truth(lines_of(file), checkpoints, depth) {
-      truth.is_right(outcome.agreed, outcome.verdict, lines_of(file), checkpoints, depth)
+      truth.is_right(outcome.agreed, outcome.verdict, lines_of(file), roots, depth)
     }
   }
 
   claim if result is some(outcome) and has_heard_of_no_failed_read() { not outcome.blames_a_read() }
 
-  var combiner = Combiner.new(checkpoints, workers)
+  var combiner = Combiner.new(roots, workers)
   loop {
     invariant if has_heard_of_no_failed_read() { combiner.was_told_of_no_failed_read() }
     invariant every file: List<u8> {
@@ -132,7 +134,7 @@ fn combine(checkpoints: [Checkpoint], workers: Workers) -> Outcome? {
     verdict = combiner.verdict else continue
     prove every file: List<u8> {
       if combiner.was_told_truth(lines_of(file), depth) {
-        truth.is_right(combiner.agreed, verdict, lines_of(file), checkpoints, depth)
+        truth.is_right(combiner.agreed, verdict, lines_of(file), roots, depth)
       }
     } by {
       true_parts_make_a_true_verdict(combiner, lines_of(file), depth)
@@ -144,14 +146,14 @@ fn combine(checkpoints: [Checkpoint], workers: Workers) -> Outcome? {
 
 // Gives the combiner each of the parts in turn, until it has a verdict.
 fn accept_all(edit combiner: Combiner, handoff: Handoff) {
-  claim combiner.checkpoints == old combiner.checkpoints
+  claim combiner.roots == old combiner.roots
   claim if handoff.blames_no_read() and (old combiner).was_told_of_no_failed_read() {
     combiner.was_told_of_no_failed_read()
   }
 
   claim every file: List<u8> {
     every depth in 0..=7 {
-      if handoff.is_true(lines_of(file), combiner.checkpoints, depth)
+      if handoff.is_true(lines_of(file), combiner.roots.checkpoints, depth)
           and (old combiner).was_told_truth(lines_of(file), depth) {
         combiner.was_told_truth(lines_of(file), depth)
       }
@@ -161,7 +163,7 @@ fn accept_all(edit combiner: Combiner, handoff: Handoff) {
   for at, part in handoff.parts {
     invariant every file: List<u8> {
       every depth in 0..=7 {
-        if handoff.is_true(lines_of(file), combiner.checkpoints, depth)
+        if handoff.is_true(lines_of(file), combiner.roots.checkpoints, depth)
             and (old combiner).was_told_truth(lines_of(file), depth) {
           combiner.was_told_truth(lines_of(file), depth)
         }
@@ -172,7 +174,8 @@ fn accept_all(edit combiner: Combiner, handoff: Handoff) {
     index = combiner.agreed
     combiner.accept(handoff.worker, handoff.first + at, part)
     if combiner.agreed > index {
-      logging.log(:debug, "checkpoint agrees", numbers: numbers_of(combiner.checkpoints, index))
+      numbers = numbers_of(combiner.roots.checkpoints, index)
+      logging.log(:debug, "checkpoint agrees", numbers: numbers)
     }
   }
 }
@@ -182,11 +185,14 @@ fn numbers_of(checkpoints: [Checkpoint], index: Int) -> [(LogLine, Int); 2] {
 }
 
 fn log_verdict(outcome: Outcome, checkpoints: [Checkpoint]) {
-  index = if outcome.verdict is :all_agree { checkpoints.size - 1 } else { outcome.agreed }
-  numbers = numbers_of(checkpoints, index)
+  index = outcome.agreed
   match outcome.verdict {
-    :all_agree => logging.log(:info, "every checkpoint agrees", numbers: numbers)
-    :unverified(_) => logging.log(:error, "checkpoint can't be checked", numbers: numbers)
+    :all_agree =>
+      logging.log(:info, "every checkpoint agrees", numbers: numbers_of(checkpoints, index - 1))
+    :unverified(_) =>
+      logging.log(:error, "checkpoint can't be checked", numbers: numbers_of(checkpoints, index))
+    :bad_roots(_) =>
+      logging.log(:error, "checkpoint can't be checked", numbers: [("checkpoint", index + 1)])
     :disagrees(found) => logging.log(
       :warn,
       "checkpoint disagrees",
@@ -194,7 +200,7 @@ fn log_verdict(outcome: Outcome, checkpoints: [Checkpoint]) {
         ("published", "{codec.hex(checkpoints[index].root)}"),
         ("rebuilt", "{codec.hex(found.rebuilt_root)}"),
       ],
-      numbers: numbers,
+      numbers: numbers_of(checkpoints, index),
     )
   }
 }

@@ -12,7 +12,7 @@ type Epochs = List<Epoch> where 1 <= it.size <= 5
 with Fs, Disk, FileInfo, FileControl = FakeDisk.new(), Log = FakeLog.new()
 
 // Saves the epochs' log, and returns their checkpoints.
-fn publish(epochs: [Epoch]) -> List<Checkpoint> {
+fn publish(epochs: [Epoch]) -> Roots {
   var log = List<Entry>(), published = List<Checkpoint>()
   for epoch in epochs {
     log.extend(epoch.entries)
@@ -23,7 +23,7 @@ fn publish(epochs: [Epoch]) -> List<Checkpoint> {
   }
 
   io.save("log", log.map(entry => entry.line()).join(""))
-  published
+  Roots { checkpoints: published }
 }
 
 // Five checkpoints, each after a change to both halves of the map.
@@ -65,6 +65,7 @@ test "when reads fail, the verdict is the right one or says that the log is unre
 
   match outcome.verdict {
     :all_agree => expect outcome.agreed == 5 and false_from == 5
+    :bad_roots(_) => panic("the roots have no bad line")
     :disagrees(_) => expect outcome.agreed == false_from
     :unverified(obstacle) =>
       expect obstacle.cause is :unreadable(_) and outcome.agreed <= false_from
@@ -116,15 +117,15 @@ test "at no step has a later checkpoint been reported first" {
 test "a verdict stops the workers that are still replaying" {
   entry = Entry { name: :lowest, value: none }
   io.save("log", entry.line().repeat(4 * lines_per_batch))
-  published = [0, 4 * lines_per_batch].map(entries => Checkpoint { entries, root: [1; 32] })
-  expect run(io.open("log"), published, 2).agreed == 0
+  checkpoints = [0, 4 * lines_per_batch].map(entries => Checkpoint { entries, root: [1; 32] })
+  expect run(io.open("log"), Roots { checkpoints }, 2).agreed == 0
   finished = Log.lines.filter(line => line.contains("worker finished"))
   expect finished.size == 2
     and not finished.any(line => line.contains(" read={4 * lines_per_batch} "))
 }
 
 // How many bytes an audit of the saved log asks the heap for.
-fn memory_for(published: [Checkpoint], workers: Workers) -> Int {
+fn memory_for(published: Roots, workers: Workers) -> Int {
   log = io.open("log")
   sim.bytes_allocated(() => { _ = run(log, published, workers) })
 }

@@ -2,7 +2,7 @@
 import ./forms
 import ./hashes { Hash }
 import ./keys { Depth }
-import ./lines { split_inclusive_gives_lines, without_ending }
+import ./lines { without_ending }
 
 // What the operator published once the log had `entries` entries. `subtrees` has the roots of all
 // the subtrees at one depth, from left to right, or is empty.
@@ -29,35 +29,50 @@ pub table Problem | message: LogLine {
   out_of_order    | "the checkpoint has fewer entries than the one before"
 }
 
-pub data InvalidRoots { line_number: Int, problem: Problem }
+// The checkpoints before the file's first bad line, which is all of them if there's no damage.
+pub data Roots { checkpoints: List<Checkpoint>, damage: Damage? = none }
 
-// An empty file is refused, or a failed download would pass the audit.
-pub fn parse(file: [u8]) -> List<Checkpoint> {
-  claim succeeds == forms.is_roots_file(file)
-  claim if succeeds { forms.lists(file, result) and are_in_order(result) }
+// What's wrong with the first bad line, and how many lines there are from that one on.
+pub data Damage { problem: Problem, lines: Size }
 
-  proof split_inclusive_gives_lines(file)
-  if file.is_empty() {
-    fail InvalidRoots { line_number: 1, problem: :no_checkpoints }
+pub fn Roots.line_count(self) -> Int { @checkpoints.size + (@damage?.lines else 0) }
+
+// Fails with the problem of line 1 if there's no checkpoint to audit. That goes for an empty file
+// too, or a failed download would pass.
+pub fn parse(file: [u8]) -> Roots {
+  spec all_lines = forms.lines_of(file)
+  claim succeeds == forms.is_sound(all_lines, 0)
+  claim if succeeds {
+    forms.lists(file, result) and are_in_order(result.checkpoints)
   }
 
-  lines = file.split_inclusive('\n')
-  if not file.ends_with("\n") {
-    fail InvalidRoots { line_number: lines.size, problem: :unfinished_line }
-  }
+  if file.is_empty() { fail Problem.no_checkpoints }
 
-  var checkpoints = List<Checkpoint>()
-  for line in lines {
-    line_number = checkpoints.size + 1
-    checkpoint = parse_line(line) catch problem { fail InvalidRoots { line_number, problem } }
-    if checkpoints.last() is some(previous) and checkpoint.entries < previous.entries {
-      fail InvalidRoots { line_number, problem: :out_of_order }
+  // The lines aren't put in a list, or millions of bad ones could use up the memory and hide a lie.
+  var checkpoints = List<Checkpoint>(), rest = file
+  while not rest.is_empty() {
+    invariant checkpoints.size <= all_lines.size
+      and all_lines[checkpoints.size..] == forms.lines_of(rest)
+    invariant forms.begins_with(all_lines, checkpoints) and are_in_order(checkpoints)
+
+    line = lines.first_of(rest)
+    checkpoint = parse_after(checkpoints.last()?.entries else 0, line) catch problem {
+      if checkpoints.is_empty() { fail problem }
+      return Roots { checkpoints, damage: Damage { problem, lines: lines.count_in(rest) } }
     }
 
     checkpoints.push(checkpoint)
+    rest = rest[line.size..]
   }
 
-  checkpoints
+  Roots { checkpoints }
+}
+
+fn parse_after(earlier_entries: Size, line: [u8]) -> Checkpoint {
+  if not line.ends_with("\n") { fail Problem.unfinished_line }
+  checkpoint = parse_line(line)
+  if checkpoint.entries < earlier_entries { fail Problem.out_of_order }
+  checkpoint
 }
 
 fn parse_line(line: [u8]) -> Checkpoint {
@@ -66,12 +81,14 @@ fn parse_line(line: [u8]) -> Checkpoint {
   claim succeeds == forms.is_checkpoint(line)
   claim if succeeds { forms.spells(line, result) }
 
-  fields = without_ending(line).split(' ').list()
-  [count, root_digits, ..] = fields else fail Problem.bad_fields
+  // The fields aren't put in a list, since a bad line may have millions.
+  spec fields = forms.fields_of(line)
+  var unread = without_ending(line).split(' ')
+  (some(count), some(root_digits)) = (unread.next(), unread.next()) else fail Problem.bad_fields
   number = count.parse_digits(10) else fail Problem.bad_fields
   entries = Size.of(number) else fail Problem.bad_fields
   root = parse_hash(root_digits)
-  subtrees = fields[2..].map(digits => parse_hash(digits))
+  subtrees = (take unread).map(digits => parse_hash(digits))
   is_level = subtrees.size >= 2 and subtrees.size.is_power_of_two()
   if not subtrees.is_empty() and not is_level { fail Problem.bad_subtrees }
   prove if is_level {

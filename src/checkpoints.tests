@@ -1,11 +1,12 @@
 import codec
+import sim
 import ./model { Slip }
 
 const a = "aa".repeat(32)
 const b = "bb".repeat(32)
 
 test "checkpoints are read with or without subtrees, and may repeat a size" {
-  checkpoints = parse("0 {a}\n7 {b} {a} {b}\r\n7 {a.upper_ascii()}\n")
+  checkpoints = parse("0 {a}\n7 {b} {a} {b}\r\n7 {a.upper_ascii()}\n").checkpoints
   expect checkpoints == [
     Checkpoint { entries: 0, root: [0xaa; 32] },
     Checkpoint { entries: 7, root: [0xbb; 32], subtrees: [[0xaa; 32], [0xbb; 32]] },
@@ -14,13 +15,11 @@ test "checkpoints are read with or without subtrees, and may repeat a size" {
   expect checkpoints.map(checkpoint => checkpoint.depth()) == [0, 1, 0]
 }
 
-expect parse("{1 << 56} {a}\n")[0].entries == 1 << 56
+expect parse("{1 << 56} {a}\n").checkpoints[0].entries == 1 << 56
 
-test "an empty file is refused" {
-  expect parse("") fails InvalidRoots { line_number: 1, problem: :no_checkpoints }
-}
+test "an empty file is refused" { expect parse("") fails :no_checkpoints }
 
-test "a bad line is refused by its number" {
+test "the checkpoints end at a bad line" {
   (line, problem) = each(
     ("6 {a} {a} {b}", Problem.unfinished_line),
     ("\n", Problem.bad_fields),
@@ -40,8 +39,15 @@ test "a bad line is refused by its number" {
     ("6 {a} {a} {b} {a}\n", Problem.bad_subtrees),
     ("4 {a}\n", Problem.out_of_order),
   )
-  expect parse("5 {a}\n{line}") fails InvalidRoots(e)
-    and e == InvalidRoots { line_number: 2, problem }
+  expect parse("5 {a}\n{line}") == Roots {
+    checkpoints: [Checkpoint { entries: 5, root: [0xaa; 32] }],
+    damage: Damage { problem, lines: 1 },
+  }
+}
+
+test "a flood of bad lines or fields takes no memory of its own" {
+  file = "5 {a}\n6 {a}{each("\n", " ", " x", "\0").repeat(100_000)}\n"
+  expect sim.bytes_allocated(() => { _ = parse(file) }) < 10_000
 }
 
 type PublishedDepth = Int where 0 <= it <= 2
@@ -57,10 +63,16 @@ test "a file with a slip in it is read just as README.md says" (drawn: Lines, sl
   }
 
   file = slip.map(made => made.applied_to(text)) else copy text.bytes
-  if model.read_roots(file) is some(expected) {
-    expect parse(file).map(found => (Int(found.entries), [found.root] + found.subtrees)) == expected
-  } else {
-    expect slip is not none
-    expect parse(file) fails InvalidRoots(_)
+  expected = model.read_roots(file)
+  expect slip is not none or expected.size == drawn.size
+  if expected.is_empty() {
+    expect parse(file) fails _
+    return
   }
+
+  roots = parse(file)
+  expect roots.checkpoints.map(found => (Int(found.entries), [found.root] + found.subtrees))
+    == expected
+  expect roots.line_count() == file.lines().size
+  expect (roots.damage is none) == (expected.size == file.lines().size)
 }

@@ -2,7 +2,7 @@
 // number of checkpoints ahead of the others, and what it hands in waits until they've caught up.
 part proofs/combiner
 
-import ./checkpoints { Checkpoint }
+import ./checkpoints { Checkpoint, Problem, Roots }
 import ./compare { Disagreement, explains, is_honest }
 import ./forms { mutations_in }
 import ./hashes { Hash }
@@ -37,10 +37,14 @@ pub spec fn Part.blames_a_read(self) -> Bool {
 }
 
 // A verdict is about the checkpoint after the last one that agreed, if there's one left.
-pub type Verdict = all_agree | disagrees(Disagreement) | unverified(Obstacle)
+pub type Verdict =
+  | all_agree
+  | disagrees(Disagreement)
+  | unverified(Obstacle)
+  | bad_roots(Problem)  // Its line of the roots is a bad one.
 
 pub type Combiner {
-  pub readonly checkpoints: [Checkpoint],
+  pub readonly roots: read Roots,
   pub readonly agreed: Size = 0,
   pub readonly verdict: Verdict? = none,
   waiting: List<Deque<Part>>,  // For each worker, its parts from checkpoint `agreed` on.
@@ -48,7 +52,7 @@ pub type Combiner {
   pub readonly agreed_shares: List<Hash>,
   pub readonly handed: ProofOnly<List<List<Part>>>,  // For each worker, all its parts.
 }
-  claim @agreed <= @checkpoints.size, @waiting.size == @handed.size
+  claim @agreed <= @roots.checkpoints.size, @waiting.size == @handed.size
   claim @agreed_shares.size == @handed.size, @agreed_shares.size.is_power_of_two()
   claim if @agreed == 0 {
     every root in @agreed_shares { root == hashes.empty }
@@ -58,16 +62,22 @@ pub type Combiner {
 
   // No checkpoint is passed over: each one that's behind us was rebuilt in full, and was honest.
   claim every parts in @handed { parts.size >= @agreed }
-  claim every index in 0..@agreed { confirms(parts_for(@handed, index), @checkpoints[index]) }
-  claim (@verdict is some(:all_agree)) == (@agreed == @checkpoints.size)
+  claim every index in 0..@agreed {
+    confirms(parts_for(@handed, index), @roots.checkpoints[index])
+  }
+  claim (@verdict is some(:all_agree | :bad_roots(_))) == (@agreed == @roots.checkpoints.size)
+
+  // Roots with a bad line never pass.
+  claim if @verdict is some(:all_agree) { @roots.damage is none }
+  claim if @verdict is some(:bad_roots(problem)) { @roots.damage?.problem == problem }
 
   // The operator is only accused of a checkpoint that was rebuilt in full, and wasn't honest.
   claim if @verdict is some(:disagrees(found)) {
     have_all_reached(@handed, @agreed)
-      and refutes(parts_for(@handed, @agreed), @checkpoints[@agreed])
+      and refutes(parts_for(@handed, @agreed), @roots.checkpoints[@agreed])
       and explains(
         found,
-        @checkpoints[@agreed],
+        @roots.checkpoints[@agreed],
         roots_in(parts_for(@handed, @agreed)),
         @agreed_shares,
       )
@@ -83,14 +93,14 @@ pub type Combiner {
       and every worker, parts in @handed { @waiting[worker].items() == parts[@agreed..] }
   }
 
-pub fn Combiner.new(checkpoints: [Checkpoint], workers: Workers) -> Combiner {
-  require checkpoints.size > 0
+pub fn Combiner.new(roots: Roots, workers: Workers) -> Combiner {
+  require roots.checkpoints.size > 0
 
   claim result.handed.size == workers, every parts in result.handed { parts.size == 0 }
-  claim result.checkpoints == checkpoints
+  claim result.roots == roots
 
   Combiner {
-    checkpoints,
+    roots,
     waiting: List.filled(workers, Deque<Part>()),
     agreed_shares: List.filled(workers, hashes.empty),
     handed: proof_only(range_list(0, workers).map(_ => List<Part>())),
@@ -104,7 +114,7 @@ pub fn Combiner.accept(edit self, worker: Int, index: Int, take part: Part) {
   require index == @agreed + @waiting[worker].size
 
   claim @handed == (old @handed).with_item_at(worker, (old @handed)[worker] + [old part])
-  claim @checkpoints == old @checkpoints
+  claim @roots == old @roots
 
   @handed = proof_only(@handed.with_item_at(worker, @handed[worker] + [part]))
   @waiting[worker].push_back(part)
@@ -118,7 +128,7 @@ pub fn Combiner.accept(edit self, worker: Int, index: Int, take part: Part) {
     return
   }
 
-  checkpoint = @checkpoints[@agreed]
+  checkpoint = @roots.checkpoints[@agreed]
   if not compare.agrees(checkpoint, rebuilt) {
     @verdict = :disagrees(compare.explain(checkpoint, rebuilt, @agreed_shares))
     return
@@ -126,14 +136,16 @@ pub fn Combiner.accept(edit self, worker: Int, index: Int, take part: Part) {
 
   @agreed_shares = shares.join_into(rebuilt, @waiting.size)
   @agreed += 1
-  if @agreed == @checkpoints.size { @verdict = :all_agree }
+  if @agreed == @roots.checkpoints.size {
+    @verdict = if @roots.damage is some(damage) { :bad_roots(damage.problem) } else { :all_agree }
+  }
 }
 
 // Whether all that each worker has handed in is the truth about a log with these lines.
 pub spec fn Combiner.was_told_truth(self, lines: [[u8]], depth: Int) -> Bool {
   0 <= depth <= 7 and @handed.size == 1 << depth and every worker in 0..@handed.size {
     every index, part in @handed[worker] {
-      @checkpoints.get(index) is some(checkpoint)
+      @roots.checkpoints.get(index) is some(checkpoint)
         and part.is_true(lines, Share { worker, depth }, checkpoint)
     }
   }
@@ -149,10 +161,11 @@ pub proof fn true_parts_make_a_true_verdict(combiner: Combiner, lines: [[u8]], d
   require combiner.was_told_truth(lines, depth)
 
   claim if combiner.verdict is some(verdict) {
-    truth.is_right(combiner.agreed, verdict, lines, combiner.checkpoints, depth)
+    truth.is_right(combiner.agreed, verdict, lines, combiner.roots, depth)
   }
 
-  spec (handed, agreed, checkpoints) = (combiner.handed, combiner.agreed, combiner.checkpoints)
+  spec (handed, agreed, checkpoints) =
+    (combiner.handed, combiner.agreed, combiner.roots.checkpoints)
   prove every index in 0..agreed { truth.is_confirmed(checkpoints[index], lines) } by {
     complete_parts_make_a_rebuild(parts_for(handed, index), lines, depth, checkpoints[index])
   }

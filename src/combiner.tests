@@ -24,7 +24,8 @@ test "the verdict is about the earliest bad checkpoint, in whatever order parts 
   outcomes: Outcomes,
   right_goes_next: List<Bool>,
 ) {
-  published = List.filled_by(outcomes.size, index => checkpoint_for(index, outcomes[index]))
+  checkpoints = List.filled_by(outcomes.size, index => checkpoint_for(index, outcomes[index]))
+  published = Roots { checkpoints }
   var combiner = Combiner.new(published, 2), handed = [0, 0]
   everyone_finishes = List.filled(outcomes.size, true) + List.filled(outcomes.size, false)
   for is_right in right_goes_next + everyone_finishes {
@@ -45,7 +46,7 @@ test "the verdict is about the earliest bad checkpoint, in whatever order parts 
 }
 
 test "of two workers' obstacles, the one on the earlier line is reported" {
-  published = [checkpoint_for(0, :honest)]
+  published = Roots { checkpoints: [checkpoint_for(0, :honest)] }
   early_worker = each(0, 1)
   var combiner = Combiner.new(published, 2)
   combiner.accept(1 - early_worker, 0, blocked_at(9))

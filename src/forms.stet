@@ -1,7 +1,7 @@
 // The forms that README.md gives for the two files, as definitions for claims to use. They share no
 // code with the parsers, and none of them is ever run.
 import sha256 { sha256_of }
-import ./checkpoints { Checkpoint }
+import ./checkpoints { Checkpoint, Roots }
 import ./hashes { Hash }
 import ./tree { Mutation }
 
@@ -145,11 +145,11 @@ pub spec fn is_checkpoint(line: [u8]) -> Bool {
     and every at in 1..fields.size { hash_of(fields[at]) is not none }
 }
 
-pub spec fn is_roots_file(file: [u8]) -> Bool {
-  lines = lines_of(file)
-  lines.size > 0 and (every line in lines { is_checkpoint(line) }) and every at in 1..lines.size {
-    (entries_in(lines[at - 1]) else 0) <= (entries_in(lines[at]) else 0)
-  }
+// Whether the roots have a line at this index, and it isn't a bad one.
+pub spec fn is_sound(lines: [[u8]], at: Int) -> Bool {
+  0 <= at < lines.size
+    and is_checkpoint(lines[at])
+    and (at == 0 or (entries_in(lines[at - 1]) else 0) <= (entries_in(lines[at]) else 0))
 }
 
 // Whether the checkpoint has the line's number and all its roots, in their order.
@@ -161,10 +161,21 @@ pub spec fn spells(line: [u8], checkpoint: Checkpoint) -> Bool {
     and every at, subtree in checkpoint.subtrees { hash_of(fields[2 + at]) == subtree }
 }
 
-// Whether there's a checkpoint for each line of the file, and it's the one that the line spells.
-pub spec fn lists(file: [u8], checkpoints: [Checkpoint]) -> Bool {
-  lines = lines_of(file)
-  checkpoints.size == lines.size and every at, line in lines { spells(line, checkpoints[at]) }
+// Whether the first lines are sound, and spell these checkpoints.
+pub spec fn begins_with(lines: [[u8]], checkpoints: [Checkpoint]) -> Bool {
+  checkpoints.size <= lines.size and every at, checkpoint in checkpoints {
+    is_sound(lines, at) and spells(lines[at], checkpoint)
+  }
+}
+
+// Whether `roots` has the checkpoint of each line before the first bad one, has damage just if
+// there is a bad one, and counts all the file's lines.
+pub spec fn lists(file: [u8], roots: Roots) -> Bool {
+  (lines, sound) = (lines_of(file), roots.checkpoints.size)
+  begins_with(lines, roots.checkpoints)
+    and not is_sound(lines, sound)
+    and (roots.damage is none) == (sound == lines.size)
+    and roots.line_count() == lines.size
 }
 
 pub proof fn a_cut_changes_no_whole_line(file: [u8], size: Int) {

@@ -9,6 +9,26 @@ pub fn without_ending(line: [u8]) -> [u8] {
   line.strip_suffix("\r\n") else line.strip_suffix("\n") else line
 }
 
+// Returns the first line, with its ending if it has one.
+pub fn first_of(file: [u8]) -> [u8] {
+  if file.find('\n') is some(end) { file[..=end] } else { file }
+}
+
+// A last line counts even if it has no ending.
+pub fn count_in(file: [u8]) -> Size {
+  claim result == forms.lines_of(file).size
+
+  var count: Size = 0, rest = file
+  while not rest.is_empty() {
+    invariant count + forms.lines_of(rest).size == forms.lines_of(file).size
+
+    rest = rest[first_of(rest).size..]
+    count += 1
+  }
+
+  count
+}
+
 // Buffers the input's next line, and returns its size with its ending, or 0 if there are no more.
 // std has line readers, but a proof knows nothing of how their lines relate to the file.
 pub fn fill_line(edit input: io.Reader) -> Size {
@@ -97,14 +117,4 @@ pub spec fn has_read(input: io.Reader, file: [u8], done: [[u8]]) -> Bool {
   input.end == system.no_limit
     and input.position() <= file.size
     and forms.lines_of(file) == done + forms.lines_of(file[input.position()..])
-}
-
-pub proof fn split_inclusive_gives_lines(file: [u8]) {
-  decreases file.size
-
-  claim file.split_inclusive('\n') == forms.lines_of(file)
-  claim (every line in forms.lines_of(file) { line.ends_with("\n") })
-    == (file.size == 0 or file.ends_with("\n"))
-
-  if file.find('\n') is some(end) { split_inclusive_gives_lines(file[end + 1..]) }
 }

@@ -4,7 +4,7 @@ import cores
 import io
 import logging
 import ./audit
-import ./checkpoints { InvalidRoots }
+import ./checkpoints { Problem }
 import ./forms
 import ./report
 import ./shares { Workers }
@@ -25,19 +25,18 @@ Options is cli.Cli {
 claim never uses files except [files.read]
 
 fn run(options: Options) -> u8 {
-  // The one audit is of the log that was named, against every checkpoint in the roots file.
+  // The one audit is of the log that was named, against the roots file up to its first bad line.
   claim audit.run.calls.size <= 1
-  claim before audit.run(log, checkpoints, _, _) {
+  claim before audit.run(log, roots, _, _) {
     log.name == options.log.path().display() and any io.read(path, _) returned file {
-      path == options.roots.path() and forms.is_roots_file(file) and forms.lists(file, checkpoints)
+      path == options.roots.path() and forms.lists(file, roots)
     }
   }
 
   // Unless it's lost, all that's printed is the report of that audit's outcome.
   claim if succeeds and result != 3 {
-    any audit.run(_, checkpoints, _, _) returned outcome {
-      io.printed() == report.text(checkpoints, outcome).bytes
-        and result == report.exit_code(outcome)
+    any audit.run(_, roots, _, _) returned outcome {
+      io.printed() == report.text(roots, outcome).bytes and result == report.exit_code(outcome)
     }
   }
 
@@ -76,9 +75,7 @@ fn main() -> u8 {
   run(options) catch e {
     match e {
       io.Error(reason) => io.report(2, "map-audit: {reason}")
-      InvalidRoots(bad) => {
-        io.report(2, "map-audit: line {bad.line_number} of the roots: {bad.problem.message}")
-      }
+      Problem(problem) => io.report(2, "map-audit: line 1 of the roots: {problem.message}")
       audit.Stopped(_) => panic("nothing cancels main")
     }
   }

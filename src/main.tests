@@ -122,10 +122,11 @@ test "the log has each worker's timings and the disagreeing checkpoint as fields
 
 test "wrong arguments and files are refused with 2" with scenarios {
   with_files(log_text(entries), honest_line(4) + honest_line(2), () => {
-    expect run_command("log roots") == CommandResult {
-      exit_code: 2,
-      stderr: "map-audit: line 2 of the roots: the checkpoint has fewer entries than the one before\n",
-    }
+    out_of_order = run_command("log roots --log-level error")
+    expect out_of_order.exit_code == 2
+    expect out_of_order.stderr.ends_with(
+      `"msg":"checkpoint can't be checked","checkpoint":2}` + "\n"
+    )
 
     expect run_command("log x")
       == CommandResult { exit_code: 2, stderr: "map-audit: \"x\": no such file or folder\n" }
@@ -503,6 +504,8 @@ test "whatever bytes follow a false checkpoint's line, the lie is reported" (
     expect result.exit_code == 1 and result.stdout.starts_with("checkpoint 2 disagrees")
 
     lines = 2 + rest.count(byte => byte == '\n') + Int(rest.last() is not (none | some('\n')))
-    expect result.stdout.ends_with("verified 1 of {lines} checkpoints, covering 2 entries\n")
+    expect result.stdout.ends_with(
+      "verified 1 of {lines.with_commas()} checkpoints, covering 2 entries\n"
+    )
   })
 }

@@ -89,29 +89,29 @@ pub fn Slip.applied_to(self, file: [u8]) -> List<u8> {
   slipped + file[to..]
 }
 
-// Reads each line's number of entries, and its root followed by any subtree roots.
-pub fn read_roots(file: [u8]) -> List<(Int, List<[u8; 32]>)>? {
+// Reads each line's number of entries, and its root followed by any subtree roots, up to the
+// first bad line.
+pub fn read_roots(file: [u8]) -> List<(Int, List<[u8; 32]>)> {
   var found = List<(Int, List<[u8; 32]>)>(), at = 0
   loop {
     var entries = 0, roots = List<[u8; 32]>()
-    if not (try file.get(at)).is_digit() { return none }
+    if file.get(at) is not some('0'..='9') { return found }
     while file.get(at) is some('0'..='9') {
       entries = entries * 10 + Int(file[at] - '0')
-      if entries > 1 << 56 { return none }
+      if entries > 1 << 56 { return found }
       at += 1
     }
 
     while file.get(at) == ' ' {
-      roots.push(try hash_at(file, at + 1))
+      roots.push(hash_at(file, at + 1) else return found)
       at += 65
     }
 
     if file.get(at) == '\r' { at += 1 }
-    if file.get(at) != '\n' or not [0, 2, 4, 8, 16].has(roots.size - 1) { return none }
-    if found.any(earlier => earlier.0 > entries) { return none }
+    if file.get(at) != '\n' or not [0, 2, 4, 8, 16].has(roots.size - 1) { return found }
+    if found.any(earlier => earlier.0 > entries) { return found }
     found.push((entries, roots))
     at += 1
-    if at == file.size { return found }
   }
 }
 

@@ -1,7 +1,7 @@
 // What the auditor is told. Checkpoints are numbered from 1, as the lines of the roots file are.
 import codec
 import ./audit { Outcome }
-import ./checkpoints { Checkpoint }
+import ./checkpoints { Checkpoint, Roots }
 import ./compare { Difference, Disagreement, Subtrees }
 import ./replay { Obstacle }
 
@@ -13,23 +13,27 @@ pub fn exit_code(outcome: Outcome) -> u8 {
   match outcome.verdict {
     :all_agree => 0
     :disagrees(_) => 1
-    :unverified(_) => 2
+    :unverified(_) | :bad_roots(_) => 2
   }
 }
 
-pub fn text(checkpoints: [Checkpoint], outcome: Outcome) -> Text {
+pub fn text(roots: Roots, outcome: Outcome) -> Text {
   claim result.starts_with("every checkpoint agrees") == (outcome.verdict is :all_agree)
 
+  number = outcome.agreed + 1
   finding = match outcome.verdict {
     :all_agree => "every checkpoint agrees\n"
-    :disagrees(found) => describe(outcome.agreed + 1, checkpoints[outcome.agreed], found)
-    :unverified(obstacle) => "checkpoint {outcome.agreed + 1} can't be checked: {why(obstacle)}\n"
+    :disagrees(found) => describe(number, roots.checkpoints[outcome.agreed], found)
+    :unverified(obstacle) => "checkpoint {number} can't be checked: {why(obstacle)}\n"
+    :bad_roots(problem) =>
+      "checkpoint {number} can't be checked: line {number} of the roots: {problem.message}\n"
   }
 
   // The other findings begin with "checkpoint".
   prove finding.size > 0 and (outcome.verdict is :all_agree or finding[0] == 'c')
-  entries = checkpoints[..outcome.agreed].last()?.entries else 0
-  "{finding}verified {outcome.agreed.with_commas()} of {checkpoints.size.with_noun("checkpoint")}, "
+  entries = roots.checkpoints[..outcome.agreed].last()?.entries else 0
+  total = roots.line_count().with_noun("checkpoint")
+  "{finding}verified {outcome.agreed.with_commas()} of {total}, "
     + "covering {entries.with_noun("entry", "entries")}\n"
 }
 

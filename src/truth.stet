@@ -1,6 +1,6 @@
 // What an audit has to find, given the log's lines and the checkpoints, as a definition for claims
 // to use. It's put in terms of a single-threaded rebuild, and none of it is ever run.
-import ./checkpoints { Checkpoint }
+import ./checkpoints { Checkpoint, Roots }
 import ./combiner { Verdict }
 import ./compare { Disagreement, names_exactly }
 import ./forms { are_entries, entry_in, lines_of, mutations_in }
@@ -14,13 +14,15 @@ pub spec fn is_right(
   agreed: Int,
   verdict: Verdict,
   lines: [[u8]],
-  checkpoints: [Checkpoint],
+  roots: Roots,
   share_depth: Int,
 ) -> Bool {
+  checkpoints = roots.checkpoints
   0 <= agreed <= checkpoints.size
     and (every index in 0..agreed { is_confirmed(checkpoints[index], lines) })
     and match verdict {
-      :all_agree => agreed == checkpoints.size
+      :all_agree => agreed == checkpoints.size and roots.damage is none
+      :bad_roots(problem) => agreed == checkpoints.size and roots.damage?.problem == problem
       :disagrees(found) => agreed < checkpoints.size
         and is_refuted(checkpoints[agreed], lines)
         and is_evidence(
@@ -101,13 +103,13 @@ pub proof fn a_cut_log_accuses_nobody(log: [u8], size: Int, checkpoint: Checkpoi
   }
 }
 
-// Wherever a download of the roots stops, it's refused, or has only lines that were published.
-pub proof fn cut_roots_invent_nothing(roots: [u8], size: Int) {
-  require 0 <= size <= roots.size, forms.is_roots_file(roots[..size])
+// Wherever a download of the roots stops, only checkpoints that were published are audited.
+pub proof fn cut_roots_invent_nothing(file: [u8], size: Int, roots: Roots) {
+  require 0 <= size <= file.size, forms.lists(file[..size], roots)
 
-  claim lines_of(roots[..size]).is_prefix_of(lines_of(roots))
+  claim forms.begins_with(lines_of(file), roots.checkpoints)
 
-  forms.a_cut_changes_no_whole_line(roots, size)
+  forms.a_cut_changes_no_whole_line(file, size)
 }
 
 // Wherever a download of the log has gaps, an honest checkpoint isn't taken for a lie.
@@ -126,16 +128,16 @@ pub proof fn gaps_in_the_log_accuse_nobody(download: [u8], log: [u8], checkpoint
   }
 }
 
-// Wherever a download of the roots has gaps, it's refused, or has only lines that were published.
-pub proof fn gaps_in_the_roots_invent_nothing(download: [u8], roots: [u8]) {
-  require forms.has_only_gaps(download, roots), forms.is_roots_file(download)
+// Wherever a download of the roots has gaps, only checkpoints that were published are audited.
+pub proof fn gaps_in_the_roots_invent_nothing(download: [u8], file: [u8], roots: Roots) {
+  require forms.has_only_gaps(download, file), forms.lists(download, roots)
 
-  claim lines_of(download).is_prefix_of(lines_of(roots))
+  claim forms.begins_with(lines_of(file), roots.checkpoints)
 
   spec lines = lines_of(download)
-  prove every at in 0..lines.size { not lines[at].has(0) } by {
+  prove every at in 0..roots.checkpoints.size { not lines[at].has(0) } by {
     forms.a_checkpoint_has_no_zero(lines[at])
   }
 
-  forms.gaps_change_no_earlier_line(download, roots, lines.size)
+  forms.gaps_change_no_earlier_line(download, file, roots.checkpoints.size)
 }
