@@ -509,3 +509,29 @@ test "whatever bytes follow a false checkpoint's line, the lie is reported" (
     )
   })
 }
+
+test "a pass says that the log goes on, even by part of a line" with scenarios {
+  roots = "1 {left_2} {left_2} {"0".repeat(64)}\n"
+  expect_report(downloaded[0] + "se", roots, 8, 0, [
+    "every checkpoint agrees",
+    "the log goes on after 1 entry, and no checkpoint covers the rest",
+    "verified 1 of 1 checkpoint, covering 1 entry",
+  ])
+}
+
+test "a checkpoint of no entries doesn't vouch for the log" with scenarios {
+  expect_report(downloaded.join(""), "0 {"0".repeat(64)}\n", 4, 0, [
+    "every checkpoint agrees",
+    "the log goes on after 0 entries, and no checkpoint covers the rest",
+    "verified 1 of 1 checkpoint, covering 0 entries",
+  ])
+}
+
+test "a log doesn't go on by the CR LF that ends its last entry" with scenarios {
+  root_6 = "bbe7a7c528ff75d7fcf0fa6c81dd9396e78f258f15acca0faf77951671fba844"
+  roots = "{honest_2}{honest_4}6 {root_6} {left_6} {right_6}\n"
+  expect_report(downloaded.join("").replace("\n", "\r\n"), roots, 4, 0, [
+    "every checkpoint agrees",
+    "verified 3 of 3 checkpoints, covering 6 entries",
+  ])
+}
