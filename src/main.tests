@@ -280,10 +280,15 @@ fn Epoch.evidence(self, log: [Entry], share_depth: Int) -> Text {
   roots + subtree_lines(log, @depth, published[1..], "differs", "published")
 }
 
+fn goes_on(covered: Int) -> Text {
+  "the log goes on after {covered.with_noun("entry", "entries")}, and no checkpoint covers the rest"
+}
+
 test "the whole report is the model's, for any lies, damage and number of workers" (
   epochs: Epochs,
   accident: (u8, Damage)?,
   roots_accident: (u8, Spoiling)?,
+  uncovered: Entry?,
   share_depth: Depth,
 ) with scenarios {
   var log = List<Entry>(), roots = List<Text>()
@@ -303,6 +308,7 @@ test "the whole report is the model's, for any lies, damage and number of worker
     }
   }
 
+  if uncovered is some(entry) { log.push(entry) }
   var file = log_text(log), sound_lines = log.size, reason = ""
   if accident is some((line, damage)) and not log.is_empty() {
     sound_lines = Int(line) % log.size
@@ -331,6 +337,7 @@ test "the whole report is the model's, for any lies, damage and number of worker
     (agreed, covered) = (agreed + 1, size)
   }
 
+  if exit_code == 0 and file != log_text(log[..covered]) { finding.add("{goes_on(covered)}\n") }
   expect_report(file, roots.join(""), 1 << share_depth, exit_code, [
     "{finding}verified {agreed} of {roots.size.with_noun("checkpoint")}, covering {covered.with_noun("entry", "entries")}",
   ])
@@ -534,4 +541,17 @@ test "a log doesn't go on by the CR LF that ends its last entry" with scenarios 
     "every checkpoint agrees",
     "verified 3 of 3 checkpoints, covering 6 entries",
   ])
+}
+
+test "a pass says that the log goes on exactly when it does, whatever the rest is" (
+  covered: FewEntries,
+  rest: List<u8>,
+  share_depth: Depth,
+) with scenarios {
+  with_files("", "{covered.size} {hex(model.root(covered))}\n", () => {
+    write_file("log", concat([log_text(covered), rest]))
+    result = run_command("log roots -w {1 << share_depth}")
+    expect result.exit_code == 0
+    expect result.stdout.lines().has(goes_on(covered.size)) == (not rest.is_empty())
+  })
 }
