@@ -1,16 +1,7 @@
 # Notes
 
 ## Open questions
-- **Which tree and which file formats does the operator use?** SPEC.md names none, so this program
-  defines its own (README.md). Against an operator who hashes another way, every root that isn't
-  empty would disagree.
-- **What are the "differing subtrees" if the operator published only the map's root?** One hash
-  can't say where two trees differ. So a checkpoint may also list subtree roots, and the report then
-  names exactly those that differ. Without them, it says that the place can't be told, and lists the
-  workers' subtrees that have changed since the last checkpoint that agreed.
-- **Should a pass say that the log goes on past the last checkpoint?** It doesn't, and exits with 0.
-  So roots that were cut exactly at a line's end pass, and so does one checkpoint of 0 entries
-  beside any log. Only "covering N entries" shows it. The alternative is to read on, and warn.
+There are none.
 
 ## Rules that must always hold
 1. Every key is in exactly one worker's share.
@@ -25,11 +16,14 @@
 8. A verdict is about one whole version of the log, and never about pieces of two.
 9. Damage to later lines of the roots never hides an earlier lie, and roots with a bad line never
    pass.
+10. A pass says that the log goes on exactly when it does.
 
 ## Other rules
 - A checkpoint with a wrong subtree root disagrees even if its map root is right.
-- The log is judged only as far as the verdict. Damage after the first disagreeing checkpoint, or
-  after the last checkpoint, isn't reported.
+- If a false checkpoint has no subtree roots, the report lists the workers' subtrees that have
+  changed since the checkpoint before.
+- The log is judged only as far as the verdict. Damage after the first disagreeing checkpoint isn't
+  reported.
 - Two checkpoints may have the same number of entries.
 - The verdict that's logged for a bad line of the roots has the checkpoint's number, and no `entries`.
 - The roots file is read whole, so it has to fit in memory, bad lines and all.

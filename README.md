@@ -20,6 +20,10 @@ The sample's operator left entry 7 out of its map, so that prints:
 `11*` means the keys whose first two bits are 1. The exit code is 0 if every checkpoint agrees, 1 if
 one disagrees, 2 if the arguments or files don't let it tell, and 3 if the report couldn't be written.
 
+If every checkpoint agrees and the log has even one byte after the last entry that they cover, the
+report adds a line such as "the log goes on after 4 entries, and no checkpoint covers the rest". The
+rest isn't judged, and the exit code is still 0.
+
 - `--workers N` is a power of two up to 128. The default is the most that can each have a core.
 - `--log-level` is `debug`, `info` (the default), `warn` or `error`. Standard error gets JSON lines
   with each worker's progress and timings, about once a second and when it ends, and the verdict.

@@ -62,6 +62,7 @@ pub fn run(
 
   checkpoints = roots.checkpoints
   at_start = log.stat()
+  log_size = log.size()
   all_shares = shares.divide(workers)
   found = with Handoffs = mailbox.new() {
     // Once the combiner has a verdict, the race cancels any workers that are still going.
@@ -69,7 +70,9 @@ pub fn run(
       () => cores.each(workers + 1, core => {
         // Core 0 is left to the combiner, so that no worker's hashing holds up the others'
         // receipts.
-        if core > 0 { work(log, checkpoints, all_shares[core - 1], max_parts) }
+        if core > 0 {
+          work(log, log_size, checkpoints, all_shares[core - 1], max_parts)
+        }
       }),
       () => combine(roots, workers),
     )
@@ -187,7 +190,7 @@ fn numbers_of(checkpoints: [Checkpoint], index: Int) -> [(LogLine, Int); 2] {
 fn log_verdict(outcome: Outcome, checkpoints: [Checkpoint]) {
   index = outcome.agreed
   match outcome.verdict {
-    :all_agree =>
+    :all_agree(_) =>
       logging.log(:info, "every checkpoint agrees", numbers: numbers_of(checkpoints, index - 1))
     :unverified(_) =>
       logging.log(:error, "checkpoint can't be checked", numbers: numbers_of(checkpoints, index))
@@ -207,12 +210,12 @@ fn log_verdict(outcome: Outcome, checkpoints: [Checkpoint]) {
 
 type Worker { replay: Replay, input: io.Reader, progress: Progress }
 
-fn work(log: io.File, checkpoints: [Checkpoint], share: Share, max_parts: Size) {
+fn work(log: io.File, log_size: Size, checkpoints: [Checkpoint], share: Share, max_parts: Size) {
   proved require are_in_order(checkpoints)
 
   // A worker hands in nothing but the truth about the log.
   claim every file: List<u8> {
-    if io.holds(log.name, file) {
+    if io.holds(log.name, file) and file.size == log_size {
       has_sent_only_truth(lines_of(file), checkpoints, share.depth)
     }
   }
@@ -226,11 +229,11 @@ fn work(log: io.File, checkpoints: [Checkpoint], share: Share, max_parts: Size) 
     progress: Progress.start(checkpoints[checkpoints.size - 1].entries),
   }
 
-  worker.hand_in_all(checkpoints, max_parts) catch Stopped(_) {}
+  worker.hand_in_all(log_size, checkpoints, max_parts) catch Stopped(_) {}
   worker.progress.finish(worker.replay)
 }
 
-fn Worker.hand_in_all(edit self, checkpoints: [Checkpoint], max_parts: Size) {
+fn Worker.hand_in_all(edit self, log_size: Size, checkpoints: [Checkpoint], max_parts: Size) {
   proved require are_in_order(checkpoints), @replay.lines_read == 0
   proved require @input.position() == 0, @input.end == system.no_limit
 
@@ -240,9 +243,9 @@ fn Worker.hand_in_all(edit self, checkpoints: [Checkpoint], max_parts: Size) {
     invariant index == checkpoints.size or @replay.lines_read <= checkpoints[index].entries
     invariant handoff.worker == @replay.share.worker
     invariant 0 <= handoff.first == index - handoff.parts.size
-    invariant every part in handoff.parts { part is :roots(_) }
+    invariant every part in handoff.parts { part is :roots(_, _) }
     invariant every file: List<u8> {
-      if io.holds(@input.name, file) {
+      if io.holds(@input.name, file) and file.size == log_size {
         has_read(@input, file, @replay.lines)
           and handoff.is_true(lines_of(file), checkpoints, @replay.share.depth)
       }
@@ -254,8 +257,10 @@ fn Worker.hand_in_all(edit self, checkpoints: [Checkpoint], max_parts: Size) {
       return @hand_in(handoff)
     }
 
+    // The size tells without a read, so what follows can neither slow the audit nor make it fail.
+    log_goes_on = @input.position() < log_size
     @progress.enter(:hashing)
-    handoff.parts.push(:roots(@replay.roots_for(checkpoint)))
+    handoff.parts.push(:roots(@replay.roots_for(checkpoint), log_goes_on))
     if handoff.is_due(checkpoints, max_parts) {
       @hand_in(handoff)
       handoff = Handoff { worker: @replay.share.worker, first: index + 1, parts: [] }

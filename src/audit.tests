@@ -48,7 +48,7 @@ test "any number of workers finds the first false root" (
   if epochs.find_where(epoch => epoch.is_false) is some(first) {
     expect outcome.agreed == first and outcome.verdict is :disagrees(_)
   } else {
-    expect outcome == Outcome { agreed: epochs.size, verdict: :all_agree }
+    expect outcome == Outcome { agreed: epochs.size, verdict: :all_agree(false) }
   }
 }
 
@@ -58,13 +58,15 @@ test "when reads fail, the verdict is the right one or says that the log is unre
   log = io.open("log")
   max_parts = each(1, 3)
   outcome = simulate(() => run(log, published, 4, max_parts)) catch e {
-    // Without the file's size and time, there's no telling whether it has changed.
-    expect e is io.Error(_) and Disk.stat_file.calls.any(call => call.result is :failed(_))
+    // Without the file's size and time, there's no telling whether it has changed or goes on.
+    expect e is io.Error(_)
+    expect Disk.stat_file.calls.any(call => call.result is :failed(_))
+      or Disk.size.calls.first()?.result is some(:failed(_))
     return
   }
 
   match outcome.verdict {
-    :all_agree => expect outcome.agreed == 5 and false_from == 5
+    :all_agree(log_goes_on) => expect outcome.agreed == 5 and false_from == 5 and not log_goes_on
     :bad_roots(_) => panic("the roots have no bad line")
     :disagrees(_) => expect outcome.agreed == false_from
     :unverified(obstacle) =>
@@ -139,6 +141,17 @@ test "the blank end of an unfinished download isn't held by every worker" {
   expect memory_for(published, 16) < 4 * blank.size
 }
 
+test "what follows the last checkpoint isn't read to its end" {
+  run_as_written()  // main.tests has shorter tests that are rerun with a damaged log.
+
+  published = publish(five_epochs(5))
+  io.save("log", io.read("log") + List.filled(2_000_000, u8(each(0, 10))))
+  expect run(io.open("log"), published, 2) == Outcome { agreed: 5, verdict: :all_agree(true) }
+
+  // Each worker's first chunk has all the entries.
+  expect Disk.read_at.calls.size <= 2
+}
+
 // What a long line begins with: some or all of an entry, or none of one.
 data LongLine { entry: Entry, kept_bytes: u8, padding: u8, has_ending: Bool }
 
@@ -189,7 +202,7 @@ test "however close the checkpoints are, a worker seldom waits for the combiner"
         waits += 1
         Receipt {}
       }),
-      () => work(log, published, Share { worker: 1, depth: 1 }, usual_max_parts),
+      () => work(log, log.size(), published, Share { worker: 1, depth: 1 }, usual_max_parts),
     )
   }
 

@@ -13,13 +13,15 @@ import ./tree { Mutation }
 import ./truth
 
 // What a worker hands in for each checkpoint in turn. After `blocked` it hands in nothing more.
-pub type Part = roots(List<Hash>) | blocked(Obstacle)
+pub type Part = roots(List<Hash>, log_goes_on: Bool) | blocked(Obstacle)
 
 // Whether it's what a share's worker should hand in for a checkpoint, if the log has these lines.
-// That's the roots of its share of exactly the first `entries` lines, or an obstacle among those.
+// That's the roots of its share of exactly the first `entries` lines and whether there are more, or
+// an obstacle among those.
 pub spec fn Part.is_true(self, lines: [[u8]], share: Share, checkpoint: Checkpoint) -> Bool {
   match self {
-    :roots(roots) => checkpoint.entries <= lines.size
+    :roots(roots, log_goes_on) => checkpoint.entries <= lines.size
+      and log_goes_on == (checkpoint.entries < lines.size)
       and gets_past(share, lines[..checkpoint.entries])
       and roots == rebuild.roots(
         owned(mutations_in(lines[..checkpoint.entries]), share.depth, share.worker),
@@ -38,7 +40,7 @@ pub spec fn Part.blames_a_read(self) -> Bool {
 
 // A verdict is about the checkpoint after the last one that agreed, if there's one left.
 pub type Verdict =
-  | all_agree
+  | all_agree(log_goes_on: Bool)
   | disagrees(Disagreement)
   | unverified(Obstacle)
   | bad_roots(Problem)  // Its line of the roots is a bad one.
@@ -65,11 +67,16 @@ pub type Combiner {
   claim every index in 0..@agreed {
     confirms(parts_for(@handed, index), @roots.checkpoints[index])
   }
-  claim (@verdict is some(:all_agree | :bad_roots(_))) == (@agreed == @roots.checkpoints.size)
+  claim (@verdict is some(:all_agree(_) | :bad_roots(_))) == (@agreed == @roots.checkpoints.size)
 
   // Roots with a bad line never pass.
-  claim if @verdict is some(:all_agree) { @roots.damage is none }
+  claim if @verdict is some(:all_agree(_)) { @roots.damage is none }
   claim if @verdict is some(:bad_roots(problem)) { @roots.damage?.problem == problem }
+
+  // A pass says of the log's end what the first worker found at the last checkpoint.
+  claim if @verdict is some(:all_agree(log_goes_on)) {
+    parts_for(@handed, @agreed - 1).first() is some(:roots(_, found)) and log_goes_on == found
+  }
 
   // The operator is only accused of a checkpoint that was rebuilt in full, and wasn't honest.
   claim if @verdict is some(:disagrees(found)) {
@@ -137,7 +144,10 @@ pub fn Combiner.accept(edit self, worker: Int, index: Int, take part: Part) {
   @agreed_shares = shares.join_into(rebuilt, @waiting.size)
   @agreed += 1
   if @agreed == @roots.checkpoints.size {
-    @verdict = if @roots.damage is some(damage) { :bad_roots(damage.problem) } else { :all_agree }
+    @verdict = match @roots.damage {
+      some(damage) => :bad_roots(damage.problem)
+      none => :all_agree(parts[0] is :roots(_, true))
+    }
   }
 }
 
@@ -221,7 +231,7 @@ fn gather(parts: [Part]) -> List<Hash> {
     invariant identical(obstacles, obstacles_in(parts[..at]))
 
     match part {
-      :roots(roots) => rebuilt.extend(roots)
+      :roots(roots, _) => rebuilt.extend(roots)
       :blocked(obstacle) => obstacles.push(obstacle)
     }
   }
@@ -236,11 +246,11 @@ spec fn have_all_reached(handed: [List<Part>], index: Int) -> Bool {
 
 // Each worker's part for one checkpoint.
 spec fn parts_for(handed: [List<Part>], index: Int) -> [Part] {
-  handed.map(parts => parts.get(index) else :roots([]))
+  handed.map(parts => parts.get(index) else :roots([], false))
 }
 
 spec fn is_complete(parts: [Part]) -> Bool {
-  every part in parts { part is :roots(_) }
+  every part in parts { part is :roots(_, _) }
 }
 
 spec fn obstacles_in(parts: [Part]) -> [Obstacle] {
@@ -254,7 +264,7 @@ spec fn is_earliest(obstacle: Obstacle, parts: [Part]) -> Bool {
 }
 
 spec fn roots_in(parts: [Part]) -> [Hash] {
-  parts.flat_map(part => if part is :roots(roots) { roots } else { [] })
+  parts.flat_map(part => if part is :roots(roots, _) { roots } else { [] })
 }
 
 spec fn confirms(parts: [Part], checkpoint: Checkpoint) -> Bool {

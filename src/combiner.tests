@@ -17,7 +17,7 @@ fn blocked_at(line_number: Int) -> Part {
 
 fn part_for(worker: Int, index: Int, outcome: Outcome) -> Part {
   if (worker, outcome) is (0, :left_blocked) | (1, :right_blocked) { return blocked_at(index) }
-  :roots([share_root(worker, index)])
+  :roots([share_root(worker, index)], false)
 }
 
 test "the verdict is about the earliest bad checkpoint, in whatever order parts arrive" (
@@ -39,7 +39,7 @@ test "the verdict is about the earliest bad checkpoint, in whatever order parts 
   first_bad = outcomes.find_where(outcome => outcome != :honest) else outcomes.size
   expect combiner.agreed == first_bad
   match outcomes.get(combiner.agreed) {
-    none => expect combiner.verdict == :all_agree
+    none => expect combiner.verdict == :all_agree(false)
     some(:false_root) => expect combiner.verdict is some(:disagrees(_))
     else => expect combiner.verdict is some(:unverified(_))
   }

@@ -68,7 +68,8 @@ fn main() -> u8 {
   }
 
   claim if result == 0 {
-    cli.read<Options> failed _ or any audit.run returned outcome { outcome.verdict is :all_agree }
+    cli.read<Options> failed _
+      or any audit.run returned outcome { outcome.verdict is :all_agree(_) }
   }
 
   options = cli.read<Options>("map-audit") catch e { return cli.report(e) }

@@ -37,10 +37,11 @@ fn expect_report(log: Str, roots: Str, workers: Int, exit_code: u8, lines: [Str]
   })
 }
 
-test "honest roots pass, and what follows the last one is ignored" with scenarios {
+test "honest roots pass, and what follows the last one isn't judged" with scenarios {
   roots = honest_line(0) + honest_line(2) + honest_line(2) + honest_line(4)
   expect_report(log_text(entries) + "set 00", roots, each(1, 2, 128), 0, [
     "every checkpoint agrees",
+    "the log goes on after 4 entries, and no checkpoint covers the rest",
     "verified 4 of 4 checkpoints, covering 4 entries",
   ])
 }

@@ -6,23 +6,29 @@ import ./compare { Difference, Disagreement, Subtrees }
 import ./replay { Obstacle }
 
 pub fn exit_code(outcome: Outcome) -> u8 {
-  claim (result == 0) == (outcome.verdict is :all_agree)
+  claim (result == 0) == (outcome.verdict is :all_agree(_))
   claim (result == 1) == (outcome.verdict is :disagrees(_))
   claim result <= 2
 
   match outcome.verdict {
-    :all_agree => 0
+    :all_agree(_) => 0
     :disagrees(_) => 1
     :unverified(_) | :bad_roots(_) => 2
   }
 }
 
 pub fn text(roots: Roots, outcome: Outcome) -> Text {
-  claim result.starts_with("every checkpoint agrees") == (outcome.verdict is :all_agree)
+  claim result.starts_with("every checkpoint agrees") == (outcome.verdict is :all_agree(_))
+  claim result.starts_with("every checkpoint agrees\nthe log goes on")
+    == (outcome.verdict is :all_agree(true))
 
   number = outcome.agreed + 1
+  entries = roots.checkpoints[..outcome.agreed].last()?.entries else 0
+  covered = entries.with_noun("entry", "entries")
   finding = match outcome.verdict {
-    :all_agree => "every checkpoint agrees\n"
+    :all_agree(false) => "every checkpoint agrees\n"
+    :all_agree(true) => "every checkpoint agrees\n"
+      + "the log goes on after {covered}, and no checkpoint covers the rest\n"
     :disagrees(found) => describe(number, roots.checkpoints[outcome.agreed], found)
     :unverified(obstacle) => "checkpoint {number} can't be checked: {why(obstacle)}\n"
     :bad_roots(problem) =>
@@ -30,11 +36,9 @@ pub fn text(roots: Roots, outcome: Outcome) -> Text {
   }
 
   // The other findings begin with "checkpoint".
-  prove finding.size > 0 and (outcome.verdict is :all_agree or finding[0] == 'c')
-  entries = roots.checkpoints[..outcome.agreed].last()?.entries else 0
+  prove finding.size > 0 and (outcome.verdict is :all_agree(_) or finding[0] == 'c')
   total = roots.line_count().with_noun("checkpoint")
-  "{finding}verified {outcome.agreed.with_commas()} of {total}, "
-    + "covering {entries.with_noun("entry", "entries")}\n"
+  "{finding}verified {outcome.agreed.with_commas()} of {total}, covering {covered}\n"
 }
 
 fn describe(number: Int, checkpoint: Checkpoint, found: Disagreement) -> Text {

@@ -21,7 +21,9 @@ pub spec fn is_right(
   0 <= agreed <= checkpoints.size
     and (every index in 0..agreed { is_confirmed(checkpoints[index], lines) })
     and match verdict {
-      :all_agree => agreed == checkpoints.size and roots.damage is none
+      :all_agree(log_goes_on) => agreed == checkpoints.size
+        and roots.damage is none
+        and log_goes_on == ((checkpoints.last()?.entries else 0) < lines.size)
       :bad_roots(problem) => agreed == checkpoints.size and roots.damage?.problem == problem
       :disagrees(found) => agreed < checkpoints.size
         and is_refuted(checkpoints[agreed], lines)

@@ -37,6 +37,11 @@ expect_exit 2 . roots
 expect_exit 2 missing roots
 expect_text err 'no such file or folder'
 
+# The rest of the log isn't read, or this terabyte of zeros would take minutes.
+truncate -s 1T log
+timeout 60 "$PROGRAM" log roots > out 2> err || { echo "exit code $?"; exit 1; }
+expect_text out 'the log goes on after 2,000 entries, and no checkpoint covers the rest'
+
 # Millions of entries, of which the operator has dropped one.
 prefix=$(python3 "$publish" 2000000 3 4 1500000)
 expect_exit 1 log roots --workers 1
