@@ -89,7 +89,9 @@ fn parse_line(line: [u8]) -> Checkpoint {
   entries = Size.of(number) else fail Problem.bad_fields
   root = parse_hash(root_digits)
   subtrees = (take unread).map(digits => parse_hash(digits))
+  prove fields.size == 2 + subtrees.size
   is_level = subtrees.size >= 2 and subtrees.size.is_power_of_two()
+  prove every depth in 1..=56 { subtrees.size != 1 << depth or is_level }
   if not subtrees.is_empty() and not is_level { fail Problem.bad_subtrees }
   prove if is_level {
     1 <= subtrees.size.trailing_zeros() <= 56

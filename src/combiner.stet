@@ -54,6 +54,7 @@ pub type Combiner {
   pub readonly agreed_shares: List<Hash>,
   pub readonly handed: ProofOnly<List<List<Part>>>,  // For each worker, all its parts.
 }
+  claim @roots.checkpoints.size > 0
   claim @agreed <= @roots.checkpoints.size, @waiting.size == @handed.size
   claim @agreed_shares.size == @handed.size, @agreed_shares.size.is_power_of_two()
   claim if @agreed == 0 {
