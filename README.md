@@ -65,10 +65,10 @@ test/publish.py plays an operator, and writes both files at any size.
 **Proved,** from the bytes of the two files to the exit code, for any number of workers and however
 their threads interleave. src/forms.stet has the forms above as definitions, and src/truth.stet says
 what an audit has to find.
-- The roots file is accepted just when it has the form above, and the audit is against all its
-  lines.
-- A line of the log is applied just when it has one of the two forms, and then only by the one
-  worker whose share has its key. Any other line stops at least one worker.
+- The audit is against just the lines of the roots before the first bad one. The roots are refused
+  for their form only if there are none of those.
+- A line of the log is applied just when it has one of the two forms, with no zero byte, and then
+  only by the one worker whose share has its key. Any other line stops at least one worker.
 - A checkpoint counts as verified only if the log's first ENTRIES lines are whole and well formed,
   and a single-threaded rebuild of just those gives its root and all its subtree roots. In a
   rebuild, each key's last mutation decides its value (src/rebuild.stet).
@@ -76,12 +76,17 @@ what an audit has to find.
 - It's "disagrees" only if those lines are whole and well formed, and their rebuild doesn't match.
   The verdict then has the rebuilt root, and exactly the published subtrees that are wrong, each
   with both its roots. If none were published, it has exactly the shares that have changed.
-- It's "can't be checked" only if a read failed, or for the first of those lines that's bad,
-  unfinished or missing.
-- Cutting either file short, at any byte, can't make an honest checkpoint disagree.
+- It's "can't be checked" only if a read failed, for the first of those lines that's bad,
+  unfinished or missing, or for the first bad line of the roots. A zero byte is blamed just when it's
+  in the value of a line that has no other fault.
+- Cutting either file short, at any byte, can't make an honest checkpoint disagree. Nor can zeros
+  over any stretches of either file.
+- Whatever follows a false checkpoint's line in the roots doesn't change which checkpoint is
+  reported. Roots with a bad line never pass.
 - A verdict's report is printed and its exit code returned, unless printing fails. Once the command
   line is accepted, nothing else exits with 0 or 1. The report begins with "every checkpoint agrees"
-  just when they all do.
+  just when they all do, and its next line begins "the log goes on" just when the log also has more
+  than the entries that they cover.
 
 **Where the proofs stop:**
 - They assume that the log isn't changed while it's read, and that the mailbox delivers nothing that
@@ -98,11 +103,14 @@ what an audit has to find.
   twice or out of order, it would panic (exit code 101) with no verdict.
 
 **Only tested:**
-- That the rest of the report says what the verdict does: the checkpoint's number, the roots and
-  each subtree's bits. Whole reports are compared with a slow model's, for drawn logs, lies and
-  damage, and the built program is run against test/publish.py on two million entries.
+- That the rest of the report says what the verdict does: the checkpoint's number, the counts, the
+  roots, each subtree's bits and the reason for a bad line of the roots. Whole reports are compared
+  with a slow model's, for drawn logs, lies and damage to either file, and the built program is run
+  against test/publish.py on two million entries.
 - That a log which is written over mid-audit never gets a verdict on a mixture of the two.
 - That only one worker holds a long line, and that close checkpoints don't keep the workers waiting.
+- That the log isn't read far past the last checkpoint, and that a flood of bad lines in the roots
+  takes no more memory than the file does.
 - The command line, the lines logged on standard error, and that workers stop at a verdict.
   Simulations reorder the workers and fail their reads, and one checks at every step that no later
   checkpoint has been logged first.

@@ -161,6 +161,12 @@ pub spec fn spells(line: [u8], checkpoint: Checkpoint) -> Bool {
     and every at, subtree in checkpoint.subtrees { hash_of(fields[2 + at]) == subtree }
 }
 
+pub proof fn a_line_spells_one_checkpoint(line: [u8], a: Checkpoint, b: Checkpoint) {
+  require spells(line, a), spells(line, b)
+
+  claim a == b
+}
+
 // Whether the first lines are sound, and spell these checkpoints.
 pub spec fn begins_with(lines: [[u8]], checkpoints: [Checkpoint]) -> Bool {
   checkpoints.size <= lines.size and every at, checkpoint in checkpoints {

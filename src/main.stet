@@ -33,6 +33,13 @@ fn run(options: Options) -> u8 {
     }
   }
 
+  // The roots are only refused if they have no sound first line.
+  claim if fails Problem(_) {
+    any io.read(path, _) returned file {
+      path == options.roots.path() and not forms.is_sound(forms.lines_of(file), 0)
+    }
+  }
+
   // Unless it's lost, all that's printed is the report of that audit's outcome.
   claim if succeeds and result != 3 {
     any audit.run(_, roots, _, _) returned outcome {

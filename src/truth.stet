@@ -143,3 +143,31 @@ pub proof fn gaps_in_the_roots_invent_nothing(download: [u8], file: [u8], roots:
 
   forms.gaps_change_no_earlier_line(download, file, roots.checkpoints.size)
 }
+
+// Whatever follows the line of the first false checkpoint, the verdict is about that lie, unless a
+// read fails. `published` is what the first `size` bytes of the roots spell, and ends with the lie.
+pub proof fn later_damage_hides_no_lie(
+  file: [u8],
+  size: Int,
+  published: [Checkpoint],
+  roots: Roots,
+  lines: [[u8]],
+  agreed: Int,
+  verdict: Verdict,
+  share_depth: Int,
+) {
+  require 0 <= size <= file.size, forms.begins_with(lines_of(file[..size]), published)
+  require published.last() is some(lie) and is_refuted(lie, lines)
+  require every at in 0..published.size - 1 { is_confirmed(published[at], lines) }
+  require forms.lists(file, roots), is_right(agreed, verdict, lines, roots, share_depth)
+
+  claim (verdict is :disagrees(_) and agreed == published.size - 1)
+    or (verdict is :unverified(obstacle) and obstacle.cause is :unreadable(_))
+
+  forms.a_cut_changes_no_whole_line(file, size)
+  prove forms.begins_with(lines_of(file), published)
+  prove published.size <= roots.checkpoints.size
+  prove every at in 0..published.size { roots.checkpoints[at] == published[at] } by {
+    forms.a_line_spells_one_checkpoint(lines_of(file)[at], roots.checkpoints[at], published[at])
+  }
+}
