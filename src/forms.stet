@@ -210,19 +210,8 @@ pub proof fn gaps_change_no_earlier_line(download: [u8], file: [u8], count: Int)
 
   claim count <= lines_of(file).size and lines_of(download)[..count] == lines_of(file)[..count]
 
-  if count > 0 {
-    prove not lines_of(download)[0].has(0)
-    if download.find('\n') is some(end) {
-      prove download[..=end] == file[..=end]
-      prove file.find('\n') == end
-      prove every at in 0..count - 1 {
-        lines_of(download[end + 1..])[at] == lines_of(download)[at + 1]
-      }
-
-      gaps_change_no_earlier_line(download[end + 1..], file[end + 1..], count - 1)
-    } else {
-      prove download == file
-    }
+  if count > 0 and download.find('\n') is some(end) {
+    gaps_change_no_earlier_line(download[end + 1..], file[end + 1..], count - 1)
   }
 }
 
@@ -233,10 +222,7 @@ pub proof fn an_entry_has_no_zero(line: [u8]) {
 pub proof fn a_checkpoint_has_no_zero(line: [u8]) {
   claim if is_checkpoint(line) { not line.has(0) }
 
-  if is_checkpoint(line) and text_of(line) is some(text) {
-    prove every at in 0..fields_of(line).size { not fields_of(line)[at].has(0) }
-    a_zero_is_in_some_field(text)
-  }
+  if is_checkpoint(line) and text_of(line) is some(text) { a_zero_is_in_some_field(text) }
 }
 
 proof fn a_zero_is_in_some_field(text: [u8]) {
@@ -246,11 +232,5 @@ proof fn a_zero_is_in_some_field(text: [u8]) {
     any field in text.parts(' ') { field.has(0) }
   }
 
-  if text.find(' ') is some(at) {
-    parts_join(text[..at], ' ', text[at + 1..])
-    prove text == text[..at] + [' '] + text[at + 1..]
-    a_zero_is_in_some_field(text[at + 1..])
-  } else {
-    parts_one(text, ' ')
-  }
+  if text.find(' ') is some(at) { a_zero_is_in_some_field(text[at + 1..]) }
 }

@@ -66,6 +66,8 @@ pub fn Replay.read_line(edit self, edit input: io.Reader) {
 
   if input.fill(mutations.head_size) == 0 { fail @obstacle(:log_ends) }
   leading_byte = mutations.leading_byte(input.buffered())
+
+  // What's buffered is enough to tell whose share the whole line is in.
   prove every file: List<u8> {
     if io.holds(input.name, file) and has_read(old input, file, @lines) {
       input.position() < file.size
