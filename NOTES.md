@@ -25,12 +25,11 @@ There are none.
 - The log is judged only as far as the verdict. Damage after the first disagreeing checkpoint isn't
   reported.
 - Two checkpoints may have the same number of entries.
-- The verdict that's logged for a bad line of the roots has the checkpoint's number, and no `entries`.
+- The verdict that's logged for a bad line of the roots has a `checkpoint` field, and no `entries`.
 - The roots file is read whole, so it has to fit in memory, bad lines and all.
 - A roots file that was cut exactly at the end of a line looks whole, and is judged as it stands.
 - Checkpoints and entries are numbered from 1, by their lines. Neither file may have blank lines or
   comments.
-- A zero byte is only named as the fault in a `set` line that's whole and otherwise well formed.
 - Deleting a key that has no value changes nothing. An empty value isn't a deletion.
 - The log has to be a regular file and not a pipe, since each worker reads it at its own pace.
 - A log that's written to during the audit gets no verdict, even if it only grew, so finish the

@@ -36,19 +36,20 @@ Keys and hashes are 64 hex digits, in either case, and one space separates two f
 ends with LF or CR LF, even the last.
 
 **The log** has a line for each entry, `set KEY VALUE` or `delete KEY`. The value is all the bytes
-after the space that follows the key, and may be empty. It may not have a zero byte, since that's what
-a gap in a download looks like. A CR just before the LF belongs to the ending, never to the value.
+after the space that follows the key, and may be empty. It may not have a zero byte, since that's
+what a gap in a download looks like. A CR just before the LF belongs to the ending, never to the
+value.
 
 **The roots** have a line for each checkpoint, in order: `ENTRIES ROOT`, where ENTRIES is how many of
 the log's entries it covers, in decimal and at most 2^56. The roots of all the subtrees at one depth
 (2, 4, 8 or more of them) may follow, from left to right. Without those, nobody can tell in which
 subtree a false root went wrong.
 
-A line of the roots is bad if it has any other form, has no ending, or has fewer entries than the one
-before. The checkpoints before the first bad line are audited as if they were the whole file. If they
-all agree, the report says that the next can't be checked, and the exit code is 2. Nothing after that
-line is judged, but the report's total counts every line. A file that's empty, or whose first line is
-bad, is refused with no report.
+A line of the roots is bad if it has any other form, has no ending, or has fewer entries than the
+one before. The checkpoints before the first bad line are audited as if they were the whole file. If
+they all agree, the report says that the next can't be checked, and the exit code is 2. Nothing
+after that line is judged, but the report's total counts every line. A file that's empty, or whose
+first line is bad, is refused with no report.
 
 **The tree** is binary, and a key's bits are its path, with 0 for left. With SHA-256 as H:
 
@@ -77,12 +78,12 @@ what an audit has to find.
   The verdict then has the rebuilt root, and exactly the published subtrees that are wrong, each
   with both its roots. If none were published, it has exactly the shares that have changed.
 - It's "can't be checked" only if a read failed, for the first of those lines that's bad,
-  unfinished or missing, or for the first bad line of the roots. A zero byte is blamed just when it's
-  in the value of a line that has no other fault.
+  unfinished or missing, or for the first bad line of the roots. A zero byte is blamed just when
+  it's in the value of a line that has no other fault.
 - Cutting either file short, at any byte, can't make an honest checkpoint disagree. Nor can zeros
   over any stretches of either file.
-- Whatever follows a false checkpoint's line in the roots doesn't change which checkpoint is
-  reported. Roots with a bad line never pass.
+- The first false checkpoint is reported whatever follows its line in the roots, so long as the log
+  is whole that far and no read fails. Roots with a bad line never pass.
 - A verdict's report is printed and its exit code returned, unless printing fails. Once the command
   line is accepted, nothing else exits with 0 or 1. The report begins with "every checkpoint agrees"
   just when they all do, and its next line begins "the log goes on" just when the log also has more
