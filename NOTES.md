@@ -17,6 +17,10 @@ There are none.
 9. Damage to later lines of the roots never hides an earlier lie, and roots with a bad line never
    pass.
 10. A pass says that the log goes on exactly when it does.
+11. A finding is true. Leaving out just the entries that it speaks of gives the published root, and
+    "isn't explained" means that no one entry does that, and no run of last entries either.
+12. The findings are the same for any number of workers.
+13. `--explain` never changes the verdict, the exit code or the rest of the report.
 
 ## Other rules
 - A checkpoint with a wrong subtree root disagrees even if its map root is right.
@@ -33,8 +37,12 @@ There are none.
 - Deleting a key that has no value changes nothing. An empty value isn't a deletion.
 - The log has to be a regular file and not a pipe, since each worker reads it at its own pace.
 - A log that's written to during the audit gets no verdict, even if it only grew, so finish the
-  download first. Renaming another file over it does no harm.
+  download first. Renaming another file over it does no harm. With `--explain`, the audit lasts
+  until the findings are complete, and the verdict isn't logged before then.
+- If a read fails only while explaining, no subtree has a finding. Why is logged at the level
+  `error`, so it's never hidden. A last look at the log's size and time counts as such a read.
 - Workers stop once there's a verdict, so a "worker finished" line may have `read` below `of`.
 - Memory grows with the number of different keys in the log, including deleted ones. A value may
-  have any length, and only its key's worker holds it.
+  have any length, and only its key's worker holds it. Explaining also holds each entry of the
+  subtrees that it explains, without its value.
 - The program doesn't check signatures, so damage that leaves a line well formed looks like a lie.
