@@ -1,0 +1,24 @@
+import ./model { Entry }
+
+fn mutation_of(entry: Entry) -> Mutation {
+  (key, leaf) = model.read_entry(entry.line().trim_suffix("\n")) else panic("it's well formed")
+  Mutation { key, leaf }
+}
+
+test "each root is that of a rebuild without those entries" (
+  earlier: List<Entry>,
+  span: List<Entry>,
+  later: List<Entry>,
+) {
+  log = earlier + span + later
+  mutations = log.map(entry => mutation_of(entry))
+  var borrowed = List<read Mutation>()
+  for mutation in mutations { borrowed.push(mutation) }
+
+  (start, end) = (earlier.size, earlier.size + span.size)
+  expect of(borrowed, start, end) == Omissions {
+    whole: model.root(log),
+    without: List.filled_by(span.size, at => model.root(log[..start + at] + log[start + at + 1..])),
+    before: List.filled_by(span.size + 1, at => model.root(log[..start + at])),
+  }
+}
