@@ -68,6 +68,49 @@ fn hash_leaves(leaves: [Leaf], depth: Int) -> [u8; 32] {
   sha256.sha256(concat([[1], hash_leaves(left, depth + 1), hash_leaves(right, depth + 1)]))
 }
 
+// What an operator does to the log before it builds its map.
+pub type Cheat = drop_one(u8) | drop_last(u8) | forge(Entry)
+
+pub fn Cheat.applied_to(self, log: [Entry]) -> List<Entry> {
+  match self {
+    :drop_one(at) => without(log, [1 + Int(at) % max(log.size, 1)])
+    :drop_last(count) => log[..log.size - Int(count) % (log.size + 1)]
+    :forge(entry) => log + [entry]
+  }
+}
+
+pub type Kind = dropped | stale | unexplained
+
+// Returns the kind of a subtree's finding and the numbers of the entries that it speaks of, by a
+// rebuild of the whole map for each guess. The checkpoint before covers `old_entries`.
+pub fn finding(
+  log: [Entry],
+  old_entries: Int,
+  depth: Int,
+  index: Int,
+  published: [u8; 32],
+) -> (Kind, List<Int>) {
+  numbers = List
+    .filled_by(log.size, at => at + 1)
+    .filter(number => Int(log[number - 1].name.first_byte) / (256 >> depth) == index)
+  for number in numbers {
+    if subtree_roots(without(log, [number]), depth)[index] == published {
+      return (:dropped, [number])
+    }
+  }
+
+  for count in 1..=numbers.size {
+    last = numbers.last_items(count)
+    if subtree_roots(without(log, last), depth)[index] == published { return (:stale, last) }
+  }
+
+  (:unexplained, numbers.filter(number => number > old_entries))
+}
+
+fn without(log: [Entry], numbers: [Int]) -> List<Entry> {
+  List.filled_by(log.size, at => at).filter(at => not numbers.has(at + 1)).map(at => log[at])
+}
+
 // Bytes that are in the forms, or that a lax parser might take for those that are.
 const stray_bytes = " \t\r\n+-_/:09@AFG`afgx\0".bytes
 
