@@ -29,6 +29,17 @@ pub fn goes_right(key: Key, depth: Depth) -> Bool {
   ((key[depth / 8] >> (7 - depth % 8)) & 1) == 1
 }
 
+// Returns which of the subtrees at `depth` has the key, counting from the left.
+pub fn subtree_index(key: Key, depth: Int) -> Int {
+  require 0 <= depth <= 56
+
+  var index = 0
+  for at in 0..depth { index = 2 * index + Int(goes_right(key, at)) }
+  index
+}
+
+expect subtree_index([0xa5; 32], 0) == 0 and subtree_index([0xa5; 32], 12) == 0xa5a
+
 // Returns how many leading bits two keys have in common.
 pub fn shared_bits(a: Key, b: Key) -> Depth {
   claim same_prefix(a, b, result)
