@@ -10,15 +10,18 @@ import tasks
 import server/mailbox
 import ./checkpoints { Checkpoint, Roots, are_in_order }
 import ./combiner { Combiner, Part, Verdict, true_parts_make_a_true_verdict }
+import ./findings { Finding }
 import ./forms { lines_of }
 import ./lines { has_read }
 import ./progress { Progress }
 import ./replay { Obstacle, Replay }
 import ./shares { Share, Workers }
+import ./suspects
 import ./truth
 
-// The first `agreed` checkpoints are honest, and the verdict is about the next.
-pub data Outcome { agreed: Size, verdict: Verdict }
+// The first `agreed` checkpoints are honest, and the verdict is about the next. Only a
+// disagreement that was explained has findings.
+pub data Outcome { agreed: Size, verdict: Verdict, findings: List<Finding> = [] }
 
 spec fn Outcome.blames_a_read(self) -> Bool {
   @verdict is :unverified(obstacle) and obstacle.cause is :unreadable(_)
@@ -45,6 +48,7 @@ pub fn run(
   roots: Roots,
   workers: Workers,
   max_parts: Size = usual_max_parts,
+  explain: Bool = false,
 ) -> Outcome {
   proved require are_in_order(roots.checkpoints)
 
@@ -64,7 +68,7 @@ pub fn run(
   at_start = log.stat()
   log_size = log.size()
   all_shares = shares.divide(workers)
-  found = with Handoffs = mailbox.new() {
+  var found = with Handoffs = mailbox.new() {
     // Once the combiner has a verdict, the race cancels any workers that are still going.
     (_, outcome) = tasks.race(
       () => cores.each(workers + 1, core => {
@@ -106,6 +110,13 @@ pub fn run(
   // Otherwise the workers may have read pieces of two different logs. A longer file counts too,
   // since nothing shows whether it was added to or written again.
   if log.stat() != at_start { fail log.error(:changed) }
+  if explain and found.verdict is :disagrees(disagreement) {
+    old_entries = checkpoints[..found.agreed].last()?.entries else 0
+    false_subtrees = suspects.read(log, checkpoints[found.agreed], disagreement)
+    found.findings = findings.find(false_subtrees, old_entries, workers)
+    if log.stat() != at_start { fail log.error(:changed) }
+  }
+
   log_verdict(found, checkpoints)
   found
 }

@@ -14,6 +14,7 @@ data Options {
   log: cli.File,  // the mutation log
   roots: cli.File,  // the roots that the operator published
   workers: Workers?,  // a power of two up to 128 (default: as many as the cores allow)
+  explain: Bool,  // look for the entries behind a false root
   log_level: logging.Level = :info,  // the least severe lines to log on standard error
 }
 
@@ -27,7 +28,7 @@ claim never uses files except [files.read]
 fn run(options: Options) -> u8 {
   // The one audit is of the log that was named, against the roots file up to its first bad line.
   claim audit.run.calls.size <= 1
-  claim before audit.run(log, roots, _, _) {
+  claim before audit.run(log, roots, _, _, _) {
     log.name == options.log.path().display() and any io.read(path, _) returned file {
       path == options.roots.path() and forms.lists(file, roots)
     }
@@ -42,7 +43,7 @@ fn run(options: Options) -> u8 {
 
   // Unless it's lost, all that's printed is the report of that audit's outcome.
   claim if succeeds and result != 3 {
-    any audit.run(_, roots, _, _) returned outcome {
+    any audit.run(_, roots, _, _, _) returned outcome {
       io.printed() == report.text(roots, outcome).bytes and result == report.exit_code(outcome)
     }
   }
@@ -55,7 +56,7 @@ fn run(options: Options) -> u8 {
 
   workers = options.workers else shares.workers_for(cores.count())
   outcome = with Log = logging.JsonLogger.new(min_level: options.log_level) {
-    audit.run(log, published, workers)
+    audit.run(log, published, workers, explain: options.explain)
   }
 
   io.write_stdout(report.text(published, outcome)) catch e {

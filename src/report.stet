@@ -3,7 +3,11 @@ import codec
 import ./audit { Outcome }
 import ./checkpoints { Checkpoint, Roots }
 import ./compare { Difference, Disagreement, Subtrees }
+import ./findings { Entry, Finding }
+import ./hashes
 import ./replay { Obstacle }
+
+const max_listed = 20
 
 pub fn exit_code(outcome: Outcome) -> u8 {
   claim (result == 0) == (outcome.verdict is :all_agree(_))
@@ -25,7 +29,7 @@ pub fn text(roots: Roots, outcome: Outcome) -> Text {
   number = outcome.agreed + 1
   entries = roots.checkpoints[..outcome.agreed].last()?.entries else 0
   covered = entries.with_noun("entry", "entries")
-  finding = match outcome.verdict {
+  verdict = match outcome.verdict {
     :all_agree(false) => "every checkpoint agrees\n"
     :all_agree(true) => "every checkpoint agrees\n"
       + "the log goes on after {covered}, and no checkpoint covers the rest\n"
@@ -35,10 +39,11 @@ pub fn text(roots: Roots, outcome: Outcome) -> Text {
       "checkpoint {number} can't be checked: line {number} of the roots: {problem.message}\n"
   }
 
-  // The other findings begin with "checkpoint".
-  prove finding.size > 0 and (outcome.verdict is :all_agree(_) or finding[0] == 'c')
+  // The other verdicts begin with "checkpoint".
+  prove verdict.size > 0 and (outcome.verdict is :all_agree(_) or verdict[0] == 'c')
+  explained = outcome.findings.map(finding => describe_finding(finding)).join("")
   total = roots.line_count().with_noun("checkpoint")
-  "{finding}verified {outcome.agreed.with_commas()} of {total}, covering {covered}\n"
+  "{verdict}{explained}verified {outcome.agreed.with_commas()} of {total}, covering {covered}\n"
 }
 
 fn describe(number: Int, checkpoint: Checkpoint, found: Disagreement) -> Text {
@@ -64,7 +69,7 @@ fn describe_subtrees(subtrees: Subtrees) -> Text {
 fn list(differences: [Difference], verb: Str, expected_label: Str) -> Text {
   var out = ""
   for difference in differences {
-    out.add("subtree {prefix(difference)}* {verb}\n")
+    out.add("subtree {prefix(difference.depth, difference.index)}* {verb}\n")
     out.add("  {expected_label.pad_end(9)} {codec.hex(difference.expected)}\n")
     out.add("  rebuilt   {codec.hex(difference.rebuilt)}\n")
   }
@@ -73,8 +78,39 @@ fn list(differences: [Difference], verb: Str, expected_label: Str) -> Text {
 }
 
 // The leading bits of a subtree's keys.
-fn prefix(subtree: Difference) -> Text {
-  if subtree.depth == 0 { "" } else { subtree.index.to_radix(2, subtree.depth) }
+fn prefix(depth: Int, index: Int) -> Text {
+  if depth == 0 { "" } else { index.to_radix(2, depth) }
+}
+
+fn describe_finding(finding: Finding) -> Text {
+  (depth, index) = (finding.subtree.depth, finding.subtree.index)
+  subject = if depth == 0 { "the map" } else { "subtree {prefix(depth, index)}*" }
+  match finding.explanation {
+    :dropped(entry) =>
+      "{subject} has the published root without entry {entry.number}\n" + list_entries([entry])
+    :stale(last) => {
+      count = last.size.with_noun("entry", "entries")
+      "{subject} has the published root without its last {count}\n" + list_entries(last)
+    }
+    :unexplained(new) => {
+      count = new.size.with_noun("new entry", "new entries")
+      "{subject} isn't explained, and has {count}\n" + list_entries(new)
+    }
+  }
+}
+
+fn list_entries(entries: [Entry]) -> Text {
+  var out = ""
+  for entry in entries.first_items(max_listed) {
+    verb = if entry.mutation.leaf == hashes.empty { "delete" } else { "set" }
+    out.add("  entry {entry.number}: {verb} {codec.hex(entry.mutation.key)}\n")
+  }
+
+  if entries.size > max_listed {
+    out.add("  and {(entries.size - max_listed).with_commas()} more\n")
+  }
+
+  out
 }
 
 fn why(obstacle: Obstacle) -> Text {
