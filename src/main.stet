@@ -15,12 +15,19 @@ data Options {
   roots: cli.File,  // the roots that the operator published
   workers: Workers?,  // a power of two up to 128 (default: as many as the cores allow)
   explain: Bool,  // look for the entries behind a false root
+  max_listed: report.MaxListed?,  // with --explain, list this many entries of a finding, not 20
   log_level: logging.Level = :info,  // the least severe lines to log on standard error
-}
+} where explain or max_listed is none, "--max-listed needs --explain"
 
 Options is cli.Cli {
-  log as "LOG", roots as "ROOTS", workers as "-w --workers N", log_level as "--log-level"
+  log as "LOG",
+  roots as "ROOTS",
+  workers as "-w --workers N",
+  max_listed as "--max-listed N",
+  log_level as "--log-level"
 }
+
+fn Options.listed(self) -> report.MaxListed { @max_listed else report.usual_max_listed }
 
 // A write between two reads would void all that's claimed about what the log holds.
 claim never uses files except [files.read]
@@ -44,7 +51,8 @@ fn run(options: Options) -> u8 {
   // Unless it's lost, all that's printed is the report of that audit's outcome.
   claim if succeeds and result != 3 {
     any audit.run(_, roots, _, _, _) returned outcome {
-      io.printed() == report.text(roots, outcome).bytes and result == report.exit_code(outcome)
+      io.printed() == report.text(roots, outcome, options.listed()).bytes
+        and result == report.exit_code(outcome)
     }
   }
 
@@ -59,7 +67,7 @@ fn run(options: Options) -> u8 {
     audit.run(log, published, workers, explain: options.explain)
   }
 
-  io.write_stdout(report.text(published, outcome)) catch e {
+  io.write_stdout(report.text(published, outcome, options.listed())) catch e {
     return io.report(3, "map-audit: the report was lost: {e}")
   }
 

@@ -639,8 +639,8 @@ const rotated = [
   "set f35e0f649de27800fc3bcf4c118ef79f69dcb762c2e73fbb1cfce0e7a86f6b80 fay 1\n",
 ].join("")
 
-test "a key that was rolled back is explained by its last entry" with scenarios {
-  roots = roots_line(4, [
+fn rolled_back_roots() -> Text {
+  roots_line(4, [
     "59b894fb8b341fea57990f1200273b5634f478a72d0b2d67a65befa9f92d953d",
     "1810cec61fa396d17909a20c6ca360db41c7a59f019844e3d6fceae7f872aeba",
     "e14b63a8015bb40a02dcdfe6f0ecf514bfddfc95271184320373688dbe843c2b",
@@ -654,7 +654,10 @@ test "a key that was rolled back is explained by its last entry" with scenarios 
       "4bfcf4366b38ae57c2ee95d6e29e2962ecd11421e71eee576bfc2e79f24c0772",
       "eb5f6fdc33dfc9ecb60d5a490b0236a5d57a81c7084f14a6b7839cdb96257e70",
     ])
-  expect_output(rotated, roots, "--explain --workers 4", 1, [
+}
+
+test "a key that was rolled back is explained by its last entry" with scenarios {
+  expect_output(rotated, rolled_back_roots(), "--explain --workers 4", 1, [
     "checkpoint 2 disagrees, after 8 entries",
     "  published 4717feb1dca96f7e24c9ffb6e5ff440b457e59f3085a78a5301a4d7d0c6c12be",
     "  rebuilt   811d2d4854f027f19eb5ebe7e75c3856b41c441978651bfc0b29189c65d5d2d2",
@@ -833,4 +836,89 @@ test "a pass has no findings" with scenarios {
     "the log goes on after 6 entries, and no checkpoint covers the rest",
     "verified 2 of 2 checkpoints, covering 6 entries",
   ])
+}
+
+test "--max-listed cuts a finding's list short" with scenarios {
+  log = [
+    "set 1044dc15364204a80fe80e9039455cc1608281820fe2b24f1e5233ade6af1dd5 ann 1\n",
+    "set 90f59c273b6e669ac32a6dd5e1b2cb63333d8b004f9696447aee2d422ce63763 bob 1\n",
+    "set 506562590ef19d1045d06c4055742d38288e9e6dcd71ccde5cee80f1d5a774eb cat 1\n",
+    "delete 506562590ef19d1045d06c4055742d38288e9e6dcd71ccde5cee80f1d5a774eb\n",
+    "set AB8E20FC2E4C3F248C60C39BD652F3C1347298BB977B8B4D5903B85055620603 dan 1\r\n",
+    "delete 1044dc15364204a80fe80e9039455cc1608281820fe2b24f1e5233ade6af1dd5\n",
+    "set e088e7a226e11ad1204cb8d30cd5d6ff6cba69bc32da73134928e17c90c54086 eve 1\n",
+  ].join("")
+  roots = "1 1810cec61fa396d17909a20c6ca360db41c7a59f019844e3d6fceae7f872aeba\n"
+    + "7 e865d61d71b93cd5379c5272fd9f48bfe97bb2eaaebe5d4ac6d6c87c5ad3d433\n"
+  expect_output(log, roots, "--explain --max-listed 2 --workers 2", 1, [
+    "checkpoint 2 disagrees, after 7 entries",
+    "  published e865d61d71b93cd5379c5272fd9f48bfe97bb2eaaebe5d4ac6d6c87c5ad3d433",
+    "  rebuilt   fdf9b1b75ef7e61d1d9671384c1da5475acd39ccc7a683aae3b96a0ce9aab90e",
+    "it has no subtree roots, so the fault could be in any subtree",
+    "subtree 0* has changed since the checkpoint before",
+    "  before    1810cec61fa396d17909a20c6ca360db41c7a59f019844e3d6fceae7f872aeba",
+    "  rebuilt   0000000000000000000000000000000000000000000000000000000000000000",
+    "subtree 1* has changed since the checkpoint before",
+    "  before    0000000000000000000000000000000000000000000000000000000000000000",
+    "  rebuilt   fdf9b1b75ef7e61d1d9671384c1da5475acd39ccc7a683aae3b96a0ce9aab90e",
+    "the map has the published root without its last 3 entries",
+    "  entry 5: set ab8e20fc2e4c3f248c60c39bd652f3c1347298bb977b8b4d5903b85055620603",
+    "  entry 6: delete 1044dc15364204a80fe80e9039455cc1608281820fe2b24f1e5233ade6af1dd5",
+    "  and 1 more",
+    "verified 1 of 2 checkpoints, covering 1 entry",
+  ])
+}
+
+test "--max-listed 0 leaves only the counts" with scenarios {
+  log = [
+    "set 1044dc15364204a80fe80e9039455cc1608281820fe2b24f1e5233ade6af1dd5 ann 1\n",
+    "set 20ca38f748a1d6eaf726b8a42fb575c3c71f1864a8143301782de13da2d9202b bob 1\n",
+    "set 90f59c273b6e669ac32a6dd5e1b2cb63333d8b004f9696447aee2d422ce63763 cat 1\n",
+    "set 304b60c58c9d8bfb6ff1886c2fd605d2adeb6ea4da576068201b6c6958ce93f4 dan 1\n",
+    "set 1044dc15364204a80fe80e9039455cc1608281820fe2b24f1e5233ade6af1dd5 ann 2\n",
+    "set a01195df020de59e0d65a33a4279f1183e7ae4e5d980e309f8b55adff2e61c3e eve 1\n",
+  ].join("")
+  roots = roots_line(2, [
+    "03e2696c587a73960344f4df1dd777434e79104af5ff28dfbadba0cc9d36cd26",
+    "03e2696c587a73960344f4df1dd777434e79104af5ff28dfbadba0cc9d36cd26",
+    "0000000000000000000000000000000000000000000000000000000000000000",
+  ])
+    + roots_line(5, [
+      "db7c3054eb4ea89ac3a15330d94ed98d3424a972c2ce199f3b6979cb62faccf0",
+      "35166484d7e5541c5549a739f9e8393356949640c2fb6a4f8c9ddf1010b81ebe",
+      "9ede210672b70dffef03b59c3d511ea63b0895ba381274574124184918716571",
+    ])
+    + roots_line(6, [
+      "3f4afc600096a2e1a751b515c1f5dc0563a464ea34d9f9295f85b0c123dc4a18",
+      "03e2696c587a73960344f4df1dd777434e79104af5ff28dfbadba0cc9d36cd26",
+      "35d7b4162e87f5c76aea67a894c3cf598f4ef209f4830486c1c9d5d8e037ad2a",
+    ])
+  expect_output(log, roots, "--explain --max-listed 0 --workers 4", 1, [
+    "checkpoint 3 disagrees, after 6 entries",
+    "  published 3f4afc600096a2e1a751b515c1f5dc0563a464ea34d9f9295f85b0c123dc4a18",
+    "  rebuilt   3f4afc600096a2e1a751b515c1f5dc0563a464ea34d9f9295f85b0c123dc4a18",
+    "subtree 0* differs",
+    "  published 03e2696c587a73960344f4df1dd777434e79104af5ff28dfbadba0cc9d36cd26",
+    "  rebuilt   35166484d7e5541c5549a739f9e8393356949640c2fb6a4f8c9ddf1010b81ebe",
+    "subtree 1* differs",
+    "  published 35d7b4162e87f5c76aea67a894c3cf598f4ef209f4830486c1c9d5d8e037ad2a",
+    "  rebuilt   f9506856d99511c0cfe88d99e599b5e0150851c347535a71bbb1f27d8bd434a0",
+    "subtree 0* has the published root without its last 2 entries",
+    "  and 2 more",
+    "subtree 1* isn't explained, and has 1 new entry",
+    "  and 1 more",
+    "verified 2 of 3 checkpoints, covering 5 entries",
+  ])
+}
+
+test "--max-listed is refused without --explain, or below 0" with scenarios {
+  (options, named) = each(
+    ("--max-listed 5 --workers 4", "--explain"),
+    ("--max-listed 20", "--explain"),
+    ("--explain --max-listed -1", "--max-listed"),
+  )
+  with_files(rotated, rolled_back_roots(), () => {
+    result = run_command("log roots {options}")
+    expect result.exit_code == 2 and result.stdout == "" and result.stderr.contains(named)
+  })
 }

@@ -7,7 +7,10 @@ import ./findings { Entry, Finding }
 import ./hashes
 import ./replay { Obstacle }
 
-const max_listed = 20
+// How many of a finding's entries are listed, at most.
+pub type MaxListed = Int where it >= 0
+
+pub const usual_max_listed = 20
 
 pub fn exit_code(outcome: Outcome) -> u8 {
   claim (result == 0) == (outcome.verdict is :all_agree(_))
@@ -21,7 +24,7 @@ pub fn exit_code(outcome: Outcome) -> u8 {
   }
 }
 
-pub fn text(roots: Roots, outcome: Outcome) -> Text {
+pub fn text(roots: Roots, outcome: Outcome, max_listed: MaxListed = usual_max_listed) -> Text {
   claim result.starts_with("every checkpoint agrees") == (outcome.verdict is :all_agree(_))
   claim result.starts_with("every checkpoint agrees\nthe log goes on")
     == (outcome.verdict is :all_agree(true))
@@ -41,7 +44,7 @@ pub fn text(roots: Roots, outcome: Outcome) -> Text {
 
   // The other verdicts begin with "checkpoint".
   prove verdict.size > 0 and (outcome.verdict is :all_agree(_) or verdict[0] == 'c')
-  explained = outcome.findings.map(finding => describe_finding(finding)).join("")
+  explained = outcome.findings.map(finding => describe_finding(finding, max_listed)).join("")
   total = roots.line_count().with_noun("checkpoint")
   "{verdict}{explained}verified {outcome.agreed.with_commas()} of {total}, covering {covered}\n"
 }
@@ -82,24 +85,24 @@ fn prefix(depth: Int, index: Int) -> Text {
   if depth == 0 { "" } else { index.to_radix(2, depth) }
 }
 
-fn describe_finding(finding: Finding) -> Text {
+fn describe_finding(finding: Finding, max_listed: MaxListed) -> Text {
   (depth, index) = (finding.subtree.depth, finding.subtree.index)
   subject = if depth == 0 { "the map" } else { "subtree {prefix(depth, index)}*" }
   match finding.explanation {
-    :dropped(entry) =>
-      "{subject} has the published root without entry {entry.number}\n" + list_entries([entry])
+    :dropped(entry) => "{subject} has the published root without entry {entry.number}\n"
+      + list_entries([entry], max_listed)
     :stale(last) => {
       count = last.size.with_noun("entry", "entries")
-      "{subject} has the published root without its last {count}\n" + list_entries(last)
+      "{subject} has the published root without its last {count}\n" + list_entries(last, max_listed)
     }
     :unexplained(new) => {
       count = new.size.with_noun("new entry", "new entries")
-      "{subject} isn't explained, and has {count}\n" + list_entries(new)
+      "{subject} isn't explained, and has {count}\n" + list_entries(new, max_listed)
     }
   }
 }
 
-fn list_entries(entries: [Entry]) -> Text {
+fn list_entries(entries: [Entry], max_listed: MaxListed) -> Text {
   var out = ""
   for entry in entries.first_items(max_listed) {
     verb = if entry.mutation.leaf == hashes.empty { "delete" } else { "set" }
