@@ -10,6 +10,7 @@ import tasks
 import server/mailbox
 import ./checkpoints { Checkpoint, Roots, are_in_order }
 import ./combiner { Combiner, Part, Verdict, true_parts_make_a_true_verdict }
+import ./compare { Disagreement }
 import ./findings { Finding }
 import ./forms { lines_of }
 import ./lines { has_read }
@@ -111,14 +112,43 @@ pub fn run(
   // since nothing shows whether it was added to or written again.
   if log.stat() != at_start { fail log.error(:changed) }
   if explain and found.verdict is :disagrees(disagreement) {
-    old_entries = checkpoints[..found.agreed].last()?.entries else 0
-    false_subtrees = suspects.read(log, checkpoints[found.agreed], disagreement)
-    found.findings = findings.find(false_subtrees, old_entries, workers)
-    if log.stat() != at_start { fail log.error(:changed) }
+    found.findings =
+      findings_for(log, at_start, checkpoints[..=found.agreed], disagreement, workers)
   }
 
   log_verdict(found, checkpoints)
   found
+}
+
+// Explains the last of the checkpoints. The verdict has been reached from a log that hadn't changed
+// since `at_start`, so a read that fails now costs only the findings.
+fn findings_for(
+  log: io.File,
+  at_start: io.Stat,
+  checkpoints: [Checkpoint],
+  disagreement: Disagreement,
+  workers: Workers,
+) -> List<Finding> {
+  index = checkpoints.size - 1
+  old_entries = checkpoints[..index].last()?.entries else 0
+  var found = List<Finding>(), failure: io.Error? = none
+  {
+    found =
+      findings.find(suspects.read(log, checkpoints[index], disagreement), old_entries, workers)
+  } catch e {
+    failure = e
+  }
+
+  // A change comes first, since it may be why the read failed.
+  has_changed = (log.stat() != at_start) catch e {
+    failure = failure else e
+    false
+  }
+
+  if has_changed or failure?.reason == :changed { fail log.error(:changed) }
+  error = failure else return found
+  logging.error("checkpoint can't be explained", [("reason", "{error}")])
+  []
 }
 
 // Returns none if it's canceled before there's a verdict.

@@ -74,6 +74,41 @@ test "when reads fail, the verdict is the right one or says that the log is unre
   }
 }
 
+test "when reads fail while explaining, the verdict stands, with all its findings or none" {
+  published = publish(five_epochs(2))
+  log = io.open("log")
+  outcome = simulate(() => run(log, published, 2, explain: true)) catch e {
+    // The audit looks at the file before and after, and so does each worker once. No later look may
+    // make it fail.
+    expect e is io.Error(_)
+    expect Disk.stat_file.calls.first_items(4).any(call => call.result is :failed(_))
+      or Disk.size.calls.first()?.result is some(:failed(_))
+    return
+  }
+
+  has_given_up = Log.lines.any(line => line.starts_with("error: checkpoint can't be explained"))
+  if outcome.verdict is :unverified(obstacle) {
+    expect obstacle.cause is :unreadable(_) and outcome.findings.is_empty() and not has_given_up
+    return
+  }
+
+  undisturbed = run(log, published, 2, explain: true)
+  expect undisturbed.findings.size == 1
+  expect outcome == if has_given_up { Outcome { ..undisturbed, findings: [] } } else { undisturbed }
+}
+
+test "findings are given up if there's no telling whether the log has changed" {
+  published = publish(five_epochs(0))
+  log = io.open("log")
+  :disagrees(disagreement) = run(log, published, 2).verdict else panic("the first root is false")
+  at_start = log.stat()
+
+  // The first look is the reader's, which does without.
+  for _ in 0..2 { Disk.stat_file.answer_next(:failed(:denied)) }
+  expect findings_for(log, at_start, published.checkpoints[..1], disagreement, 2) == []
+  expect Log.lines.last() == `error: checkpoint can't be explained reason="log": access is denied`
+}
+
 test "a log that's cut anywhere leaves its checkpoint unverified" {
   run_as_written()  // main.tests has shorter tests that are rerun with a damaged log.
 

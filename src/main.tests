@@ -154,14 +154,14 @@ test "a report that nobody gets isn't a pass" with scenarios {
 
 // Returns what each of several audits of the log `before` gave. Another program writes `after` over
 // it, just ahead of the first file operation of the first audit, the second of the next, and so on.
-fn audits_during_rewrite(before: Str, after: Str, workers: Int) -> List<CommandResult> {
+fn audits_during_rewrite(before: Str, after: Str, options: Str) -> List<CommandResult> {
   var results = List<CommandResult>()
   loop {
     write_file("log", before)
     (result, rewrite) = sim.pause_at_file_operation(
       results.size + 1,
       1m,
-      () => run_command("log roots -w {workers} --log-level warn"),
+      () => run_command("log roots {options} --log-level warn"),
       _ => write_file("log", after),
     )
     if rewrite is none { return results }
@@ -180,7 +180,7 @@ test "two false logs don't pass as one honest log" with scenarios {
   ends_false = first + filler() + last.replace("two", "ten")
   starts_false = first.replace("red", "tan") + filler() + last
   with_files(ends_false, "{filler_lines + 2} {hex(model.root(entries[..2]))}\n", () => {
-    for result in audits_during_rewrite(ends_false, starts_false, 2) {
+    for result in audits_during_rewrite(ends_false, starts_false, "-w 2") {
       expect result.exit_code != 0
     }
   })
@@ -430,16 +430,16 @@ test "whenever the log is written over, a verdict is about one whole version of 
   roots_are_older: Bool,
   share_depth: Depth,
 ) with scenarios {
-  workers = 1 << share_depth
+  options = "-w {1 << share_depth}{each("", " --explain")}"
   with_files("", (if roots_are_older { before } else { after }).honest_roots(), () => {
     var allowed: List<(Int, Text)> = [(2, "")]
     for version in [before, after] {
       write_file("log", version.text())
-      undisturbed = run_command("log roots -w {workers}")
+      undisturbed = run_command("log roots {options}")
       allowed.push((undisturbed.exit_code, undisturbed.stdout))
     }
 
-    for result in audits_during_rewrite(before.text(), after.text(), workers) {
+    for result in audits_during_rewrite(before.text(), after.text(), options) {
       expect allowed.has((result.exit_code, result.stdout))
       expect result.stderr.contains("checkpoint disagrees") == (result.exit_code == 1)
     }
@@ -920,5 +920,48 @@ test "--max-listed is refused without --explain, or below 0" with scenarios {
   with_files(rotated, rolled_back_roots(), () => {
     result = run_command("log roots {options}")
     expect result.exit_code == 2 and result.stdout == "" and result.stderr.contains(named)
+  })
+}
+
+test "a log that changes while it's explained gets no verdict" with scenarios {
+  after = each(rotated.replace("bob 3", "bob 4"), rotated[..100], rotated + "more")
+  with_files(rotated, rolled_back_roots(), () => {
+    plain = audits_during_rewrite(rotated, after, "-w 1")
+    explained = audits_during_rewrite(rotated, after, "-w 1 --explain")
+    while_explaining = explained[plain.size..]
+    expect while_explaining.size >= 2
+    for result in while_explaining {
+      expect result == CommandResult {
+        exit_code: 2,
+        stderr: "map-audit: \"log\": it has changed since it was read\n",
+      }
+    }
+  })
+}
+
+// Runs the command on a disk that fails one call, after `passed` others.
+fn run_with_failing_call(arguments: Str, passed: Int) -> CommandResult {
+  scenarios.main_host().edit_disk(disk => { disk.failing_calls = [passed] })
+  run_command(arguments)
+}
+
+test "a read that fails only while explaining costs just the findings" with scenarios {
+  with_files(rotated, rolled_back_roots(), () => {
+    arguments = "log roots -w 1 --log-level error"
+    var unexplained = 0
+    for passed in 0..20 {
+      plain = run_with_failing_call(arguments, passed)
+      result = run_with_failing_call("{arguments} --explain", passed)
+      expect result.exit_code == plain.exit_code
+      if result.stderr.contains(`"msg":"checkpoint can't be explained","reason":"`) {
+        expect result.exit_code == 1 and result.stdout == plain.stdout
+        unexplained += 1
+      } else {
+        expect result.stdout.contains("without entry 7") == (result.exit_code == 1)
+      }
+    }
+
+    // The fake never fails a look at the log's size and time, so audit.tests tries that.
+    expect unexplained == 1
   })
 }
