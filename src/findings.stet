@@ -1,6 +1,7 @@
 // Looks for the entries that a subtree would have to leave out to have its published root.
 import cores
 import ./hashes { Hash }
+import ./meter { Meter }
 import ./omissions
 import ./shares { Workers }
 import ./tree { Mutation }
@@ -28,9 +29,10 @@ const max_workers = 8
 // Returns a finding for each suspect. The checkpoint before covers the log's first `old_entries`.
 pub fn find(suspects: [Suspect], old_entries: Size, workers: Workers) -> List<Finding> {
   count = min(workers, max_workers)
-  by_worker = cores.map(List.filled_by(count, worker => worker), worker => {
-    suspects.map(suspect => suspect.search(worker, count))
-  })
+  by_worker = cores.map(
+    List.filled_by(count, worker => worker),
+    worker => search_all(suspects, worker, count),
+  )
 
   List.filled_by(suspects.size, at => Finding {
     subtree: suspects[at].subtree,
@@ -42,14 +44,23 @@ pub fn find(suspects: [Suspect], old_entries: Size, workers: Workers) -> List<Fi
 // entry at index `dropped`, or all of them from index `stale_from` on.
 data Matches { dropped: Int?, stale_from: Int? }
 
+fn search_all(suspects: [Suspect], worker: Int, workers: Int) -> List<Matches> {
+  var meter = Meter.start(:searching, worker, suspects.sum(suspect => suspect.entries.size))
+  var found = List<Matches>()
+  for suspect in suspects { found.push(suspect.search(worker, workers, edit meter)) }
+
+  meter.log()
+  found
+}
+
 // The workers divide the entries by their order and not by their keys, which the operator chose.
-fn Suspect.search(self, worker: Int, workers: Int) -> Matches {
+fn Suspect.search(self, worker: Int, workers: Int, edit meter: Meter) -> Matches {
   start = @entries.size * worker / workers
   end = @entries.size * (worker + 1) / workers
   var log = List<read Mutation>()
   for entry in @entries { log.push(entry.mutation) }
 
-  roots = omissions.of(log, start, end)
+  roots = omissions.of(log, start, end, edit meter)
   Matches {
     dropped: roots.without.find(@published).map(at => start + at),
     stale_from: roots.before[..end - start].find_last(@published).map(at => start + at),

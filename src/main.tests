@@ -965,3 +965,19 @@ test "a read that fails only while explaining costs just the findings" with scen
     expect unexplained == 1
   })
 }
+
+test "explaining logs its progress at the level info, before the verdict" with scenarios {
+  with_files(rotated, rolled_back_roots(), () => {
+    (before_verdict, _) = run_command("log roots -w 2 --explain").stderr.cut_text("disagrees")
+    for fields in [
+      `"reading","worker":0,"reached":8,"of":8,`,
+      `"searching","worker":0,"reached":5,"of":5,`,
+      `"searching","worker":1,"reached":5,"of":5,`,
+    ] {
+      expect before_verdict.contains(`"level":"info","msg":"explaining","stage":` + fields)
+    }
+
+    expect not run_command("log roots").stderr.contains("explaining")
+    expect run_command("log roots --explain --log-level error").stderr == ""
+  })
+}

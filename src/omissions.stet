@@ -4,6 +4,7 @@
 // out from the leaves up, and an entry costs two hashes for each branch above its key.
 import ./hashes { Hash }
 import ./keys { Depth, goes_right, key_bits, shared_bits }
+import ./meter { Meter }
 import ./tree { Mutation }
 
 // The roots for a span of a subtree's log, from index `start` to `end`.
@@ -14,17 +15,20 @@ pub data Omissions {
 }
 
 // The mutations are borrowed, since every worker has a list of them all.
-pub fn of(take log: List<read Mutation>, start: Size, end: Size) -> Omissions {
+pub fn of(take log: List<read Mutation>, start: Size, end: Size, edit meter: Meter) -> Omissions {
   require start <= end <= log.size
 
   split = first_split(log)
+  meter.advance(log.size, entries: if split == key_bits { log.size } else { 0 })
   if split == key_bits { return of_one_key(log, start, end) }
 
   sides = log[start..end].map(mutation => goes_right(mutation.key, split))
   right_start = log[..start].count(mutation => goes_right(mutation.key, split))
   right_end = right_start + sides.count(is_right => is_right)
   (left, right) = halves(log, split)
-  join(of(left, start - right_start, end - right_end), of(right, right_start, right_end), sides)
+  left_roots = of(left, start - right_start, end - right_end, edit meter)
+  right_roots = of(right, right_start, right_end, edit meter)
+  join(left_roots, right_roots, sides, edit meter)
 }
 
 // Returns the first bit at which the keys aren't all the same, or 256 if there's none.
@@ -61,7 +65,7 @@ fn of_one_key(log: [read Mutation], start: Size, end: Size) -> Omissions {
 fn last_leaf(log: [read Mutation]) -> Hash { log.last()?.leaf else hashes.empty }
 
 // `sides` says of each mutation in the span whether it's in the right half.
-fn join(left: Omissions, right: Omissions, sides: [Bool]) -> Omissions {
+fn join(left: Omissions, right: Omissions, sides: [Bool], edit meter: Meter) -> Omissions {
   var without = List<Hash>(), before: List<Hash> = [hashes.join(left.before[0], right.before[0])]
   var lefts = 0, rights = 0
   for is_right in sides {
@@ -74,6 +78,7 @@ fn join(left: Omissions, right: Omissions, sides: [Bool]) -> Omissions {
     }
 
     before.push(hashes.join(left.before[lefts], right.before[rights]))
+    meter.advance(1)
   }
 
   Omissions { whole: hashes.join(left.whole, right.whole), without, before }

@@ -16,7 +16,8 @@ test "each root is that of a rebuild without those entries" (
   for mutation in mutations { borrowed.push(mutation) }
 
   (start, end) = (earlier.size, earlier.size + span.size)
-  expect of(borrowed, start, end) == Omissions {
+  var progress = Meter.start(:searching, 0, log.size)
+  expect of(borrowed, start, end, edit progress) == Omissions {
     whole: model.root(log),
     without: List.filled_by(span.size, at => model.root(log[..start + at] + log[start + at + 1..])),
     before: List.filled_by(span.size + 1, at => model.root(log[..start + at])),

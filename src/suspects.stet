@@ -6,6 +6,7 @@ import ./compare { Disagreement }
 import ./findings { Entry, Subtree, Suspect }
 import ./keys
 import ./lines { without_ending }
+import ./meter { Meter }
 import ./mutations
 import ./tree { Mutation }
 
@@ -16,14 +17,16 @@ pub fn read(log: io.File, checkpoint: Checkpoint, found: Disagreement) -> List<S
   var places = Map<Int, Int>()
   for at, suspect in suspects { places[suspect.subtree.index] = at }
 
-  var input = log.reader()
+  var input = log.reader(), meter = Meter.start(:reading, 0, checkpoint.entries)
   for done in 0..checkpoint.entries {
     // The audit found these lines whole and well formed.
-    mutation = next_mutation(edit input) else fail log.error(:changed)
+    (mutation, size) = next_mutation(edit input) else fail log.error(:changed)
+    meter.advance(size, entries: 1)
     at = places.get(keys.subtree_index(mutation.key, depth)) else continue
     suspects[at].entries.push(Entry { number: done + 1, mutation })
   }
 
+  meter.log()
   suspects
 }
 
@@ -40,12 +43,12 @@ fn named_by(checkpoint: Checkpoint, found: Disagreement) -> List<Suspect> {
   [Suspect { subtree: Subtree { depth: 0, index: 0 }, published: checkpoint.root, entries: [] }]
 }
 
-// Returns none if the next line is missing, unfinished or bad.
-fn next_mutation(edit input: io.Reader) -> Mutation? {
+// Returns what the next line does, and its size, or none if it's missing, unfinished or bad.
+fn next_mutation(edit input: io.Reader) -> (Mutation, Size)? {
   size = lines.fill_line(edit input)
   line = input.buffered()[..size]
   if not line.ends_with("\n") { return none }
   mutation = mutations.parse(without_ending(line)) catch _ { return none }
   input.skip(size)
-  mutation
+  (mutation, size)
 }
