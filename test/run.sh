@@ -23,6 +23,8 @@ expect_text() {
 expect_exit 1 "$project/sample/log" "$project/sample/roots"
 expect_text out 'checkpoint 2 disagrees, after 8 entries'
 expect_text out 'subtree 11* differs'
+expect_exit 1 "$project/sample/log" "$project/sample/roots" --explain
+expect_text out 'subtree 11* has the published root without entry 7'
 
 python3 "$publish" 2000 100 0
 for workers in 1 2 16 128; do
@@ -50,6 +52,16 @@ expect_exit 1 log roots --workers 4
 diff single_threaded out
 expect_text out 'checkpoint 3 disagrees, after 2,000,000 entries'
 test "$(grep '^subtree' out)" = "subtree $prefix* differs"
+
+# --explain names that entry, just before the last line, and changes nothing else.
+{
+  sed '$d' single_threaded
+  echo "subtree $prefix* has the published root without entry 1500000"
+  echo "  entry 1500000: $(sed -n '1500000p' log | cut -d ' ' -f 1,2)"
+  tail -n 1 single_threaded
+} > expected
+expect_exit 1 log roots --explain --workers 4
+diff expected out
 
 # A checkpoint after every entry, with the most workers. This takes a few seconds.
 nothing=$(printf '%064d' 0)

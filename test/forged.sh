@@ -1,0 +1,31 @@
+#!/bin/sh
+# Runs --explain on large logs that have no explanation to find, which is when it has most to try.
+set -eu
+forge="$(dirname "$0")/forge.py"
+
+# Explains what forge.py writes for these arguments, which has to take less than a minute.
+explain() {
+  python3 "$forge" "$@"
+  code=0
+  timeout 60 "$PROGRAM" log roots --explain > out 2> err || code=$?
+  [ "$code" = 1 ] || { echo "forge.py $*: exit code $code"; exit 1; }
+}
+
+expect_count() {
+  count=$(grep -c -- "$3" "$2") || true
+  [ "$count" = "$1" ] || { echo "expected $1 of '$3' in $2, but got $count"; exit 1; }
+}
+
+explain 1000000 0 random
+expect_count 1 out "^the map isn't explained, and has 1,000,000 new entries$"
+expect_count 20 out '^  entry '
+expect_count 1 out '^  and 999,980 more$'
+
+explain 1000000 16 random
+expect_count 65536 out "^subtree [01]*\\* isn't explained"
+
+explain 1000000 0 one
+expect_count 1 out "^the map isn't explained, and has 1,000,000 new entries$"
+
+explain 100000 0 deep
+expect_count 1 out "^the map isn't explained, and has 100,000 new entries$"
