@@ -20,7 +20,7 @@ proof fn all_on_one_side(log: [Mutation], depth: Int, is_right: Bool) {
 }
 
 // Levels at which no keys part don't change a root.
-proof fn skip_levels(log: [Mutation], key: Key, from: Int, to: Int) {
+pub proof fn skip_levels(log: [Mutation], key: Key, from: Int, to: Int) {
   require 0 <= from <= to <= key_bits, all_under(log, key, to)
   decreases to - from
 
@@ -36,9 +36,8 @@ proof fn sides_share_a_bit_more(log: [Mutation], depth: Int) {
   claim every a in side(log, depth, true) { all_under(side(log, depth, true), a.key, depth + 1) }
 }
 
-proof fn root_at_split(log: [Mutation], key: Key, split: Int) {
+pub proof fn root_at_split(log: [Mutation], key: Key, split: Int) {
   require 0 <= split < key_bits, all_under(log, key, split)
-  require side(log, split, false).size > 0, side(log, split, true).size > 0
 
   claim rebuild.root(log, 0) == hashes.join(
     rebuild.root(side(log, split, false), 0),
@@ -49,8 +48,8 @@ proof fn root_at_split(log: [Mutation], key: Key, split: Int) {
   spec right = side(log, split, true)
   sides_share_a_bit_more(log, split)
   skip_levels(log, key, 0, split)
-  skip_levels(left, left[0].key, 0, split + 1)
-  skip_levels(right, right[0].key, 0, split + 1)
+  if left.size > 0 { skip_levels(left, left[0].key, 0, split + 1) }
+  if right.size > 0 { skip_levels(right, right[0].key, 0, split + 1) }
 }
 
 pub proof fn empty_log_has_empty_roots(depth: Int, levels: Int) {
