@@ -65,6 +65,32 @@ pub fn run(
   claim not (succeeds and has_received_only_what_was_sent() and result.blames_a_read())
     or io.Reader.fill failed _
 
+  // Any findings are those of the disagreeing checkpoint, and are true.
+  claim every file: List<u8> {
+    if succeeds
+        and io.holds(log.name, file)
+        and has_received_only_what_was_sent()
+        and not result.findings.is_empty() {
+      explain
+        and result.verdict is :disagrees(disagreement)
+        and truth.are_findings_for(
+          result.findings,
+          disagreement,
+          roots.checkpoints,
+          result.agreed,
+          lines_of(file),
+        )
+    }
+  }
+
+  // If they were asked for, only a read that fails leaves a disagreement without them.
+  claim not (succeeds
+      and explain
+      and result.verdict is :disagrees(_)
+      and result.findings.is_empty())
+    or io.Reader.fill failed _
+    or io.File.stat failed _
+
   checkpoints = roots.checkpoints
   at_start = log.stat()
   log_size = log.size()
@@ -112,24 +138,45 @@ pub fn run(
   // since nothing shows whether it was added to or written again.
   if log.stat() != at_start { fail log.error(:changed) }
   if explain and found.verdict is :disagrees(disagreement) {
-    found.findings =
-      findings_for(log, at_start, checkpoints[..=found.agreed], disagreement, workers)
+    prove every file: List<u8> {
+      if truth.is_right(found.agreed, found.verdict, lines_of(file), roots, depth) {
+        suspects.are_apart(truth.false_roots(disagreement, checkpoints[found.agreed]))
+      }
+    } by {
+      suspects.evidence_is_apart(found.agreed, disagreement, lines_of(file), roots, depth)
+    }
+
+    found.findings = findings_for(log, at_start, checkpoints, found.agreed, disagreement, workers)
   }
 
   log_verdict(found, checkpoints)
   found
 }
 
-// Explains the last of the checkpoints. The verdict has been reached from a log that hadn't changed
+// Explains the checkpoint at `index`. The verdict has been reached from a log that hadn't changed
 // since `at_start`, so a read that fails now costs only the findings.
 fn findings_for(
   log: io.File,
   at_start: io.Stat,
   checkpoints: [Checkpoint],
+  index: Size,
   disagreement: Disagreement,
   workers: Workers,
 ) -> List<Finding> {
-  index = checkpoints.size - 1
+  require index < checkpoints.size
+
+  claim every file: List<u8> {
+    if succeeds
+        and not result.is_empty()
+        and io.holds(log.name, file)
+        and suspects.are_apart(truth.false_roots(disagreement, checkpoints[index])) {
+      truth.are_findings_for(result, disagreement, checkpoints, index, lines_of(file))
+    }
+  }
+
+  claim not (succeeds and result.is_empty()) or io.Reader.fill failed _ or io.File.stat failed _
+  claim if fails error { error.reason is :changed }
+
   old_entries = checkpoints[..index].last()?.entries else 0
   var found = List<Finding>(), failure: io.Error? = none
   {
@@ -161,6 +208,7 @@ fn combine(roots: Roots, workers: Workers) -> Outcome? {
     }
   }
 
+  claim if result is some(outcome) { outcome.findings.is_empty() }
   claim if result is some(outcome) and has_heard_of_no_failed_read() { not outcome.blames_a_read() }
 
   var combiner = Combiner.new(roots, workers)

@@ -105,7 +105,7 @@ test "findings are given up if there's no telling whether the log has changed" {
 
   // The first look is the reader's, which does without.
   for _ in 0..2 { Disk.stat_file.answer_next(:failed(:denied)) }
-  expect findings_for(log, at_start, published.checkpoints[..1], disagreement, 2) == []
+  expect findings_for(log, at_start, published.checkpoints, 0, disagreement, 2) == []
   expect Log.lines.last() == `error: checkpoint can't be explained reason="log": access is denied`
 }
 

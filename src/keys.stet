@@ -33,8 +33,15 @@ pub fn goes_right(key: Key, depth: Depth) -> Bool {
 pub fn subtree_index(key: Key, depth: Int) -> Int {
   require 0 <= depth <= 56
 
+  claim result == leading_number(key, depth)
+
   var index = 0
-  for at in 0..depth { index = 2 * index + Int(goes_right(key, at)) }
+  for at in 0..depth {
+    invariant index == leading_number(key, at)
+
+    index = 2 * index + Int(goes_right(key, at))
+  }
+
   index
 }
 

@@ -41,6 +41,8 @@ fn run(options: Options) -> u8 {
     }
   }
 
+  claim before audit.run(_, _, _, _, explain) { explain == options.explain }
+
   // The roots are only refused if they have no sound first line.
   claim if fails Problem(_) {
     any io.read(path, _) returned file {

@@ -37,6 +37,7 @@ pub fn text(roots: Roots, outcome: Outcome, max_listed: MaxListed = usual_max_li
     :all_agree(true) => "every checkpoint agrees\n"
       + "the log goes on after {covered}, and no checkpoint covers the rest\n"
     :disagrees(found) => describe(number, roots.checkpoints[outcome.agreed], found)
+      + outcome.findings.map(finding => describe_finding(finding, max_listed)).join("")
     :unverified(obstacle) => "checkpoint {number} can't be checked: {why(obstacle)}\n"
     :bad_roots(problem) =>
       "checkpoint {number} can't be checked: line {number} of the roots: {problem.message}\n"
@@ -44,9 +45,8 @@ pub fn text(roots: Roots, outcome: Outcome, max_listed: MaxListed = usual_max_li
 
   // The other verdicts begin with "checkpoint".
   prove verdict.size > 0 and (outcome.verdict is :all_agree(_) or verdict[0] == 'c')
-  explained = outcome.findings.map(finding => describe_finding(finding, max_listed)).join("")
   total = roots.line_count().with_noun("checkpoint")
-  "{verdict}{explained}verified {outcome.agreed.with_commas()} of {total}, covering {covered}\n"
+  "{verdict}verified {outcome.agreed.with_commas()} of {total}, covering {covered}\n"
 }
 
 fn describe(number: Int, checkpoint: Checkpoint, found: Disagreement) -> Text {

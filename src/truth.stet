@@ -3,9 +3,13 @@
 import ./checkpoints { Checkpoint, Roots }
 import ./combiner { Verdict }
 import ./compare { Disagreement, names_exactly }
+import ./findings { Entry, Finding, Subtree }
 import ./forms { are_entries, entry_in, lines_of, mutations_in }
+import ./hashes { Hash }
+import ./keys { leading_number }
 import ./rebuild
 import ./replay { Obstacle }
+import ./shares
 import ./tree { Mutation }
 
 // Whether the first `agreed` checkpoints are honest, and the verdict is the truth about the next.
@@ -88,6 +92,77 @@ pub spec fn is_first_obstacle(obstacle: Obstacle, checkpoint: Checkpoint, lines:
   obstacle.line_number <= checkpoint.entries
     and obstacle.is_in(lines)
     and are_entries(lines[..obstacle.line_number - 1])
+}
+
+// Whether there's a true finding for each false root of the checkpoint at `index`, in their order.
+pub spec fn are_findings_for(
+  reported: [Finding],
+  found: Disagreement,
+  checkpoints: [Checkpoint],
+  index: Int,
+  lines: [[u8]],
+) -> Bool {
+  checkpoint = checkpoints.get(index) else return false
+  old_entries = checkpoints.get(index - 1)?.entries else 0
+  roots = false_roots(found, checkpoint)
+  reported.size == roots.size and every at, finding in reported {
+    finding.subtree == roots[at].0
+      and finding.explanation.is_true(
+        entries_of(finding.subtree, lines, checkpoint.entries),
+        roots[at].1,
+        old_entries,
+      )
+  }
+}
+
+// Each subtree that differs, with its published root, or if none does, the whole map with its root.
+pub spec fn false_roots(found: Disagreement, checkpoint: Checkpoint) -> [(Subtree, Hash)] {
+  if found.subtrees is :differing(wrong) and wrong.size > 0 {
+    return wrong.map(each => (Subtree { depth: each.depth, index: each.index }, each.expected))
+  }
+
+  [(Subtree { depth: 0, index: 0 }, checkpoint.root)]
+}
+
+// Those of the first `count` lines whose keys are in the subtree, each with its line number.
+pub spec fn entries_of(subtree: Subtree, lines: [[u8]], count: Size) -> [Entry] {
+  decreases count
+
+  if count == 0 { return [] }
+  earlier = entries_of(subtree, lines, count - 1)
+  line = lines.get(count - 1) else return earlier
+  mutation = entry_in(line) else return earlier
+  if leading_number(mutation.key, subtree.depth) != subtree.index { return earlier }
+  earlier + [Entry { number: count, mutation }]
+}
+
+// A finding is about the root that the audit rebuilt. With nothing left out, a subtree's entries
+// give just that.
+pub proof fn entries_give_the_rebuilt_root(subtree: Subtree, lines: [[u8]], count: Size) {
+  require count <= lines.size, 0 <= subtree.depth <= 56, 0 <= subtree.index < 1 << subtree.depth
+
+  claim rebuild.roots(mutations_in(lines[..count]), 0, subtree.depth).get(subtree.index)
+    == findings.root_of(entries_of(subtree, lines, count))
+
+  entries_are_those_owned(subtree, lines, count)
+  shares.a_subtree_has_the_root_of_its_keys(
+    mutations_in(lines[..count]),
+    subtree.depth,
+    subtree.index,
+  )
+}
+
+proof fn entries_are_those_owned(subtree: Subtree, lines: [[u8]], count: Size) {
+  require count <= lines.size
+  decreases count
+
+  claim findings.mutations_of(entries_of(subtree, lines, count))
+    == shares.owned(mutations_in(lines[..count]), subtree.depth, subtree.index)
+
+  if count > 0 {
+    entries_are_those_owned(subtree, lines, count - 1)
+    prove lines[..count] == lines[..count - 1] + [lines[count - 1]]
+  }
 }
 
 // Wherever a download of the log stops, an honest checkpoint isn't taken for a lie.

@@ -91,3 +91,32 @@ proof fn level_joins_to_level(log: [Mutation], depth: Int, levels: Int, upper: I
     level_joins_to_level(side(log, depth, true), depth + 1, levels - 1, upper - 1)
   }
 }
+
+pub proof fn a_subtree_has_the_root_of_its_keys(log: [Mutation], depth: Int, index: Int) {
+  require 0 <= depth <= 56, 0 <= index < 1 << depth
+
+  spec own = owned(log, depth, index)
+  claim rebuild.roots(log, 0, depth).get(index) == rebuild.root(own, 0)
+
+  shares_make_a_level(log, depth, 0)
+  one_root_for_each_share(log, depth, 1 << depth)
+  if own.size > 0 {
+    prove every mutation in own { same_prefix(mutation.key, own[0].key, depth) } by {
+      same_number_is_same_prefix(mutation.key, own[0].key, depth)
+    }
+
+    tree.skip_levels(own, own[0].key, 0, depth)
+  }
+}
+
+proof fn one_root_for_each_share(log: [Mutation], depth: Int, count: Int) {
+  require count >= 0
+  decreases count
+
+  claim gathered(log, depth, 0, count).size == count
+  claim every worker, root in gathered(log, depth, 0, count) {
+    root == rebuild.root(owned(log, depth, worker), depth)
+  }
+
+  if count > 0 { one_root_for_each_share(log, depth, count - 1) }
+}
