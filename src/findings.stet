@@ -131,8 +131,6 @@ fn Suspect.search(self, worker: Int, workers: Int, edit meter: Meter) -> Matches
   for entry in @entries { log.push(entry.mutation) }
 
   prove log == mutations_of(@entries)
-  prove start == start_of(@entries.size, worker, workers)
-    and end == start_of(@entries.size, worker + 1, workers)
   roots = omissions.of(log, start, end, edit meter)
   prove every at in start..end {
     root_of(@entries.without(at)) == roots.without[at - start]

@@ -36,11 +36,7 @@ pub fn subtree_index(key: Key, depth: Int) -> Int {
   claim result == leading_number(key, depth)
 
   var index = 0
-  for at in 0..depth {
-    invariant index == leading_number(key, at)
-
-    index = 2 * index + Int(goes_right(key, at))
-  }
+  for at in 0..depth { index = 2 * index + Int(goes_right(key, at)) }
 
   index
 }

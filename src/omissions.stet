@@ -82,15 +82,6 @@ fn of_one_key(log: [read Mutation], start: Size, end: Size) -> Omissions {
   claim result.are_of(log, start, end)
 
   prove last_leaf(log) == rebuild.root(log, 0) by { the_last_decides(log) }
-  prove every at in 0..=log.size { last_leaf(log[..at]) == rebuild.root(log[..at], 0) } by {
-    the_last_decides(log[..at])
-  }
-
-  prove every at in 0..log.size {
-    rebuild.root(log.without(at), 0) == last_leaf(if at == log.size - 1 { log[..at] } else { log })
-  } by {
-    the_last_decides(log.without(at))
-  }
 
   Omissions {
     whole: last_leaf(log),

@@ -159,10 +159,7 @@ proof fn entries_are_those_owned(subtree: Subtree, lines: [[u8]], count: Size) {
   claim findings.mutations_of(entries_of(subtree, lines, count))
     == shares.owned(mutations_in(lines[..count]), subtree.depth, subtree.index)
 
-  if count > 0 {
-    entries_are_those_owned(subtree, lines, count - 1)
-    prove lines[..count] == lines[..count - 1] + [lines[count - 1]]
-  }
+  if count > 0 { entries_are_those_owned(subtree, lines, count - 1) }
 }
 
 // Wherever a download of the log stops, an honest checkpoint isn't taken for a lie.

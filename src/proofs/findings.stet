@@ -46,10 +46,7 @@ proof fn every_entry_is_tried(suspect: Suspect, by_worker: [Matches], count: Int
     }
   }
 
-  if count > 0 {
-    every_entry_is_tried(suspect, by_worker, count - 1)
-    prove by_worker[count - 1].are_of(suspect, count - 1, by_worker.size)
-  }
+  if count > 0 { every_entry_is_tried(suspect, by_worker, count - 1) }
 }
 
 proof fn omitted_alike(entries: [Entry], at: Int) {

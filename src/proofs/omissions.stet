@@ -50,17 +50,12 @@ proof fn side_around(log: [Mutation], at: Int, split: Int, is_right: Bool) {
     side(log[..at + 1], split, is_right).size == earlier
       and side(log.without(at), split, is_right) == side(log, split, is_right)
   }
-
-  prove log == log[..at] + [log[at]] + log[at + 1..]
-  prove log.without(at) == log[..at] + log[at + 1..]
 }
 
 proof fn sides_only_grow(log: [Mutation], from: Int, to: Int, split: Int, is_right: Bool) {
   require 0 <= from <= to <= log.size
 
   claim side(log[..from], split, is_right).size <= side(log[..to], split, is_right).size
-
-  sides_of_a_prefix(log[..to], from, split)
 }
 
 proof fn joins_before(span: Span, left: Omissions, right: Omissions, sides: [Bool], at: Int) {
@@ -74,8 +69,6 @@ proof fn joins_before(span: Span, left: Omissions, right: Omissions, sides: [Boo
       == hashes.join(left.before[lefts], right.before[rights])
 
   spec (log, split, size) = (span.log, span.split, span.start + at)
-  sides_only_grow(log, span.start, size, split, false)
-  sides_only_grow(log, span.start, size, split, true)
   sides_only_grow(log, size, span.end, split, false)
   sides_only_grow(log, size, span.end, split, true)
   sides_of_a_prefix(log, size, split)
