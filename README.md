@@ -31,6 +31,40 @@ rest isn't judged, and the exit code is still 0.
 
 On four cores, ten million entries with seven million keys took 7 seconds and 1.5 GB.
 
+## Naming the entries behind a false root
+
+    tmp/map-audit sample/log sample/roots --log-level error --explain
+
+That prints the same report, with a finding just before its last line:
+
+    subtree 11* has the published root without entry 7
+      entry 7: set c2cd789a380208a9ad45f23d3b1a11df587fd2803bab6c398d88348a7eed8d14
+
+There's a finding for each subtree that differs, from left to right, or if none does, one for
+`the map` and its root. A subtree's entries are those that the checkpoint covers and whose keys are
+in it. They're new if the checkpoint before doesn't cover them. The finding is the first of these
+that's true:
+
+| The finding | What it means | What it lists |
+|-|-|-|
+| has the published root without entry 7 | Leaving out that one entry, new or old, gives the published root. It may have been dropped, or its key rolled back | that entry |
+| has the published root without its last 3 entries | Leaving out those gives it, and leaving out fewer doesn't. The root may be stale | those entries |
+| isn't explained, and has 307 new entries | Neither is so | the new entries |
+
+**A finding shows what would give the published root, which needn't be what the operator did.** A
+forged value can't be explained, since the log doesn't have it.
+
+- A finding lists its first 20 entries and counts the rest. `--max-listed N` changes that to N,
+  which may be 0, and is refused without `--explain`. Values are never shown.
+- Explaining reads the log again, as far as the checkpoint. If the log changes, there's no verdict.
+  If that read fails, the report has no findings, standard error says why, and the exit code is
+  still 1.
+- Up to 8 of the workers search. Each logs "explaining" about once a second, at the level `info`.
+
+On four cores, a run with a million entries and nothing to find took 4 seconds, or 3 with 65,536
+subtrees that differ, or 21 with keys chosen to make the tree as deep as it can be. Ten million
+different keys took 40 seconds, and no more memory than their audit's 2.2 GB.
+
 ## The files
 Keys and hashes are 64 hex digits, in either case, and one space separates two fields. Every line
 ends with LF or CR LF, even the last.
@@ -60,7 +94,8 @@ first line is bad, is refused with no report.
 | values in only one half | that half's root |
 | values in both halves | H(0x01, left root, right root) |
 
-test/publish.py plays an operator, and writes both files at any size.
+test/publish.py plays an operator, and writes both files at any size. test/forge.py plays one whose
+roots are made up.
 
 ## What's proved, and what's tested
 **Proved,** from the bytes of the two files to the exit code, for any number of workers and however
@@ -88,6 +123,11 @@ what an audit has to find.
   line is accepted, nothing else exits with 0 or 1. The report begins with "every checkpoint agrees"
   just when they all do, and its next line begins "the log goes on" just when the log also has more
   than the entries that they cover.
+- All of that holds with `--explain` too. Only then are there findings, and only for a checkpoint
+  that disagrees. It has one for each false root, as above, or else none because a read has failed.
+- A finding is the first of the three that's true of the subtree's entries, and has exactly the
+  entries that it speaks of, with their line numbers (src/findings.stet). Only one finding can be
+  that, so it's the same for any number of workers.
 
 **Where the proofs stop:**
 - They assume that the log isn't changed while it's read, and that the mailbox delivers nothing that
@@ -95,11 +135,12 @@ what an audit has to find.
 - The rebuild joins two roots with the program's own function, which is proved to follow the table
   above, taking a root of 32 zero bytes to mean no values.
 - They're about runs that end with a verdict. That a run does, and doesn't hang or panic, is only
-  tested.
+  tested. So is that `--explain` loses no verdict on a log that hasn't changed.
 
 **Checked at run time:**
-- The log has the same size and modification time after the audit as before it. If not, there's no
-  verdict, and the exit code is 2. A change that keeps both isn't noticed.
+- The log has the same size and modification time after the audit as before it, and again after
+  explaining. If not, there's no verdict, and the exit code is 2. A change that keeps both may not
+  be noticed.
 - Each worker's roots reach the combiner once, in the order of the checkpoints. If they ever came
   twice or out of order, it would panic (exit code 101) with no verdict.
 
@@ -108,6 +149,9 @@ what an audit has to find.
   roots, each subtree's bits and the reason for a bad line of the roots. Whole reports are compared
   with a slow model's, for drawn logs, lies and damage to either file, and the built program is run
   against test/publish.py on two million entries.
+- How findings are worded and cut short, and that `--explain` changes nothing else in the report.
+  They're compared with those of a model that rebuilds the map for each guess. The built program
+  also explains a million entries within a minute.
 - That a log which is written over mid-audit never gets a verdict on a mixture of the two.
 - That only one worker holds a long line, and that close checkpoints don't keep the workers waiting.
 - That the log isn't read far past the last checkpoint, and that a flood of bad lines in the roots
