@@ -17,7 +17,7 @@ data Options {
   explain: Bool,  // look for the entries behind a false root
   max_listed: report.MaxListed?,  // with --explain, list this many entries of a finding, not 20
   log_level: logging.Level = :info,  // the least severe lines to log on standard error
-} where explain or max_listed is none, "--max-listed needs --explain"
+}
 
 Options is cli.Cli {
   log as "LOG",
@@ -91,6 +91,12 @@ fn main() -> u8 {
   }
 
   options = cli.read<Options>("map-audit") catch e { return cli.report(e) }
+
+  // As a `where` on Options, this would keep `stet needs` from seeing which arguments name files.
+  if options.max_listed is not none and not options.explain {
+    return cli.report(cli.invalid("map-audit", "--max-listed needs --explain"))
+  }
+
   run(options) catch e {
     match e {
       io.Error(reason) => io.report(2, "map-audit: {reason}")
