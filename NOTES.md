@@ -1,7 +1,13 @@
 # Notes
 
 ## Open questions
-There are none.
+- **Should a last `set` with no ending ever count against the operator?** The ticket says to use
+  the line, but it looks just like one whose value was cut short, so rules 6 and 7 come first. If the
+  published subtree that has its key doesn't match, or the map's root where there are no subtrees,
+  the checkpoint can't be checked: "line 5 of the log doesn't end, so it may have been cut short".
+  So a real lie there gets exit code 2, even if another subtree is false too, or an earlier
+  checkpoint with as many entries did match. If you know that the log is whole, audit a copy with
+  the ending added. An option could say so instead.
 
 ## Rules that must always hold
 1. Every key is in exactly one worker's share.
@@ -21,6 +27,8 @@ There are none.
     "isn't explained" means that no one entry does that, and no run of last entries either.
 12. The findings are the same for any number of workers.
 13. `--explain` never changes the verdict, the exit code or the rest of the report.
+14. A log that passes still passes with its last line's ending taken off.
+15. Accepting a last line with no ending changes no answer for a log whose lines all end.
 
 ## Other rules
 - A checkpoint with a wrong subtree root disagrees even if its map root is right.
@@ -28,6 +36,8 @@ There are none.
   changed since the checkpoint before.
 - The log is judged only as far as the verdict. Damage after the first disagreeing checkpoint isn't
   reported.
+- A last line of the log that has no ending and isn't an entry is said not to end, whatever else is
+  wrong with it. That goes for `delete KEY` and a lone CR too.
 - Two checkpoints may have the same number of entries.
 - The verdict that's logged for a bad line of the roots has a `checkpoint` field, and no `entries`.
 - The roots file is read whole, so it has to fit in memory, bad lines and all.
