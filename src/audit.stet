@@ -332,7 +332,7 @@ fn Worker.hand_in_all(edit self, log_size: Size, checkpoints: [Checkpoint], max_
     invariant index == checkpoints.size or @replay.lines_read <= checkpoints[index].entries
     invariant handoff.worker == @replay.share.worker
     invariant 0 <= handoff.first == index - handoff.parts.size
-    invariant every part in handoff.parts { part is :roots(_, _) }
+    invariant every part in handoff.parts { part is :roots(_, _, _) }
     invariant every file: List<u8> {
       if io.holds(@input.name, file) and file.size == log_size {
         has_read(@input, file, @replay.lines)
@@ -349,7 +349,7 @@ fn Worker.hand_in_all(edit self, log_size: Size, checkpoints: [Checkpoint], max_
     // The size tells without a read, so what follows can neither slow the audit nor make it fail.
     log_goes_on = @input.position() < log_size
     @progress.enter(:hashing)
-    handoff.parts.push(:roots(@replay.roots_for(checkpoint), log_goes_on))
+    handoff.parts.push(:roots(@replay.roots_for(checkpoint), log_goes_on, none))
     if handoff.is_due(checkpoints, max_parts) {
       @hand_in(handoff)
       handoff = Handoff { worker: @replay.share.worker, first: index + 1, parts: [] }

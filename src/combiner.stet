@@ -6,6 +6,7 @@ import ./checkpoints { Checkpoint, Problem, Roots }
 import ./compare { Disagreement, explains, is_honest }
 import ./forms { mutations_in }
 import ./hashes { Hash }
+import ./keys { Key }
 import ./rebuild
 import ./replay { Obstacle, gets_past }
 import ./shares { Share, Workers, owned }
@@ -13,14 +14,16 @@ import ./tree { Mutation }
 import ./truth
 
 // What a worker hands in for each checkpoint in turn. After `blocked` it hands in nothing more.
-pub type Part = roots(List<Hash>, log_goes_on: Bool) | blocked(Obstacle)
+// `unended_set` has the key of the checkpoint's last entry, if that's a `set` with no line ending
+// and is in the worker's share.
+pub type Part = roots(List<Hash>, log_goes_on: Bool, unended_set: Key?) | blocked(Obstacle)
 
 // Whether it's what a share's worker should hand in for a checkpoint, if the log has these lines.
 // That's the roots of its share of exactly the first `entries` lines and whether there are more, or
 // an obstacle among those.
 pub spec fn Part.is_true(self, lines: [[u8]], share: Share, checkpoint: Checkpoint) -> Bool {
   match self {
-    :roots(roots, log_goes_on) => checkpoint.entries <= lines.size
+    :roots(roots, log_goes_on, _) => checkpoint.entries <= lines.size
       and log_goes_on == (checkpoint.entries < lines.size)
       and gets_past(share, lines[..checkpoint.entries])
       and roots == rebuild.roots(
@@ -76,7 +79,7 @@ pub type Combiner {
 
   // A pass says of the log's end what the first worker found at the last checkpoint.
   claim if @verdict is some(:all_agree(log_goes_on)) {
-    parts_for(@handed, @agreed - 1).first() is some(:roots(_, found)) and log_goes_on == found
+    parts_for(@handed, @agreed - 1).first() is some(:roots(_, found, _)) and log_goes_on == found
   }
 
   // The operator is only accused of a checkpoint that was rebuilt in full, and wasn't honest.
@@ -138,7 +141,12 @@ pub fn Combiner.accept(edit self, worker: Int, index: Int, take part: Part) {
 
   checkpoint = @roots.checkpoints[@agreed]
   if not compare.agrees(checkpoint, rebuilt) {
-    @verdict = :disagrees(compare.explain(checkpoint, rebuilt, @agreed_shares))
+    @verdict = if may_be_cut_short(parts, checkpoint, rebuilt) {
+      :unverified(Obstacle { line_number: checkpoint.entries, cause: :unfinished_line })
+    } else {
+      :disagrees(compare.explain(checkpoint, rebuilt, @agreed_shares))
+    }
+
     return
   }
 
@@ -147,7 +155,7 @@ pub fn Combiner.accept(edit self, worker: Int, index: Int, take part: Part) {
   if @agreed == @roots.checkpoints.size {
     @verdict = match @roots.damage {
       some(damage) => :bad_roots(damage.problem)
-      none => :all_agree(parts[0] is :roots(_, true))
+      none => :all_agree(parts[0] is :roots(_, true, _))
     }
   }
 }
@@ -232,7 +240,7 @@ fn gather(parts: [Part]) -> List<Hash> {
     invariant identical(obstacles, obstacles_in(parts[..at]))
 
     match part {
-      :roots(roots, _) => rebuilt.extend(roots)
+      :roots(roots, _, _) => rebuilt.extend(roots)
       :blocked(obstacle) => obstacles.push(obstacle)
     }
   }
@@ -241,17 +249,25 @@ fn gather(parts: [Part]) -> List<Hash> {
   rebuilt
 }
 
+// A `set` with no ending may have lost part of its value, which would make an honest root look
+// false. Only a match of the root over its key shows that it hasn't.
+fn may_be_cut_short(parts: [Part], checkpoint: Checkpoint, rebuilt: [Hash]) -> Bool {
+  parts.any(
+    part => part is :roots(_, _, some(key)) and not compare.agrees_about(key, checkpoint, rebuilt)
+  )
+}
+
 spec fn have_all_reached(handed: [List<Part>], index: Int) -> Bool {
   every parts in handed { parts.size > index }
 }
 
 // Each worker's part for one checkpoint.
 spec fn parts_for(handed: [List<Part>], index: Int) -> [Part] {
-  handed.map(parts => parts.get(index) else :roots([], false))
+  handed.map(parts => parts.get(index) else :roots([], false, none))
 }
 
 spec fn is_complete(parts: [Part]) -> Bool {
-  every part in parts { part is :roots(_, _) }
+  every part in parts { part is :roots(_, _, _) }
 }
 
 spec fn obstacles_in(parts: [Part]) -> [Obstacle] {
@@ -265,7 +281,7 @@ spec fn is_earliest(obstacle: Obstacle, parts: [Part]) -> Bool {
 }
 
 spec fn roots_in(parts: [Part]) -> [Hash] {
-  parts.flat_map(part => if part is :roots(roots, _) { roots } else { [] })
+  parts.flat_map(part => if part is :roots(roots, _, _) { roots } else { [] })
 }
 
 spec fn confirms(parts: [Part], checkpoint: Checkpoint) -> Bool {

@@ -17,7 +17,7 @@ fn blocked_at(line_number: Int) -> Part {
 
 fn part_for(worker: Int, index: Int, outcome: Outcome) -> Part {
   if (worker, outcome) is (0, :left_blocked) | (1, :right_blocked) { return blocked_at(index) }
-  :roots([share_root(worker, index)], false)
+  :roots([share_root(worker, index)], false, none)
 }
 
 test "the verdict is about the earliest bad checkpoint, in whatever order parts arrive" (
@@ -52,4 +52,28 @@ test "of two workers' obstacles, the one on the earlier line is reported" {
   combiner.accept(1 - early_worker, 0, blocked_at(9))
   combiner.accept(early_worker, 0, blocked_at(4))
   expect combiner.verdict is some(:unverified(obstacle)) and obstacle.line_number == 4
+}
+
+// Judges a checkpoint whose last entry is a `set` with no ending, in the right half of the map.
+fn verdict_after_unended_set(root: Hash, subtrees: [Hash]) -> Verdict? {
+  published = Roots { checkpoints: [Checkpoint { entries: 5, root, subtrees }] }
+  var combiner = Combiner.new(published, 2)
+  combiner.accept(0, 0, :roots([share_root(0, 0)], false, none))
+  combiner.accept(1, 0, :roots([share_root(1, 0)], false, [0xff; 32]))
+  combiner.verdict
+}
+
+test "a set with no ending accuses nobody, unless the root over its key matches" {
+  (left, right, wrong) = (share_root(0, 0), share_root(1, 0), share_root(0, 1))
+  root = hashes.join(left, right)
+  expect verdict_after_unended_set(root, []) == :all_agree(false)
+  expect verdict_after_unended_set(root, [left, right]) == :all_agree(false)
+
+  cut_short = Verdict.unverified(Obstacle { line_number: 5, cause: :unfinished_line })
+  expect verdict_after_unended_set(wrong, []) == cut_short
+  expect verdict_after_unended_set(wrong, [left, wrong]) == cut_short
+  expect verdict_after_unended_set(wrong, [wrong, wrong]) == cut_short
+
+  expect verdict_after_unended_set(wrong, [wrong, right]) is some(:disagrees(_))
+  expect verdict_after_unended_set(wrong, [left, right]) is some(:disagrees(_))
 }

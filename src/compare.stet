@@ -1,6 +1,7 @@
 // Compares what the operator published at one checkpoint with what the workers rebuilt.
 import ./checkpoints { Checkpoint }
 import ./hashes { Hash }
+import ./keys { Key, leading_number }
 import ./rebuild { joined, joined_into }
 import ./shares { join_all, join_into }
 
@@ -28,6 +29,22 @@ pub fn agrees(checkpoint: Checkpoint, rebuilt: [Hash]) -> Bool {
   if join_all(rebuilt) != checkpoint.root { return false }
   checkpoint.subtrees.is_empty()
     or join_into(rebuilt, checkpoint.subtrees.size) == checkpoint.subtrees
+}
+
+pub spec fn is_honest_about(key: Key, checkpoint: Checkpoint, rebuilt: [Hash]) -> Bool {
+  published = checkpoint.subtrees
+  if published.size == 0 { return checkpoint.root == joined(rebuilt) }
+  index = leading_number(key, checkpoint.depth())
+  published.get(index) == joined_into(rebuilt, published.size).get(index)
+}
+
+// Compares just the published subtree that has the key, or if there are none, the map's root.
+pub fn agrees_about(key: Key, checkpoint: Checkpoint, rebuilt: [Hash]) -> Bool {
+  claim result == is_honest_about(key, checkpoint, rebuilt)
+
+  if checkpoint.subtrees.is_empty() { return join_all(rebuilt) == checkpoint.root }
+  index = keys.subtree_index(key, checkpoint.depth())
+  join_into(rebuilt, checkpoint.subtrees.size)[index] == checkpoint.subtrees[index]
 }
 
 // Whether `found` has the rebuilt root, and names just the published subtrees that are wrong, or if

@@ -18,6 +18,16 @@ test "a checkpoint agrees only if its root and all its subtree roots are right" 
   expect not agrees(published(root, [c, left]), rebuilt)
 }
 
+test "only the smallest published root that has a key speaks for it" {
+  key: Key = [0x40; 32]  // It's in the subtree whose root is b.
+  expect agrees_about(key, published(root, []), rebuilt)
+  expect agrees_about(key, published(a, [left, a]), rebuilt)
+  expect agrees_about(key, published(a, [c, b, c, a]), rebuilt)
+  expect not agrees_about(key, published(a, []), rebuilt)
+  expect not agrees_about(key, published(root, [a, c]), rebuilt)
+  expect not agrees_about(key, published(root, [a, a, hashes.empty, c]), rebuilt)
+}
+
 test "just the published subtrees that are wrong are named" {
   expect explain(published(a, [left, b]), rebuilt, [a]) == Disagreement {
     rebuilt_root: root,

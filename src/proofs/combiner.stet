@@ -22,7 +22,7 @@ proof fn none_is_bad(lines: [[u8]], depth: Int) {
 
 proof fn roots_are_gathered(parts: [Part], log: [Mutation], depth: Int, levels: Int) {
   require every worker, part in parts {
-    part is :roots(roots, _) and roots == rebuild.roots(owned(log, depth, worker), depth, levels)
+    part is :roots(roots, _, _) and roots == rebuild.roots(owned(log, depth, worker), depth, levels)
   }
 
   decreases parts.size
