@@ -349,7 +349,7 @@ fn Worker.hand_in_all(edit self, log_size: Size, checkpoints: [Checkpoint], max_
     // The size tells without a read, so what follows can neither slow the audit nor make it fail.
     log_goes_on = @input.position() < log_size
     @progress.enter(:hashing)
-    handoff.parts.push(:roots(@replay.roots_for(checkpoint), log_goes_on, none))
+    handoff.parts.push(:roots(@replay.roots_for(checkpoint), log_goes_on, @replay.unended_set))
     if handoff.is_due(checkpoints, max_parts) {
       @hand_in(handoff)
       handoff = Handoff { worker: @replay.share.worker, first: index + 1, parts: [] }

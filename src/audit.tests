@@ -109,16 +109,26 @@ test "findings are given up if there's no telling whether the log has changed" {
   expect Log.lines.last() == `error: checkpoint can't be explained reason="log": access is denied`
 }
 
-test "a log that's cut anywhere leaves its checkpoint unverified" {
+test "a log that loses more than its last ending leaves its checkpoint unverified" {
   run_as_written()  // main.tests has shorter tests that are rerun with a damaged log.
 
   published = publish(five_epochs(5)[..2])
   whole = io.read("log")
   cut = whole[..each(0..whole.size)]
   io.save("log", cut)
-  whole_lines = cut.count(byte => byte == '\n')
-  cause: replay.Cause = if cut.last() is none | some('\n') { :log_ends } else { :unfinished_line }
-  expect run(io.open("log"), published, 2) == Outcome {
+  outcome = run(io.open("log"), published, 2)
+  if cut.size == whole.size - 1 {
+    expect outcome == Outcome { agreed: 2, verdict: :all_agree(false) }
+    return
+  }
+
+  // What's left of a line counts if it's an entry, unless it spoils the root of a checkpoint.
+  ended_lines = cut.count(byte => byte == '\n')
+  rest = cut.split('\n').last() else []
+  counts = model.read_entry(rest) is not none and (whole[cut.size] == '\n' or ended_lines % 2 == 0)
+  whole_lines = ended_lines + Int(counts)
+  cause: replay.Cause = if counts or rest.is_empty() { :log_ends } else { :unfinished_line }
+  expect outcome == Outcome {
     agreed: whole_lines / 2,
     verdict: :unverified(Obstacle { line_number: whole_lines + 1, cause }),
   }

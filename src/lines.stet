@@ -1,4 +1,4 @@
-// The lines of both files end with LF or CR LF.
+// The lines of both files end with LF or CR LF, though the log's last needn't.
 import io
 import system
 import ./forms

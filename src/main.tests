@@ -195,7 +195,7 @@ data Epoch { added: FewEntries, depth: Depth, lie: Lie? }
 type Epochs = List<Epoch> where 1 <= it.size <= 4
 
 // What became of one line of the log. Only the key's own worker notices the first two.
-type Damage = bad_digit | zero_in_value | cut_inside | cut_before
+type Damage = bad_digit | zero_in_value | cut_before | cut_in_key | cut_before_value | cut_at_end
 
 // The map's root and then its subtree roots, as the operator publishes them.
 fn Epoch.published(self, log: [Entry]) -> List<[u8; 32]> {
@@ -209,22 +209,37 @@ fn Epoch.published(self, log: [Entry]) -> List<[u8; 32]> {
   roots
 }
 
-fn damaged(log: [Entry], at: Size, damage: Damage) -> (Text, Text) {
+// Whether the lie is in the smallest of the published roots that has the key.
+fn Epoch.lies_about(self, name: model.Name) -> Bool {
+  lie = @lie else return false
+  if @depth == 0 { return true }
+  lie is :in_subtree(index) and Int(index) % (1 << @depth) == Int(name.first_byte) / (256 >> @depth)
+}
+
+fn does_not_end(line_number: Int) -> Text {
+  "line {line_number} of the log doesn't end, so it may have been cut short"
+}
+
+// Returns the file, how many entries it begins with, and why no more can be checked.
+fn damaged(log: [Entry], at: Size, damage: Damage) -> (Text, Size, Text) {
   (before, line, after) = (log_text(log[..at]), log[at].line(), log_text(log[at + 1..]))
+  text = line.trim_suffix("\n")
+  ends_here = "the log ends after {(at + 1).with_noun("entry", "entries")}"
   match damage {
     :bad_digit => (
       "{before}{line[..40]}g{line[41..]}{after}",
+      at,
       "line {at + 1} of the log isn't `set KEY VALUE` or `delete KEY`",
     )
     :zero_in_value => (
       "{before}set {hex(log[at].name.key())} r\0d\n{after}",
+      at,
       "line {at + 1} of the log has a zero byte in its value, so the download may have a gap",
     )
-    :cut_inside => (
-      before + line.trim_suffix("\n"),
-      "line {at + 1} of the log doesn't end, so it may have been cut short",
-    )
-    :cut_before => (before, "the log ends after {at.with_noun("entry", "entries")}")
+    :cut_before => (before, at, "the log ends after {at.with_noun("entry", "entries")}")
+    :cut_in_key => (before + line[..40], at, does_not_end(at + 1))
+    :cut_before_value => (before + text.trim_suffix(log[at].value?.text else ""), at + 1, ends_here)
+    :cut_at_end => (before + text, at + 1, ends_here)
   }
 }
 
@@ -354,9 +369,12 @@ test "the whole report is the model's, for any lies, damage and number of worker
 
   if uncovered is some(entry) { log.push(entry) }
   var file = log_text(log), sound_lines = log.size, reason = ""
+  var unended: Entry? = none, has_lost_value = false
   if accident is some((line, damage)) and not log.is_empty() {
-    sound_lines = Int(line) % log.size
-    (file, reason) = damaged(log, sound_lines, damage)
+    at = Int(line) % log.size
+    (file, sound_lines, reason) = damaged(log, at, damage)
+    if sound_lines > at { unended = log[at] }
+    has_lost_value = damage == :cut_before_value and log[at].value != :blank
   }
 
   var finding = "every checkpoint agrees\n", exit_code: u8 = 0, agreed = 0, covered = 0
@@ -373,6 +391,14 @@ test "the whole report is the model's, for any lies, damage and number of worker
       break
     }
 
+    if size == sound_lines
+        and unended is some(last)
+        and last.value is not none
+        and (has_lost_value or epoch.lies_about(last.name)) {
+      (finding, exit_code) = ("checkpoint {agreed + 1} can't be checked: {does_not_end(size)}\n", 2)
+      break
+    }
+
     if epoch.lie is not none {
       heading = "checkpoint {agreed + 1} disagrees, after {size.with_noun("entry", "entries")}\n"
       (finding, exit_code) = (heading + epoch.evidence(log[..size], share_depth), 1)
@@ -383,7 +409,10 @@ test "the whole report is the model's, for any lies, damage and number of worker
     (agreed, covered) = (agreed + 1, size)
   }
 
-  if exit_code == 0 and file != log_text(log[..covered]) { finding.add("{goes_on(covered)}\n") }
+  if exit_code == 0 and file.size > log_text(log[..covered]).size {
+    finding.add("{goes_on(covered)}\n")
+  }
+
   last_line = "verified {agreed} of {roots.size.with_noun("checkpoint")}, covering {covered.with_noun("entry", "entries")}"
   expect_report(file, roots.join(""), 1 << share_depth, exit_code, [finding + last_line])
   expect_output(file, roots.join(""), "--explain -w {1 << share_depth}", exit_code, [

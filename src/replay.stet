@@ -4,7 +4,7 @@ import io
 import ./checkpoints { Checkpoint }
 import ./forms { entry_in, leading_byte_in, lines_of, mutations_in }
 import ./hashes { Hash }
-import ./keys
+import ./keys { Key }
 import ./lines { Skipped, has_read, without_ending }
 import ./mutations { Flaw }
 import ./rebuild
@@ -16,6 +16,8 @@ pub type Replay {
   pub readonly lines_read: Size = 0,
   pub readonly applied: Size = 0,
   pub readonly tree: Tree,
+  // The key of the line that it last read, if that's a `set` in its share and has no ending.
+  pub readonly unended_set: Key? = none,
   pub readonly lines: ProofOnly<List<List<u8>>> = proof_only([]),  // All that it has got past.
 }
   claim @lines.size == @lines_read, gets_past(@share, @lines)
@@ -90,8 +92,8 @@ pub fn Replay.read_line(edit self, edit input: io.Reader) {
   }
 }
 
-// A line without an ending may have lost part of its value, which would make an honest root look
-// false.
+// A `set` with no ending may have lost part of its value, so the combiner has to be told of it. A
+// `delete` can only have lost its ending.
 fn Replay.apply(edit self, line: [u8]) {
   proved require leading_byte_in(line) is some(byte) and @share.has(byte)
 
@@ -100,9 +102,10 @@ fn Replay.apply(edit self, line: [u8]) {
   claim @share == old @share
   claim if fails obstacle { obstacle.refuses(line, @lines_read + 1) }
 
-  if not line.ends_with("\n") { fail @obstacle(:unfinished_line) }
-  mutation = mutations.parse(without_ending(line)) catch flaw { fail @obstacle(:bad_line(flaw)) }
+  has_ending = line.ends_with("\n")
+  mutation = mutations.parse(without_ending(line)) catch flaw { fail @refusal(has_ending, flaw) }
   @tree.apply(mutation)
+  @unended_set = if not has_ending and line.starts_with("set ") { mutation.key } else { none }
   @applied += 1
   @lines_read += 1
   @lines = proof_only(@lines + [line])
@@ -121,10 +124,15 @@ fn Replay.pass_over(edit self, skipped: Skipped, leading_byte: u8?) {
   }
 
   proof forms.an_entry_shows_its_leading_byte(skipped.line)
-  if not skipped.has_ending { fail @obstacle(:unfinished_line) }
-  if leading_byte is none { fail @obstacle(:bad_line(:not_a_mutation)) }
+  if leading_byte is none { fail @refusal(skipped.has_ending, :not_a_mutation) }
+  @unended_set = none
   @lines_read += 1
   @lines = proof_only(@lines + [skipped.line])
+}
+
+// A bad line with no ending is put down to a cut, whatever its flaw.
+fn Replay.refusal(self, has_ending: Bool, flaw: Flaw) -> Obstacle {
+  @obstacle(if has_ending { :bad_line(flaw) } else { :unfinished_line })
 }
 
 spec fn Obstacle.refuses(self, line: [u8], line_number: Int) -> Bool {

@@ -50,8 +50,18 @@ test "CR LF ends a line as LF does" {
   expect windows.tree.roots(0, 0) == unix.tree.roots(0, 0)
 }
 
-test "a line without an ending isn't applied" {
-  expect replay_of(whole_map, ["delete {key}\n", "set {key} re"]) fails Obstacle {
+test "a last line without an ending is applied, and a CR there is part of it" {
+  text = each("delete {key}", "set {key} ", "set {key} re", "set {key} red\r")
+  var unended = replay_of(whole_map, ["set {key} old\n", text])
+  var ended = replay_of(whole_map, ["set {key} old\n", "{text}\r\n"])
+  expect unended.tree.roots(0, 0) == ended.tree.roots(0, 0) and ended.unended_set is none
+  expect unended.unended_set == if text == "delete {key}" { none } else { [0xab; 32] }
+}
+
+test "a bad line without an ending is said to be unfinished" {
+  text = each("se", "set {key}", "set {key} r\0d", "delete {key[1..]}", "delete {key}\r", "\r")
+  lines: List<Text> = ["delete {key}\n", text]
+  expect shares.divide(each(1, 4)).map(share => replay_of(share, lines).lines_read) fails Obstacle {
     line_number: 2,
     cause: :unfinished_line,
   }
@@ -68,10 +78,11 @@ test "a bad line stops at least one worker" {
 test "a line with a slip in it is applied once if it's well formed, and else stops a worker" (
   entry: Entry,
   slip: Slip,
+  has_ending: Bool,
   depth: ShareDepth,
 ) {
   text = slip.applied_to(entry.line().trim_suffix("\n"))
-  file = concat([text, "\r\n"])
+  file = concat([text, if has_ending { "\r\n" } else { "" }])
   var applied = 0, stopped = 0
   for share in shares.divide(1 << depth) {
     var replay = Replay.new(share), input = reader_of(file)

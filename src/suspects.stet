@@ -50,7 +50,7 @@ pub fn read(log: io.File, checkpoint: Checkpoint, found: Disagreement) -> List<S
       }
     }
 
-    // The audit found these lines whole and well formed.
+    // The audit found these lines well formed.
     (mutation, size) = next_mutation(edit input, proof_only(done)) else fail log.error(:changed)
     meter.advance(size, entries: 1)
     at = places.get(keys.subtree_index(mutation.key, depth)) else continue
@@ -89,7 +89,7 @@ fn named_by(checkpoint: Checkpoint, found: Disagreement) -> List<Suspect> {
   [Suspect { subtree: Subtree { depth: 0, index: 0 }, published: checkpoint.root, entries: [] }]
 }
 
-// Returns what the next line does, and its size, or none if it's missing, unfinished or bad.
+// Returns what the next line does, and its size, or none if it's missing or bad.
 fn next_mutation(edit input: io.Reader, done: ProofOnly<Size>) -> (Mutation, Size)? {
   claim input.name == old input.name
   claim if fails { io.Reader.fill failed _ }
@@ -106,9 +106,7 @@ fn next_mutation(edit input: io.Reader, done: ProofOnly<Size>) -> (Mutation, Siz
   }
 
   size = lines.fill_line(edit input)
-  line = input.buffered()[..size]
-  if not line.ends_with("\n") { return none }
-  mutation = mutations.parse(without_ending(line)) catch _ { return none }
+  mutation = mutations.parse(without_ending(input.buffered()[..size])) catch _ { return none }
   input.skip(size)
   (mutation, size)
 }

@@ -43,6 +43,6 @@ test "a suspect has the covered entries of its subtree, whatever follows them" (
 
 test "a covered line that's no longer an entry means that the log has changed" {
   line = model.Entry { name: :half, value: :red }.line()
-  log = line + each("", "junk\n", line.trim_suffix("\n"), line.replace("red", "r\0d"))
+  log = line + each("", "junk\n", line[..68], line.replace("red", "r\0d"))
   expect suspects_in(log, 2, []) fails io.Error { reason: :changed, .. }
 }
