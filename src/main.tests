@@ -1010,3 +1010,174 @@ test "explaining logs its progress at the level info, before the verdict" with s
     expect run_command("log roots --explain --log-level error").stderr == ""
   })
 }
+
+const ann = "49915e0d7d4b402e3017d010bc1c0e83cac6c797d6c16e66340fe3268693a6a1"
+const bob = "81b637d8fcd2c6da6359e6963113a1170de795e4b725b84d1e0b4cfd9ec58ce9"
+
+// The first four entries of an export whose fifth has no ending.
+const exported = [
+  "set {ann} ann 1\n",
+  "set {bob} bob 1\n",
+  "set 77af778b51abd4a3c51c5ddd97204a9c3ae614ebccb75a606c3b6865aed6744e cat 1\n",
+  "set ec4f2dbb3b140095550c9afbbb69b5d6fd9e814b9da82fad0b34e9fcbe56f1cb dan 1\n",
+].join("")
+
+// The roots over some of its keys.
+const nothing = "0".repeat(64)
+const ann_bob_cat = "0751719ebd0b291ac7a3758b4b3fcd74a80c7b1c91afee53d73ceb36463cf9df"
+const ann_cat = "f18f57856ea1e73b6db77f61405f3271b340687e77de03cb3cabd63e68d47dc4"
+const bob_leaf = "28cf98c1efaa19b80fb9c21f4a30aead8acd7fd4b25f3c9fc6e68c7a02d4e3a7"
+const dan_leaf = "140518ff37e5f3d95fcf9d3fb7d179753f9813f988385ccae0e9e8ef22759158"
+const all_four = "5e732c22d598d9eb1d55b13713525e0f6f08a987bed9d93f16e390e6256b1076"
+const without_bob = "e1c89952da05f56eb2d5b35d6409f199f32e773f5f36ea845b9c3747ca2ae230"
+const after_ann_2 = "42a156d2f483d4de9db163726cf43f6532fd98bd67c034c54376c97d886a7be3"
+const ann_2_cat = "c8fb4fdd06a80cc72e34fff66cdaf4002e7268e8a16a08014014b2ded7d9c084"
+
+test "a last set with no ending is verified" with scenarios {
+  log = exported + "set {ann} ann 2"
+  roots = roots_line(3, [ann_bob_cat, nothing, ann_cat, bob_leaf, nothing])
+    + roots_line(5, [after_ann_2, nothing, ann_2_cat, bob_leaf, dan_leaf])
+  expect_output(log, roots, "--workers 4", 0, [
+    "every checkpoint agrees",
+    "verified 2 of 2 checkpoints, covering 5 entries",
+  ])
+}
+
+test "a last delete with no ending is verified" with scenarios {
+  log = exported.replace("\n", "\r\n") + "delete {bob}"
+  roots = roots_line(2, ["16bdf3d8d6dd43fc080502f8a3328d513ec359f736259aebf1f852a5b4e5613c"])
+    + roots_line(5, [without_bob, ann_cat, dan_leaf])
+    + roots_line(5, [without_bob])
+  expect_output(log, roots, "--workers 2", 0, [
+    "every checkpoint agrees",
+    "verified 3 of 3 checkpoints, covering 5 entries",
+  ])
+}
+
+test "an only line with no ending may have an empty value" with scenarios {
+  log = "set {ann} "
+  roots = roots_line(1, ["359314bb698dfa4717ff4ca5b47895d4ffb31ec8ceac52d99dd198ca87d61de3"])
+  expect_output(log, roots, "--workers 8", 0, [
+    "every checkpoint agrees",
+    "verified 1 of 1 checkpoint, covering 1 entry",
+  ])
+}
+
+test "a CR at the end of the log is part of the value" with scenarios {
+  log = exported + "set 85262adf74518bbb70c7cb94cd6159d91669e5a81edf1efebd543eadbda9fa2b eve 1\r"
+  roots = roots_line(5, [
+    "fc1fe950ac60db76beb9358ed4920ecd35ffa12c064343c04f3560842ed6ad71",
+    ann_cat,
+    "cdd7940e7b29c4af6e43b8ae56a3be9ff9c13539ed10de084960210aee339b4d",
+  ])
+  expect_output(log, roots, "--explain --workers 1", 0, [
+    "every checkpoint agrees",
+    "verified 1 of 1 checkpoint, covering 5 entries",
+  ])
+}
+
+test "an ignored delete with no ending is reported and named" with scenarios {
+  log = exported + "delete {bob}"
+  roots = roots_line(3, [ann_bob_cat, nothing, ann_cat, bob_leaf, nothing])
+    + roots_line(5, [all_four, nothing, ann_cat, bob_leaf, dan_leaf])
+  expect_output(log, roots, "--explain --workers 4", 1, [
+    "checkpoint 2 disagrees, after 5 entries",
+    "  published {all_four}",
+    "  rebuilt   {without_bob}",
+    "subtree 10* differs",
+    "  published {bob_leaf}",
+    "  rebuilt   {nothing}",
+    "subtree 10* has the published root without entry 5",
+    "  entry 5: delete 81b637d8fcd2c6da6359e6963113a1170de795e4b725b84d1e0b4cfd9ec58ce9",
+    "verified 1 of 2 checkpoints, covering 3 entries",
+  ])
+}
+
+test "a last line with no ending counts as an entry" with scenarios {
+  log = exported + "set {ann} ann 2"
+  roots = roots_line(3, [ann_bob_cat])
+    + roots_line(5, [after_ann_2, nothing, ann_2_cat, bob_leaf, dan_leaf])
+    + roots_line(7, [
+      "ea277278d26b3f73417bf7e0606240547997553bd9148eef2a0dee56ef8cac2b",
+      nothing,
+      "f0aafda528e87d7fe7f55262ebe02adda7dbc50864663019f2c2f70d99a40731",
+      "58b4d038e0adef4c1caeebb059baaa7028e09c8a6b4d85984dcac401ae3e008d",
+      dan_leaf,
+    ])
+  expect_output(log, roots, "--workers 2", 2, [
+    "checkpoint 3 can't be checked: the log ends after 5 entries",
+    "verified 2 of 3 checkpoints, covering 5 entries",
+  ])
+}
+
+test "a last line with no ending that isn't an entry may have been cut short" with scenarios {
+  log = exported + each("delete {bob[..54]}", "delete {bob}\r", "set {ann}", "set {ann} ann 2\0")
+  roots = roots_line(4, [
+    all_four,
+    ann_cat,
+    "99004ca6d35633973887d0bc6c48d64714a4f9bd54e499f09f40ae026dc15fe3",
+  ]) + roots_line(5, [without_bob, ann_cat, dan_leaf])
+  expect_output(log, roots, "--workers 4", 2, [
+    "checkpoint 2 can't be checked: line 5 of the log doesn't end, so it may have been cut short",
+    "verified 1 of 2 checkpoints, covering 4 entries",
+  ])
+}
+
+test "a last line with no ending that no checkpoint covers isn't judged" with scenarios {
+  log = exported + "set {ann} ann 2"
+  roots = roots_line(4, [all_four, nothing, ann_cat, bob_leaf, dan_leaf])
+  expect_output(log, roots, "--workers 4", 0, [
+    "every checkpoint agrees",
+    "the log goes on after 4 entries, and no checkpoint covers the rest",
+    "verified 1 of 1 checkpoint, covering 4 entries",
+  ])
+}
+
+test "a last value that's cut short accuses nobody" with scenarios {
+  log = exported + "set {ann} " + each("", "ann ", "ann 2\r")
+  subtrees: List<Text> = each([], [nothing, ann_2_cat, bob_leaf, dan_leaf])
+  roots = roots_line(4, [all_four]) + roots_line(5, [after_ann_2] + subtrees)
+  expect_output(log, roots, "--explain --workers {each(1, 8)}", 2, [
+    "checkpoint 2 can't be checked: line 5 of the log doesn't end, so it may have been cut short",
+    "verified 1 of 2 checkpoints, covering 4 entries",
+  ])
+}
+
+test "a last set with no ending hides no lie elsewhere, if its subtree matches" with scenarios {
+  roots = roots_line(5, [after_ann_2, nothing, ann_2_cat, nothing, dan_leaf])
+  expect_output(exported + "set {ann} ann 2", roots, "--explain --workers {each(1, 2, 8)}", 1, [
+    "checkpoint 1 disagrees, after 5 entries",
+    "  published {after_ann_2}",
+    "  rebuilt   {after_ann_2}",
+    "subtree 10* differs",
+    "  published {nothing}",
+    "  rebuilt   {bob_leaf}",
+    "subtree 10* has the published root without entry 2",
+    "  entry 2: set {bob}",
+    "verified 0 of 1 checkpoint, covering 0 entries",
+  ])
+}
+
+test "a last line's ending makes no difference, except to a lie over a set's key" (
+  earlier: FewEntries,
+  last: Entry,
+  published: (Depth, Lie?),
+  has_crlf: Bool,
+  share_depth: Depth,
+) with scenarios {
+  (log, ending) = (earlier + [last], if has_crlf { "\r\n" } else { "\n" })
+  epoch = Epoch { added: [], depth: published.0, lie: published.1 }
+  roots = roots_line(log.size, epoch.published(log).map(root => hex(root)))
+  file = log_text(log).replace("\n", ending)
+  with_files(file, roots, () => {
+    arguments = "log roots --explain -w {1 << share_depth}"
+    ended = run_command(arguments)
+    write_file("log", file.trim_suffix(ending))
+    unended = run_command(arguments)
+    if last.value is not none and epoch.lies_about(last.name) {
+      expect unended.exit_code == 2 and unended.stdout.contains(does_not_end(log.size))
+    } else {
+      expect (unended.exit_code, unended.stdout) == (ended.exit_code, ended.stdout)
+    }
+  })
+}
