@@ -19,12 +19,13 @@ import ./truth
 pub type Part = roots(List<Hash>, log_goes_on: Bool, unended_set: Key?) | blocked(Obstacle)
 
 // Whether it's what a share's worker should hand in for a checkpoint, if the log has these lines.
-// That's the roots of its share of exactly the first `entries` lines and whether there are more, or
-// an obstacle among those.
+// That's the roots of its share of exactly the first `entries` lines, how those end and whether
+// there are more, or an obstacle among those.
 pub spec fn Part.is_true(self, lines: [[u8]], share: Share, checkpoint: Checkpoint) -> Bool {
   match self {
-    :roots(roots, log_goes_on, _) => checkpoint.entries <= lines.size
+    :roots(roots, log_goes_on, unended_set) => checkpoint.entries <= lines.size
       and log_goes_on == (checkpoint.entries < lines.size)
+      and unended_set == replay.unended_set_of(share, lines[..checkpoint.entries])
       and gets_past(share, lines[..checkpoint.entries])
       and roots == rebuild.roots(
         owned(mutations_in(lines[..checkpoint.entries]), share.depth, share.worker),
@@ -95,7 +96,10 @@ pub type Combiner {
   }
 
   claim if @verdict is some(:unverified(obstacle)) {
-    have_all_reached(@handed, @agreed) and is_earliest(obstacle, parts_for(@handed, @agreed))
+    have_all_reached(@handed, @agreed)
+      and (is_earliest(obstacle, parts_for(@handed, @agreed))
+        or (doubts(parts_for(@handed, @agreed), @roots.checkpoints[@agreed])
+          and obstacle.is_unfinished_end_of(@roots.checkpoints[@agreed])))
   }
 
   // The verdict is only put off while some worker has yet to hand in its part.
@@ -190,17 +194,17 @@ pub proof fn true_parts_make_a_true_verdict(combiner: Combiner, lines: [[u8]], d
   }
 
   if combiner.verdict is some(:unverified(obstacle)) {
-    earliest_obstacle_is_first(
-      parts_for(handed, agreed),
-      lines,
-      depth,
-      checkpoints[agreed],
-      obstacle,
-    )
+    spec parts = parts_for(handed, agreed)
+    if is_earliest(obstacle, parts) {
+      earliest_obstacle_is_first(parts, lines, depth, checkpoints[agreed], obstacle)
+    } else {
+      doubt_is_true(parts, lines, depth, checkpoints[agreed])
+    }
   }
 
   if combiner.verdict is some(:disagrees(_)) {
     complete_parts_make_a_rebuild(parts_for(handed, agreed), lines, depth, checkpoints[agreed])
+    doubt_is_true(parts_for(handed, agreed), lines, depth, checkpoints[agreed])
     if agreed == 0 {
       tree.empty_log_has_empty_roots(0, depth)
     } else {
@@ -252,6 +256,8 @@ fn gather(parts: [Part]) -> List<Hash> {
 // A `set` with no ending may have lost part of its value, which would make an honest root look
 // false. Only a match of the root over its key shows that it hasn't.
 fn may_be_cut_short(parts: [Part], checkpoint: Checkpoint, rebuilt: [Hash]) -> Bool {
+  claim result == has_unmatched_set(parts, checkpoint, rebuilt)
+
   parts.any(
     part => part is :roots(_, _, some(key)) and not compare.agrees_about(key, checkpoint, rebuilt)
   )
@@ -289,5 +295,17 @@ spec fn confirms(parts: [Part], checkpoint: Checkpoint) -> Bool {
 }
 
 spec fn refutes(parts: [Part], checkpoint: Checkpoint) -> Bool {
-  is_complete(parts) and not is_honest(checkpoint, roots_in(parts))
+  is_complete(parts)
+    and not is_honest(checkpoint, roots_in(parts))
+    and not has_unmatched_set(parts, checkpoint, roots_in(parts))
+}
+
+spec fn doubts(parts: [Part], checkpoint: Checkpoint) -> Bool {
+  is_complete(parts) and has_unmatched_set(parts, checkpoint, roots_in(parts))
+}
+
+spec fn has_unmatched_set(parts: [Part], checkpoint: Checkpoint, rebuilt: [Hash]) -> Bool {
+  any part in parts {
+    part is :roots(_, _, some(key)) and not compare.is_honest_about(key, checkpoint, rebuilt)
+  }
 }

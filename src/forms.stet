@@ -5,7 +5,7 @@ import ./checkpoints { Checkpoint, Roots }
 import ./hashes { Hash }
 import ./tree { Mutation }
 
-// A file's lines, with their endings. The last has none if the file was cut short.
+// A file's lines, with their endings. The last may have none.
 pub spec fn lines_of(file: [u8]) -> [[u8]] {
   decreases file.size
 
@@ -77,11 +77,16 @@ pub spec fn mutation_in(text: [u8]) -> Mutation? {
   none
 }
 
-// What a line of the log does, or none if it's a bad line.
+// What a line of the log does, or none if it's a bad line. It needn't have an ending.
 pub spec fn entry_in(line: [u8]) -> Mutation? {
   opaque
 
-  if text_of(line) is some(text) { mutation_in(text) } else { none }
+  mutation_in(text_of(line) else line)
+}
+
+// The key of a `set` that has no ending, and so may have lost part of its value.
+pub spec fn unended_set_in(line: [u8]) -> [u8; 32]? {
+  if line.ends_with("\n") or not line.starts_with("set ") { none } else { entry_in(line)?.key }
 }
 
 // The byte that the first two digits of a line's key spell, whatever follows them.
@@ -193,8 +198,31 @@ pub proof fn a_cut_changes_no_whole_line(file: [u8], size: Int) {
     if line.ends_with("\n") { lines_of(file).get(at) == line }
   }
 
+  claim every at, line in lines_of(file[..size]) {
+    lines_of(file).get(at) is some(whole) and line.is_prefix_of(whole)
+  }
+
   if file[..size].find('\n') is some(end) {
     a_cut_changes_no_whole_line(file[end + 1..], size - end - 1)
+  }
+}
+
+pub proof fn only_the_last_line_is_unended(file: [u8]) {
+  decreases file.size
+
+  claim every at, line in lines_of(file) {
+    line.ends_with("\n") or (at == lines_of(file).size - 1 and not file.ends_with("\n"))
+  }
+
+  if file.find('\n') is some(end) { only_the_last_line_is_unended(file[end + 1..]) }
+}
+
+// If what's left of an entry is still one, only the value of a `set` can have changed.
+pub proof fn a_cut_entry_keeps_its_key(cut: [u8], line: [u8]) {
+  require cut.is_prefix_of(line), not cut.ends_with("\n")
+
+  claim if entry_in(cut) is some(left) and entry_in(line) is some(whole) {
+    left == whole or unended_set_in(cut) == whole.key
   }
 }
 

@@ -4,7 +4,7 @@ import system
 import ./forms
 
 pub fn without_ending(line: [u8]) -> [u8] {
-  claim if forms.text_of(line) is some(text) { result == text }
+  claim result == (forms.text_of(line) else line)
 
   line.strip_suffix("\r\n") else line.strip_suffix("\n") else line
 }

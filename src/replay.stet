@@ -23,6 +23,7 @@ pub type Replay {
   claim @lines.size == @lines_read, gets_past(@share, @lines)
   claim @tree.log == owned(mutations_in(@lines), @share.depth, @share.worker)
   claim every mutation in @tree.log { @share.owns(mutation.key) }
+  claim @unended_set == unended_set_of(@share, @lines)
 
 // Why a worker can't get past a line of the log.
 pub data Obstacle { line_number: Int, cause: Cause }
@@ -33,10 +34,14 @@ pub spec fn Obstacle.is_in(self, lines: [[u8]]) -> Bool {
   line = lines.get(@line_number - 1)
   1 <= @line_number <= lines.size + 1 and match @cause {
     :bad_line(flaw) => line is some(bad) and has_flaw(bad, flaw)
-    :unfinished_line => line is some(cut) and not cut.ends_with("\n")
+    :unfinished_line => line is some(cut) and not cut.ends_with("\n") and entry_in(cut) is none
     :log_ends => line is none
     :unreadable(_) => true
   }
+}
+
+pub spec fn Obstacle.is_unfinished_end_of(self, checkpoint: Checkpoint) -> Bool {
+  @line_number == checkpoint.entries and @cause is :unfinished_line
 }
 
 spec fn has_flaw(line: [u8], flaw: Flaw) -> Bool {
@@ -150,6 +155,12 @@ pub spec fn gets_past(share: Share, lines: [[u8]]) -> Bool {
   every line in lines {
     entry_in(line) is not none or checker_of(line, share.depth) != share.worker
   }
+}
+
+// The key of the last of the lines, if that's a `set` in the share and has no ending.
+pub spec fn unended_set_of(share: Share, lines: [[u8]]) -> Key? {
+  key = try forms.unended_set_in(try lines.last())
+  if share.owns(key) { key } else { none }
 }
 
 // The worker that looks at the whole of a line. That's the one whose share has the two digits where

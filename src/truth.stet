@@ -6,7 +6,7 @@ import ./compare { Disagreement, names_exactly }
 import ./findings { Entry, Finding, Subtree }
 import ./forms { are_entries, entry_in, lines_of, mutations_in }
 import ./hashes { Hash }
-import ./keys { leading_number }
+import ./keys { Key, leading_number }
 import ./rebuild
 import ./replay { Obstacle }
 import ./shares
@@ -38,8 +38,10 @@ pub spec fn is_right(
           if agreed == 0 { [] } else { log_at(checkpoints[agreed - 1], lines) },
           share_depth,
         )
-      :unverified(obstacle) =>
-        agreed < checkpoints.size and is_first_obstacle(obstacle, checkpoints[agreed], lines)
+      :unverified(obstacle) => agreed < checkpoints.size
+        and (is_first_obstacle(obstacle, checkpoints[agreed], lines)
+          or (is_in_doubt(checkpoints[agreed], lines)
+            and obstacle.is_unfinished_end_of(checkpoints[agreed])))
     }
 }
 
@@ -48,10 +50,24 @@ pub spec fn is_confirmed(checkpoint: Checkpoint, lines: [[u8]]) -> Bool {
 }
 
 pub spec fn is_refuted(checkpoint: Checkpoint, lines: [[u8]]) -> Bool {
-  can_be_checked(checkpoint, lines) and not matches(checkpoint, log_at(checkpoint, lines))
+  can_be_checked(checkpoint, lines)
+    and not matches(checkpoint, log_at(checkpoint, lines))
+    and not is_in_doubt(checkpoint, lines)
 }
 
-// Whether the log has all the lines that the checkpoint covers, and each is whole and well formed.
+// Whether its last entry is a `set` with no ending, and the root over that key doesn't match. A
+// value that was cut short would look just like that.
+pub spec fn is_in_doubt(checkpoint: Checkpoint, lines: [[u8]]) -> Bool {
+  can_be_checked(checkpoint, lines)
+    and unended_set_at(checkpoint, lines) is some(key)
+    and not matches_over(key, checkpoint, log_at(checkpoint, lines))
+}
+
+pub spec fn unended_set_at(checkpoint: Checkpoint, lines: [[u8]]) -> Key? {
+  forms.unended_set_in(try lines.get(checkpoint.entries - 1))
+}
+
+// Whether the log has all the lines that the checkpoint covers, and each is well formed.
 pub spec fn can_be_checked(checkpoint: Checkpoint, lines: [[u8]]) -> Bool {
   checkpoint.entries <= lines.size and are_entries(lines[..checkpoint.entries])
 }
@@ -64,6 +80,13 @@ pub spec fn matches(checkpoint: Checkpoint, log: [Mutation]) -> Bool {
   checkpoint.root == rebuild.root(log, 0)
     and (checkpoint.subtrees.size == 0
       or checkpoint.subtrees == rebuild.roots(log, 0, checkpoint.depth()))
+}
+
+// Whether the published subtree that has the key matches, or if there are none, the map's root.
+pub spec fn matches_over(key: Key, checkpoint: Checkpoint, log: [Mutation]) -> Bool {
+  if checkpoint.subtrees.size == 0 { return checkpoint.root == rebuild.root(log, 0) }
+  index = leading_number(key, checkpoint.depth())
+  checkpoint.subtrees.get(index) == rebuild.roots(log, 0, checkpoint.depth()).get(index)
 }
 
 // Whether `found` has the log's root, and names just the published subtrees that are wrong, or if
@@ -168,12 +191,53 @@ pub proof fn a_cut_log_accuses_nobody(log: [u8], size: Int, checkpoint: Checkpoi
 
   claim not is_refuted(checkpoint, lines_of(log[..size]))
 
-  forms.a_cut_changes_no_whole_line(log, size)
-  spec cut = lines_of(log[..size])
-  if can_be_checked(checkpoint, cut) {
-    prove every at in 0..checkpoint.entries {
-      entry_in(cut[at]) is not none and cut[at].ends_with("\n")
+  if is_refuted(checkpoint, lines_of(log[..size])) {
+    a_cut_blames_no_true_root(log, size, checkpoint)
+  }
+}
+
+// Even if a checkpoint is false, a cut doesn't add to the evidence. Each published subtree root
+// that's right for the whole log is right for what's left, so it isn't named.
+pub proof fn a_cut_blames_no_true_root(log: [u8], size: Int, checkpoint: Checkpoint) {
+  require 0 <= size <= log.size, can_be_checked(checkpoint, lines_of(log))
+  require is_refuted(checkpoint, lines_of(log[..size]))
+
+  spec whole = log_at(checkpoint, lines_of(log))
+  spec cut = log_at(checkpoint, lines_of(log[..size]))
+  spec depth = checkpoint.depth()
+  claim not matches(checkpoint, whole)
+  claim every index, root in checkpoint.subtrees {
+    if rebuild.roots(whole, 0, depth).get(index) == root {
+      rebuild.roots(cut, 0, depth).get(index) == root
     }
+  }
+
+  a_cut_changes_one_value_at_most(log, size, checkpoint)
+  if unended_set_at(checkpoint, lines_of(log[..size])) is some(key) {
+    shares.a_key_changes_only_its_subtree(whole, cut, key, depth)
+  }
+}
+
+proof fn a_cut_changes_one_value_at_most(log: [u8], size: Int, checkpoint: Checkpoint) {
+  require 0 <= size <= log.size
+  require can_be_checked(checkpoint, lines_of(log))
+  require can_be_checked(checkpoint, lines_of(log[..size]))
+
+  spec (whole, cut) = (lines_of(log), lines_of(log[..size]))
+  claim if unended_set_at(checkpoint, cut) is some(key) {
+    shares.differ_only_in_last(log_at(checkpoint, whole), log_at(checkpoint, cut), key)
+  } else {
+    log_at(checkpoint, whole) == log_at(checkpoint, cut)
+  }
+
+  forms.a_cut_changes_no_whole_line(log, size)
+  forms.only_the_last_line_is_unended(log[..size])
+  if checkpoint.entries > 0 {
+    spec last = checkpoint.entries - 1
+    prove cut[..last] == whole[..last]
+    if not cut[last].ends_with("\n") { forms.a_cut_entry_keeps_its_key(cut[last], whole[last]) }
+    prove cut[..last + 1] == cut[..last] + [cut[last]]
+    prove whole[..last + 1] == whole[..last] + [whole[last]]
   }
 }
 

@@ -58,6 +58,19 @@ proof fn complete_parts_make_a_rebuild(
   shares.sharing_changes_no_root(log, depth, levels, checkpoint.depth())
 }
 
+// The one worker whose share has the key of a `set` with no ending tells of it.
+proof fn doubt_is_true(parts: [Part], lines: [[u8]], depth: Int, checkpoint: Checkpoint) {
+  require are_true(parts, lines, depth, checkpoint), is_complete(parts)
+
+  claim doubts(parts, checkpoint) == truth.is_in_doubt(checkpoint, lines)
+
+  complete_parts_make_a_rebuild(parts, lines, depth, checkpoint)
+  if truth.unended_set_at(checkpoint, lines) is some(key) {
+    shares.first_byte_decides(key, depth)
+    prove parts[keys.leading_number(key, depth)] is :roots(_, _, some(told)) and told == key
+  }
+}
+
 proof fn earliest_obstacle_is_first(
   parts: [Part],
   lines: [[u8]],

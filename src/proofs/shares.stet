@@ -1,7 +1,7 @@
 // Why dividing the keys among workers doesn't change any root.
 part of shares
 
-proof fn first_byte_decides(key: Key, bits: Int) {
+pub proof fn first_byte_decides(key: Key, bits: Int) {
   require 0 <= bits <= 8
   decreases bits
 
@@ -119,4 +119,31 @@ proof fn one_root_for_each_share(log: [Mutation], depth: Int, count: Int) {
   }
 
   if count > 0 { one_root_for_each_share(log, depth, count - 1) }
+}
+
+// Whether the two logs are the same until their last mutations, which are both of this key.
+pub spec fn differ_only_in_last(a: [Mutation], b: [Mutation], key: Key) -> Bool {
+  a.last()?.key == key and b.last()?.key == key and a[..a.size - 1] == b[..b.size - 1]
+}
+
+pub proof fn a_key_changes_only_its_subtree(a: [Mutation], b: [Mutation], key: Key, depth: Int) {
+  require differ_only_in_last(a, b, key), 0 <= depth <= 56
+
+  spec (of_a, of_b) = (rebuild.roots(a, 0, depth), rebuild.roots(b, 0, depth))
+  claim of_a.size == of_b.size == 1 << depth
+  claim every index in 0..1 << depth {
+    index == leading_number(key, depth) or of_a.get(index) == of_b.get(index)
+  }
+
+  claim if of_a == of_b { rebuild.root(a, 0) == rebuild.root(b, 0) }
+
+  level_joins_to_root(a, 0, depth)
+  level_joins_to_root(b, 0, depth)
+  prove every index in 0..1 << depth {
+    index == leading_number(key, depth) or of_a.get(index) == of_b.get(index)
+  } by {
+    a_subtree_has_the_root_of_its_keys(a, depth, index)
+    a_subtree_has_the_root_of_its_keys(b, depth, index)
+    prove index == leading_number(key, depth) or owned(a, depth, index) == owned(b, depth, index)
+  }
 }
