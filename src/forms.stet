@@ -217,6 +217,25 @@ pub proof fn only_the_last_line_is_unended(file: [u8]) {
   if file.find('\n') is some(end) { only_the_last_line_is_unended(file[end + 1..]) }
 }
 
+// Taking off a file's last ending changes none of its entries.
+pub proof fn the_last_ending_is_in_no_entry(file: [u8], unended: [u8]) {
+  require text_of(file) == unended
+  decreases file.size
+
+  claim every at, line in lines_of(file) {
+    if entry_in(line) is some(mutation) {
+      lines_of(unended).get(at) is some(left) and entry_in(left) == mutation
+    }
+  }
+
+  if unended.find('\n') is some(end) {
+    prove file.find('\n') == end
+    the_last_ending_is_in_no_entry(file[end + 1..], unended[end + 1..])
+  } else {
+    prove lines_of(file) == [file]
+  }
+}
+
 // If what's left of an entry is still one, only the value of a `set` can have changed.
 pub proof fn a_cut_entry_keeps_its_key(cut: [u8], line: [u8]) {
   require cut.is_prefix_of(line), not cut.ends_with("\n")

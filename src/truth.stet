@@ -241,6 +241,49 @@ proof fn a_cut_changes_one_value_at_most(log: [u8], size: Int, checkpoint: Check
   }
 }
 
+// A log that passes still passes with its last line's ending taken off, unless a read fails.
+pub proof fn a_pass_needs_no_last_ending(
+  log: [u8],
+  unended: [u8],
+  roots: Roots,
+  agreed: Int,
+  verdict: Verdict,
+  share_depth: Int,
+) {
+  require forms.text_of(log) == unended, roots.damage is none
+  require every checkpoint in roots.checkpoints { is_confirmed(checkpoint, lines_of(log)) }
+  require is_right(agreed, verdict, lines_of(unended), roots, share_depth)
+
+  claim verdict is :all_agree(_)
+    or (verdict is :unverified(obstacle) and obstacle.cause is :unreadable(_))
+
+  if roots.checkpoints.get(agreed) is some(checkpoint) {
+    forms.the_last_ending_is_in_no_entry(log, unended)
+    same_entries_make_the_same_log(lines_of(log), lines_of(unended), checkpoint.entries)
+    prove is_confirmed(checkpoint, lines_of(unended))
+  }
+}
+
+proof fn same_entries_make_the_same_log(a: [[u8]], b: [[u8]], count: Size) {
+  require count <= a.size, count <= b.size
+  require every at in 0..count { entry_in(a[at]) == entry_in(b[at]) }
+  decreases count
+
+  claim mutations_in(a[..count]) == mutations_in(b[..count])
+
+  if count > 0 { same_entries_make_the_same_log(a, b, count - 1) }
+}
+
+// If all the log's lines end, nothing that's said of a line with no ending applies to it.
+pub proof fn an_ended_log_is_never_in_doubt(log: [u8], checkpoint: Checkpoint) {
+  require log.size == 0 or log.ends_with("\n")
+
+  claim every line in lines_of(log) { line.ends_with("\n") }
+  claim not is_in_doubt(checkpoint, lines_of(log))
+
+  forms.only_the_last_line_is_unended(log)
+}
+
 // Wherever a download of the roots stops, only checkpoints that were published are audited.
 pub proof fn cut_roots_invent_nothing(file: [u8], size: Int, roots: Roots) {
   require 0 <= size <= file.size, forms.lists(file[..size], roots)
