@@ -231,8 +231,6 @@ pub proof fn the_last_ending_is_in_no_entry(file: [u8], unended: [u8]) {
   if unended.find('\n') is some(end) {
     prove file.find('\n') == end
     the_last_ending_is_in_no_entry(file[end + 1..], unended[end + 1..])
-  } else {
-    prove lines_of(file) == [file]
   }
 }
 

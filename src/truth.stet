@@ -236,8 +236,6 @@ proof fn a_cut_changes_one_value_at_most(log: [u8], size: Int, checkpoint: Check
     spec last = checkpoint.entries - 1
     prove cut[..last] == whole[..last]
     if not cut[last].ends_with("\n") { forms.a_cut_entry_keeps_its_key(cut[last], whole[last]) }
-    prove cut[..last + 1] == cut[..last] + [cut[last]]
-    prove whole[..last + 1] == whole[..last] + [whole[last]]
   }
 }
 
@@ -260,7 +258,6 @@ pub proof fn a_pass_needs_no_last_ending(
   if roots.checkpoints.get(agreed) is some(checkpoint) {
     forms.the_last_ending_is_in_no_entry(log, unended)
     same_entries_make_the_same_log(lines_of(log), lines_of(unended), checkpoint.entries)
-    prove is_confirmed(checkpoint, lines_of(unended))
   }
 }
 
@@ -280,8 +277,6 @@ pub proof fn an_ended_log_is_never_in_doubt(log: [u8], checkpoint: Checkpoint) {
 
   claim every line in lines_of(log) { line.ends_with("\n") }
   claim not is_in_doubt(checkpoint, lines_of(log))
-
-  forms.only_the_last_line_is_unended(log)
 }
 
 // Wherever a download of the roots stops, only checkpoints that were published are audited.
