@@ -67,12 +67,23 @@ different keys took 40 seconds, and no more memory than their audit's 2.2 GB.
 
 ## The files
 Keys and hashes are 64 hex digits, in either case, and one space separates two fields. Every line
-ends with LF or CR LF, even the last.
+ends with LF or CR LF, except that the log's last line needn't.
 
 **The log** has a line for each entry, `set KEY VALUE` or `delete KEY`. The value is all the bytes
 after the space that follows the key, and may be empty. It may not have a zero byte, since that's
 what a gap in a download looks like. A CR just before the LF belongs to the ending, never to the
 value.
+
+If the log's last line has no ending, it runs to the end of the file, even if that's a CR. It counts
+as an entry if it's well formed. If it isn't, a checkpoint that covers it can't be checked: "line 5
+of the log doesn't end, so it may have been cut short".
+
+**A `set` with no ending is never held against the operator,** since a value that was cut short
+would look just the same. A checkpoint that ends with one is *in doubt* if the published subtree
+that has its key doesn't match, or the map's root where there are no subtrees. It gets that same
+reason, and the exit code 2. If that root does match, the checkpoint is judged as usual, and so is
+one that ends with a `delete`. If you know that the log is whole, audit a copy with the ending
+added.
 
 **The roots** have a line for each checkpoint, in order: `ENTRIES ROOT`, where ENTRIES is how many of
 the log's entries it covers, in decimal and at most 2^56. The roots of all the subtrees at one depth
@@ -105,20 +116,25 @@ what an audit has to find.
   for their form only if there are none of those.
 - A line of the log is applied just when it has one of the two forms, with no zero byte, and then
   only by the one worker whose share has its key. Any other line stops at least one worker.
-- A checkpoint counts as verified only if the log's first ENTRIES lines are whole and well formed,
+- A checkpoint counts as verified only if the log's first ENTRIES lines are there and well formed,
   and a single-threaded rebuild of just those gives its root and all its subtree roots. In a
   rebuild, each key's last mutation decides its value (src/rebuild.stet).
 - The verdict is about the first checkpoint that isn't verified, or else that there's none.
-- It's "disagrees" only if those lines are whole and well formed, and their rebuild doesn't match.
-  The verdict then has the rebuilt root, and exactly the published subtrees that are wrong, each
-  with both its roots. If none were published, it has exactly the shares that have changed.
-- It's "can't be checked" only if a read failed, for the first of those lines that's bad,
-  unfinished or missing, or for the first bad line of the roots. A zero byte is blamed just when
-  it's in the value of a line that has no other fault.
+- It's "disagrees" only if those lines are well formed, their rebuild doesn't match, and the
+  checkpoint isn't in doubt. The verdict then has the rebuilt root, and exactly the published
+  subtrees that are wrong, each with both its roots. If none were published, it has exactly the
+  shares that have changed.
+- It's "can't be checked" only if a read failed, for the first of those lines that's bad or missing,
+  for a checkpoint that's in doubt, or for the first bad line of the roots. A zero byte is blamed
+  just when it's in the value of a line that has no other fault, and has an ending.
 - Cutting either file short, at any byte, can't make an honest checkpoint disagree. Nor can zeros
-  over any stretches of either file.
+  over any stretches of either file. Cutting a well-formed log can't get a right subtree named as
+  differing, even in a false checkpoint.
+- A log that passes still passes with its last line's ending taken off, unless a read fails. If all
+  of a log's lines end, no checkpoint is in doubt.
 - The first false checkpoint is reported whatever follows its line in the roots, so long as the log
-  is whole that far and no read fails. Roots with a bad line never pass.
+  is well formed that far, the checkpoint isn't in doubt and no read fails. Roots with a bad line
+  never pass.
 - A verdict's report is printed and its exit code returned, unless printing fails. Once the command
   line is accepted, nothing else exits with 0 or 1. The report begins with "every checkpoint agrees"
   just when they all do, and its next line begins "the log goes on" just when the log also has more
@@ -149,6 +165,8 @@ what an audit has to find.
   roots, each subtree's bits and the reason for a bad line of the roots. Whole reports are compared
   with a slow model's, for drawn logs, lies and damage to either file, and the built program is run
   against test/publish.py on two million entries.
+- That the whole report is the same with and without the ending of a well-formed last entry, unless
+  a checkpoint is in doubt.
 - How findings are worded and cut short, and that `--explain` changes nothing else in the report.
   They're compared with those of a model that rebuilds the map for each guess. The built program
   also explains a million entries within a minute.
