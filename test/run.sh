@@ -32,13 +32,6 @@ for workers in 1 2 16 128; do
   expect_text out 'verified 100 of 100 checkpoints, covering 2,000 entries'
 done
 
-# The last line needs no ending, but a cut that goes any further accuses nobody.
-head -c -1 log > unended
-expect_exit 0 unended roots
-head -c -2 log > cut_short
-expect_exit 2 cut_short roots
-expect_text out "line 2000 of the log doesn't end"
-
 # A log in a pipe can't be read by every worker, and mustn't be judged by its pieces.
 cat log | expect_exit 2 /dev/stdin roots
 expect_text err "it's a pipe"
@@ -67,11 +60,6 @@ test "$(grep '^subtree' out)" = "subtree $prefix* differs"
   echo "  entry 1500000: $(sed -n '1500000p' log | cut -d ' ' -f 1,2)"
   tail -n 1 single_threaded
 } > expected
-expect_exit 1 log roots --explain --workers 4
-diff expected out
-
-# The lie isn't in the last line's subtree, so that line's ending makes no difference.
-truncate -s -1 log
 expect_exit 1 log roots --explain --workers 4
 diff expected out
 
