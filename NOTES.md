@@ -1,8 +1,8 @@
 # Notes
 
 ## Open questions
-- **Should a last `set` with no ending ever count against the operator?** The ticket says to use
-  the line, but it looks just like one whose value was cut short, so rules 6 and 7 come first. If the
+- **Should a last `set` with no ending ever count against the operator?** The ticket says to use the
+  line, but it looks just like one whose value was cut short, so rules 6 and 7 come first. If the
   published subtree that has its key doesn't match, or the map's root where there are no subtrees,
   the checkpoint can't be checked: "line 5 of the log doesn't end, so it may have been cut short".
   So a real lie there gets exit code 2, even if another subtree is false too, or an earlier
