@@ -27,7 +27,7 @@ exit code 2
 END
 
 # The lie isn't in the subtree of the last `set`, so that line's ending makes no difference.
-python3 "$publish" 2000000 1 4 1500000 > prefix
+python3 "$publish" 1999999 1 4 1500000 > prefix
 tail -n 1 log | grep -q '^set '
 audit_without 0 > ended
 grep -qF "subtree $(cat prefix)* has the published root without entry 1500000" ended
