@@ -78,11 +78,11 @@ If the log's last line has no ending, it runs to the end of the file, even if th
 as an entry if it's well formed. If it isn't, a checkpoint that covers it can't be checked: "line 5
 of the log doesn't end, so it may have been cut short".
 
-**A `set` with no ending is never held against the operator,** since a value that was cut short
-would look just the same. A checkpoint that ends with one is *in doubt* if the published subtree
-that has its key doesn't match, or the map's root where there are no subtrees. It gets that same
-reason, and the exit code 2. If that root does match, the checkpoint is judged as usual, and so is
-one that ends with a `delete`. If you know that the log is whole, audit a copy with the ending
+**The value of a `set` with no ending is never held against the operator,** since one that was cut
+short would look just the same. A checkpoint that ends with one is *in doubt* if the published
+subtree that has its key doesn't match, or the map's root where there are no subtrees. It gets that
+same reason, and the exit code 2. If that root does match, the checkpoint is judged as usual, and so
+is one that ends with a `delete`. If you know that the log is whole, audit a copy with the ending
 added.
 
 **The roots** have a line for each checkpoint, in order: `ENTRIES ROOT`, where ENTRIES is how many of
