@@ -109,73 +109,96 @@ test/publish.py plays an operator, and writes both files at any size. test/forge
 roots are made up.
 
 ## What's proved, and what's tested
-**Proved,** from the bytes of the two files to the exit code, for any number of workers and however
-their threads interleave. src/forms.stet has the forms above as definitions, and src/truth.stet says
-what an audit has to find.
-- The audit is against just the lines of the roots before the first bad one. The roots are refused
-  for their form only if there are none of those.
-- A line of the log is applied just when it has one of the two forms, with no zero byte, and then
-  only by the one worker whose share has its key. Any other line stops at least one worker.
-- A checkpoint counts as verified only if the log's first ENTRIES lines are there and well formed,
-  and a single-threaded rebuild of just those gives its root and all its subtree roots. In a
-  rebuild, each key's last mutation decides its value (src/rebuild.stet).
-- The verdict is about the first checkpoint that isn't verified, or else that there's none.
-- It's "disagrees" only if those lines are well formed, their rebuild doesn't match, and the
-  checkpoint isn't in doubt. The verdict then has the rebuilt root, and exactly the published
-  subtrees that are wrong, each with both its roots. If none were published, it has exactly the
-  shares that have changed.
-- It's "can't be checked" only if a read failed, for the first of those lines that's bad or missing,
-  for a checkpoint that's in doubt, or for the first bad line of the roots. A zero byte is blamed
-  just when it's in the value of a line that has no other fault, and has an ending.
+The *verdict* is what an audit decides, and the *report* is the text that's printed for it. A
+worker's *share* is the subtree that it replays. A *rebuild* is what one thread would work out from
+the same entries, with each key's last mutation deciding its value.
+
+**Proved,** from the bytes of the two files to the verdict and the exit code, for any number of
+workers and however their threads interleave. Most of the report's text is only tested.
+
+*Reading the files*
+- Just the lines of the roots before the first bad one are audited. The file is refused for its form
+  only if there are none of those. Roots with a bad line never pass.
+- A line of the log counts as an entry just when it has one of the two forms, with no zero byte. Only
+  the worker whose share has its key applies it.
+
+*The verdict*
+- A checkpoint is verified only if the lines that it covers are there and well formed, and a rebuild
+  of just those gives its root and all its subtree roots.
+- The verdict is about the first checkpoint that isn't verified. If there's none, the audit passes.
+- A checkpoint "disagrees" only if those lines are well formed, their rebuild doesn't match, and it
+  isn't in doubt. The verdict then has the rebuilt root, and exactly the published subtrees that are
+  wrong, each with both its roots. If none were published, it has exactly the shares that have
+  changed since the checkpoint before.
+- A checkpoint "can't be checked" only if a read failed, it's in doubt, its line of the roots is bad,
+  or a line that it covers is bad or missing. In the last case, the verdict names the first such
+  line. It blames a zero byte just when that line has an ending, and its only fault is a zero in its
+  value.
+- The first false checkpoint is reported whatever follows its line in the roots, so long as the log
+  is well formed that far, the checkpoint isn't in doubt and no read fails.
+
+*Damaged downloads*
 - Cutting either file short, at any byte, can't make an honest checkpoint disagree. Nor can zeros
   over any stretches of either file. Cutting a well-formed log can't get a right subtree named as
   differing, even in a false checkpoint.
 - A log that passes still passes with its last line's ending taken off, unless a read fails. If all
   of a log's lines end, no checkpoint is in doubt.
-- The first false checkpoint is reported whatever follows its line in the roots, so long as the log
-  is well formed that far, the checkpoint isn't in doubt and no read fails. Roots with a bad line
-  never pass.
+
+*The report and the exit code*
 - A verdict's report is printed and its exit code returned, unless printing fails. Once the command
-  line is accepted, nothing else exits with 0 or 1. The report begins with "every checkpoint agrees"
-  just when they all do, and its next line begins "the log goes on" just when the log also has more
-  than the entries that they cover.
-- All of that holds with `--explain` too. Only then are there findings, and only for a checkpoint
-  that disagrees. It has one for each false root, as above, or else none because a read has failed.
+  line is accepted, nothing else exits with 0 or 1.
+- The report begins with "every checkpoint agrees" just when the audit passes. Its next line then
+  begins "the log goes on" just when the log has more than the entries that were covered.
+
+*Findings*
+- All of the above holds with `--explain` too. Only then are there findings, and only for a
+  checkpoint that disagrees. Each subtree that differs gets one, or the map if none does, unless a
+  read has failed, when there may be none at all.
 - A finding is the first of the three that's true of the subtree's entries, and has exactly the
-  entries that it speaks of, with their line numbers (src/findings.stet). Only one finding can be
-  that, so it's the same for any number of workers.
+  entries that it speaks of, with their line numbers. Only one finding fits, so it's the same for any
+  number of workers.
+
+The definitions behind these are in src/forms.stet (the files), src/rebuild.stet (a rebuild),
+src/truth.stet (the verdict) and src/findings.stet (the findings).
 
 **Where the proofs stop:**
-- They assume that the log isn't changed while it's read, and that the mailbox delivers nothing that
-  wasn't sent. They rely on the claims of Stet's library, such as that its SHA-256 is SHA-256.
-- The rebuild joins two roots with the program's own function, which is proved to follow the table
-  above, taking a root of 32 zero bytes to mean no values.
+- A verdict is true of the files as you have them. **A cut can still hide a lie, and give the exit
+  code 0.** The roots may be cut at the end of a line, or the log's last value may be cut down to the
+  one that the operator used. Other damage, if it leaves a line well formed, can look like a lie.
 - They're about runs that end with a verdict. That a run does, and doesn't hang or panic, is only
-  tested. So is that `--explain` loses no verdict on a log that hasn't changed.
+  tested. So is that `--explain` loses no verdict on a log that hasn't changed. Nothing is proved
+  about time or memory.
+- They assume that the log isn't changed while it's read, and that the mailbox which carries the
+  workers' roots delivers nothing that wasn't sent. They rely on the claims of Stet's library, such
+  as that its SHA-256 is SHA-256.
+- A rebuild joins two roots with the program's own function. That's proved to follow the table of
+  the tree's roots, taking 32 zero bytes to mean no values.
 
 **Checked at run time:**
 - The log has the same size and modification time after the audit as before it, and again after
   explaining. If not, there's no verdict, and the exit code is 2. A change that keeps both may not
   be noticed.
-- Each worker's roots reach the combiner once, in the order of the checkpoints. If they ever came
-  twice or out of order, it would panic (exit code 101) with no verdict.
+- Each worker hands in its roots once, in the order of the checkpoints. If they ever came twice or
+  out of order, the program would panic (exit code 101) with no verdict.
 
 **Only tested:**
 - That the rest of the report says what the verdict does: the checkpoint's number, the counts, the
-  roots, each subtree's bits and the reason for a bad line of the roots. Whole reports are compared
-  with a slow model's, for drawn logs, lies and damage to either file, and the built program is run
-  against test/publish.py on two million entries.
+  roots, each subtree's bits and the wording of each reason. So is which fault a bad line of the
+  roots is said to have. Whole reports are compared with a slow model's, for random logs, lies and
+  damage to either file, and the built program is run against test/publish.py on two million entries.
 - That the whole report is the same with and without the ending of a well-formed last entry, unless
   a checkpoint is in doubt.
 - How findings are worded and cut short, and that `--explain` changes nothing else in the report.
   They're compared with those of a model that rebuilds the map for each guess. The built program
   also explains a million entries within a minute.
-- That a log which is written over mid-audit never gets a verdict on a mixture of the two.
+- That a log which is written over mid-audit never gets a verdict on a mixture of the two, so long
+  as its size or modification time changes.
 - That only one worker holds a long line, and that close checkpoints don't keep the workers waiting.
+  The waits are counted and not timed, and with many workers they're long (REVIEWS.md).
 - That the log isn't read far past the last checkpoint, and that a flood of bad lines in the roots
   takes no more memory than the file does.
 - The command line, the lines logged on standard error, and that workers stop at a verdict.
   Simulations reorder the workers and fail their reads, and one checks at every step that no later
   checkpoint has been logged first.
 - That the definitions say what this page does. Both parsers are compared with a separate model, on
-  drawn files with a slip in them.
+  random files with a slip in them.
