@@ -1,5 +1,59 @@
 # Reviews
 
+## 2027-01-07, second review, at 37ac26f
+I looked where the review below didn't, and found no wrong verdict. I found three bugs. In the first
+two, an unfinished download that's padded with zeros to its full size can cost the verdict.
+
+**Tried**
+- About 11,800 runs on logs of 1,023 to 40,000 entries with known answers, with lies and bad lines
+  at the edges of the workers' batches, thousands of tied checkpoints, values near 64 and 128 KB,
+  and 1 to 128 workers, some on one core. I compared the exit code, the checkpoint, the bad line and
+  the lines logged: their order, the verdict's checkpoint and the workers' counts. All matched.
+- 300,000 `debug` lines into a stalled pipe, roots from a pipe that paused for 70 seconds, signals,
+  and low limits on memory and open files. None gave a false 0 or 1.
+- Odd options and counts, and a log with a BOM, in UTF-16, gzipped or with only CRs.
+- Twenty million entries, with and without `--explain`, and logs padded with zeros up to a terabyte.
+
+### Bugs
+The figures are from four cores and 24 GB. The padded files are sparse, so they take no disk. To
+spare the machine, I ran the 40 GB cases that run out of memory under `ulimit -v 12000000`.
+
+**1. Damage that comes after a false checkpoint can hide the lie, or delay it for minutes.**
+- Input: `head -c -3 sample/log > log; truncate -s 40G log`, and then `map-audit log sample/roots`.
+  Only line 12 is damaged, and the false checkpoint covers 8 entries.
+- Right: "checkpoint 2 disagrees" and exit code 1, at once. NOTES.md says that the log is judged only
+  as far as the verdict. The same log gets that in 0.01 s and 0.01 GB if the roots' third line is
+  removed, or if its count is changed from 12 to 20000.
+- Seen: "stopped: Memory" and exit code 102 at 11.6 GB, with no report and no verdict logged. Without
+  the limit, it had taken 12 GB when I stopped it, with 1 worker or 4.
+- With `head -n 11 sample/log > log; truncate -s 1T log`, memory stays low and the verdict is right,
+  but it takes 168 s. With 20000 as the third count, it takes 0.01 s.
+
+**2. A gap that begins inside a line takes as much memory as the gap is long.**
+- Input: `python3 test/publish.py 100000 10 2; truncate -s 5000000 log; truncate -s 40G log`, and
+  then `map-audit log roots`. That's an honest log whose download stopped inside a key.
+- Right: "line 62484 of the log doesn't end, so it may have been cut short", 6 checkpoints verified
+  and exit code 2, as without the padding. README.md gives that reason for such a line. NOTES.md lets
+  a worker hold a value, but this line has none, and can't be an entry once it has a zero byte.
+- Seen: "stopped: Memory" and exit code 102 at 11.2 GB, with no report. A gap of 4 GiB gets the right
+  report, but takes 4.3 GB, whether it begins in a key or a value, and whether or not the log resumes
+  after it. One that leaves at most 5 bytes of a `set` takes 0.01 GB.
+
+**3. A worker logs no progress while it hashes, or while it's in one long line.** This is minor.
+- Input: `python3 test/forge.py 20000000 0 random`, and then `map-audit log roots --workers 1`.
+- Right: a line about once a second, as README.md says. SPEC.md says that progress matters.
+- Seen: nothing for 7.8 s while it hashed. The terabyte in bug 1 logged nothing for all its 168 s.
+
+### For the owner to decide
+1. **Should `--explain` give the verdict before it starts to search?** NOTES.md says that explaining
+   holds each entry, and that the verdict isn't logged until it ends. But rule 13 says that it never
+   changes the verdict or the exit code. After `python3 test/forge.py 20000000 0 one`, the audit takes
+   0.01 GB, and 3.2 GB with `--explain`. Under `ulimit -v 2000000`, it exits with 1 without the
+   option. With it, it exits with 102, and the lie that it had found is neither printed nor logged.
+2. **Should README.md list the exit code 102?** It's what running out of memory or of open files
+   gives, as with `--workers 128` under `ulimit -n 256`. It accuses nobody, but a script that knows
+   only 0 to 3 won't expect it.
+
 ## 2027-01-07, at 18de912
 I found no wrong verdict, report or finding. I found two bugs in memory and time, both on logs with
 millions of checkpoints.
