@@ -40,15 +40,21 @@ locked port Handoffs = mailbox.Mailbox<Handoff, Receipt>
 // How many lines a worker reads between looks at the clock, and at whether it should stop.
 const lines_per_batch = 16_384
 
-// A handoff takes far longer than an entry does, so close checkpoints share one.
-const usual_max_parts = 1_024
+// When a worker turns to the combiner. Only tests use other limits than these.
+pub data Pace {
+  // A handoff takes far longer than an entry does, so close checkpoints share one.
+  max_parts: Size = 1_024,
 
-// `max_parts` is the most parts that a worker puts in one handoff.
+  // How much of the log a worker reads while it holds a part back, and how much of one line while a
+  // checkpoint before that line has yet to be judged.
+  max_bytes: Size = 16 << 20,
+}
+
 pub fn run(
   log: io.File,
   roots: Roots,
   workers: Workers,
-  max_parts: Size = usual_max_parts,
+  pace: Pace = Pace {},
   explain: Bool = false,
 ) -> Outcome {
   proved require are_in_order(roots.checkpoints)
@@ -101,9 +107,7 @@ pub fn run(
       () => cores.each(workers + 1, core => {
         // Core 0 is left to the combiner, so that no worker's hashing holds up the others'
         // receipts.
-        if core > 0 {
-          work(log, log_size, checkpoints, all_shares[core - 1], max_parts)
-        }
+        if core > 0 { work(log, log_size, checkpoints, all_shares[core - 1], pace) }
       }),
       () => combine(roots, workers),
     )
@@ -299,7 +303,7 @@ fn log_verdict(outcome: Outcome, checkpoints: [Checkpoint]) {
 
 type Worker { replay: Replay, input: io.Reader, progress: Progress }
 
-fn work(log: io.File, log_size: Size, checkpoints: [Checkpoint], share: Share, max_parts: Size) {
+fn work(log: io.File, log_size: Size, checkpoints: [Checkpoint], share: Share, pace: Pace) {
   proved require are_in_order(checkpoints)
 
   // A worker hands in nothing but the truth about the log.
@@ -318,11 +322,11 @@ fn work(log: io.File, log_size: Size, checkpoints: [Checkpoint], share: Share, m
     progress: Progress.start(checkpoints[checkpoints.size - 1].entries),
   }
 
-  worker.hand_in_all(log_size, checkpoints, max_parts) catch Stopped(_) {}
+  worker.hand_in_all(log_size, checkpoints, pace) catch Stopped(_) {}
   worker.progress.finish(worker.replay)
 }
 
-fn Worker.hand_in_all(edit self, log_size: Size, checkpoints: [Checkpoint], max_parts: Size) {
+fn Worker.hand_in_all(edit self, log_size: Size, checkpoints: [Checkpoint], pace: Pace) {
   proved require are_in_order(checkpoints), @replay.lines_read == 0
   proved require @input.position() == 0, @input.end == system.no_limit
 
@@ -350,7 +354,7 @@ fn Worker.hand_in_all(edit self, log_size: Size, checkpoints: [Checkpoint], max_
     log_goes_on = @input.position() < log_size
     @progress.enter(:hashing)
     handoff.parts.push(:roots(@replay.roots_for(checkpoint), log_goes_on, @replay.unended_set))
-    if handoff.is_due(checkpoints, max_parts) {
+    if handoff.is_due(checkpoints, pace.max_parts) {
       @hand_in(handoff)
       handoff = Handoff { worker: @replay.share.worker, first: index + 1, parts: [] }
     }

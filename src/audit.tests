@@ -44,7 +44,7 @@ test "any number of workers finds the first false root" (
   max_parts: MaxParts,
 ) {
   published = publish(epochs)
-  outcome = run(io.open("log"), published, 1 << depth, max_parts)
+  outcome = run(io.open("log"), published, 1 << depth, Pace { max_parts })
   if epochs.find_where(epoch => epoch.is_false) is some(first) {
     expect outcome.agreed == first and outcome.verdict is :disagrees(_)
   } else {
@@ -57,7 +57,7 @@ test "when reads fail, the verdict is the right one or says that the log is unre
   published = publish(five_epochs(false_from))
   log = io.open("log")
   max_parts = each(1, 3)
-  outcome = simulate(() => run(log, published, 4, max_parts)) catch e {
+  outcome = simulate(() => run(log, published, 4, Pace { max_parts })) catch e {
     // Without the file's size and time, there's no telling whether it has changed or goes on.
     expect e is io.Error(_)
     expect Disk.stat_file.calls.any(call => call.result is :failed(_))
@@ -152,7 +152,7 @@ test "at no step has a later checkpoint been reported first" {
   max_parts = each(1, 3)
   outcome = always(
     () => has_announced_only(expected),
-    () => simulate(only: [], () => run(log, published, 4, max_parts)),
+    () => simulate(only: [], () => run(log, published, 4, Pace { max_parts })),
   )
   expect outcome.agreed == false_from
   expect Log.lines.count(line => line.contains("disagrees")) == 1
@@ -194,11 +194,17 @@ test "what follows the last checkpoint isn't read to its end" {
   expect run(io.open("log"), published, 2) == Outcome { agreed: 5, verdict: :all_agree(true) }
 
   // Each worker's first chunk has all the entries.
-  expect Disk.read_at.calls.size <= 2
+  expect Disk.read_at_yielding.calls.size == 2
 }
 
 // What a long line begins with: some or all of an entry, or none of one.
 data LongLine { entry: Entry, kept_bytes: u8, padding: u8, has_ending: Bool }
+
+// The start of an entry's line, and then one byte over and over.
+fn LongLine.bytes(self, size: Size) -> List<u8> {
+  start = @entry.line().trim_suffix("\n").first_bytes(@kept_bytes)
+  concat([start, List.filled(size, if @padding == '\n' { 0 } else { @padding })])
+}
 
 test "whatever a long line has in it, no more than one worker holds it" (
   long: LongLine,
@@ -207,13 +213,12 @@ test "whatever a long line has in it, no more than one worker holds it" (
 ) {
   published = publish([before, Epoch { entries: [long.entry], depth: 0, is_false: false }])
   start = before.entries.map(entry => entry.line()).join("")
-    + long.entry.line().trim_suffix("\n").first_bytes(long.kept_bytes)
-  padding = List.filled(2_000_000, if long.padding == '\n' { 0 } else { long.padding })
-  io.save("log", concat([start, padding, if long.has_ending { "\n" } else { "" }]))
+  size = 2_000_000
+  io.save("log", concat([start, long.bytes(size), if long.has_ending { "\n" } else { "" }]))
 
   // A buffer may grow to twice what's in it, and each worker has a small one of its own.
   workers = 1 << depth
-  expect memory_for(published, workers) < 2 * padding.size + workers * 400_000
+  expect memory_for(published, workers) < 2 * size + workers * 400_000
 }
 
 // Some checkpoints, each of which has `gap` more entries than the one before.
@@ -247,9 +252,59 @@ test "however close the checkpoints are, a worker seldom waits for the combiner"
         waits += 1
         Receipt {}
       }),
-      () => work(log, log.size(), published, Share { worker: 1, depth: 1 }, usual_max_parts),
+      () => work(log, log.size(), published, Share { worker: 1, depth: 1 }, Pace {}),
     )
   }
 
   expect 1 <= waits <= 1 + published.size / 100 + entries / 5_000
+}
+
+// Adds a checkpoint of `more` entries after the last, whose root is beside the point.
+fn with_later_checkpoint(published: Roots, more: Size) -> Roots {
+  entries = published.checkpoints[published.checkpoints.size - 1].entries + more
+  Roots { checkpoints: published.checkpoints + [Checkpoint { entries, root: [1; 32] }] }
+}
+
+// Where in the log the furthest read so far began.
+fn furthest_read() -> Int {
+  Disk.read_at_yielding.calls.map(call => Int(call.args.at)).max() else panic("nothing was read")
+}
+
+const short_pace = Pace { max_bytes: 5_000 }
+
+test "whichever worker is fastest, none goes far into a long line after a false checkpoint" (
+  epochs: Epochs,
+  long: LongLine,
+  more_entries: u16,
+  depth: ShareDepth,
+) {
+  lie = Epoch { entries: [long.entry], depth: 0, is_false: true }
+  published = with_later_checkpoint(publish(epochs + [lie]), more_entries)
+  sound = io.read("log")
+  io.save("log", concat([sound, long.bytes(100_000), if long.has_ending { "\n" } else { "" }]))
+  log = io.open("log")
+  outcome = simulate(only: [], () => run(log, published, 1 << depth, short_pace))
+  expect outcome.verdict is :disagrees(_)
+  expect outcome.agreed == (epochs.find_where(epoch => epoch.is_false) else epochs.size)
+  expect furthest_read() <= sound.size + 20_000
+}
+
+test "whatever lines follow a checkpoint, a worker hands in its part before it has read many" (
+  epochs: Epochs,
+  long: LongLine,
+  line_size: u16,
+  worker: ShareDepth,
+) {
+  count = 100_000 / (Int(line_size) + 100)
+  published = with_later_checkpoint(publish(epochs), count)
+  sound = io.read("log")
+  io.save("log", sound + List.filled(count, long.bytes(line_size) + ['\n']).flatten())
+  log = io.open("log")
+  with Handoffs = mailbox.new() {
+    (furthest, _) = tasks.race(
+      () => mailbox.receive(Handoffs).map(_ => furthest_read()),
+      () => work(log, log.size(), published.checkpoints, Share { worker, depth: 2 }, short_pace),
+    )
+    expect furthest is some(at) and at <= sound.size + 20_000
+  }
 }
