@@ -29,6 +29,7 @@
 13. `--explain` never changes the verdict, the exit code or the rest of the report.
 14. A log that passes still passes with its last line's ending taken off.
 15. Accepting a last line with no ending changes no answer for a log whose lines all end.
+16. Damage to the log after a false checkpoint never hides it or holds up its report.
 
 ## Other rules
 - A checkpoint with a wrong subtree root disagrees even if its map root is right.
@@ -51,6 +52,8 @@
   until the findings are complete, and the verdict isn't logged before then.
 - If a read fails only while explaining, no subtree has a finding. Why is logged at the level
   `error`, so it's never hidden. A last look at the log's size and time counts as such a read.
+- A worker reads no more than about 16 MB of a line until the checkpoints before that line have
+  agreed. The time until then is logged as waiting.
 - Workers stop once there's a verdict, so a "worker finished" line may have `read` below `of`.
 - Memory grows with the number of different keys in the log, including deleted ones. A value may
   have any length, and only its key's worker holds it. Explaining also holds each entry of the

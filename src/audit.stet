@@ -15,7 +15,7 @@ import ./findings { Finding }
 import ./forms { lines_of }
 import ./lines { has_read }
 import ./progress { Progress }
-import ./replay { Obstacle, Replay }
+import ./replay { Obstacle, Replay, TooLong }
 import ./shares { Share, Workers }
 import ./suspects
 import ./truth
@@ -32,7 +32,16 @@ spec fn Outcome.blames_a_read(self) -> Bool {
 pub data Stopped {}
 
 // A worker's parts for some checkpoints in a row, from the one at index `first`.
-data Handoff { worker: Int, first: Int, parts: List<Part> }
+data Handoff {
+  worker: Int,
+  first: Int,
+  parts: List<Part> = [],
+  awaits_judging: Bool = false,  // The receipt isn't due until all the worker's parts are judged.
+}
+
+// The index of the checkpoint after its last.
+fn Handoff.end(self) -> Int { @first + @parts.size }
+
 data Receipt {}
 
 locked port Handoffs = mailbox.Mailbox<Handoff, Receipt>
@@ -215,7 +224,7 @@ fn combine(roots: Roots, workers: Workers) -> Outcome? {
   claim if result is some(outcome) { outcome.findings.is_empty() }
   claim if result is some(outcome) and has_heard_of_no_failed_read() { not outcome.blames_a_read() }
 
-  var combiner = Combiner.new(roots, workers)
+  var combiner = Combiner.new(roots, workers), owed = List<OwedReceipt>()
   loop {
     invariant if has_heard_of_no_failed_read() { combiner.was_told_of_no_failed_read() }
     invariant every file: List<u8> {
@@ -225,9 +234,18 @@ fn combine(roots: Roots, workers: Workers) -> Outcome? {
     }
 
     (ticket, handoff) = try mailbox.receive(Handoffs)
-    Handoffs.reply(ticket, Receipt {})
+    if handoff.awaits_judging {
+      owed.push(OwedReceipt { ticket, due_after: handoff.end() })
+    } else {
+      Handoffs.reply(ticket, Receipt {})
+    }
+
     accept_all(edit combiner, handoff)
-    verdict = combiner.verdict else continue
+    verdict = combiner.verdict else {
+      send_due(edit owed, combiner)
+      continue
+    }
+
     prove every file: List<u8> {
       if combiner.was_told_truth(lines_of(file), depth) {
         truth.is_right(combiner.agreed, verdict, lines_of(file), roots, depth)
@@ -237,6 +255,17 @@ fn combine(roots: Roots, workers: Workers) -> Outcome? {
     }
 
     return Outcome { agreed: combiner.agreed, verdict }
+  }
+}
+
+// A worker that has to wait until this many checkpoints have agreed.
+data OwedReceipt { ticket: mailbox.Ticket, due_after: Int }
+
+fn send_due(edit owed: List<OwedReceipt>, combiner: Combiner) {
+  for at in reverse 0..owed.size {
+    if owed[at].due_after <= combiner.agreed {
+      Handoffs.reply(owed.swap_remove(at).ticket, Receipt {})
+    }
   }
 }
 
@@ -322,20 +351,25 @@ fn work(log: io.File, log_size: Size, checkpoints: [Checkpoint], share: Share, p
     progress: Progress.start(checkpoints[checkpoints.size - 1].entries),
   }
 
-  worker.hand_in_all(log_size, checkpoints, pace) catch Stopped(_) {}
+  worker.hand_in_all(log, log_size, checkpoints, pace) catch Stopped(_) {}
   worker.progress.finish(worker.replay)
 }
 
-fn Worker.hand_in_all(edit self, log_size: Size, checkpoints: [Checkpoint], pace: Pace) {
+fn Worker.hand_in_all(
+  edit self,
+  log: io.File,
+  log_size: Size,
+  checkpoints: [Checkpoint],
+  pace: Pace,
+) {
   proved require are_in_order(checkpoints), @replay.lines_read == 0
-  proved require @input.position() == 0, @input.end == system.no_limit
+  proved require @input.name == log.name, @input.position() == 0, @input.end == system.no_limit
 
-  var handoff = Handoff { worker: @replay.share.worker, first: 0, parts: [] }
-  for index, checkpoint in checkpoints {
-    invariant @replay.share == old @replay.share and @input.name == old @input.name
-    invariant index == checkpoints.size or @replay.lines_read <= checkpoints[index].entries
-    invariant handoff.worker == @replay.share.worker
-    invariant 0 <= handoff.first == index - handoff.parts.size
+  var handoff = Handoff { worker: @replay.share.worker, first: 0 }, leash = Leash {}
+  while checkpoints.get(handoff.end()) is some(checkpoint) {
+    invariant @replay.share == old @replay.share and @input.name == log.name
+    invariant if checkpoints.get(handoff.end()) is some(next) { @replay.lines_read <= next.entries }
+    invariant handoff.worker == @replay.share.worker and 0 <= handoff.first
     invariant every part in handoff.parts { part is :roots(_, _, _) }
     invariant every file: List<u8> {
       if io.holds(@input.name, file) and file.size == log_size {
@@ -345,35 +379,55 @@ fn Worker.hand_in_all(edit self, log_size: Size, checkpoints: [Checkpoint], pace
     }
 
     @progress.enter(:replaying)
-    @replay_up_to(checkpoint.entries) catch Obstacle(obstacle) {
+    halt = @replay_up_to(checkpoint.entries, log, leash) catch Obstacle(obstacle) {
       handoff.parts.push(:blocked(obstacle))
       return @hand_in(handoff)
     }
 
-    // The size tells without a read, so what follows can neither slow the audit nor make it fail.
-    log_goes_on = @input.position() < log_size
-    @progress.enter(:hashing)
-    handoff.parts.push(:roots(@replay.roots_for(checkpoint), log_goes_on, @replay.unended_set))
-    if handoff.is_due(checkpoints, pace.max_parts) {
-      @hand_in(handoff)
-      handoff = Handoff { worker: @replay.share.worker, first: index + 1, parts: [] }
+    match halt {
+      :at_checkpoint => {
+        if handoff.parts.is_empty() {
+          leash = Leash { hand_in_at: @input.position() + pace.max_bytes, max_line: pace.max_bytes }
+        }
+
+        // The size tells without a read, so what follows can neither slow the audit nor make it
+        // fail.
+        log_goes_on = @input.position() < log_size
+        @progress.enter(:hashing)
+        handoff.parts.push(:roots(@replay.roots_for(checkpoint), log_goes_on, @replay.unended_set))
+        @progress.log_if_due(@replay)
+        if not handoff.is_due(checkpoints, pace.max_parts) { continue }
+      }
+      :held_too_long => {}
+      :before_long_line => {
+        handoff.awaits_judging = true
+        leash.max_line = system.no_limit
+      }
     }
 
-    @progress.log_if_due(@replay)
+    @hand_in(replace(edit handoff, Handoff { worker: handoff.worker, first: handoff.end() }))
+    leash.hand_in_at = system.no_limit
   }
 }
 
 // No part is held back for more than one batch of lines, since it may settle the verdict.
 fn Handoff.is_due(self, checkpoints: [Checkpoint], max_parts: Size) -> Bool {
-  next = checkpoints.get(@first + @parts.size) else return true
+  next = checkpoints.get(@end()) else return true
   @parts.size >= max_parts or next.entries - checkpoints[@first].entries > lines_per_batch
 }
 
-fn Worker.replay_up_to(edit self, entries: Size) {
-  proved require @replay.lines_read <= entries
+// How far a worker may read without a word to the combiner. A checkpoint that it has passed may be
+// false, and whatever follows that mustn't take the time or the memory that the verdict needs.
+data Leash { hand_in_at: Int = system.no_limit, max_line: Size = system.no_limit }
 
-  claim @replay.share == old @replay.share, @input.name == old @input.name
-  claim if succeeds { @replay.lines_read == entries }
+type Halt = at_checkpoint | held_too_long | before_long_line
+
+fn Worker.replay_up_to(edit self, entries: Size, log: io.File, leash: Leash) -> Halt {
+  proved require @replay.lines_read <= entries, @input.name == log.name
+
+  claim @replay.share == old @replay.share, @input.name == log.name
+  claim @replay.lines_read <= entries
+  claim if succeeds and result is :at_checkpoint { @replay.lines_read == entries }
   claim if fails Obstacle(obstacle) { obstacle.line_number == @replay.lines_read + 1 <= entries }
   claim if fails Obstacle(obstacle) and obstacle.cause is :unreadable(_) { io.Reader.fill failed _ }
   claim every file: List<u8> {
@@ -385,7 +439,7 @@ fn Worker.replay_up_to(edit self, entries: Size) {
   }
 
   while @replay.lines_read < entries {
-    invariant @replay.share == old @replay.share and @input.name == old @input.name
+    invariant @replay.share == old @replay.share and @input.name == log.name
     invariant @replay.lines_read <= entries
     invariant every file: List<u8> {
       if io.holds(@input.name, file) and has_read(old @input, file, old @replay.lines) {
@@ -393,9 +447,20 @@ fn Worker.replay_up_to(edit self, entries: Size) {
       }
     }
 
-    @replay.read_line(edit @input) catch io.Error(e) {
-      if tasks.is_canceled() { fail Stopped {} }
-      fail @replay.obstacle(:unreadable(e))
+    start = @input.position()
+    if start >= leash.hand_in_at { return :held_too_long }
+    @replay.read_line(edit @input, leash.max_line) catch e {
+      match e {
+        Obstacle(obstacle) => fail obstacle
+        TooLong(_) => {
+          @input = log.reader(at: start)
+          return :before_long_line
+        }
+        io.Error(error) => {
+          if tasks.is_canceled() { fail Stopped {} }
+          fail @replay.obstacle(:unreadable(error))
+        }
+      }
     }
 
     if @replay.lines_read % lines_per_batch == 0 {
@@ -403,6 +468,8 @@ fn Worker.replay_up_to(edit self, entries: Size) {
       @progress.log_if_due(@replay)
     }
   }
+
+  :at_checkpoint
 }
 
 fn Worker.hand_in(edit self, take handoff: Handoff) {

@@ -1,5 +1,6 @@
 import sim
 import system { FakeDisk, FakeLog }
+import ./hashes
 import ./model { Entry }
 
 type ShareDepth = Int where 0 <= it <= 3
@@ -42,9 +43,10 @@ test "any number of workers finds the first false root" (
   epochs: Epochs,
   depth: ShareDepth,
   max_parts: MaxParts,
+  max_bytes: u8,
 ) {
   published = publish(epochs)
-  outcome = run(io.open("log"), published, 1 << depth, Pace { max_parts })
+  outcome = run(io.open("log"), published, 1 << depth, Pace { max_parts, max_bytes })
   if epochs.find_where(epoch => epoch.is_false) is some(first) {
     expect outcome.agreed == first and outcome.verdict is :disagrees(_)
   } else {
@@ -307,4 +309,20 @@ test "whatever lines follow a checkpoint, a worker hands in its part before it h
     )
     expect furthest is some(at) and at <= sound.size + 20_000
   }
+}
+
+// Honest checkpoints after each of some values that are longer than a reader's first chunks.
+test "a long line only makes a worker wait, in whatever order they reach it" {
+  var log = "", published = List<Checkpoint>(), halves = [hashes.empty; 2]
+  for at, name in [model.Name.lowest, :highest, :highest, :lowest] {
+    value = "x".repeat(30_000 + at)
+    log.add("set {codec.hex(name.key())} {value}\n")
+    halves[Int(name == :highest)] = hashes.leaf(name.key(), value)
+    published.push(Checkpoint { entries: at + 1, root: hashes.join(halves[0], halves[1]) })
+  }
+
+  io.save("log", log)
+  (file, workers) = (io.open("log"), each(1, 4))
+  expect simulate(only: [], () => run(file, Roots { checkpoints: published }, workers, short_pace))
+    == Outcome { agreed: 4, verdict: :all_agree(false) }
 }

@@ -30,26 +30,28 @@ pub fn count_in(file: [u8]) -> Size {
 }
 
 // Buffers the input's next line, and returns its size with its ending, or 0 if there are no more.
+// It gives up, and returns none, once it has `max_bytes` of a line and no ending.
 // std has line readers, but a proof knows nothing of how their lines relate to the file.
-pub fn fill_line(edit input: io.Reader) -> Size {
+pub fn fill_line(edit input: io.Reader, max_bytes: Size = system.no_limit) -> Size? {
   claim input.name == old input.name, input.end == old input.end
   claim input.position() == (old input).position()
-  claim if succeeds {
-    result <= input.buffered().size
-      and forms.begins_as(input.buffered()[..result], (old input).buffered())
+  claim if succeeds and result is some(size) {
+    size <= input.buffered().size
+      and forms.begins_as(input.buffered()[..size], (old input).buffered())
   }
 
   claim every file: List<u8> {
     if succeeds
+        and result is some(size)
         and input.end == system.no_limit
         and io.holds(input.name, file)
         and input.position() <= file.size {
-      input.position() + result <= file.size
+      input.position() + size <= file.size
         and forms.lines_of(file[input.position()..])
-          == if result == 0 {
+          == if size == 0 {
             []
           } else {
-            [input.buffered()[..result]] + forms.lines_of(file[input.position() + result..])
+            [input.buffered()[..size]] + forms.lines_of(file[input.position() + size..])
           }
     }
   }
@@ -62,6 +64,7 @@ pub fn fill_line(edit input: io.Reader) -> Size {
 
     if input.buffered()[searched..].find('\n') is some(at) { return searched + at + 1 }
     searched = input.buffered().size
+    if searched >= max_bytes { return none }
   }
 
   searched
@@ -70,24 +73,29 @@ pub fn fill_line(edit input: io.Reader) -> Size {
 // A line that was read and not kept.
 pub data Skipped { has_ending: Bool, line: ProofOnly<List<u8>> }
 
-// Gets past the input's next line, a chunk at a time, however long it is.
-pub fn skip_line(edit input: io.Reader) -> Skipped {
+// Gets past the input's next line, a chunk at a time. It gives up, and returns none, once it's
+// `max_bytes` into the line.
+pub fn skip_line(edit input: io.Reader, max_bytes: Size = system.no_limit) -> Skipped? {
   claim input.name == old input.name, input.end == old input.end
-  claim if succeeds { result.has_ending == result.line.ends_with("\n") }
-  claim if succeeds { forms.begins_as(result.line, (old input).buffered()) }
+  claim if succeeds and result is some(skipped) {
+    skipped.has_ending == skipped.line.ends_with("\n")
+      and forms.begins_as(skipped.line, (old input).buffered())
+  }
+
   spec start = (old input).position()
   claim every file: List<u8> {
     if succeeds
+        and result is some(skipped)
         and input.end == system.no_limit
         and io.holds(input.name, file)
         and start < file.size {
       input.position() <= file.size
         and forms.lines_of(file[start..])
-          == [result.line] + forms.lines_of(file[input.position()..])
+          == [skipped.line] + forms.lines_of(file[input.position()..])
     }
   }
 
-  var line: ProofOnly<List<u8>> = proof_only([])
+  var line: ProofOnly<List<u8>> = proof_only([]), size = 0
   while input.fill(1) > 0 {
     invariant input.name == old input.name and input.end == old input.end
     invariant (old input).buffered().is_prefix_of(line)
@@ -106,7 +114,9 @@ pub fn skip_line(edit input: io.Reader) -> Skipped {
     }
 
     line = proof_only(line + input.buffered())
+    size += input.buffered().size
     input.skip(input.buffered().size)
+    if size >= max_bytes { return none }
   }
 
   Skipped { has_ending: false, line }

@@ -1,6 +1,7 @@
 // One worker's part of the map, as of the lines that it has read. Every worker reads the whole log
 // and applies only its share, so they need nothing from each other.
 import io
+import system
 import ./checkpoints { Checkpoint }
 import ./forms { entry_in, leading_byte_in, lines_of, mutations_in }
 import ./hashes { Hash }
@@ -54,8 +55,11 @@ pub fn Replay.new(share: Share) -> Replay {
   Replay { share, tree: Tree.new() }
 }
 
+// The next line is too long to read for now. The input may be left anywhere in it.
+pub data TooLong {}
+
 // Reads the log's next line. Only the worker whose share has its key holds the whole of it.
-pub fn Replay.read_line(edit self, edit input: io.Reader) {
+pub fn Replay.read_line(edit self, edit input: io.Reader, max_bytes: Size = system.no_limit) {
   claim @share == old @share, input.name == old input.name
   claim @lines_read == old @lines_read + Int(succeeds)
   claim if fails { @lines == old @lines }
@@ -86,12 +90,12 @@ pub fn Replay.read_line(edit self, edit input: io.Reader) {
 
   spec head = input.buffered()
   if leading_byte is some(byte) and @share.has(byte) {
-    size = lines.fill_line(edit input)
+    size = lines.fill_line(edit input, max_bytes) else fail TooLong {}
     proof forms.a_leading_byte_stays(input.buffered()[..size], head)
     @apply(input.buffered()[..size])
     input.skip(size)
   } else {
-    skipped = lines.skip_line(edit input)
+    skipped = lines.skip_line(edit input, max_bytes) else fail TooLong {}
     proof forms.a_leading_byte_stays(skipped.line, head)
     @pass_over(skipped, leading_byte)
   }

@@ -105,7 +105,7 @@ fn next_mutation(edit input: io.Reader, done: ProofOnly<Size>) -> (Mutation, Siz
     }
   }
 
-  size = lines.fill_line(edit input)
+  size = try lines.fill_line(edit input)
   mutation = mutations.parse(without_ending(input.buffered()[..size])) catch _ { return none }
   input.skip(size)
   (mutation, size)
