@@ -1181,3 +1181,27 @@ test "a last line's ending makes no difference, except to a lie over a set's key
     }
   })
 }
+
+// Returns the exit code and the report for these files, and how much the audit asks the heap for.
+fn measured_audit(log: Str, roots: Str, options: Str) -> ((Int, Text), Int) {
+  write_file("log", log)
+  write_file("roots", roots)
+  var result = CommandResult {}
+  memory = sim.bytes_allocated(() => { result = run_command("log roots {options}") })
+  ((result.exit_code, result.stdout), memory)
+}
+
+test "a download that's cut inside a key takes no more memory for being padded" with scenarios {
+  run_as_written()  // Damage to so large a log takes long, and shows nothing new.
+
+  cut = downloaded[..2].join("") + downloaded[2][..40]
+  with_files("", "", () => {
+    (_, unpadded) = measured_audit(cut, honest_2 + honest_4, "-w 2")
+    (told, memory) = measured_audit(cut + "\0".repeat(4_000_000), honest_2 + honest_4, "-w 2")
+    expect told.0 == 2
+    expect told.1
+      == "checkpoint 2 can't be checked: {does_not_end(3)}\n"
+        + "verified 1 of 2 checkpoints, covering 2 entries\n"
+    expect memory < unpadded + 1_000_000
+  })
+}
