@@ -1205,3 +1205,41 @@ test "a download that's cut inside a key takes no more memory for being padded" 
     expect memory < unpadded + 1_000_000
   })
 }
+
+// The file with zeros in place of the gap's bytes, and `more` of them besides. Unless it resumes,
+// it ends there.
+fn Gap.lengthened(self, lines: [Text], more: Size, resumes: Bool) -> Text {
+  file = lines.join("")
+  from = max(lines[..Int(@line) % (lines.size + 1)].join("").size - Int(@before_its_end), 0)
+  rest = if resumes { file[min(from + @size, file.size)..] } else { "" }
+  file[..from] + "\0".repeat(more) + rest
+}
+
+test "the length of a gap in either file changes neither the report nor the memory" (
+  log: FewEntries,
+  gap: Gap,
+  resumes: Bool,
+  share_depth: Depth,
+) with scenarios {
+  is_in_log = each(true, false)
+  log_lines = (entries + log).map(entry => entry.line())
+  roots_lines = [2, 4, log_lines.size].map(count => {
+    covered = (entries + log)[..count]
+    roots_line(count, [hex(model.root(covered))] + quarters(covered))
+  })
+
+  with_files("", "", () => {
+    audits = [1, 2_000_000].map(
+      size => measured_audit(
+        if is_in_log { gap.lengthened(log_lines, size, resumes) } else { log_lines.join("") },
+        if is_in_log { roots_lines.join("") } else { gap.lengthened(roots_lines, size, resumes) },
+        "--explain -w {1 << share_depth}",
+      )
+    )
+
+    // A reader's buffer grows to about 128 KB.
+    ((short_told, short_memory), (long_told, long_memory)) = (audits[0], audits[1])
+    expect long_told == short_told
+    expect long_memory < short_memory + 150_000 * (1 + (1 << share_depth))
+  })
+}
