@@ -30,6 +30,7 @@
 14. A log that passes still passes with its last line's ending taken off.
 15. Accepting a last line with no ending changes no answer for a log whose lines all end.
 16. Damage to the log after a false checkpoint never hides it or holds up its report.
+17. The memory that an audit takes doesn't grow with the length of a gap.
 
 ## Other rules
 - A checkpoint with a wrong subtree root disagrees even if its map root is right.

@@ -30,7 +30,8 @@ pub fn count_in(file: [u8]) -> Size {
 }
 
 // Buffers the input's next line, and returns its size with its ending, or 0 if there are no more.
-// It gives up, and returns none, once it has `max_bytes` of a line and no ending.
+// It gives up, and returns none, if what it has of the line has no ending, and has either a zero
+// byte or `max_bytes`. Neither file may have a zero, and a gap of them can be of any length.
 // std has line readers, but a proof knows nothing of how their lines relate to the file.
 pub fn fill_line(edit input: io.Reader, max_bytes: Size = system.no_limit) -> Size? {
   claim input.name == old input.name, input.end == old input.end
@@ -38,6 +39,12 @@ pub fn fill_line(edit input: io.Reader, max_bytes: Size = system.no_limit) -> Si
   claim if succeeds and result is some(size) {
     size <= input.buffered().size
       and forms.begins_as(input.buffered()[..size], (old input).buffered())
+  }
+
+  claim if succeeds and result is none {
+    (old input).buffered().is_prefix_of(input.buffered())
+      and not input.buffered().has('\n')
+      and (input.buffered().has(0) or input.buffered().size >= max_bytes)
   }
 
   claim every file: List<u8> {
@@ -62,9 +69,10 @@ pub fn fill_line(edit input: io.Reader, max_bytes: Size = system.no_limit) -> Si
     invariant searched <= input.buffered().size
       and every at in 0..searched { input.buffered()[at] != '\n' }
 
-    if input.buffered()[searched..].find('\n') is some(at) { return searched + at + 1 }
+    fresh = input.buffered()[searched..]
+    if fresh.find('\n') is some(at) { return searched + at + 1 }
     searched = input.buffered().size
-    if searched >= max_bytes { return none }
+    if fresh.has(0) or searched >= max_bytes { return none }
   }
 
   searched

@@ -23,3 +23,11 @@ test "a line is skipped to its end, wherever the chunks end" {
   expect skip_line(edit input)?.has_ending == true and input.position() == long.size + 2
   expect skip_line(edit input)?.has_ending == false and input.fill(1) == 0
 }
+
+test "a line is given up on soon after its first zero byte" {
+  before = "x".repeat(each(0, 4095, 4096, 200_000))
+  io.save("log", before + "\0".repeat(200_000) + "\n")
+  var input = io.reader("log")
+  expect fill_line(edit input) is none and input.buffered().has(0)
+  expect input.buffered().size <= before.size + 65_536
+}

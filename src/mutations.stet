@@ -42,4 +42,12 @@ pub fn parse(text: [u8]) -> Mutation {
   Mutation { key, leaf: hashes.leaf(key, value) }
 }
 
+// What's wrong with any line that begins with `start`, which has a zero byte.
+pub fn flaw_before_gap(start: [u8]) -> Flaw {
+  claim result == flaw_in(start)
+
+  _ = parse(start) catch flaw { return flaw }
+  panic("no mutation has a zero byte")
+}
+
 fn parse_key(digits: [u8]) -> Key { hashes.from_hex(digits) else fail Flaw.not_a_mutation }

@@ -58,7 +58,8 @@ pub fn Replay.new(share: Share) -> Replay {
 // The next line is too long to read for now. The input may be left anywhere in it.
 pub data TooLong {}
 
-// Reads the log's next line. Only the worker whose share has its key holds the whole of it.
+// Reads the log's next line. Only the worker whose share has its key holds it, and only as far as
+// any gap.
 pub fn Replay.read_line(edit self, edit input: io.Reader, max_bytes: Size = system.no_limit) {
   claim @share == old @share, input.name == old input.name
   claim @lines_read == old @lines_read + Int(succeeds)
@@ -90,7 +91,7 @@ pub fn Replay.read_line(edit self, edit input: io.Reader, max_bytes: Size = syst
 
   spec head = input.buffered()
   if leading_byte is some(byte) and @share.has(byte) {
-    size = lines.fill_line(edit input, max_bytes) else fail TooLong {}
+    size = lines.fill_line(edit input, max_bytes) else fail @refusal_of_gap(edit input, max_bytes)
     proof forms.a_leading_byte_stays(input.buffered()[..size], head)
     @apply(input.buffered()[..size])
     input.skip(size)
@@ -137,6 +138,15 @@ fn Replay.pass_over(edit self, skipped: Skipped, leading_byte: u8?) {
   @unended_set = none
   @lines_read += 1
   @lines = proof_only(@lines + [skipped.line])
+}
+
+// The input has the start of a line. If that has a zero byte, it shows the line's flaw, and all
+// that matters of the rest is whether it ends.
+fn Replay.refusal_of_gap(self, edit input: io.Reader, max_bytes: Size) -> Obstacle {
+  if not input.buffered().has(0) { fail TooLong {} }
+  flaw = mutations.flaw_before_gap(input.buffered())
+  skipped = lines.skip_line(edit input, max_bytes) else fail TooLong {}
+  @refusal(skipped.has_ending, flaw)
 }
 
 // A bad line with no ending is put down to a cut, whatever its flaw.

@@ -2,6 +2,7 @@
 # Audits downloads that were padded with zeros. The files are sparse, so they take no disk.
 set -eu
 sample="$(dirname "$0")/../sample"
+publish="$(dirname "$0")/publish.py"
 
 # Prints the report and the exit code. The first argument is how many seconds the audit may take.
 audit() {
@@ -23,3 +24,14 @@ for kept in '-n 11' '-c -3'; do
     diff expected out
   done
 done
+
+# An honest log that's cut inside a key, and padded to more than a machine is likely to hold.
+python3 "$publish" 100000 10 2
+truncate -s 5000000 log
+truncate -s 40G log
+audit 240 log roots --workers 1 > out
+diff - out << END
+checkpoint 7 can't be checked: line 62484 of the log doesn't end, so it may have been cut short
+verified 6 of 10 checkpoints, covering 60,000 entries
+exit code 2
+END
