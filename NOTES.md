@@ -42,7 +42,10 @@
   wrong with it. That goes for `delete KEY` and a lone CR too.
 - Two checkpoints may have the same number of entries.
 - The verdict that's logged for a bad line of the roots has a `checkpoint` field, and no `entries`.
-- The roots file is read whole, so it has to fit in memory, bad lines and all.
+- The checkpoints have to fit in memory, and so does any one line of the roots, as far as its first
+  zero byte. The whole file is read before the audit starts, gaps and all, to count its lines.
+- A roots file that's rewritten while it's read is read again, and refused if that happens three
+  times. One that has only grown is judged as far as it went.
 - A roots file that was cut exactly at the end of a line looks whole, and is judged as it stands.
 - Checkpoints and entries are numbered from 1, by their lines. Neither file may have blank lines or
   comments.

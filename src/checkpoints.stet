@@ -1,8 +1,10 @@
 // The roots file has a line for each checkpoint: `ENTRIES ROOT [SUBTREE_ROOT...]`.
+import io
+import system
 import ./forms
 import ./hashes { Hash }
 import ./keys { Depth }
-import ./lines { without_ending }
+import ./lines { has_read, without_ending }
 
 // What the operator published once the log had `entries` entries. `subtrees` has the roots of all
 // the subtrees at one depth, from left to right, or is empty.
@@ -37,35 +39,96 @@ pub data Damage { problem: Problem, lines: Size }
 
 pub fn Roots.line_count(self) -> Int { @checkpoints.size + (@damage?.lines else 0) }
 
+const max_reads = 3
+
 // Fails with the problem of line 1 if there's no checkpoint to audit. That goes for an empty file
 // too, or a failed download would pass.
-pub fn parse(file: [u8]) -> Roots {
-  spec all_lines = forms.lines_of(file)
-  claim succeeds == forms.is_sound(all_lines, 0)
-  claim if succeeds {
-    forms.lists(file, result) and are_in_order(result.checkpoints)
+pub fn read(path: Path) -> Roots {
+  claim if succeeds { are_in_order(result.checkpoints) }
+  claim every file: List<u8> {
+    if io.holds(path.display(), file) {
+      (if succeeds { forms.lists(file, result) })
+        and if fails Problem(_) { not forms.is_sound(forms.lines_of(file), 0) }
+    }
   }
 
-  if file.is_empty() { fail Problem.no_checkpoints }
+  // A file that's rewritten meanwhile is read again, or the roots could be pieces of two versions.
+  source = io.open(path)
+  for _ in 0..max_reads {
+    before = source.stat()
+    var input = source.reader()
+    roots = parse(edit input) catch e {
+      if was_rewritten(before, source.stat()) { continue }
+      fail e
+    }
 
-  // The lines aren't put in a list, or millions of bad ones could use up the memory and hide a lie.
-  var checkpoints = List<Checkpoint>(), rest = file
-  while not rest.is_empty() {
-    invariant checkpoints.size <= all_lines.size
-      and all_lines[checkpoints.size..] == forms.lines_of(rest)
-    invariant forms.begins_with(all_lines, checkpoints) and are_in_order(checkpoints)
+    if not was_rewritten(before, source.stat()) { return roots }
+  }
 
-    line = lines.first_of(rest)
-    checkpoint = parse_after(checkpoints.last()?.entries else 0, line) catch problem {
+  fail source.error(:changed)
+}
+
+// A file that has grown is taken to have been appended to.
+fn was_rewritten(before: io.Stat, after: io.Stat) -> Bool {
+  before.kind == :file
+    and after.size <= before.size
+    and (after.size, after.modified) != (before.size, before.modified)
+}
+
+// Only one line is held at a time, and only as far as any gap, so that damage can't use up the
+// memory and hide a lie.
+fn parse(edit input: io.Reader) -> Roots {
+  proved require input.position() == 0, input.end == system.no_limit
+
+  claim if succeeds { are_in_order(result.checkpoints) }
+  claim every file: List<u8> {
+    if io.holds(old input.name, file) {
+      (if succeeds { forms.lists(file, result) })
+        and if fails Problem(_) { not forms.is_sound(forms.lines_of(file), 0) }
+    }
+  }
+
+  if input.fill(1) == 0 { fail Problem.no_checkpoints }
+  var checkpoints = List<Checkpoint>()
+  while input.fill(1) > 0 {
+    invariant input.name == old input.name and are_in_order(checkpoints)
+    invariant every file: List<u8> {
+      if io.holds(input.name, file) {
+        forms.begins_with(forms.lines_of(file), checkpoints)
+          and has_read(input, file, forms.lines_of(file)[..checkpoints.size])
+      }
+    }
+
+    checkpoint = next_after(checkpoints.last()?.entries else 0, edit input) catch Problem(problem) {
       if checkpoints.is_empty() { fail problem }
-      return Roots { checkpoints, damage: Damage { problem, lines: lines.count_in(rest) } }
+      damage = Damage { problem, lines: 1 + lines.count_rest(edit input) }
+      return Roots { checkpoints, damage }
     }
 
     checkpoints.push(checkpoint)
-    rest = rest[line.size..]
   }
 
   Roots { checkpoints }
+}
+
+// Gets past the input's next line, even if that's a bad one.
+fn next_after(earlier_entries: Size, edit input: io.Reader) -> Checkpoint {
+  size = lines.fill_line(edit input) else fail problem_of_gap(edit input)
+  checkpoint = parse_after(earlier_entries, input.buffered()[..size]) catch problem {
+    input.skip(size)
+    fail problem
+  }
+
+  input.skip(size)
+  checkpoint
+}
+
+// The input has the start of a line, with a zero byte. No field after that can be its first fault.
+fn problem_of_gap(edit input: io.Reader) -> Problem {
+  start = concat([input.buffered(), "\n"])
+  if not lines.skip_whole_line(edit input).has_ending { return :unfinished_line }
+  _ = parse_line(start) catch problem { return problem }
+  panic("no checkpoint has a zero byte")
 }
 
 fn parse_after(earlier_entries: Size, line: [u8]) -> Checkpoint {

@@ -1,12 +1,20 @@
 import codec
 import sim
+import system { FakeDisk }
 import ./model { Slip }
 
 const a = "aa".repeat(32)
 const b = "bb".repeat(32)
 
+with Fs, Disk, FileInfo, FileControl = FakeDisk.new()
+
+fn roots_in(file: [u8]) -> Roots {
+  Fs.files["roots"] = file
+  read("roots")
+}
+
 test "checkpoints are read with or without subtrees, and may repeat a size" {
-  checkpoints = parse("0 {a}\n7 {b} {a} {b}\r\n7 {a.upper_ascii()}\n").checkpoints
+  checkpoints = roots_in("0 {a}\n7 {b} {a} {b}\r\n7 {a.upper_ascii()}\n").checkpoints
   expect checkpoints == [
     Checkpoint { entries: 0, root: [0xaa; 32] },
     Checkpoint { entries: 7, root: [0xbb; 32], subtrees: [[0xaa; 32], [0xbb; 32]] },
@@ -15,9 +23,9 @@ test "checkpoints are read with or without subtrees, and may repeat a size" {
   expect checkpoints.map(checkpoint => checkpoint.depth()) == [0, 1, 0]
 }
 
-expect parse("{1 << 56} {a}\n").checkpoints[0].entries == 1 << 56
+expect roots_in("{1 << 56} {a}\n").checkpoints[0].entries == 1 << 56
 
-test "an empty file is refused" { expect parse("") fails :no_checkpoints }
+test "an empty file is refused" { expect roots_in("") fails :no_checkpoints }
 
 test "the checkpoints end at a bad line" {
   (line, problem) = each(
@@ -39,15 +47,35 @@ test "the checkpoints end at a bad line" {
     ("6 {a} {a} {b} {a}\n", Problem.bad_subtrees),
     ("4 {a}\n", Problem.out_of_order),
   )
-  expect parse("5 {a}\n{line}") == Roots {
+  expect roots_in("5 {a}\n{line}") == Roots {
     checkpoints: [Checkpoint { entries: 5, root: [0xaa; 32] }],
     damage: Damage { problem, lines: 1 },
   }
 }
 
 test "a flood of bad lines or fields takes no memory of its own" {
-  file = "5 {a}\n6 {a}{each("\n", " ", " x", "\0").repeat(100_000)}\n"
-  expect sim.bytes_allocated(() => { _ = parse(file) }) < 10_000
+  filling = each("\n", " ", " x", "\0")
+  Fs.files["roots"] = "5 {a}\n6 {a}{filling.repeat(500_000)}\n".bytes
+
+  // The reader's buffer may grow to twice the line that it has to hold.
+  held = if filling is "\n" | "\0" { 0 } else { 500_000 * filling.size }
+  expect sim.bytes_allocated(() => { _ = read("roots") }) < 2 * held + 150_000
+}
+
+test "a line with a long gap has the problem that it has with a short one" {
+  line = "6 {a} {a} {b}"
+  at = each(0, 1, 2, 66, 67, line.size)
+  (rest, count) = each(("", 1), ("\n", 1), ("{line[at..]}\r\n7 {a}", 2))
+  problem: Problem = if rest.is_empty() {
+    :unfinished_line
+  } else if at < 2 {
+    :bad_fields
+  } else {
+    :bad_hash
+  }
+
+  gap = "\0".repeat(each(1, 10_000))
+  expect roots_in("5 {a}\n{line[..at]}{gap}{rest}").damage == Damage { problem, lines: count }
 }
 
 type PublishedDepth = Int where 0 <= it <= 2
@@ -66,11 +94,11 @@ test "a file with a slip in it is read just as README.md says" (drawn: Lines, sl
   expected = model.read_roots(file)
   expect slip is not none or expected.size == drawn.size
   if expected.is_empty() {
-    expect parse(file) fails _
+    expect roots_in(file) fails _
     return
   }
 
-  roots = parse(file)
+  roots = roots_in(file)
   expect roots.checkpoints.map(found => (Int(found.entries), [found.root] + found.subtrees))
     == expected
   expect roots.line_count() == file.lines().size

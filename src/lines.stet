@@ -9,26 +9,6 @@ pub fn without_ending(line: [u8]) -> [u8] {
   line.strip_suffix("\r\n") else line.strip_suffix("\n") else line
 }
 
-// Returns the first line, with its ending if it has one.
-pub fn first_of(file: [u8]) -> [u8] {
-  if file.find('\n') is some(end) { file[..=end] } else { file }
-}
-
-// A last line counts even if it has no ending.
-pub fn count_in(file: [u8]) -> Size {
-  claim result == forms.lines_of(file).size
-
-  var count: Size = 0, rest = file
-  while not rest.is_empty() {
-    invariant count + forms.lines_of(rest).size == forms.lines_of(file).size
-
-    rest = rest[first_of(rest).size..]
-    count += 1
-  }
-
-  count
-}
-
 // Buffers the input's next line, and returns its size with its ending, or 0 if there are no more.
 // It gives up, and returns none, if what it has of the line has no ending, and has either a zero
 // byte or `max_bytes`. Neither file may have a zero, and a gap of them can be of any length.
@@ -83,7 +63,7 @@ pub data Skipped { has_ending: Bool, line: ProofOnly<List<u8>> }
 
 // Gets past the input's next line, a chunk at a time. It gives up, and returns none, once it's
 // `max_bytes` into the line.
-pub fn skip_line(edit input: io.Reader, max_bytes: Size = system.no_limit) -> Skipped? {
+pub fn skip_line(edit input: io.Reader, max_bytes: Size) -> Skipped? {
   claim input.name == old input.name, input.end == old input.end
   claim if succeeds and result is some(skipped) {
     skipped.has_ending == skipped.line.ends_with("\n")
@@ -128,6 +108,41 @@ pub fn skip_line(edit input: io.Reader, max_bytes: Size = system.no_limit) -> Sk
   }
 
   Skipped { has_ending: false, line }
+}
+
+// Counts the lines that the input has left. A last line counts even if it has no ending.
+pub fn count_rest(edit input: io.Reader) -> Size {
+  claim input.name == old input.name
+  spec start = (old input).position()
+  claim every file: List<u8> {
+    if succeeds
+        and old input.end == system.no_limit
+        and io.holds(input.name, file)
+        and start <= file.size {
+      result == forms.lines_of(file[start..]).size
+    }
+  }
+
+  var count: Size = 0
+  while input.fill(1) > 0 {
+    invariant input.name == old input.name and input.end == old input.end
+    invariant every file: List<u8> {
+      if input.end == system.no_limit and io.holds(input.name, file) and start <= file.size {
+        input.position() <= file.size
+          and count + forms.lines_of(file[input.position()..]).size
+            == forms.lines_of(file[start..]).size
+      }
+    }
+
+    _ = skip_whole_line(edit input)
+    count += 1
+  }
+
+  count
+}
+
+pub fn skip_whole_line(edit input: io.Reader) -> Skipped {
+  skip_line(edit input, system.no_limit) else panic("no line is as long as no limit")
 }
 
 // Whether the input has read these lines of the file, and will go on to read all the others.

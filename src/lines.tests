@@ -20,8 +20,8 @@ test "a line is skipped to its end, wherever the chunks end" {
   long = "x".repeat(each(0, 4094, 4095, 4096, 200_000))
   io.save("log", "{long}\r\ncut {long}")
   var input = io.reader("log")
-  expect skip_line(edit input)?.has_ending == true and input.position() == long.size + 2
-  expect skip_line(edit input)?.has_ending == false and input.fill(1) == 0
+  expect skip_whole_line(edit input).has_ending and input.position() == long.size + 2
+  expect not skip_whole_line(edit input).has_ending and input.fill(1) == 0
 }
 
 test "a line is given up on soon after its first zero byte" {

@@ -36,17 +36,17 @@ fn run(options: Options) -> u8 {
   // The one audit is of the log that was named, against the roots file up to its first bad line.
   claim audit.run.calls.size <= 1
   claim before audit.run(log, roots, _, _, _) {
-    log.name == options.log.path().display() and any io.read(path, _) returned file {
-      path == options.roots.path() and forms.lists(file, roots)
+    log.name == options.log.path().display() and every file: List<u8> {
+      if io.holds(options.roots.path().display(), file) { forms.lists(file, roots) }
     }
   }
 
   claim before audit.run(_, _, _, _, explain) { explain == options.explain }
 
   // The roots are only refused if they have no sound first line.
-  claim if fails Problem(_) {
-    any io.read(path, _) returned file {
-      path == options.roots.path() and not forms.is_sound(forms.lines_of(file), 0)
+  claim every file: List<u8> {
+    if fails Problem(_) and io.holds(options.roots.path().display(), file) {
+      not forms.is_sound(forms.lines_of(file), 0)
     }
   }
 
@@ -58,7 +58,7 @@ fn run(options: Options) -> u8 {
     }
   }
 
-  published = checkpoints.parse(io.read(options.roots.path()))
+  published = checkpoints.read(options.roots.path())
   log = io.open(options.log.path())
 
   // Every worker reads the log at its own pace, which a pipe doesn't allow.

@@ -1243,3 +1243,20 @@ test "the length of a gap in either file changes neither the report nor the memo
     expect long_memory < short_memory + 150_000 * (1 + (1 << share_depth))
   })
 }
+
+test "roots that are written over while they're read don't pass as a mixture" with scenarios {
+  (honest, lie) = (honest_line(4), "4 {hex(model.root(tampered))}\n")
+  (ends_false, starts_false) = (honest.repeat(100) + lie, lie + honest.repeat(100))
+  with_files(log_text(entries), "", () => {
+    for operation in 1..20 {
+      write_file("roots", ends_false)
+      (result, _) = sim.pause_at_file_operation(
+        operation,
+        1m,
+        () => run_command("log roots -w 1"),
+        _ => write_file("roots", starts_false),
+      )
+      expect result.exit_code == 1
+    }
+  })
+}
