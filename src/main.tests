@@ -968,6 +968,34 @@ test "a log that changes while it's explained gets no verdict" with scenarios {
   })
 }
 
+// Returns what each of several audits had written when it was killed, as for lack of memory. That's
+// just ahead of the first file operation of the first audit, the second of the next, and so on.
+fn killed_audits(options: Str) -> List<CommandResult> {
+  var results = List<CommandResult>()
+  loop {
+    (result, killed) = sim.pause_at_file_operation(
+      results.size + 1,
+      1m,
+      () => run_command("log roots {options}"),
+      caller => sim.kill(caller),
+    )
+    if killed is none { return results }
+    results.push(result)
+  }
+}
+
+test "an audit that dies while it's explaining has already given its verdict" with scenarios {
+  with_files(rotated, rolled_back_roots(), () => {
+    (before_findings, _) = run_command("log roots -w 1").stdout.cut_text("verified ")
+    while_explaining = killed_audits("-w 1 --explain")[killed_audits("-w 1").size..]
+    expect while_explaining.size >= 2
+    for result in while_explaining {
+      expect result.stdout == before_findings
+      expect result.stderr.contains(`"msg":"checkpoint disagrees"`)
+    }
+  })
+}
+
 // Runs the command on a disk that fails one call, after `passed` others.
 fn run_with_failing_call(arguments: Str, passed: Int) -> CommandResult {
   scenarios.main_host().edit_disk(disk => { disk.failing_calls = [passed] })
