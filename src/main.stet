@@ -8,6 +8,7 @@ import ./checkpoints { Problem }
 import ./forms
 import ./report
 import ./shares { Workers }
+import ./suspects
 
 // Replays a map's mutation log, and reports the first published root that disagrees with it.
 data Options {
@@ -47,6 +48,13 @@ fn run(options: Options) -> u8 {
   claim every file: List<u8> {
     if fails Problem(_) and io.holds(options.roots.path().display(), file) {
       not forms.is_sound(forms.lines_of(file), 0)
+    }
+  }
+
+  // Explaining begins by reading the suspects. By then the verdict has been logged and printed.
+  claim before suspects.read(_, _, _) {
+    audit.log_verdict called and any audit.run(_, roots, _, _, _) returned outcome {
+      io.printed() == report.opening(roots, outcome).bytes
     }
   }
 

@@ -29,24 +29,33 @@ pub fn text(roots: Roots, outcome: Outcome, max_listed: MaxListed = usual_max_li
   claim result.starts_with("every checkpoint agrees\nthe log goes on")
     == (outcome.verdict is :all_agree(true))
 
+  findings = outcome.findings.map(finding => describe_finding(finding, max_listed)).join("")
+  opening(roots, outcome) + findings + last_line(roots, outcome)
+}
+
+// All of the report that comes before any findings.
+pub fn opening(roots: Roots, outcome: Outcome) -> Text {
+  claim result.size > 0 and (outcome.verdict is :all_agree(_) or result[0] == 'c')
+
   number = outcome.agreed + 1
-  entries = roots.checkpoints[..outcome.agreed].last()?.entries else 0
-  covered = entries.with_noun("entry", "entries")
-  verdict = match outcome.verdict {
+  match outcome.verdict {
     :all_agree(false) => "every checkpoint agrees\n"
     :all_agree(true) => "every checkpoint agrees\n"
-      + "the log goes on after {covered}, and no checkpoint covers the rest\n"
+      + "the log goes on after {covered(roots, outcome)}, and no checkpoint covers the rest\n"
     :disagrees(found) => describe(number, roots.checkpoints[outcome.agreed], found)
-      + outcome.findings.map(finding => describe_finding(finding, max_listed)).join("")
     :unverified(obstacle) => "checkpoint {number} can't be checked: {why(obstacle)}\n"
     :bad_roots(problem) =>
       "checkpoint {number} can't be checked: line {number} of the roots: {problem.message}\n"
   }
+}
 
-  // The other verdicts begin with "checkpoint".
-  prove verdict.size > 0 and (outcome.verdict is :all_agree(_) or verdict[0] == 'c')
+fn last_line(roots: Roots, outcome: Outcome) -> Text {
   total = roots.line_count().with_noun("checkpoint")
-  "{verdict}verified {outcome.agreed.with_commas()} of {total}, covering {covered}\n"
+  "verified {outcome.agreed.with_commas()} of {total}, covering {covered(roots, outcome)}\n"
+}
+
+fn covered(roots: Roots, outcome: Outcome) -> Text {
+  (roots.checkpoints[..outcome.agreed].last()?.entries else 0).with_noun("entry", "entries")
 }
 
 fn describe(number: Int, checkpoint: Checkpoint, found: Disagreement) -> Text {
