@@ -26,11 +26,13 @@
 11. A finding is true. Leaving out just the entries that it speaks of gives the published root, and
     "isn't explained" means that no one entry does that, and no run of last entries either.
 12. The findings are the same for any number of workers.
-13. `--explain` never changes the verdict, the exit code or the rest of the report.
+13. `--explain` never changes the verdict, nor, if it finishes, the exit code or the rest of the
+    report.
 14. A log that passes still passes with its last line's ending taken off.
 15. Accepting a last line with no ending changes no answer for a log whose lines all end.
 16. Damage to the log after a false checkpoint never hides it or holds up its report.
 17. The memory that an audit takes doesn't grow with the length of a gap.
+18. Whatever happens while explaining, I've already been told the verdict.
 
 ## Other rules
 - A checkpoint with a wrong subtree root disagrees even if its map root is right.
@@ -52,10 +54,11 @@
 - Deleting a key that has no value changes nothing. An empty value isn't a deletion.
 - The log has to be a regular file and not a pipe, since each worker reads it at its own pace.
 - A log that's written to during the audit gets no verdict, even if it only grew, so finish the
-  download first. Renaming another file over it does no harm. With `--explain`, the audit lasts
-  until the findings are complete, and the verdict isn't logged before then.
-- If a read fails only while explaining, no subtree has a finding. Why is logged at the level
-  `error`, so it's never hidden. A last look at the log's size and time counts as such a read.
+  download first. Renaming another file over it does no harm.
+- If the log changes or a read fails only while explaining, why is logged at the level `error`, so
+  it's never hidden. A last look at the log's size and time counts as such a read.
+- If either half of an explained report can't be written, the exit code is 3. If it's the first,
+  nothing is explained.
 - A worker reads no more than about 16 MB of a line until the checkpoints before that line have
   agreed. The time until then is logged as waiting.
 - Workers stop once there's a verdict, so a "worker finished" line may have `read` below `of`.

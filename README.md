@@ -19,6 +19,7 @@ The sample's operator left entry 7 out of its map, so that prints:
 
 `11*` means the keys whose first two bits are 1. The exit code is 0 if every checkpoint agrees, 1 if
 one disagrees, 2 if the arguments or files don't let it tell, and 3 if the report couldn't be written.
+It's 102 if the program runs out of memory, or of open files.
 
 If every checkpoint agrees and the log has even one byte after the last entry that they cover, the
 report adds a line such as "the log goes on after 4 entries, and no checkpoint covers the rest". The
@@ -56,9 +57,11 @@ forged value can't be explained, since the log doesn't have it.
 
 - A finding lists its first 20 entries and counts the rest. `--max-listed N` changes that to N,
   which may be 0, and is refused without `--explain`. Values are never shown.
-- Explaining reads the log again, as far as the checkpoint. If the log changes, there's no verdict.
-  If that read fails, the report has no findings, standard error says why, and the exit code is
-  still 1.
+- Before explaining starts, the verdict is logged, and all of the report that comes before the
+  findings is printed. So you have those even if it runs out of memory, with the exit code 102.
+- Explaining reads the log again, as far as the checkpoint. If the log has changed by the end, or
+  that read fails, the verdict stands and the exit code is still 1. The report then has no findings,
+  and standard error says why.
 - Up to 8 of the workers search. Each logs "explaining" about once a second, at the level `info`.
 
 On four cores, a run with a million entries and nothing to find took 4 seconds, or 3 with 65,536

@@ -10,7 +10,6 @@ import tasks
 import server/mailbox
 import ./checkpoints { Checkpoint, Roots, are_in_order }
 import ./combiner { Combiner, Part, Verdict, true_parts_make_a_true_verdict }
-import ./compare { Disagreement }
 import ./findings { Finding }
 import ./forms { lines_of }
 import ./lines { has_read }
@@ -20,9 +19,8 @@ import ./shares { Share, Workers }
 import ./suspects
 import ./truth
 
-// The first `agreed` checkpoints are honest, and the verdict is about the next. Only a
-// disagreement that was explained has findings.
-pub data Outcome { agreed: Size, verdict: Verdict, findings: List<Finding> = [] }
+// The first `agreed` checkpoints are honest, and the verdict is about the next.
+pub data Outcome { agreed: Size, verdict: Verdict }
 
 spec fn Outcome.blames_a_read(self) -> Bool {
   @verdict is :unverified(obstacle) and obstacle.cause is :unreadable(_)
@@ -59,12 +57,13 @@ pub data Pace {
   max_bytes: Size = 16 << 20,
 }
 
+// Fails if the log's size or time is no longer what it was `at_start`.
 pub fn run(
   log: io.File,
+  at_start: io.Stat,
   roots: Roots,
   workers: Workers,
   pace: Pace = Pace {},
-  explain: Bool = false,
 ) -> Outcome {
   proved require are_in_order(roots.checkpoints)
 
@@ -80,37 +79,10 @@ pub fn run(
   claim not (succeeds and has_received_only_what_was_sent() and result.blames_a_read())
     or io.Reader.fill failed _
 
-  // Any findings are those of the disagreeing checkpoint, and are true.
-  claim every file: List<u8> {
-    if succeeds
-        and io.holds(log.name, file)
-        and has_received_only_what_was_sent()
-        and not result.findings.is_empty() {
-      explain
-        and result.verdict is :disagrees(disagreement)
-        and truth.are_findings_for(
-          result.findings,
-          disagreement,
-          roots.checkpoints,
-          result.agreed,
-          lines_of(file),
-        )
-    }
-  }
-
-  // If they were asked for, only a read that fails leaves a disagreement without them.
-  claim not (succeeds
-      and explain
-      and result.verdict is :disagrees(_)
-      and result.findings.is_empty())
-    or io.Reader.fill failed _
-    or io.File.stat failed _
-
   checkpoints = roots.checkpoints
-  at_start = log.stat()
   log_size = log.size()
   all_shares = shares.divide(workers)
-  var found = with Handoffs = mailbox.new() {
+  found = with Handoffs = mailbox.new() {
     // Once the combiner has a verdict, the race cancels any workers that are still going.
     (_, outcome) = tasks.race(
       () => cores.each(workers + 1, core => {
@@ -150,62 +122,62 @@ pub fn run(
   // Otherwise the workers may have read pieces of two different logs. A longer file counts too,
   // since nothing shows whether it was added to or written again.
   if log.stat() != at_start { fail log.error(:changed) }
-  if explain and found.verdict is :disagrees(disagreement) {
-    prove every file: List<u8> {
-      if truth.is_right(found.agreed, found.verdict, lines_of(file), roots, depth) {
-        suspects.are_apart(truth.false_roots(disagreement, checkpoints[found.agreed]))
-      }
-    } by {
-      suspects.evidence_is_apart(found.agreed, disagreement, lines_of(file), roots, depth)
-    }
-
-    found.findings = findings_for(log, at_start, checkpoints, found.agreed, disagreement, workers)
-  }
-
   log_verdict(found, checkpoints)
   found
 }
 
-// Explains the checkpoint at `index`. The verdict has been reached from a log that hadn't changed
-// since `at_start`, so a read that fails now costs only the findings.
-fn findings_for(
+// Explains the checkpoint that disagrees. The verdict has been reached from a log that hadn't
+// changed since `at_start`, so a change or a read that fails now costs only the findings.
+pub fn explain(
   log: io.File,
   at_start: io.Stat,
-  checkpoints: [Checkpoint],
-  index: Size,
-  disagreement: Disagreement,
+  roots: Roots,
+  outcome: Outcome,
   workers: Workers,
 ) -> List<Finding> {
-  require index < checkpoints.size
-
+  // If the verdict is right, any findings are those of its checkpoint, and are true.
+  spec depth = workers.trailing_zeros()
   claim every file: List<u8> {
-    if succeeds
-        and not result.is_empty()
+    if not result.is_empty()
         and io.holds(log.name, file)
-        and suspects.are_apart(truth.false_roots(disagreement, checkpoints[index])) {
-      truth.are_findings_for(result, disagreement, checkpoints, index, lines_of(file))
+        and truth.is_right(outcome.agreed, outcome.verdict, lines_of(file), roots, depth) {
+      outcome.verdict is :disagrees(found)
+        and truth.are_findings_for(result, found, roots.checkpoints, outcome.agreed, lines_of(file))
     }
   }
 
-  claim not (succeeds and result.is_empty()) or io.Reader.fill failed _ or io.File.stat failed _
-  claim if fails error { error.reason is :changed }
+  // There are only none if a read fails, or the log is seen to have changed.
+  claim not result.is_empty()
+    or io.Reader.fill failed _
+    or io.File.stat failed _
+    or (any suspects.read failed error { error.reason is :changed })
+    or (any io.File.stat returned now { now != at_start })
 
-  old_entries = checkpoints[..index].last()?.entries else 0
+  :disagrees(disagreement) = outcome.verdict else panic("only a disagreement is explained")
+  checkpoint = roots.checkpoints[outcome.agreed]
+  prove every file: List<u8> {
+    if truth.is_right(outcome.agreed, outcome.verdict, lines_of(file), roots, depth) {
+      suspects.are_apart(truth.false_roots(disagreement, checkpoint))
+    }
+  } by {
+    suspects.evidence_is_apart(outcome.agreed, disagreement, lines_of(file), roots, depth)
+  }
+
+  old_entries = roots.checkpoints[..outcome.agreed].last()?.entries else 0
   var found = List<Finding>(), failure: io.Error? = none
   {
-    found =
-      findings.find(suspects.read(log, checkpoints[index], disagreement), old_entries, workers)
+    found = findings.find(suspects.read(log, checkpoint, disagreement), old_entries, workers)
   } catch e {
     failure = e
   }
 
   // A change comes first, since it may be why the read failed.
-  has_changed = (log.stat() != at_start) catch e {
+  {
+    if log.stat() != at_start { failure = log.error(:changed) }
+  } catch e {
     failure = failure else e
-    false
   }
 
-  if has_changed or failure?.reason == :changed { fail log.error(:changed) }
   error = failure else return found
   logging.error("checkpoint can't be explained", [("reason", "{error}")])
   []
@@ -221,7 +193,6 @@ fn combine(roots: Roots, workers: Workers) -> Outcome? {
     }
   }
 
-  claim if result is some(outcome) { outcome.findings.is_empty() }
   claim if result is some(outcome) and has_heard_of_no_failed_read() { not outcome.blames_a_read() }
 
   var combiner = Combiner.new(roots, workers), owed = List<OwedReceipt>()

@@ -27,6 +27,10 @@ fn publish(epochs: [Epoch]) -> Roots {
   Roots { checkpoints: published }
 }
 
+fn audit(log: io.File, published: Roots, workers: Workers, pace: Pace = Pace {}) -> Outcome {
+  run(log, log.stat(), published, workers, pace)
+}
+
 // Five checkpoints, each after a change to both halves of the map.
 fn five_epochs(false_from: Int) -> List<Epoch> {
   List.filled_by(5, index => Epoch {
@@ -46,7 +50,7 @@ test "any number of workers finds the first false root" (
   max_bytes: u8,
 ) {
   published = publish(epochs)
-  outcome = run(io.open("log"), published, 1 << depth, Pace { max_parts, max_bytes })
+  outcome = audit(io.open("log"), published, 1 << depth, Pace { max_parts, max_bytes })
   if epochs.find_where(epoch => epoch.is_false) is some(first) {
     expect outcome.agreed == first and outcome.verdict is :disagrees(_)
   } else {
@@ -59,7 +63,7 @@ test "when reads fail, the verdict is the right one or says that the log is unre
   published = publish(five_epochs(false_from))
   log = io.open("log")
   max_parts = each(1, 3)
-  outcome = simulate(() => run(log, published, 4, Pace { max_parts })) catch e {
+  outcome = simulate(() => audit(log, published, 4, Pace { max_parts })) catch e {
     // Without the file's size and time, there's no telling whether it has changed or goes on.
     expect e is io.Error(_)
     expect Disk.stat_file.calls.any(call => call.result is :failed(_))
@@ -76,38 +80,27 @@ test "when reads fail, the verdict is the right one or says that the log is unre
   }
 }
 
-test "when reads fail while explaining, the verdict stands, with all its findings or none" {
+test "when reads fail while explaining, there are all the findings or none" {
   published = publish(five_epochs(2))
   log = io.open("log")
-  outcome = simulate(() => run(log, published, 2, explain: true)) catch e {
-    // The audit looks at the file before and after, and so does each worker once. No later look may
-    // make it fail.
-    expect e is io.Error(_)
-    expect Disk.stat_file.calls.first_items(4).any(call => call.result is :failed(_))
-      or Disk.size.calls.first()?.result is some(:failed(_))
-    return
-  }
-
+  at_start = log.stat()
+  outcome = run(log, at_start, published, 2)
+  found = simulate(() => explain(log, at_start, published, outcome, 2))
   has_given_up = Log.lines.any(line => line.starts_with("error: checkpoint can't be explained"))
-  if outcome.verdict is :unverified(obstacle) {
-    expect obstacle.cause is :unreadable(_) and outcome.findings.is_empty() and not has_given_up
-    return
-  }
-
-  undisturbed = run(log, published, 2, explain: true)
-  expect undisturbed.findings.size == 1
-  expect outcome == if has_given_up { Outcome { ..undisturbed, findings: [] } } else { undisturbed }
+  undisturbed = explain(log, at_start, published, outcome, 2)
+  expect undisturbed.size == 1
+  expect found == if has_given_up { [] } else { undisturbed }
 }
 
 test "findings are given up if there's no telling whether the log has changed" {
   published = publish(five_epochs(0))
   log = io.open("log")
-  :disagrees(disagreement) = run(log, published, 2).verdict else panic("the first root is false")
   at_start = log.stat()
+  outcome = run(log, at_start, published, 2)
 
   // The first look is the reader's, which does without.
   for _ in 0..2 { Disk.stat_file.answer_next(:failed(:denied)) }
-  expect findings_for(log, at_start, published.checkpoints, 0, disagreement, 2) == []
+  expect explain(log, at_start, published, outcome, 2) == []
   expect Log.lines.last() == `error: checkpoint can't be explained reason="log": access is denied`
 }
 
@@ -118,7 +111,7 @@ test "a log that loses more than its last ending leaves its checkpoint unverifie
   whole = io.read("log")
   cut = whole[..each(0..whole.size)]
   io.save("log", cut)
-  outcome = run(io.open("log"), published, 2)
+  outcome = audit(io.open("log"), published, 2)
   if cut.size == whole.size - 1 {
     expect outcome == Outcome { agreed: 2, verdict: :all_agree(false) }
     return
@@ -154,7 +147,7 @@ test "at no step has a later checkpoint been reported first" {
   max_parts = each(1, 3)
   outcome = always(
     () => has_announced_only(expected),
-    () => simulate(only: [], () => run(log, published, 4, Pace { max_parts })),
+    () => simulate(only: [], () => audit(log, published, 4, Pace { max_parts })),
   )
   expect outcome.agreed == false_from
   expect Log.lines.count(line => line.contains("disagrees")) == 1
@@ -167,7 +160,7 @@ test "a verdict stops the workers that are still replaying" {
   entry = Entry { name: :lowest, value: none }
   io.save("log", entry.line().repeat(4 * lines_per_batch))
   checkpoints = [0, 4 * lines_per_batch].map(entries => Checkpoint { entries, root: [1; 32] })
-  expect run(io.open("log"), Roots { checkpoints }, 2).agreed == 0
+  expect audit(io.open("log"), Roots { checkpoints }, 2).agreed == 0
   finished = Log.lines.filter(line => line.contains("worker finished"))
   expect finished.size == 2
     and not finished.any(line => line.contains(" read={4 * lines_per_batch} "))
@@ -176,7 +169,7 @@ test "a verdict stops the workers that are still replaying" {
 // How many bytes an audit of the saved log asks the heap for.
 fn memory_for(published: Roots, workers: Workers) -> Int {
   log = io.open("log")
-  sim.bytes_allocated(() => { _ = run(log, published, workers) })
+  sim.bytes_allocated(() => { _ = audit(log, published, workers) })
 }
 
 test "the blank end of an unfinished download isn't held by every worker" {
@@ -193,7 +186,7 @@ test "what follows the last checkpoint isn't read to its end" {
 
   published = publish(five_epochs(5))
   io.save("log", io.read("log") + List.filled(2_000_000, u8(each(0, 10))))
-  expect run(io.open("log"), published, 2) == Outcome { agreed: 5, verdict: :all_agree(true) }
+  expect audit(io.open("log"), published, 2) == Outcome { agreed: 5, verdict: :all_agree(true) }
 
   // Each worker's first chunk has all the entries.
   expect Disk.read_at_yielding.calls.size == 2
@@ -285,7 +278,7 @@ test "whichever worker is fastest, none goes far into a long line after a false 
   sound = io.read("log")
   io.save("log", concat([sound, long.bytes(100_000), if long.has_ending { "\n" } else { "" }]))
   log = io.open("log")
-  outcome = simulate(only: [], () => run(log, published, 1 << depth, short_pace))
+  outcome = simulate(only: [], () => audit(log, published, 1 << depth, short_pace))
   expect outcome.verdict is :disagrees(_)
   expect outcome.agreed == (epochs.find_where(epoch => epoch.is_false) else epochs.size)
   expect furthest_read() <= sound.size + 20_000
@@ -323,6 +316,8 @@ test "a long line only makes a worker wait, in whatever order they reach it" {
 
   io.save("log", log)
   (file, workers) = (io.open("log"), each(1, 4))
-  expect simulate(only: [], () => run(file, Roots { checkpoints: published }, workers, short_pace))
-    == Outcome { agreed: 4, verdict: :all_agree(false) }
+  expect simulate(
+    only: [],
+    () => audit(file, Roots { checkpoints: published }, workers, short_pace),
+  ) == Outcome { agreed: 4, verdict: :all_agree(false) }
 }

@@ -36,13 +36,21 @@ claim never uses files except [files.read]
 fn run(options: Options) -> u8 {
   // The one audit is of the log that was named, against the roots file up to its first bad line.
   claim audit.run.calls.size <= 1
-  claim before audit.run(log, roots, _, _, _) {
+  claim before audit.run(log, _, roots, _, _) {
     log.name == options.log.path().display() and every file: List<u8> {
       if io.holds(options.roots.path().display(), file) { forms.lists(file, roots) }
     }
   }
 
-  claim before audit.run(_, _, _, _, explain) { explain == options.explain }
+  // It's only explained if that was asked for, and then it's that audit's outcome that is.
+  claim before audit.explain(log, _, roots, outcome, workers) {
+    options.explain and any audit.run(audited, _, against, used, _) returned found {
+      audited.name == log.name
+        and against == roots
+        and used == workers
+        and identical(found, outcome)
+    }
+  }
 
   // The roots are only refused if they have no sound first line.
   claim every file: List<u8> {
@@ -53,35 +61,54 @@ fn run(options: Options) -> u8 {
 
   // Explaining begins by reading the suspects. By then the verdict has been logged and printed.
   claim before suspects.read(_, _, _) {
-    audit.log_verdict called and any audit.run(_, roots, _, _, _) returned outcome {
+    audit.log_verdict called and any audit.run(_, _, roots, _, _) returned outcome {
       io.printed() == report.opening(roots, outcome).bytes
     }
   }
 
   // Unless it's lost, all that's printed is the report of that audit's outcome.
-  claim if succeeds and result != 3 {
-    any audit.run(_, roots, _, _, _) returned outcome {
-      io.printed() == report.text(roots, outcome, options.listed()).bytes
-        and result == report.exit_code(outcome)
+  claim if succeeds {
+    any audit.run(_, _, roots, _, _) returned outcome {
+      result == report.exit_code(outcome)
+        and if options.explain and outcome.verdict is :disagrees(_) {
+          any audit.explain returned findings {
+            io.printed()
+              == report.opening(roots, outcome).bytes
+                + report.closing(roots, outcome, findings, options.listed()).bytes
+          }
+        } else {
+          io.printed() == report.text(roots, outcome).bytes
+        }
     }
   }
 
   published = checkpoints.read(options.roots.path())
   log = io.open(options.log.path())
+  at_start = log.stat()
 
   // Every worker reads the log at its own pace, which a pipe doesn't allow.
-  if log.stat().kind != :file { fail log.error(:not_file) }
+  if at_start.kind != :file { fail log.error(:not_file) }
 
   workers = options.workers else shares.workers_for(cores.count())
-  outcome = with Log = logging.JsonLogger.new(min_level: options.log_level) {
-    audit.run(log, published, workers, explain: options.explain)
-  }
+  with Log = logging.JsonLogger.new(min_level: options.log_level) {
+    outcome = audit.run(log, at_start, published, workers)
+    if options.explain and outcome.verdict is :disagrees(_) {
+      // Explaining takes more time and memory than the audit did, and may never finish.
+      print(report.opening(published, outcome))
+      findings = audit.explain(log, at_start, published, outcome, workers)
+      print(report.closing(published, outcome, findings, options.listed()))
+    } else {
+      print(report.text(published, outcome))
+    }
 
-  io.write_stdout(report.text(published, outcome, options.listed())) catch e {
-    return io.report(3, "map-audit: the report was lost: {e}")
+    report.exit_code(outcome)
   }
+}
 
-  report.exit_code(outcome)
+data ReportLost { error: io.Error }
+
+fn print(text: Str) {
+  io.write_stdout(text) catch error { fail ReportLost { error } }
 }
 
 // No failure may leave main, since that would exit with 1, which accuses the operator.
@@ -109,6 +136,7 @@ fn main() -> u8 {
     match e {
       io.Error(reason) => io.report(2, "map-audit: {reason}")
       Problem(problem) => io.report(2, "map-audit: line 1 of the roots: {problem.message}")
+      ReportLost(lost) => io.report(3, "map-audit: the report was lost: {lost.error}")
       audit.Stopped(_) => panic("nothing cancels main")
     }
   }

@@ -152,6 +152,14 @@ test "a report that nobody gets isn't a pass" with scenarios {
   })
 }
 
+test "a verdict that nobody gets is lost with --explain too" with scenarios {
+  with_files(log_text(entries), "4 {hex(model.root(tampered))}\n", () => {
+    process = start_command("log roots --explain")
+    process.close_output()
+    expect process.wait_for_exit(1m) == 3
+  })
+}
+
 // Returns what each of several audits of the log `before` gave. Another program writes `after` over
 // it, just ahead of the first file operation of the first audit, the second of the next, and so on.
 fn audits_during_rewrite(before: Str, after: Str, options: Str) -> List<CommandResult> {
@@ -468,8 +476,16 @@ test "whenever the log is written over, a verdict is about one whole version of 
       allowed.push((undisturbed.exit_code, undisturbed.stdout))
     }
 
+    write_file("log", before.text())
+    unexplained = run_command("log roots -w {1 << share_depth}")
     for result in audits_during_rewrite(before.text(), after.text(), options) {
-      expect allowed.has((result.exit_code, result.stdout))
+      if result.stderr.contains("checkpoint can't be explained") {
+        expect result.exit_code == unexplained.exit_code == 1
+        expect result.stdout == unexplained.stdout
+      } else {
+        expect allowed.has((result.exit_code, result.stdout))
+      }
+
       expect result.stderr.contains("checkpoint disagrees") == (result.exit_code == 1)
     }
   })
@@ -952,18 +968,20 @@ test "--max-listed is refused without --explain, or below 0" with scenarios {
   })
 }
 
-test "a log that changes while it's explained gets no verdict" with scenarios {
+test "a log that changes while it's explained keeps its verdict, with no findings" with scenarios {
   after = each(rotated.replace("bob 3", "bob 4"), rotated[..100], rotated + "more")
   with_files(rotated, rolled_back_roots(), () => {
+    unexplained = run_command("log roots -w 1").stdout
     plain = audits_during_rewrite(rotated, after, "-w 1")
     explained = audits_during_rewrite(rotated, after, "-w 1 --explain")
     while_explaining = explained[plain.size..]
     expect while_explaining.size >= 2
     for result in while_explaining {
-      expect result == CommandResult {
-        exit_code: 2,
-        stderr: "map-audit: \"log\": it has changed since it was read\n",
-      }
+      expect result.exit_code == 1 and result.stdout == unexplained
+      [verdict, why] = result.stderr.lines() else panic("expected two lines: {result.stderr}")
+      expect verdict.contains(`"msg":"checkpoint disagrees"`)
+      expect why.contains(`"level":"error","msg":"checkpoint can't be explained"`)
+      expect why.contains("it has changed since it was read")
     }
   })
 }
@@ -1023,15 +1041,16 @@ test "a read that fails only while explaining costs just the findings" with scen
   })
 }
 
-test "explaining logs its progress at the level info, before the verdict" with scenarios {
+test "explaining logs its progress at the level info, after the verdict" with scenarios {
   with_files(rotated, rolled_back_roots(), () => {
-    (before_verdict, _) = run_command("log roots -w 2 --explain").stderr.cut_text("disagrees")
+    logged = run_command("log roots -w 2 --explain").stderr
+    (_, some(after_verdict)) = logged.cut_text("disagrees") else panic("no verdict: {logged}")
     for fields in [
       `"reading","worker":0,"reached":8,"of":8,`,
       `"searching","worker":0,"reached":5,"of":5,`,
       `"searching","worker":1,"reached":5,"of":5,`,
     ] {
-      expect before_verdict.contains(`"level":"info","msg":"explaining","stage":` + fields)
+      expect after_verdict.contains(`"level":"info","msg":"explaining","stage":` + fields)
     }
 
     expect not run_command("log roots").stderr.contains("explaining")

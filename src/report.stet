@@ -24,13 +24,13 @@ pub fn exit_code(outcome: Outcome) -> u8 {
   }
 }
 
-pub fn text(roots: Roots, outcome: Outcome, max_listed: MaxListed = usual_max_listed) -> Text {
+// The whole of a report that has no findings.
+pub fn text(roots: Roots, outcome: Outcome) -> Text {
   claim result.starts_with("every checkpoint agrees") == (outcome.verdict is :all_agree(_))
   claim result.starts_with("every checkpoint agrees\nthe log goes on")
     == (outcome.verdict is :all_agree(true))
 
-  findings = outcome.findings.map(finding => describe_finding(finding, max_listed)).join("")
-  opening(roots, outcome) + findings + last_line(roots, outcome)
+  opening(roots, outcome) + last_line(roots, outcome)
 }
 
 // All of the report that comes before any findings.
@@ -47,6 +47,12 @@ pub fn opening(roots: Roots, outcome: Outcome) -> Text {
     :bad_roots(problem) =>
       "checkpoint {number} can't be checked: line {number} of the roots: {problem.message}\n"
   }
+}
+
+// What follows the opening, in a report that's explained.
+pub fn closing(roots: Roots, outcome: Outcome, findings: [Finding], max_listed: MaxListed) -> Text {
+  findings.map(finding => describe_finding(finding, max_listed)).join("")
+    + last_line(roots, outcome)
 }
 
 fn last_line(roots: Roots, outcome: Outcome) -> Text {
