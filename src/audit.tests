@@ -321,3 +321,32 @@ test "a long line only makes a worker wait, in whatever order they reach it" {
     () => audit(file, Roots { checkpoints: published }, workers, short_pace),
   ) == Outcome { agreed: 4, verdict: :all_agree(false) }
 }
+
+// Runs the combiner and one worker, on a log that has this entry `count` times, with a checkpoint
+// after each. The other workers never get started. Returns how many of the entries it applied.
+fn applied_while_others_stall(entry: Entry, count: Size, depth: Int, pace: Pace) -> Int {
+  io.save("log", entry.line().repeat(count))
+  log = io.open("log")
+  root = model.root([entry])
+  published = Roots {
+    checkpoints: List.filled_by(count, at => Checkpoint { entries: at + 1, root }),
+  }
+
+  share = Share { worker: Int(entry.name.first_byte) >> (8 - depth), depth }
+  with Handoffs = mailbox.new() {
+    _ = tasks.race(
+      () => tasks.sleep(1m),
+      () => combine(published, 1 << depth),
+      () => work(log, log.size(), published.checkpoints, share, pace),
+    )
+  }
+
+  (_, some(rest)) = Log.lines[Log.lines.size - 1].cut_text(" applied=") else panic("no count")
+  rest.cut(' ').0.to_int() else panic("no count")
+}
+
+test "one of many workers doesn't pile up parts without end, while the others are slow" {
+  run_as_written()  // Damage to so large a log takes long, and shows nothing new.
+
+  expect applied_while_others_stall(Entry { name: :half, value: :red }, 8_000, 7, Pace {}) < 7_000
+}
