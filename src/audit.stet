@@ -55,6 +55,10 @@ pub data Pace {
   // How much of the log a worker reads while it holds a part back, and how much of one line while a
   // checkpoint before that line has yet to be judged.
   max_bytes: Size = 16 << 20,
+
+  // How many parts the combiner keeps for workers that are ahead, before it holds them up. That's
+  // shared equally, and is enough that keys which come in order still keep several workers busy.
+  max_waiting: Size = 1 << 19,
 }
 
 // Fails if the log's size or time is no longer what it was `at_start`.

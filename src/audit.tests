@@ -350,3 +350,16 @@ test "one of many workers doesn't pile up parts without end, while the others ar
 
   expect applied_while_others_stall(Entry { name: :half, value: :red }, 8_000, 7, Pace {}) < 7_000
 }
+
+type AnyDepth = Int where 1 <= it <= 7
+
+test "however many workers are slow, another gets no further ahead than its allowance" (
+  entry: Entry,
+  depth: AnyDepth,
+  max_parts: MaxParts,
+  max_waiting: u8,
+) {
+  allowance = Int(max_waiting) >> depth
+  applied = applied_while_others_stall(entry, 200, depth, Pace { max_parts, max_waiting })
+  expect allowance < applied <= allowance + max_parts
+}
