@@ -61,6 +61,8 @@
   nothing is explained.
 - A worker reads no more than about 16 MB of a line until the checkpoints before that line have
   agreed. The time until then is logged as waiting.
+- A worker that's far ahead of the slowest waits for it, so memory doesn't grow with the checkpoints
+  times the workers.
 - Workers stop once there's a verdict, so a "worker finished" line may have `read` below `of`.
 - Memory grows with the number of different keys in the log, including deleted ones. A value may
   have any length, and only its key's worker holds it. Explaining also holds each entry of the

@@ -94,7 +94,7 @@ pub fn run(
         // receipts.
         if core > 0 { work(log, log_size, checkpoints, all_shares[core - 1], pace) }
       }),
-      () => combine(roots, workers),
+      () => combine(roots, workers, pace),
     )
 
     // The combiner is right if it receives only the truth, and that's all that the workers send.
@@ -188,7 +188,7 @@ pub fn explain(
 }
 
 // Returns none if it's canceled before there's a verdict.
-fn combine(roots: Roots, workers: Workers) -> Outcome? {
+fn combine(roots: Roots, workers: Workers, pace: Pace) -> Outcome? {
   spec checkpoints = roots.checkpoints
   spec depth = workers.trailing_zeros()
   claim every file: List<u8> {
@@ -209,10 +209,11 @@ fn combine(roots: Roots, workers: Workers) -> Outcome? {
     }
 
     (ticket, handoff) = try mailbox.receive(Handoffs)
-    if handoff.awaits_judging {
-      owed.push(OwedReceipt { ticket, due_after: handoff.end() })
-    } else {
+    allowance = if handoff.awaits_judging { 0 } else { pace.max_waiting / workers }
+    if combiner.waiting_from(handoff.worker) + handoff.parts.size <= allowance {
       Handoffs.reply(ticket, Receipt {})
+    } else {
+      owed.push(OwedReceipt { ticket, worker: handoff.worker, allowance })
     }
 
     accept_all(edit combiner, handoff)
@@ -233,12 +234,13 @@ fn combine(roots: Roots, workers: Workers) -> Outcome? {
   }
 }
 
-// A worker that has to wait until this many checkpoints have agreed.
-data OwedReceipt { ticket: mailbox.Ticket, due_after: Int }
+// The worker has to wait until no more than `allowance` of its parts are waiting. So one that the
+// combiner has nothing from is never held up.
+data OwedReceipt { ticket: mailbox.Ticket, worker: Int, allowance: Size }
 
 fn send_due(edit owed: List<OwedReceipt>, combiner: Combiner) {
   for at in reverse 0..owed.size {
-    if owed[at].due_after <= combiner.agreed {
+    if combiner.waiting_from(owed[at].worker) <= owed[at].allowance {
       Handoffs.reply(owed.swap_remove(at).ticket, Receipt {})
     }
   }

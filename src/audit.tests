@@ -58,6 +58,19 @@ test "any number of workers finds the first false root" (
   }
 }
 
+test "workers that are held up all get going again, in whatever order they run" (
+  epochs: Epochs,
+  depth: ShareDepth,
+  max_parts: MaxParts,
+  max_waiting: u8,
+) {
+  published = publish(epochs.map(epoch => Epoch { ..epoch, is_false: false }))
+  log = io.open("log")
+  pace = Pace { max_parts, max_waiting: max_waiting % 16 }
+  expect simulate(only: [], () => audit(log, published, 1 << depth, pace))
+    == Outcome { agreed: epochs.size, verdict: :all_agree(false) }
+}
+
 test "when reads fail, the verdict is the right one or says that the log is unreadable" {
   false_from = each(2, 5)
   published = publish(five_epochs(false_from))
@@ -336,7 +349,7 @@ fn applied_while_others_stall(entry: Entry, count: Size, depth: Int, pace: Pace)
   with Handoffs = mailbox.new() {
     _ = tasks.race(
       () => tasks.sleep(1m),
-      () => combine(published, 1 << depth),
+      () => combine(published, 1 << depth, pace),
       () => work(log, log.size(), published.checkpoints, share, pace),
     )
   }

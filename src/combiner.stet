@@ -1,5 +1,5 @@
-// Collects the workers' roots, and judges the checkpoints strictly in order. A worker may be any
-// number of checkpoints ahead of the others, and what it hands in waits until they've caught up.
+// Collects the workers' roots, and judges the checkpoints strictly in order. A worker may be
+// ahead of the others, and what it hands in waits until they've caught up.
 part proofs/combiner
 
 import ./checkpoints { Checkpoint, Problem, Roots }
@@ -121,6 +121,9 @@ pub fn Combiner.new(roots: Roots, workers: Workers) -> Combiner {
     handed: proof_only(range_list(0, workers).map(_ => List<Part>())),
   }
 }
+
+// How many of the worker's parts it's keeping until the others catch up.
+pub fn Combiner.waiting_from(self, worker: Int) -> Size { @waiting[worker].size }
 
 // Takes a worker's part for the checkpoint at `index`, which has to be the next that it owes. One
 // part can complete at most one checkpoint.
