@@ -267,6 +267,35 @@ test "however close the checkpoints are, a worker seldom waits for the combiner"
   expect 1 <= waits <= 1 + published.size / 100 + entries / 5_000
 }
 
+test "a worker hands in a new part only where its share may have changed" (
+  entries: List<Entry>,
+  checkpoints_after_each: MaxParts,
+  depth: ShareDepth,
+  worker: u8,
+) {
+  io.save("log", entries.map(entry => entry.line()).join(""))
+  log = io.open("log")
+  published = List.filled_by((entries.size + 1) * checkpoints_after_each, at => Checkpoint {
+    entries: at / checkpoints_after_each,
+    root: [1; 32],
+  })
+
+  share = Share { worker: Int(worker) % (1 << depth), depth }
+  var stored = 0
+  with Handoffs = mailbox.new() {
+    _ = tasks.race(
+      () => mailbox.serve(Handoffs, handoff => {
+        stored += handoff.parts.size
+        Receipt {}
+      }),
+      () => work(log, log.size(), published, share, Pace {}),
+    )
+  }
+
+  // There's also the first part, and the first to say that the log doesn't go on.
+  expect 1 <= stored <= 2 + entries.count(entry => share.has(entry.name.first_byte))
+}
+
 // Adds a checkpoint of `more` entries after the last, whose root is beside the point.
 fn with_later_checkpoint(published: Roots, more: Size) -> Roots {
   entries = published.checkpoints[published.checkpoints.size - 1].entries + more
