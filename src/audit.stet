@@ -9,10 +9,13 @@ import system
 import tasks
 import server/mailbox
 import ./checkpoints { Checkpoint, Roots, are_in_order }
-import ./combiner { Combiner, Part, Verdict, true_parts_make_a_true_verdict }
+import ./combiner { Combiner, Verdict, true_parts_make_a_true_verdict }
 import ./findings { Finding }
 import ./forms { lines_of }
+import ./hashes { Hash }
+import ./keys { Depth, Key }
 import ./lines { has_read }
+import ./parts { Parts }
 import ./progress { Progress }
 import ./replay { Obstacle, Replay, TooLong }
 import ./shares { Share, Workers }
@@ -33,7 +36,7 @@ pub data Stopped {}
 data Handoff {
   worker: Int,
   first: Int,
-  parts: List<Part> = [],
+  parts: Parts = Parts.new(),
   awaits_judging: Bool = false,  // The receipt isn't due until all the worker's parts are judged.
 }
 
@@ -49,7 +52,8 @@ const lines_per_batch = 16_384
 
 // When a worker turns to the combiner. Only tests use other limits than these.
 pub data Pace {
-  // A handoff takes far longer than an entry does, so close checkpoints share one.
+  // A handoff takes far longer than an entry does, so close checkpoints share one. Here and
+  // below, a part that only repeats the one before doesn't count.
   max_parts: Size = 1_024,
 
   // How much of the log a worker reads while it holds a part back, and how much of one line while a
@@ -210,13 +214,12 @@ fn combine(roots: Roots, workers: Workers, pace: Pace) -> Outcome? {
 
     (ticket, handoff) = try mailbox.receive(Handoffs)
     allowance = if handoff.awaits_judging { 0 } else { pace.max_waiting / workers }
-    if combiner.waiting_from(handoff.worker) + handoff.parts.size <= allowance {
-      Handoffs.reply(ticket, Receipt {})
-    } else {
-      owed.push(OwedReceipt { ticket, worker: handoff.worker, allowance })
-    }
+    owed.push(OwedReceipt { ticket, worker: handoff.worker, allowance })
+    accept(edit combiner, handoff)
 
-    accept_all(edit combiner, handoff)
+    // A worker that needn't wait for the judging carries on meanwhile.
+    send_due(edit owed, combiner)
+    judge_all(edit combiner)
     verdict = combiner.verdict else {
       send_due(edit owed, combiner)
       continue
@@ -246,35 +249,31 @@ fn send_due(edit owed: List<OwedReceipt>, combiner: Combiner) {
   }
 }
 
-// Gives the combiner each of the parts in turn, until it has a verdict.
-fn accept_all(edit combiner: Combiner, handoff: Handoff) {
+fn accept(edit combiner: Combiner, take handoff: Handoff) {
   claim combiner.roots == old combiner.roots
-  claim if handoff.blames_no_read() and (old combiner).was_told_of_no_failed_read() {
+  claim if (old handoff).blames_no_read() and (old combiner).was_told_of_no_failed_read() {
     combiner.was_told_of_no_failed_read()
   }
 
   claim every file: List<u8> {
     every depth in 0..=7 {
-      if handoff.is_true(lines_of(file), combiner.roots.checkpoints, depth)
+      if (old handoff).is_true(lines_of(file), combiner.roots.checkpoints, depth)
           and (old combiner).was_told_truth(lines_of(file), depth) {
         combiner.was_told_truth(lines_of(file), depth)
       }
     }
   }
 
-  for at, part in handoff.parts {
-    invariant every file: List<u8> {
-      every depth in 0..=7 {
-        if handoff.is_true(lines_of(file), combiner.roots.checkpoints, depth)
-            and (old combiner).was_told_truth(lines_of(file), depth) {
-          combiner.was_told_truth(lines_of(file), depth)
-        }
-      }
-    }
+  combiner.accept(handoff.worker, handoff.first, take handoff.parts)
+}
 
-    if combiner.verdict is not none { return }
+fn judge_all(edit combiner: Combiner) {
+  claim combiner.roots == old combiner.roots, combiner.handed == old combiner.handed
+  claim not combiner.can_judge()
+
+  while combiner.can_judge() {
     index = combiner.agreed
-    combiner.accept(handoff.worker, handoff.first + at, part)
+    combiner.judge_next()
     if combiner.agreed > index {
       numbers = numbers_of(combiner.roots.checkpoints, index)
       logging.log(:debug, "checkpoint agrees", numbers: numbers)
@@ -343,11 +342,16 @@ fn Worker.hand_in_all(
   proved require @input.name == log.name, @input.position() == 0, @input.end == system.no_limit
 
   var handoff = Handoff { worker: @replay.share.worker, first: 0 }, leash = Leash {}
+  var last_basis: Basis? = none
   while checkpoints.get(handoff.end()) is some(checkpoint) {
     invariant @replay.share == old @replay.share and @input.name == log.name
     invariant if checkpoints.get(handoff.end()) is some(next) { @replay.lines_read <= next.entries }
     invariant handoff.worker == @replay.share.worker and 0 <= handoff.first
-    invariant every part in handoff.parts { part is :roots(_, _, _) }
+    invariant every part in handoff.parts.items() { part is :roots(_, _, _) }
+    invariant if last_basis is some(basis) {
+      handoff.parts.items().last() is some(part) and basis.gives(part, @replay)
+    }
+
     invariant every file: List<u8> {
       if io.holds(@input.name, file) and file.size == log_size {
         has_read(@input, file, @replay.lines)
@@ -355,7 +359,6 @@ fn Worker.hand_in_all(
       }
     }
 
-    @progress.enter(:replaying)
     halt = @replay_up_to(checkpoint.entries, log, leash) catch Obstacle(obstacle) {
       handoff.parts.push(:blocked(obstacle))
       return @hand_in(handoff)
@@ -363,16 +366,20 @@ fn Worker.hand_in_all(
 
     match halt {
       :at_checkpoint => {
-        if handoff.parts.is_empty() {
+        if handoff.parts.size == 0 {
           leash = Leash { hand_in_at: @input.position() + pace.max_bytes, max_line: pace.max_bytes }
         }
 
         // The size tells without a read, so what follows can neither slow the audit nor make it
         // fail.
-        log_goes_on = @input.position() < log_size
-        @progress.enter(:hashing)
-        handoff.parts.push(:roots(@replay.roots_for(checkpoint), log_goes_on, @replay.unended_set))
-        @progress.log_if_due(@replay)
+        basis = Basis.of(@replay, checkpoint, log_goes_on: @input.position() < log_size)
+        if basis == last_basis {
+          handoff.parts.repeat_last()
+        } else {
+          handoff.parts.push(:roots(@hash(checkpoint), basis.log_goes_on, basis.unended_set))
+          last_basis = basis
+        }
+
         if not handoff.is_due(checkpoints, pace.max_parts) { continue }
       }
       :held_too_long => {}
@@ -384,13 +391,34 @@ fn Worker.hand_in_all(
 
     @hand_in(replace(edit handoff, Handoff { worker: handoff.worker, first: handoff.end() }))
     leash.hand_in_at = system.no_limit
+    last_basis = none
   }
+}
+
+// All that a worker's part depends on. While that stays the same, so does the part.
+data Basis { applied: Size, levels: Depth, log_goes_on: Bool, unended_set: Key? }
+
+fn Basis.of(replay: Replay, checkpoint: Checkpoint, log_goes_on: Bool) -> Basis {
+  Basis {
+    applied: replay.applied,
+    levels: replay.levels_for(checkpoint),
+    log_goes_on,
+    unended_set: replay.unended_set,
+  }
+}
+
+fn Worker.hash(edit self, checkpoint: Checkpoint) -> List<Hash> {
+  @progress.enter(:hashing)
+  roots = @replay.roots_for(checkpoint)
+  @progress.enter(:replaying)
+  @progress.log_if_due(@replay)
+  roots
 }
 
 // No part is held back for more than one batch of lines, since it may settle the verdict.
 fn Handoff.is_due(self, checkpoints: [Checkpoint], max_parts: Size) -> Bool {
   next = checkpoints.get(@end()) else return true
-  @parts.size >= max_parts or next.entries - checkpoints[@first].entries > lines_per_batch
+  @parts.stored() >= max_parts or next.entries - checkpoints[@first].entries > lines_per_batch
 }
 
 // How far a worker may read without a word to the combiner. A checkpoint that it has passed may be
@@ -403,7 +431,7 @@ fn Worker.replay_up_to(edit self, entries: Size, log: io.File, leash: Leash) -> 
   proved require @replay.lines_read <= entries, @input.name == log.name
 
   claim @replay.share == old @replay.share, @input.name == log.name
-  claim @replay.lines_read <= entries
+  claim @replay.lines_read <= entries, (old @replay.tree.log).is_prefix_of(@replay.tree.log)
   claim if succeeds and result is :at_checkpoint { @replay.lines_read == entries }
   claim if fails Obstacle(obstacle) { obstacle.line_number == @replay.lines_read + 1 <= entries }
   claim if fails Obstacle(obstacle) and obstacle.cause is :unreadable(_) { io.Reader.fill failed _ }
@@ -418,6 +446,7 @@ fn Worker.replay_up_to(edit self, entries: Size, log: io.File, leash: Leash) -> 
   while @replay.lines_read < entries {
     invariant @replay.share == old @replay.share and @input.name == log.name
     invariant @replay.lines_read <= entries
+    invariant (old @replay.tree.log).is_prefix_of(@replay.tree.log)
     invariant every file: List<u8> {
       if io.holds(@input.name, file) and has_read(old @input, file, old @replay.lines) {
         has_read(@input, file, @replay.lines)
@@ -454,6 +483,7 @@ fn Worker.hand_in(edit self, take handoff: Handoff) {
 
   // With no time limit, the call fails only when the combiner has ended.
   _ = mailbox.call(Handoffs, handoff) catch _ { fail Stopped {} }
+  @progress.enter(:replaying)
 }
 
 // All that's assumed of the mailbox, which has no claims. It may still lose, repeat or reorder

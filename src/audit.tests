@@ -1,6 +1,5 @@
 import sim
 import system { FakeDisk, FakeLog }
-import ./hashes
 import ./model { Entry }
 
 type ShareDepth = Int where 0 <= it <= 3
@@ -285,7 +284,7 @@ test "a worker hands in a new part only where its share may have changed" (
   with Handoffs = mailbox.new() {
     _ = tasks.race(
       () => mailbox.serve(Handoffs, handoff => {
-        stored += handoff.parts.size
+        stored += handoff.parts.stored()
         Receipt {}
       }),
       () => work(log, log.size(), published, share, Pace {}),

@@ -7,6 +7,7 @@ import ./compare { Disagreement, explains, is_honest }
 import ./forms { mutations_in }
 import ./hashes { Hash }
 import ./keys { Key }
+import ./parts { Parts }
 import ./rebuild
 import ./replay { Obstacle, gets_past }
 import ./shares { Share, Workers, owned }
@@ -53,7 +54,7 @@ pub type Combiner {
   pub readonly roots: read Roots,
   pub readonly agreed: Size = 0,
   pub readonly verdict: Verdict? = none,
-  waiting: List<Deque<Part>>,  // For each worker, its parts from checkpoint `agreed` on.
+  waiting: List<Parts>,  // For each worker, its parts from checkpoint `agreed` on.
   // For each worker, its share's root at the checkpoint before that.
   pub readonly agreed_shares: List<Hash>,
   pub readonly handed: ProofOnly<List<List<Part>>>,  // For each worker, all its parts.
@@ -102,10 +103,8 @@ pub type Combiner {
           and obstacle.is_unfinished_end_of(@roots.checkpoints[@agreed])))
   }
 
-  // The verdict is only put off while some worker has yet to hand in its part.
   claim if @verdict is none {
-    not have_all_reached(@handed, @agreed)
-      and every worker, parts in @handed { @waiting[worker].items() == parts[@agreed..] }
+    every worker, parts in @handed { @waiting[worker].items() == parts[@agreed..] }
   }
 
 pub fn Combiner.new(roots: Roots, workers: Workers) -> Combiner {
@@ -116,30 +115,43 @@ pub fn Combiner.new(roots: Roots, workers: Workers) -> Combiner {
 
   Combiner {
     roots,
-    waiting: List.filled(workers, Deque<Part>()),
+    waiting: List.filled(workers, Parts.new()),
     agreed_shares: List.filled(workers, hashes.empty),
     handed: proof_only(range_list(0, workers).map(_ => List<Part>())),
   }
 }
 
 // How many of the worker's parts it's keeping until the others catch up.
-pub fn Combiner.waiting_from(self, worker: Int) -> Size { @waiting[worker].size }
+pub fn Combiner.waiting_from(self, worker: Int) -> Size { @waiting[worker].stored() }
 
-// Takes a worker's part for the checkpoint at `index`, which has to be the next that it owes. One
-// part can complete at most one checkpoint.
-pub fn Combiner.accept(edit self, worker: Int, index: Int, take part: Part) {
+// Takes a worker's parts from the checkpoint at `index` on, which has to be the next that it owes.
+pub fn Combiner.accept(edit self, worker: Int, index: Int, take parts: Parts) {
   require @verdict is none, 0 <= worker < @waiting.size
   require index == @agreed + @waiting[worker].size
 
-  claim @handed == (old @handed).with_item_at(worker, (old @handed)[worker] + [old part])
+  claim @handed == (old @handed).with_item_at(worker, (old @handed)[worker] + (old parts).items())
   claim @roots == old @roots
 
-  @handed = proof_only(@handed.with_item_at(worker, @handed[worker] + [part]))
-  @waiting[worker].push_back(part)
+  @handed = proof_only(@handed.with_item_at(worker, @handed[worker] + parts.items()))
+  @waiting[worker].append(parts)
   prove every done in 0..@agreed { parts_for(@handed, done) == parts_for(old @handed, done) }
-  if @waiting.any(parts => parts.is_empty()) { return }
+}
 
-  parts = pop_each(edit @waiting)
+// The verdict is only put off while some worker has yet to hand in its part.
+pub fn Combiner.can_judge(self) -> Bool {
+  claim result == (@verdict is none and have_all_reached(@handed, @agreed))
+
+  @verdict is none and @waiting.all(parts => parts.size > 0)
+}
+
+// The next checkpoint either agrees, or gets the verdict.
+pub fn Combiner.judge_next(edit self) {
+  proved require @verdict is none, have_all_reached(@handed, @agreed)
+
+  claim @agreed == old @agreed + 1 or (@agreed == old @agreed and @verdict is not none)
+  claim @handed == old @handed, @roots == old @roots
+
+  parts = firsts(@waiting)
   prove parts == parts_for(@handed, @agreed)
   rebuilt = gather(parts) catch obstacle {
     @verdict = :unverified(obstacle)
@@ -165,6 +177,8 @@ pub fn Combiner.accept(edit self, worker: Int, index: Int, take part: Part) {
       none => :all_agree(parts[0] is :roots(_, true, _))
     }
   }
+
+  drop_firsts(edit @waiting)
 }
 
 // Whether all that each worker has handed in is the truth about a log with these lines.
@@ -221,28 +235,35 @@ pub proof fn true_parts_make_a_true_verdict(combiner: Combiner, lines: [[u8]], d
   }
 }
 
-fn pop_each(edit waiting: [Deque<Part>]) -> List<Part> {
+fn firsts(waiting: [Parts]) -> List<read Part> {
+  proved require every parts in waiting { parts.size > 0 }
+
   claim result.size == waiting.size
-  claim every worker, part in result {
-    [part] + waiting[worker].items() == (old waiting)[worker].items()
-  }
+  claim every worker, part in result { part == waiting[worker].items()[0] }
 
-  var firsts = List<Part>()
-  for worker in 0..waiting.size {
-    firsts.push(waiting[worker].pop_front() else panic("every worker has a part waiting"))
-  }
+  var found = List<read Part>()
+  found.reserve(waiting.size)
+  for parts in waiting { found.push(parts.first()) }
+  found
+}
 
-  firsts
+fn drop_firsts(edit waiting: [Parts]) {
+  proved require every parts in waiting { parts.size > 0 }
+
+  claim every worker, parts in waiting { parts.items() == (old waiting)[worker].items()[1..] }
+
+  for worker in 0..waiting.size { waiting[worker].drop_first() }
 }
 
 // Returns all the parts' roots in order, or fails with their first obstacle. Only a key's own
 // worker notices some bad lines, so that can be any worker's.
-fn gather(parts: [Part]) -> List<Hash> {
+fn gather(parts: [read Part]) -> List<Hash> {
   claim succeeds == is_complete(parts)
   claim if succeeds { result == roots_in(parts) }
   claim if fails obstacle { is_earliest(obstacle, parts) }
 
   var rebuilt = List<Hash>(), obstacles = List<Obstacle>()
+  rebuilt.reserve(parts.size)
   for at, part in parts {
     invariant identical(obstacles, obstacles_in(parts[..at]))
 
@@ -258,7 +279,7 @@ fn gather(parts: [Part]) -> List<Hash> {
 
 // A `set` with no ending may have lost part of its value, which would make an honest root look
 // false. Only a match of the root over its key shows that it hasn't.
-fn may_be_cut_short(parts: [Part], checkpoint: Checkpoint, rebuilt: [Hash]) -> Bool {
+fn may_be_cut_short(parts: [read Part], checkpoint: Checkpoint, rebuilt: [Hash]) -> Bool {
   claim result == has_unmatched_set(parts, checkpoint, rebuilt)
 
   parts.any(

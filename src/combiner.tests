@@ -20,6 +20,14 @@ fn part_for(worker: Int, index: Int, outcome: Outcome) -> Part {
   :roots([share_root(worker, index)], false, none)
 }
 
+// Hands in one part, and judges all that can be.
+fn Combiner.tell(edit self, worker: Int, index: Int, take part: Part) {
+  var parts = Parts.new()
+  parts.push(part)
+  @accept(worker, index, parts)
+  while @can_judge() { @judge_next() }
+}
+
 test "the verdict is about the earliest bad checkpoint, in whatever order parts arrive" (
   outcomes: Outcomes,
   right_goes_next: List<Bool>,
@@ -32,7 +40,7 @@ test "the verdict is about the earliest bad checkpoint, in whatever order parts 
     worker = Int(is_right)
     index = handed[worker]
     if index == outcomes.size or combiner.verdict is not none { continue }
-    combiner.accept(worker, index, part_for(worker, index, outcomes[index]))
+    combiner.tell(worker, index, part_for(worker, index, outcomes[index]))
     handed[worker] += 1
   }
 
@@ -49,8 +57,8 @@ test "of two workers' obstacles, the one on the earlier line is reported" {
   published = Roots { checkpoints: [checkpoint_for(0, :honest)] }
   early_worker = each(0, 1)
   var combiner = Combiner.new(published, 2)
-  combiner.accept(1 - early_worker, 0, blocked_at(9))
-  combiner.accept(early_worker, 0, blocked_at(4))
+  combiner.tell(1 - early_worker, 0, blocked_at(9))
+  combiner.tell(early_worker, 0, blocked_at(4))
   expect combiner.verdict is some(:unverified(obstacle)) and obstacle.line_number == 4
 }
 
@@ -58,8 +66,8 @@ test "of two workers' obstacles, the one on the earlier line is reported" {
 fn verdict_after_unended_set(root: Hash, subtrees: [Hash]) -> Verdict? {
   published = Roots { checkpoints: [Checkpoint { entries: 5, root, subtrees }] }
   var combiner = Combiner.new(published, 2)
-  combiner.accept(0, 0, :roots([share_root(0, 0)], false, none))
-  combiner.accept(1, 0, :roots([share_root(1, 0)], false, [0xff; 32]))
+  combiner.tell(0, 0, :roots([share_root(0, 0)], false, none))
+  combiner.tell(1, 0, :roots([share_root(1, 0)], false, [0xff; 32]))
   combiner.verdict
 }
 

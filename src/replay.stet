@@ -5,7 +5,7 @@ import system
 import ./checkpoints { Checkpoint }
 import ./forms { entry_in, leading_byte_in, lines_of, mutations_in }
 import ./hashes { Hash }
-import ./keys { Key }
+import ./keys { Depth, Key }
 import ./lines { Skipped, has_read, without_ending }
 import ./mutations { Flaw }
 import ./rebuild
@@ -21,6 +21,7 @@ pub type Replay {
   pub readonly unended_set: Key? = none,
   pub readonly lines: ProofOnly<List<List<u8>>> = proof_only([]),  // All that it has got past.
 }
+  claim @tree.log.size == @applied
   claim @lines.size == @lines_read, gets_past(@share, @lines)
   claim @tree.log == owned(mutations_in(@lines), @share.depth, @share.worker)
   claim every mutation in @tree.log { @share.owns(mutation.key) }
@@ -64,6 +65,7 @@ pub fn Replay.read_line(edit self, edit input: io.Reader, max_bytes: Size = syst
   claim @share == old @share, input.name == old input.name
   claim @lines_read == old @lines_read + Int(succeeds)
   claim if fails { @lines == old @lines }
+  claim (old @tree.log).is_prefix_of(@tree.log)
   claim if fails io.Error(_) { io.Reader.fill failed _ }
   claim if fails Obstacle(obstacle) {
     obstacle.line_number == @lines_read + 1 and obstacle.cause is not :unreadable(_)
@@ -191,6 +193,11 @@ pub fn Replay.obstacle(self, take cause: Cause) -> Obstacle {
   Obstacle { line_number: @lines_read + 1, cause }
 }
 
+// How far below the share the checkpoint's subtrees are, or 0 if they aren't smaller than it.
+pub fn Replay.levels_for(self, checkpoint: Checkpoint) -> Depth {
+  max(checkpoint.depth() - @share.depth, 0)
+}
+
 // Returns the share's root. If the checkpoint lists subtrees that are smaller than a share, it
 // returns the roots of those in this one instead.
 pub fn Replay.roots_for(edit self, checkpoint: Checkpoint) -> List<Hash> {
@@ -204,5 +211,5 @@ pub fn Replay.roots_for(edit self, checkpoint: Checkpoint) -> List<Hash> {
     shares.same_number_is_same_prefix(b.key, a.key, @share.depth)
   }
 
-  @tree.roots(@share.depth, max(checkpoint.depth() - @share.depth, 0))
+  @tree.roots(@share.depth, @levels_for(checkpoint))
 }

@@ -1,6 +1,9 @@
 // How the truth of the handoffs is followed from the workers to the combiner.
 part of audit
 
+import ../combiner { Part }
+import ../rebuild
+
 spec fn has_sent_only_truth(lines: [[u8]], checkpoints: [Checkpoint], depth: Int) -> Bool {
   (every mailbox.call<Handoff, Receipt>(_, sent) returned _ {
     sent.is_true(lines, checkpoints, depth)
@@ -17,7 +20,7 @@ spec fn has_received_only_truth(lines: [[u8]], checkpoints: [Checkpoint], depth:
 }
 
 spec fn Handoff.is_true(self, lines: [[u8]], checkpoints: [Checkpoint], depth: Int) -> Bool {
-  0 <= depth <= 7 and every at, part in @parts {
+  0 <= depth <= 7 and every at, part in @parts.items() {
     checkpoints.get(@first + at) is some(checkpoint)
       and part.is_true(lines, Share { worker: @worker, depth }, checkpoint)
   }
@@ -35,5 +38,14 @@ spec fn has_heard_of_no_failed_read() -> Bool {
 }
 
 spec fn Handoff.blames_no_read(self) -> Bool {
-  every part in @parts { not part.blames_a_read() }
+  every part in @parts.items() { not part.blames_a_read() }
+}
+
+// Whether it's the part that was made on this basis, at some earlier point in the replay.
+spec fn Basis.gives(self, part: Part, replay: Replay) -> Bool {
+  @applied <= replay.tree.log.size
+    and part is :roots(roots, log_goes_on, unended_set)
+    and roots == rebuild.roots(replay.tree.log[..@applied], replay.share.depth, @levels)
+    and log_goes_on == @log_goes_on
+    and unended_set == @unended_set
 }
