@@ -6,6 +6,7 @@ import ./checkpoints { Checkpoint, Problem, Roots }
 import ./compare { Disagreement, explains, is_honest }
 import ./forms { mutations_in }
 import ./hashes { Hash }
+import ./joins { Joins }
 import ./keys { Key }
 import ./parts { Parts }
 import ./rebuild
@@ -57,6 +58,7 @@ pub type Combiner {
   waiting: List<Parts>,  // For each worker, its parts from checkpoint `agreed` on.
   // For each worker, its share's root at the checkpoint before that.
   pub readonly agreed_shares: List<Hash>,
+  rebuilt: Joins,                                    // What was last judged.
   pub readonly handed: ProofOnly<List<List<Part>>>,  // For each worker, all its parts.
 }
   claim @roots.checkpoints.size > 0
@@ -117,6 +119,7 @@ pub fn Combiner.new(roots: Roots, workers: Workers) -> Combiner {
     roots,
     waiting: List.filled(workers, Parts.new()),
     agreed_shares: List.filled(workers, hashes.empty),
+    rebuilt: Joins.empty(workers),
     handed: proof_only(range_list(0, workers).map(_ => List<Part>())),
   }
 }
@@ -153,23 +156,24 @@ pub fn Combiner.judge_next(edit self) {
 
   parts = firsts(@waiting)
   prove parts == parts_for(@handed, @agreed)
-  rebuilt = gather(parts) catch obstacle {
+  subtrees = gather(parts) catch obstacle {
     @verdict = :unverified(obstacle)
     return
   }
 
+  @rebuilt.update(subtrees)
   checkpoint = @roots.checkpoints[@agreed]
-  if not compare.agrees(checkpoint, rebuilt) {
-    @verdict = if may_be_cut_short(parts, checkpoint, rebuilt) {
+  if not compare.agrees(checkpoint, @rebuilt) {
+    @verdict = if may_be_cut_short(parts, checkpoint, @rebuilt) {
       :unverified(Obstacle { line_number: checkpoint.entries, cause: :unfinished_line })
     } else {
-      :disagrees(compare.explain(checkpoint, rebuilt, @agreed_shares))
+      :disagrees(compare.explain(checkpoint, @rebuilt, @agreed_shares))
     }
 
     return
   }
 
-  @agreed_shares = shares.join_into(rebuilt, @waiting.size)
+  @agreed_shares = @rebuilt.level(@waiting.size)
   @agreed += 1
   if @agreed == @roots.checkpoints.size {
     @verdict = match @roots.damage {
@@ -279,8 +283,8 @@ fn gather(parts: [read Part]) -> List<Hash> {
 
 // A `set` with no ending may have lost part of its value, which would make an honest root look
 // false. Only a match of the root over its key shows that it hasn't.
-fn may_be_cut_short(parts: [read Part], checkpoint: Checkpoint, rebuilt: [Hash]) -> Bool {
-  claim result == has_unmatched_set(parts, checkpoint, rebuilt)
+fn may_be_cut_short(parts: [read Part], checkpoint: Checkpoint, rebuilt: Joins) -> Bool {
+  claim result == has_unmatched_set(parts, checkpoint, rebuilt.subtrees)
 
   parts.any(
     part => part is :roots(_, _, some(key)) and not compare.agrees_about(key, checkpoint, rebuilt)

@@ -1,9 +1,9 @@
 // Compares what the operator published at one checkpoint with what the workers rebuilt.
 import ./checkpoints { Checkpoint }
 import ./hashes { Hash }
+import ./joins { Joins }
 import ./keys { Key, leading_number }
 import ./rebuild { joined, joined_into }
-import ./shares { join_all, join_into }
 
 pub data Disagreement { rebuilt_root: Hash, subtrees: Subtrees }
 
@@ -23,12 +23,11 @@ pub spec fn is_honest(checkpoint: Checkpoint, rebuilt: [Hash]) -> Bool {
 }
 
 // `rebuilt` has the roots at one depth, which is at least the checkpoint's.
-pub fn agrees(checkpoint: Checkpoint, rebuilt: [Hash]) -> Bool {
-  claim result == is_honest(checkpoint, rebuilt)
+pub fn agrees(checkpoint: Checkpoint, rebuilt: Joins) -> Bool {
+  claim result == is_honest(checkpoint, rebuilt.subtrees)
 
-  if join_all(rebuilt) != checkpoint.root { return false }
-  checkpoint.subtrees.is_empty()
-    or join_into(rebuilt, checkpoint.subtrees.size) == checkpoint.subtrees
+  if rebuilt.root() != checkpoint.root { return false }
+  checkpoint.subtrees.is_empty() or rebuilt.level(checkpoint.subtrees.size) == checkpoint.subtrees
 }
 
 pub spec fn is_honest_about(key: Key, checkpoint: Checkpoint, rebuilt: [Hash]) -> Bool {
@@ -39,12 +38,12 @@ pub spec fn is_honest_about(key: Key, checkpoint: Checkpoint, rebuilt: [Hash]) -
 }
 
 // Compares just the published subtree that has the key, or if there are none, the map's root.
-pub fn agrees_about(key: Key, checkpoint: Checkpoint, rebuilt: [Hash]) -> Bool {
-  claim result == is_honest_about(key, checkpoint, rebuilt)
+pub fn agrees_about(key: Key, checkpoint: Checkpoint, rebuilt: Joins) -> Bool {
+  claim result == is_honest_about(key, checkpoint, rebuilt.subtrees)
 
-  if checkpoint.subtrees.is_empty() { return join_all(rebuilt) == checkpoint.root }
+  if checkpoint.subtrees.is_empty() { return rebuilt.root() == checkpoint.root }
   index = keys.subtree_index(key, checkpoint.depth())
-  join_into(rebuilt, checkpoint.subtrees.size)[index] == checkpoint.subtrees[index]
+  rebuilt.level(checkpoint.subtrees.size)[index] == checkpoint.subtrees[index]
 }
 
 // Whether `found` has the rebuilt root, and names just the published subtrees that are wrong, or if
@@ -79,18 +78,18 @@ pub spec fn names_exactly(named: [Difference], expected: [Hash], rebuilt: [Hash]
 }
 
 // `agreed_shares` has each share's root at the checkpoint before.
-pub fn explain(checkpoint: Checkpoint, rebuilt: [Hash], agreed_shares: [Hash]) -> Disagreement {
+pub fn explain(checkpoint: Checkpoint, rebuilt: Joins, agreed_shares: [Hash]) -> Disagreement {
   proved require agreed_shares.size.is_power_of_two()
 
-  claim explains(result, checkpoint, rebuilt, agreed_shares)
+  claim explains(result, checkpoint, rebuilt.subtrees, agreed_shares)
 
   subtrees: Subtrees = if checkpoint.subtrees.is_empty() {
-    :changed(differences(agreed_shares, join_into(rebuilt, agreed_shares.size)))
+    :changed(differences(agreed_shares, rebuilt.level(agreed_shares.size)))
   } else {
-    :differing(differences(checkpoint.subtrees, join_into(rebuilt, checkpoint.subtrees.size)))
+    :differing(differences(checkpoint.subtrees, rebuilt.level(checkpoint.subtrees.size)))
   }
 
-  Disagreement { rebuilt_root: join_all(rebuilt), subtrees }
+  Disagreement { rebuilt_root: rebuilt.root(), subtrees }
 }
 
 fn differences(expected: [Hash], rebuilt: [Hash]) -> List<Difference> {

@@ -1,9 +1,16 @@
 const a: Hash = [0xaa; 32]
 const b: Hash = [0xbb; 32]
 const c: Hash = [0xcc; 32]
-const rebuilt: List<Hash> = [a, b, hashes.empty, c]
+const quarters: List<Hash> = [a, b, hashes.empty, c]
+const rebuilt = joins_of(quarters)
 const left = hashes.join(a, b)
 const root = hashes.join(left, c)
+
+fn joins_of(subtrees: [Hash]) -> Joins {
+  var joins = Joins.empty(1)
+  joins.update(subtrees)
+  joins
+}
 
 fn published(map_root: Hash, subtrees: [Hash]) -> Checkpoint {
   Checkpoint { entries: 3, root: map_root, subtrees }
@@ -12,7 +19,7 @@ fn published(map_root: Hash, subtrees: [Hash]) -> Checkpoint {
 test "a checkpoint agrees only if its root and all its subtree roots are right" {
   expect agrees(published(root, []), rebuilt)
   expect agrees(published(root, [left, c]), rebuilt)
-  expect agrees(published(root, rebuilt), rebuilt)
+  expect agrees(published(root, quarters), rebuilt)
   expect not agrees(published(a, []), rebuilt)
   expect not agrees(published(a, [left, c]), rebuilt)
   expect not agrees(published(root, [c, left]), rebuilt)
@@ -41,10 +48,10 @@ test "with no published subtrees, the shares that have changed are named" {
 }
 
 test "whichever published subtrees are false, they're the ones named" (is_false: [Bool; 4]) {
-  subtrees = List.filled_by(4, index => if is_false[index] { root } else { rebuilt[index] })
+  subtrees = List.filled_by(4, index => if is_false[index] { root } else { quarters[index] })
   :differing(named) =
     explain(published(a, subtrees), rebuilt, [a]).subtrees else panic("expected `differing`")
   expect named == [0, 1, 2, 3]
     .filter(index => is_false[index])
-    .map(index => Difference { depth: 2, index, expected: root, rebuilt: rebuilt[index] })
+    .map(index => Difference { depth: 2, index, expected: root, rebuilt: quarters[index] })
 }

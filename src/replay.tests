@@ -1,4 +1,5 @@
 import system { FakeDisk }
+import ./joins { Joins }
 import ./model { Entry, Slip }
 
 type ShareDepth = Int where 0 <= it <= 7
@@ -40,8 +41,10 @@ test "the shares' roots join into those of a single-threaded rebuild" (
   }
 
   expect applied == log.size
-  expect shares.join_all(roots) == checkpoint.root
-  expect shares.join_into(roots, checkpoint.subtrees.size) == checkpoint.subtrees
+  var joins = Joins.empty(1)
+  joins.update(roots)
+  expect joins.root() == checkpoint.root
+  expect joins.level(checkpoint.subtrees.size) == checkpoint.subtrees
 }
 
 test "CR LF ends a line as LF does" {

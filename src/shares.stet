@@ -47,29 +47,6 @@ pub fn Share.has(self, leading_byte: u8) -> Bool {
   (Int(leading_byte) >> (8 - @depth)) == @worker
 }
 
-// Returns a tree's root, given the roots of all its subtrees at one depth.
-pub fn join_all(roots: [Hash]) -> Hash {
-  require roots.size > 0
-
-  claim result == joined(roots)
-
-  if roots.size == 1 { return roots[0] }
-  half = roots.size / 2
-  hashes.join(join_all(roots[..half]), join_all(roots[half..]))
-}
-
-// Given the roots at one depth, returns those at the depth above that has `count` subtrees.
-pub fn join_into(roots: [Hash], count: Size) -> List<Hash> {
-  require 0 < count <= roots.size
-
-  claim result == joined_into(roots, count)
-  claim if count.is_power_of_two() { result.size == count }
-
-  if count == 1 { return [join_all(roots)] }
-  half = roots.size / 2
-  join_into(roots[..half], count / 2) + join_into(roots[half..], count / 2)
-}
-
 pub proof fn every_key_has_one_owner(key: Key, workers: Workers) {
   claim divide(workers).count(share => share.owns(key)) == 1
 
