@@ -341,6 +341,12 @@ fn Worker.hand_in_all(
   proved require are_in_order(checkpoints), @replay.lines_read == 0
   proved require @input.name == log.name, @input.position() == 0, @input.end == system.no_limit
 
+  claim every file: List<u8> {
+    if io.holds(log.name, file) and file.size == log_size {
+      has_sent_only_truth(lines_of(file), checkpoints, old @replay.share.depth)
+    }
+  }
+
   var handoff = Handoff { worker: @replay.share.worker, first: 0 }, leash = Leash {}
   var last_basis: Basis? = none
   while checkpoints.get(handoff.end()) is some(checkpoint) {
@@ -356,6 +362,7 @@ fn Worker.hand_in_all(
       if io.holds(@input.name, file) and file.size == log_size {
         has_read(@input, file, @replay.lines)
           and handoff.is_true(lines_of(file), checkpoints, @replay.share.depth)
+          and has_sent_only_truth(lines_of(file), checkpoints, @replay.share.depth)
       }
     }
 

@@ -125,8 +125,13 @@ fn next_after(earlier_entries: Size, edit input: io.Reader) -> Checkpoint {
 
 // The input has the start of a line, with a zero byte. No field after that can be its first fault.
 fn problem_of_gap(edit input: io.Reader) -> Problem {
+  proved require input.buffered().has(0), not input.buffered().has('\n')
+
   start = concat([input.buffered(), "\n"])
-  if not lines.skip_whole_line(edit input).has_ending { return :unfinished_line }
+  skipped = lines.skip_whole_line(edit input)
+  prove skipped.line.has(0)
+  proof forms.a_checkpoint_has_no_zero(skipped.line)
+  if not skipped.has_ending { return :unfinished_line }
   _ = parse_line(start) catch problem { return problem }
   panic("no checkpoint has a zero byte")
 }

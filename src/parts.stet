@@ -14,9 +14,9 @@ pub spec fn Parts.items(self) -> [Part] {
   written_out(@runs.items())
 }
 
-spec fn written_out(runs: [Run]) -> [Part] {
-  runs.flat_map(run => range_list(0, run.count).map(_ => run.part))
-}
+spec fn written_out(runs: [Run]) -> [Part] { runs.flat_map(run => run.items()) }
+
+spec fn Run.items(self) -> [Part] { range_list(0, @count).map(_ => @part) }
 
 pub fn Parts.new() -> Parts {
   claim result.items().size == 0
@@ -56,6 +56,7 @@ pub fn Parts.first(self) -> read Part {
 
   claim identical(result, @items()[0])
 
+  proof the_first_run_comes_first(@runs.items())
   @runs[0].part
 }
 
@@ -64,6 +65,24 @@ pub fn Parts.drop_first(edit self) {
 
   claim identical(@items(), (old self).items()[1..])
 
-  if @runs[0].count == 1 { _ = @runs.pop_front() } else { @runs[0].count -= 1 }
+  spec before = @runs.items()
+  proof the_first_run_comes_first(before)
+  if @runs[0].count == 1 {
+    _ = @runs.pop_front()
+  } else {
+    @runs[0].count -= 1
+    proof the_first_run_comes_first(@runs.items())
+    prove identical(@runs.items()[1..], before[1..])
+    prove identical(@runs[0].items(), before[0].items()[1..])
+  }
+
   @size -= 1
+}
+
+proof fn the_first_run_comes_first(runs: [Run]) {
+  require runs.size > 0
+
+  claim identical(written_out(runs), runs[0].items() + written_out(runs[1..]))
+
+  prove identical(runs, [runs[0]] + runs[1..])
 }

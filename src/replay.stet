@@ -145,9 +145,13 @@ fn Replay.pass_over(edit self, skipped: Skipped, leading_byte: u8?) {
 // The input has the start of a line. If that has a zero byte, it shows the line's flaw, and all
 // that matters of the rest is whether it ends.
 fn Replay.refusal_of_gap(self, edit input: io.Reader, max_bytes: Size) -> Obstacle {
+  proved require not input.buffered().has('\n')
+
   if not input.buffered().has(0) { fail TooLong {} }
   flaw = mutations.flaw_before_gap(input.buffered())
   skipped = lines.skip_line(edit input, max_bytes) else fail TooLong {}
+  proof forms.a_gap_decides(skipped.line, (old input).buffered())
+  prove @refusal(skipped.has_ending, flaw).refuses(skipped.line, @lines_read + 1)
   @refusal(skipped.has_ending, flaw)
 }
 
