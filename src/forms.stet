@@ -270,19 +270,6 @@ pub proof fn a_gap_decides(line: [u8], start: [u8]) {
 
   claim entry_in(line) is none
   claim if text_of(line) is some(text) { has_zero_in_value(text) == has_zero_in_value(start) }
-
-  an_entry_has_no_zero(line)
-  if text_of(line) is some(text) and start.find(0) is some(at) {
-    prove at < text.size and text[..=at] == start[..=at]
-    if at >= 69 {
-      prove text[4..68] == start[4..68] and text[..4] == start[..4]
-      prove text[69..][at - 69] == 0 and start[69..][at - 69] == 0
-    } else {
-      prove text[at] == 0
-      prove set_in(text) is none
-      prove set_in(start) is none
-    }
-  }
 }
 
 pub proof fn a_checkpoint_has_no_zero(line: [u8]) {

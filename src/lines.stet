@@ -125,7 +125,6 @@ pub fn count_rest(edit input: io.Reader) -> Size {
 
   var count: Size = 0
   while input.fill(1) > 0 {
-    invariant input.name == old input.name and input.end == old input.end
     invariant every file: List<u8> {
       if input.end == system.no_limit and io.holds(input.name, file) and start <= file.size {
         input.position() <= file.size

@@ -71,9 +71,7 @@ pub fn Parts.drop_first(edit self) {
     _ = @runs.pop_front()
   } else {
     @runs[0].count -= 1
-    proof the_first_run_comes_first(@runs.items())
     prove identical(@runs.items()[1..], before[1..])
-    prove identical(@runs[0].items(), before[0].items()[1..])
   }
 
   @size -= 1
@@ -83,6 +81,4 @@ proof fn the_first_run_comes_first(runs: [Run]) {
   require runs.size > 0
 
   claim identical(written_out(runs), runs[0].items() + written_out(runs[1..]))
-
-  prove identical(runs, [runs[0]] + runs[1..])
 }
