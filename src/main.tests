@@ -1307,3 +1307,164 @@ test "roots that are written over while they're read don't pass as a mixture" wi
     }
   })
 }
+
+const six_sets: List<Text> = [
+  "set {"1".repeat(64)} one\n",
+  "set {"5".repeat(64)} two\n",
+  "set {"a".repeat(64)} three\n",
+  "set {"e".repeat(64)} four\n",
+  "set {"1".repeat(64)} five\n",
+  "set {"a".repeat(64)} six\n",
+]
+
+// The roots after 2, 4 and 6 of those. The lie leaves out the third.
+fn six_sets_roots(is_honest: Bool) -> Text {
+  first = roots_line(2, [
+    "7f68dcfab51d77f9da3a4a2def4464f4a6bd74614eb39321d7516411de162a46",
+    "7f68dcfab51d77f9da3a4a2def4464f4a6bd74614eb39321d7516411de162a46",
+    nothing,
+  ])
+  honest = roots_line(4, [
+    "f6071f618e904854dcda52496aacdf516ce5eea142456141d4e4fde52739e99b",
+    "7f68dcfab51d77f9da3a4a2def4464f4a6bd74614eb39321d7516411de162a46",
+    "3545f0ba2d80f7bfd0e7ccec8e3b76d41d397bc74b0e813cd035f333c0448108",
+  ])
+  lie = roots_line(4, [
+    "4acd76b181315e0d1abb3ae793555d1becf790958d83e00e70f2a523f42ac6a2",
+    "7f68dcfab51d77f9da3a4a2def4464f4a6bd74614eb39321d7516411de162a46",
+    "070016c6bbb77acaa9ab7f82e8e6f133cd3a4915f5acb701aa49caf4749532f9",
+  ])
+  last = roots_line(6, [
+    "8d6aae802456c6613e67a74c093f00035214ddc1563a9f7a78f368127c8d503d",
+    "0a910cc1f54f247d626bb045f974a029e4b7a5bdf7585f0bc05a343dc21d039a",
+    "d7a995d9b93a4fffcc64f0df252aae8617555e437136526a1f9f93142b726583",
+  ])
+  first + (if is_honest { honest } else { lie }) + last
+}
+
+fn padded(download: Str) -> Text { download + "\0".repeat(200) }
+
+test "padding from inside a later value doesn't hide a lie" with scenarios {
+  log = padded(six_sets.join("").trim_suffix("ix\n"))
+  expect_output(log, six_sets_roots(is_honest: false), "--workers 4", 1, [
+    "checkpoint 2 disagrees, after 4 entries",
+    "  published 4acd76b181315e0d1abb3ae793555d1becf790958d83e00e70f2a523f42ac6a2",
+    "  rebuilt   f6071f618e904854dcda52496aacdf516ce5eea142456141d4e4fde52739e99b",
+    "subtree 1* differs",
+    "  published 070016c6bbb77acaa9ab7f82e8e6f133cd3a4915f5acb701aa49caf4749532f9",
+    "  rebuilt   3545f0ba2d80f7bfd0e7ccec8e3b76d41d397bc74b0e813cd035f333c0448108",
+    "verified 1 of 3 checkpoints, covering 2 entries",
+  ])
+}
+
+test "padding after a false checkpoint's last line doesn't hide its findings" with scenarios {
+  log = padded(six_sets[..4].join(""))
+  expect_output(log, six_sets_roots(is_honest: false), "--workers 1 --explain", 1, [
+    "checkpoint 2 disagrees, after 4 entries",
+    "  published 4acd76b181315e0d1abb3ae793555d1becf790958d83e00e70f2a523f42ac6a2",
+    "  rebuilt   f6071f618e904854dcda52496aacdf516ce5eea142456141d4e4fde52739e99b",
+    "subtree 1* differs",
+    "  published 070016c6bbb77acaa9ab7f82e8e6f133cd3a4915f5acb701aa49caf4749532f9",
+    "  rebuilt   3545f0ba2d80f7bfd0e7ccec8e3b76d41d397bc74b0e813cd035f333c0448108",
+    "subtree 1* has the published root without entry 3",
+    "  entry 3: set aaaaaaaaaaaaaaaaaaaaaaaaaaaaaaaaaaaaaaaaaaaaaaaaaaaaaaaaaaaaaaaa",
+    "verified 1 of 3 checkpoints, covering 2 entries",
+  ])
+}
+
+test "an honest log that's cut inside a key and padded may have been cut short" with scenarios {
+  log = padded(six_sets[..4].join("") + six_sets[4][..30])
+  expect_output(log, six_sets_roots(is_honest: true), "--workers 4", 2, [
+    "checkpoint 3 can't be checked: line 5 of the log doesn't end, so it may have been cut short",
+    "verified 2 of 3 checkpoints, covering 4 entries",
+  ])
+}
+
+test "a gap from inside a key, after which the log resumes, makes a bad line" with scenarios {
+  log = with_gap(six_sets.join(""), six_sets[..2].join("").size + 30, 115)
+  expect_output(log, six_sets_roots(is_honest: true), "--workers 4", 2, [
+    "checkpoint 2 can't be checked: line 3 of the log isn't `set KEY VALUE` or `delete KEY`",
+    "verified 1 of 3 checkpoints, covering 2 entries",
+  ])
+}
+
+test "a gap from inside a value, after which the log resumes, is said to be one" with scenarios {
+  log = with_gap(six_sets.join(""), six_sets[..2].join("").size + 71, 24)
+  expect_output(log, six_sets_roots(is_honest: true), "--workers 2", 2, [
+    "checkpoint 2 can't be checked: line 3 of the log has a zero byte in its value, so the download may have a gap",
+    "verified 1 of 3 checkpoints, covering 2 entries",
+  ])
+}
+
+test "an honest log that's cut inside a value and padded has nothing to explain" with scenarios {
+  log = padded(six_sets.join("").trim_suffix("ix\n"))
+  expect_output(log, six_sets_roots(is_honest: true), "--workers 2 --explain", 2, [
+    "checkpoint 3 can't be checked: line 6 of the log doesn't end, so it may have been cut short",
+    "verified 2 of 3 checkpoints, covering 4 entries",
+  ])
+}
+
+test "a lie is found among close checkpoints, with every key in one share" with scenarios {
+  log = [
+    "set 0000000000000000000000000000000000000000000000000000000000000001 a\n",
+    "set 0000000000000000000000000000000000000000000000000000000000000002 b\n",
+    "set 0000000000000000000000000000000000000000000000000000000000000003 c\n",
+    "delete 0000000000000000000000000000000000000000000000000000000000000002\n",
+    "set 0000000000000000000000000000000000000000000000000000000000000001 d\n",
+  ].join("")
+  roots = roots_line(1, ["c25df34c0a70ad75eab38cc393e1265ce80ebda0bd94d717aaa52227691b5dc0"])
+    + roots_line(2, ["bb31710db0262e901500b69c1fbc8c0ff59d6905925159a3f506e879ce3701ee"])
+    + roots_line(3, ["711f5bdcbd49a595dfa93697dc59309478cb3e6148b4cb40f8376a8a53337f68"])
+    + roots_line(4, ["711f5bdcbd49a595dfa93697dc59309478cb3e6148b4cb40f8376a8a53337f68"])
+    + roots_line(5, ["fbcf9fc65cc803bd73c37550f10574c9a0db787cd2fccbc93b63668f32c188cd"])
+  expect_output(log, roots, "--workers 16", 1, [
+    "checkpoint 4 disagrees, after 4 entries",
+    "  published 711f5bdcbd49a595dfa93697dc59309478cb3e6148b4cb40f8376a8a53337f68",
+    "  rebuilt   110918f829e9e71ed99c1c59dac2401195c85b5f59a6cad9a383c55ca288e27c",
+    "it has no subtree roots, so the fault could be in any subtree",
+    "subtree 0000* has changed since the checkpoint before",
+    "  before    711f5bdcbd49a595dfa93697dc59309478cb3e6148b4cb40f8376a8a53337f68",
+    "  rebuilt   110918f829e9e71ed99c1c59dac2401195c85b5f59a6cad9a383c55ca288e27c",
+    "verified 3 of 5 checkpoints, covering 3 entries",
+  ])
+}
+
+test "a lie is explained among close checkpoints of several depths, with the most workers"
+    with scenarios {
+  log = [
+    "set 1111111111111111111111111111111111111111111111111111111111111111 one\n",
+    "set eeeeeeeeeeeeeeeeeeeeeeeeeeeeeeeeeeeeeeeeeeeeeeeeeeeeeeeeeeeeeeee four\n",
+    "delete 1111111111111111111111111111111111111111111111111111111111111111\n",
+    "delete 5555555555555555555555555555555555555555555555555555555555555555\n",
+  ].join("")
+  roots = roots_line(1, ["a9fb3e1533805a3c14024261fe20e819b7aa75151fa11b9dbca1400de4e036ae"])
+    + roots_line(2, [
+      "c15eaf573baef8440c639c2604ff3fcb4ca32b2144988f6bc33cafdb8cd0e263",
+      "a9fb3e1533805a3c14024261fe20e819b7aa75151fa11b9dbca1400de4e036ae",
+      "070016c6bbb77acaa9ab7f82e8e6f133cd3a4915f5acb701aa49caf4749532f9",
+    ])
+    + roots_line(2, [
+      "c15eaf573baef8440c639c2604ff3fcb4ca32b2144988f6bc33cafdb8cd0e263",
+      "a9fb3e1533805a3c14024261fe20e819b7aa75151fa11b9dbca1400de4e036ae",
+      nothing,
+      nothing,
+      "070016c6bbb77acaa9ab7f82e8e6f133cd3a4915f5acb701aa49caf4749532f9",
+    ])
+    + roots_line(3, ["070016c6bbb77acaa9ab7f82e8e6f133cd3a4915f5acb701aa49caf4749532f9"])
+    + roots_line(4, [
+      "c15eaf573baef8440c639c2604ff3fcb4ca32b2144988f6bc33cafdb8cd0e263",
+      "a9fb3e1533805a3c14024261fe20e819b7aa75151fa11b9dbca1400de4e036ae",
+      "070016c6bbb77acaa9ab7f82e8e6f133cd3a4915f5acb701aa49caf4749532f9",
+    ])
+  expect_output(log, roots, "--workers 128 --explain", 1, [
+    "checkpoint 5 disagrees, after 4 entries",
+    "  published c15eaf573baef8440c639c2604ff3fcb4ca32b2144988f6bc33cafdb8cd0e263",
+    "  rebuilt   070016c6bbb77acaa9ab7f82e8e6f133cd3a4915f5acb701aa49caf4749532f9",
+    "subtree 0* differs",
+    "  published a9fb3e1533805a3c14024261fe20e819b7aa75151fa11b9dbca1400de4e036ae",
+    "  rebuilt   0000000000000000000000000000000000000000000000000000000000000000",
+    "subtree 0* has the published root without entry 3",
+    "  entry 3: delete 1111111111111111111111111111111111111111111111111111111111111111",
+    "verified 4 of 5 checkpoints, covering 3 entries",
+  ])
+}
