@@ -325,6 +325,22 @@ test "whichever worker is fastest, none goes far into a long line after a false 
   expect furthest_read() <= sound.size + 20_000
 }
 
+test "whichever worker is fastest, none goes from gap to gap after a false checkpoint" (
+  entry: Entry,
+  kept_bytes: u8,
+  depth: ShareDepth,
+) {
+  published = with_later_checkpoint(publish(five_epochs(each(0, 4))), 3)
+  sound = io.read("log")
+
+  // Each gap is longer than a reader's chunk, and far shorter than a long line.
+  line = LongLine { entry, kept_bytes, padding: 0, has_ending: true }.bytes(70_000) + ['\n']
+  io.save("log", sound + line + line + line)
+  log = io.open("log")
+  expect simulate(only: [], () => audit(log, published, 1 << depth)).verdict is :disagrees(_)
+  expect furthest_read() < sound.size + line.size
+}
+
 test "whatever lines follow a checkpoint, a worker hands in its part before it has read many" (
   epochs: Epochs,
   long: LongLine,
