@@ -59,8 +59,9 @@
   it's never hidden. A last look at the log's size and time counts as such a read.
 - If either half of an explained report can't be written, the exit code is 3. If it's the first,
   nothing is explained.
-- A worker reads no more than about 16 MB of a line until the checkpoints before that line have
-  agreed. The time until then is logged as waiting.
+- A worker stops at a gap, or 16 MB into a line, until the checkpoints before that line have agreed.
+  That's logged as waiting. So values longer than that, with a checkpoint after each, are hashed
+  one at a time.
 - A worker that's far ahead of the slowest waits for it, so memory doesn't grow with the checkpoints
   times the workers.
 - Workers stop once there's a verdict, so a "worker finished" line may have `read` below `of`.

@@ -57,7 +57,7 @@ pub data Pace {
   max_parts: Size = 1_024,
 
   // How much of the log a worker reads while it holds a part back, and how much of one line while a
-  // checkpoint before that line has yet to be judged.
+  // checkpoint before that line has yet to be judged. A gap in the line stops it sooner.
   max_bytes: Size = 16 << 20,
 
   // How many parts the combiner keeps for workers that are ahead, before it holds them up. That's

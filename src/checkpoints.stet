@@ -129,7 +129,6 @@ fn problem_of_gap(edit input: io.Reader) -> Problem {
 
   start = concat([input.buffered(), "\n"])
   skipped = lines.skip_whole_line(edit input)
-  prove skipped.line.has(0)
   proof forms.a_checkpoint_has_no_zero(skipped.line)
   if not skipped.has_ending { return :unfinished_line }
   _ = parse_line(start) catch problem { return problem }

@@ -61,8 +61,8 @@ pub fn fill_line(edit input: io.Reader, max_bytes: Size = system.no_limit) -> Si
 // A line that was read and not kept.
 pub data Skipped { has_ending: Bool, line: ProofOnly<List<u8>> }
 
-// Gets past the input's next line, a chunk at a time. It gives up, and returns none, once it's
-// `max_bytes` into the line.
+// Gets past the input's next line, a chunk at a time. If there's a limit, it gives up and returns
+// none once it's `max_bytes` into the line, or as soon as a chunk ends in a gap.
 pub fn skip_line(edit input: io.Reader, max_bytes: Size) -> Skipped? {
   claim input.name == old input.name, input.end == old input.end
   claim if succeeds and result is some(skipped) {
@@ -103,8 +103,9 @@ pub fn skip_line(edit input: io.Reader, max_bytes: Size) -> Skipped? {
 
     line = proof_only(line + input.buffered())
     size += input.buffered().size
+    is_in_gap = input.buffered().last() == 0
     input.skip(input.buffered().size)
-    if size >= max_bytes { return none }
+    if max_bytes < system.no_limit and (size >= max_bytes or is_in_gap) { return none }
   }
 
   Skipped { has_ending: false, line }

@@ -56,7 +56,8 @@ pub fn Replay.new(share: Share) -> Replay {
   Replay { share, tree: Tree.new() }
 }
 
-// The next line is too long to read for now. The input may be left anywhere in it.
+// The next line is too long to read for now, or has a gap and may be. The input may be left
+// anywhere in it.
 pub data TooLong {}
 
 // Reads the log's next line. Only the worker whose share has its key holds it, and only as far as
