@@ -1,13 +1,7 @@
 # Notes
 
 ## Open questions
-- **Should a last `set` with no ending ever count against the operator?** The ticket says to use the
-  line, but it looks just like one whose value was cut short, so rules 6 and 7 come first. If the
-  published subtree that has its key doesn't match, or the map's root where there are no subtrees,
-  the checkpoint can't be checked: "line 5 of the log doesn't end, so it may have been cut short".
-  So a real lie there gets exit code 2, even if another subtree is false too, or an earlier
-  checkpoint with as many entries did match. If you know that the log is whole, audit a copy with
-  the ending added. An option could say so instead.
+None.
 
 ## Rules that must always hold
 1. Every key is in exactly one worker's share.
@@ -40,6 +34,8 @@
   changed since the checkpoint before.
 - The log is judged only as far as the verdict. Damage after the first disagreeing checkpoint isn't
   reported.
+- A checkpoint that's in doubt gets exit code 2 even if it's a real lie, as when another subtree is
+  false too, or an earlier checkpoint with as many entries did match. There's no option for that.
 - A last line of the log that has no ending and isn't an entry is said not to end, whatever else is
   wrong with it. That goes for `delete KEY` and a lone CR too.
 - Two checkpoints may have the same number of entries.

@@ -30,7 +30,13 @@ rest isn't judged, and the exit code is still 0.
   with each worker's progress and timings, about once a second and when it ends, and the verdict.
   `debug` adds each checkpoint that agrees.
 
-On four cores, ten million entries with seven million keys took 7 seconds and 1.5 GB.
+On four cores, ten million entries with seven million keys took 7 seconds and 1.5 GB. Three million
+entries with a checkpoint after each took 4 seconds, or 13 with 128 workers, and no more than 0.3 GB
+for any number of workers, however the keys were spread.
+
+Zeros in place of part of a download take no memory, and those after a false checkpoint in the log
+don't delay its report. A gap before the verdict has to be read to its end, to see whether the file
+resumes, which took 10 seconds for 40 GB.
 
 ## Naming the entries behind a false root
 
@@ -109,7 +115,7 @@ first line is bad, is refused with no report.
 | values in both halves | H(0x01, left root, right root) |
 
 test/publish.py plays an operator, and writes both files at any size. test/forge.py plays one whose
-roots are made up.
+roots are made up, and test/sweep.py one who publishes after every entry.
 
 ## What's proved, and what's tested
 The *verdict* is what an audit decides, and the *report* is the text that's printed for it. A
@@ -156,7 +162,9 @@ workers and however their threads interleave. Most of the report's text is only 
 *Findings*
 - All of the above holds with `--explain` too. Only then are there findings, and only for a
   checkpoint that disagrees. Each subtree that differs gets one, or the map if none does, unless a
-  read has failed, when there may be none at all.
+  read has failed or the log seems to have changed, when there may be none at all.
+- Before explaining reads anything, all of the report that comes before the findings has been
+  printed, and the verdict has been given to the logger. That holds even of a run that then dies.
 - A finding is the first of the three that's true of the subtree's entries, and has exactly the
   entries that it speaks of, with their line numbers. Only one finding fits, so it's the same for any
   number of workers.
@@ -168,19 +176,21 @@ src/truth.stet (the verdict) and src/findings.stet (the findings).
 - A verdict is true of the files as you have them. **A cut can still hide a lie, and give the exit
   code 0.** The roots may be cut at the end of a line, or the log's last value may be cut down to the
   one that the operator used. Other damage, if it leaves a line well formed, can look like a lie.
-- They're about runs that end with a verdict. That a run does, and doesn't hang or panic, is only
-  tested. So is that `--explain` loses no verdict on a log that hasn't changed. Nothing is proved
-  about time or memory.
-- They assume that the log isn't changed while it's read, and that the mailbox which carries the
+- Apart from what's printed before explaining, they're about runs that end with a verdict. That a
+  run does, and doesn't hang or panic, is only tested. So is that `--explain` loses no findings on a
+  log that hasn't changed. Nothing is proved about time or memory.
+- They assume that neither file is changed while it's read, and that the mailbox which carries the
   workers' roots delivers nothing that wasn't sent. They rely on the claims of Stet's library, such
   as that its SHA-256 is SHA-256.
 - A rebuild joins two roots with the program's own function. That's proved to follow the table of
   the tree's roots, taking 32 zero bytes to mean no values.
 
 **Checked at run time:**
-- The log has the same size and modification time after the audit as before it, and again after
-  explaining. If not, there's no verdict, and the exit code is 2. A change that keeps both may not
-  be noticed.
+- The log has the same size and modification time after the audit as before it. If not, there's no
+  verdict, and the exit code is 2. It's looked at again after explaining, and then a change costs
+  only the findings. A change that keeps both may not be noticed.
+- The roots weren't rewritten while they were read, going by their size and time. If they were,
+  they're read again.
 - Each worker hands in its roots once, in the order of the checkpoints. If they ever came twice or
   out of order, the program would panic (exit code 101) with no verdict.
 
@@ -196,10 +206,16 @@ src/truth.stet (the verdict) and src/findings.stet (the findings).
   also explains a million entries within a minute.
 - That a log which is written over mid-audit never gets a verdict on a mixture of the two, so long
   as its size or modification time changes.
-- That only one worker holds a long line, and that close checkpoints don't keep the workers waiting.
-  The waits are counted and not timed, and with many workers they're long (REVIEWS.md).
+- That damage to the log after a false checkpoint doesn't hide it or hold it up. Simulations bound
+  how far any worker reads into a long line or a gap, and the built program gets a terabyte of zeros.
+- That the length of a gap in either file changes neither the report nor the memory, and that only
+  one worker holds a long line.
+- That a fast worker's roots don't pile up while others are slow, and that a worker who waits always
+  gets going again.
+- That close checkpoints and many workers don't multiply the time. test/close.py measures that, and
+  slow/close.sh audits three million checkpoints.
 - That the log isn't read far past the last checkpoint, and that a flood of bad lines in the roots
-  takes no more memory than the file does.
+  takes no more memory than twice the longest of them.
 - The command line, the lines logged on standard error, and that workers stop at a verdict.
   Simulations reorder the workers and fail their reads, and one checks at every step that no later
   checkpoint has been logged first.

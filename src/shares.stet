@@ -1,4 +1,4 @@
-// How the keys are divided among the workers, and how their roots are put together again.
+// How the keys are divided among the workers, and why their roots can be put together again.
 part proofs/shares
 
 import ./hashes { Hash }
