@@ -44,7 +44,10 @@ const max_reads = 3
 // Fails with the problem of line 1 if there's no checkpoint to audit. That goes for an empty file
 // too, or a failed download would pass.
 pub fn read(path: Path) -> Roots {
-  claim if succeeds { are_in_order(result.checkpoints) }
+  claim if succeeds {
+    result.checkpoints.size > 0 and are_in_order(result.checkpoints)
+  }
+
   claim every file: List<u8> {
     if io.holds(path.display(), file) {
       (if succeeds { forms.lists(file, result) })
@@ -80,7 +83,10 @@ fn was_rewritten(before: io.Stat, after: io.Stat) -> Bool {
 fn parse(edit input: io.Reader) -> Roots {
   proved require input.position() == 0, input.end == system.no_limit
 
-  claim if succeeds { are_in_order(result.checkpoints) }
+  claim if succeeds {
+    result.checkpoints.size > 0 and are_in_order(result.checkpoints)
+  }
+
   claim every file: List<u8> {
     if io.holds(old input.name, file) {
       (if succeeds { forms.lists(file, result) })
