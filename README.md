@@ -31,8 +31,8 @@ rest isn't judged, and the exit code is still 0.
   `debug` adds each checkpoint that agrees.
 
 On four cores, ten million entries with seven million keys took 7 seconds and 1.5 GB. Three million
-entries with a checkpoint after each took 4 seconds, or 13 with 128 workers, and no more than 0.3 GB
-for any number of workers, however the keys were spread.
+entries with a checkpoint after each took 4 seconds, or 13 with 128 workers, and at most 0.3 GB
+for any number of workers, with the keys spread evenly or all in one share.
 
 Zeros in place of part of a download take no memory, and those after a false checkpoint in the log
 don't delay its report. A gap before the verdict has to be read to its end, to see whether the file
@@ -207,7 +207,8 @@ src/truth.stet (the verdict) and src/findings.stet (the findings).
 - That a log which is written over mid-audit never gets a verdict on a mixture of the two, so long
   as its size or modification time changes.
 - That damage to the log after a false checkpoint doesn't hide it or hold it up. Simulations bound
-  how far any worker reads into a long line or a gap, and the built program gets a terabyte of zeros.
+  how far any worker reads into a long line or a gap, and the built program gets a terabyte of
+  zeros.
 - That the length of a gap in either file changes neither the report nor the memory, and that only
   one worker holds a long line.
 - That a fast worker's roots don't pile up while others are slow, and that a worker who waits always

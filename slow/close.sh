@@ -1,6 +1,7 @@
 #!/bin/sh
-# Audits three million entries with a checkpoint after each, with the keys spread evenly and then all
-# in one share. It takes a few minutes. Run it in an empty folder, with the built program in $PROGRAM.
+# Audits three million entries with a checkpoint after each, with the keys spread evenly and then
+# all in one share. It takes a few minutes. Run it in an empty folder, with the built program's path
+# in PROGRAM.
 set -eu
 sweep="$(dirname "$0")/../test/sweep.py"
 
