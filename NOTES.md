@@ -50,7 +50,7 @@ None.
 - Deleting a key that has no value changes nothing. An empty value isn't a deletion.
 - The log has to be a regular file and not a pipe, since each worker reads it at its own pace.
 - A log that's written to during the audit gets no verdict, even if it only grew, so finish the
-  download first. Renaming another file over it does no harm.
+  download first. Renaming another file over it does no harm. The audit ends before any explaining.
 - If the log changes or a read fails only while explaining, why is logged at the level `error`, so
   it's never hidden. A last look at the log's size and time counts as such a read.
 - If either half of an explained report can't be written, the exit code is 3. If it's the first,
