@@ -3,24 +3,12 @@ import codec { hex }
 import sim
 import server/scenarios { CommandResult, run_command, start_command, write_file }
 import ./model { Cheat, Entry }
-
-const entries: List<Entry> = [
-  Entry { name: :lowest, value: :red },
-  Entry { name: :highest, value: :spaced },
-  Entry { name: :below_half, value: :blank },
-  Entry { name: :lowest, value: none },
-]
-
-// What an operator would have if it had kept the key that entry 4 deletes.
-const tampered = entries[..3]
+import ./scenes/samples {
+  Sample, ann, bob, downloaded, exported, nothing, rolled_back_roots, roots_line, rotated, six_sets,
+  tiny,
+}
 
 fn log_text(log: [Entry]) -> Text { log.map(entry => entry.line()).join("") }
-
-fn honest_line(count: Size) -> Text { "{count} {hex(model.root(entries[..count]))}\n" }
-
-fn roots_line(count: Size, roots: [Text]) -> Text { "{count} {roots.join(" ")}\n" }
-
-fn quarters(log: [Entry]) -> List<Text> { model.subtree_roots(log, 2).map(root => hex(root)) }
 
 fn with_files(log: Str, roots: Str, scene: fn()) {
   scenarios.run(main, autostart: false, () => {
@@ -44,8 +32,8 @@ fn expect_output(log: Str, roots: Str, options: Str, exit_code: u8, lines: [Str]
 }
 
 test "honest roots pass, and what follows the last one isn't judged" with scenarios {
-  roots = honest_line(0) + honest_line(2) + honest_line(2) + honest_line(4)
-  expect_report(log_text(entries) + "set 00", roots, each(1, 2, 128), 0, [
+  roots = tiny.honest_lines([0, 2, 2, 4])
+  expect_report(tiny.text() + "set 00", roots, each(1, 2, 128), 0, [
     "every checkpoint agrees",
     "the log goes on after 4 entries, and no checkpoint covers the rest",
     "verified 4 of 4 checkpoints, covering 4 entries",
@@ -53,39 +41,38 @@ test "honest roots pass, and what follows the last one isn't judged" with scenar
 }
 
 test "the first false root is reported with its subtrees, despite later damage" with scenarios {
-  false_line = "4 {hex(model.root(tampered))} {quarters(tampered).join(" ")}\n"
-  roots = honest_line(1) + false_line + "9 {hex(model.root([]))}\n"
-  expect_report(log_text(entries) + "junk\n", roots, each(1, 2, 4, 8), 1, [
+  roots = tiny.honest_line(1) + tiny.false_line(4, depth: 2, without: 4) + roots_line(9, [nothing])
+  expect_report(tiny.text() + "junk\n", roots, each(1, 2, 4, 8), 1, [
     "checkpoint 2 disagrees, after 4 entries",
-    "  published {hex(model.root(tampered))}",
-    "  rebuilt   {hex(model.root(entries))}",
+    "  published {tiny.first(3).root()}",
+    "  rebuilt   {tiny.root()}",
     "subtree 00* differs",
-    "  published {quarters(tampered)[0]}",
-    "  rebuilt   {quarters(entries)[0]}",
+    "  published {tiny.first(3).subtrees(2)[0]}",
+    "  rebuilt   {tiny.subtrees(2)[0]}",
     "verified 1 of 3 checkpoints, covering 1 entry",
   ])
 }
 
 test "a false root with no subtrees is reported with the shares that changed" with scenarios {
-  roots = honest_line(3) + "4 {hex(model.root(tampered))}\n"
-  expect_report(log_text(entries), roots, 4, 1, [
+  roots = tiny.honest_line(3) + tiny.false_line(4, without: 4)
+  expect_report(tiny.text(), roots, 4, 1, [
     "checkpoint 2 disagrees, after 4 entries",
-    "  published {hex(model.root(tampered))}",
-    "  rebuilt   {hex(model.root(entries))}",
+    "  published {tiny.first(3).root()}",
+    "  rebuilt   {tiny.root()}",
     "it has no subtree roots, so the fault could be in any subtree",
     "subtree 00* has changed since the checkpoint before",
-    "  before    {quarters(tampered)[0]}",
-    "  rebuilt   {quarters(entries)[0]}",
+    "  before    {tiny.first(3).subtrees(2)[0]}",
+    "  rebuilt   {tiny.subtrees(2)[0]}",
     "verified 1 of 2 checkpoints, covering 3 entries",
   ])
 }
 
 test "a false root above honest subtrees is reported as that" with scenarios {
-  roots = "4 {hex(model.root(tampered))} {quarters(entries).join(" ")}\n"
-  expect_report(log_text(entries), roots, 2, 1, [
+  roots = roots_line(4, [tiny.first(3).root()] + tiny.subtrees(2))
+  expect_report(tiny.text(), roots, 2, 1, [
     "checkpoint 1 disagrees, after 4 entries",
-    "  published {hex(model.root(tampered))}",
-    "  rebuilt   {hex(model.root(entries))}",
+    "  published {tiny.first(3).root()}",
+    "  rebuilt   {tiny.root()}",
     "its subtree roots are all right, but its root isn't the one that they make",
     "verified 0 of 1 checkpoint, covering 0 entries",
   ])
@@ -96,19 +83,19 @@ test "a damaged log accuses nobody" with scenarios {
     ("", "the log ends after 2 entries"),
     ("set ff", "line 3 of the log doesn't end, so it may have been cut short"),
     (
-      entries[2].line().replace("\n", "\0\0"),
+      tiny.lines[2].replace("\n", "\0\0"),
       "line 3 of the log doesn't end, so it may have been cut short",
     ),
     ("delete ff\njunk\n", "line 3 of the log isn't `set KEY VALUE` or `delete KEY`"),
   )
-  expect_report(log_text(entries[..2]) + rest, honest_line(2) + honest_line(4), each(1, 4), 2, [
+  expect_report(tiny.first(2).text() + rest, tiny.honest_lines([2, 4]), each(1, 4), 2, [
     "checkpoint 2 can't be checked: {reason}",
     "verified 1 of 2 checkpoints, covering 2 entries",
   ])
 }
 
 test "a lone subtree root is a bad line, and not a lie" with scenarios {
-  with_files(log_text(entries), "4 {hex(model.root(entries))} {quarters(entries)[0]}\n", () => {
+  with_files(tiny.text(), roots_line(4, [tiny.root(), tiny.subtrees(2)[0]]), () => {
     result = run_command("log roots")
     expect result.exit_code == 2 and result.stdout == ""
     expect result.stderr.starts_with("map-audit: line 1 of the roots: expected the number of")
@@ -116,19 +103,17 @@ test "a lone subtree root is a bad line, and not a lie" with scenarios {
 }
 
 test "the log has each worker's timings and the disagreeing checkpoint as fields" with scenarios {
-  with_files(log_text(entries), honest_line(3) + "4 {hex(model.root(tampered))}\n", () => {
+  with_files(tiny.text(), tiny.honest_line(3) + tiny.false_line(4, without: 4), () => {
     logged = run_command("log roots -w 2").stderr
     expect logged.contains(`"msg":"worker finished","worker":0,"read":4,"of":4,"applied":3,`)
     expect logged.contains(`"msg":"worker finished","worker":1,"read":4,"of":4,"applied":1,`)
-    expect logged.contains(
-      `"rebuilt":"` + hex(model.root(entries)) + `","checkpoint":2,"entries":4}`
-    )
+    expect logged.contains(`"rebuilt":"` + tiny.root() + `","checkpoint":2,"entries":4}`)
     expect run_command("log roots --log-level error").stderr == ""
   })
 }
 
 test "wrong arguments and files are refused with 2" with scenarios {
-  with_files(log_text(entries), honest_line(4) + honest_line(2), () => {
+  with_files(tiny.text(), tiny.honest_lines([4, 2]), () => {
     out_of_order = run_command("log roots --log-level error")
     expect out_of_order.exit_code == 2
     expect out_of_order.stderr.ends_with(
@@ -145,7 +130,7 @@ test "wrong arguments and files are refused with 2" with scenarios {
 }
 
 test "a report that nobody gets isn't a pass" with scenarios {
-  with_files(log_text(entries), honest_line(4), () => {
+  with_files(tiny.text(), tiny.honest_line(4), () => {
     process = start_command("log roots")
     process.close_output()
     expect process.wait_for_exit(1m) == 3
@@ -153,7 +138,7 @@ test "a report that nobody gets isn't a pass" with scenarios {
 }
 
 test "a verdict that nobody gets is lost with --explain too" with scenarios {
-  with_files(log_text(entries), "4 {hex(model.root(tampered))}\n", () => {
+  with_files(tiny.text(), tiny.false_line(4, without: 4), () => {
     process = start_command("log roots --explain")
     process.close_output()
     expect process.wait_for_exit(1m) == 3
@@ -184,10 +169,10 @@ const filler_entry = Entry { name: :half, value: none }
 const filler_lines = 100
 
 test "two false logs don't pass as one honest log" with scenarios {
-  (first, last) = (entries[0].line(), entries[1].line())
+  (first, last) = (tiny.lines[0], tiny.lines[1])
   ends_false = first + filler() + last.replace("two", "ten")
   starts_false = first.replace("red", "tan") + filler() + last
-  with_files(ends_false, "{filler_lines + 2} {hex(model.root(entries[..2]))}\n", () => {
+  with_files(ends_false, roots_line(filler_lines + 2, [tiny.first(2).root()]), () => {
     for result in audits_during_rewrite(ends_false, starts_false, "-w 2") {
       expect result.exit_code != 0
     }
@@ -439,7 +424,7 @@ test "--explain adds the model's findings and nothing else, however the operator
   var built_from = cheats.0.applied_to(log)
   if cheats.1 is some(cheat) { built_from = cheat.applied_to(built_from) }
   published = Epoch { added: [], depth, lie: none }.published(built_from)
-  roots = "{earlier.size} {hex(model.root(earlier))}\n"
+  roots = Sample.of(log).honest_line(earlier.size)
     + roots_line(log.size, published.map(root => hex(root)))
   with_files(log_text(log), roots, () => {
     plain = run_command("log roots -w {1 << share_depth}")
@@ -458,7 +443,7 @@ fn Version.text(self) -> Text { log_text(@early) + filler() + log_text(@late) }
 
 fn Version.honest_roots(self) -> Text {
   log = @early + List.filled(filler_lines, filler_entry) + @late
-  [@early.size, log.size].map(count => "{count} {hex(model.root(log[..count]))}\n").join("")
+  Sample.of(log).honest_lines([@early.size, log.size])
 }
 
 test "whenever the log is written over, a verdict is about one whole version of it" (
@@ -491,51 +476,30 @@ test "whenever the log is written over, a verdict is about one whole version of 
   })
 }
 
-// A log that an auditor downloaded, and what its operator published after 2, 4 and 6 entries.
-const downloaded: List<Text> = [
-  "set 1a978112ca1bbdcafac231b39a23dc4da786eff8147c4e72b9807785afee48bb pk-a1\n",
-  "set 9c7d2c03a9507ae265ecf5b5356885a53393a2029d241394997265a1a25aefc6 pk-c1\n",
-  "set ddac3e7343f016890c510e93f935261169d9e3f565436429830faf0934f4f8e4 pk-d1 rotated\n",
-  "set 5b23e8160039594a33894f6564e1b1348bbd7a0088d42c4acb73eeaed59c009d pk-b1\n",
-  "delete 1a978112ca1bbdcafac231b39a23dc4da786eff8147c4e72b9807785afee48bb\n",
-  "set 9c7d2c03a9507ae265ecf5b5356885a53393a2029d241394997265a1a25aefc6 pk-c2\n",
-]
-
-const root_2 = "576b2004add46a0a093c300655dbfb854f2d13ebbc62582198e02619f4f23d9e"
-const left_2 = "001837fb6f6e1c03f899254eb37796621a350631baefc560076b457735a35a81"
-const right_2 = "6459c4b42f24c54aee911231d23ac0aebe414db2e87a934aedb0247ffbd8d586"
-const root_4 = "c006d2e05614a4f3687ad1809c3be59d7fa761904a3c15523dceb2ed63e97853"
-const left_4 = "ded5d521cc3615ca3e809c91df67234f04e108c0671cff8dbb8f9d325ccbe647"
-const right_4 = "b3b0be366502d32391e16e5ab458512a2fad3fc86a5f971bf2ffecc7c92ef648"
-const left_6 = "d947b591866a6f5dd8dd1cc8a2983975b9e71ab0f540bd93c099ea4456779cad"
-const honest_2 = "2 {root_2} {left_2} {right_2}\n"
-const honest_4 = "4 {root_4} {left_4} {right_4}\n"
-
 // What an interrupted download in segments leaves, with zeros in place of some bytes.
 fn with_gap(file: Str, from: Int, size: Int) -> Text {
   file[..from] + "\0".repeat(size) + file[from + size..]
 }
 
 test "a gap that begins inside a value accuses nobody" with scenarios {
-  log = with_gap(downloaded.join(""), downloaded[..2].join("").size + 72, 30)
-  expect_report(log, honest_2 + honest_4, 4, 2, [
+  log = with_gap(downloaded.text(), downloaded.first(2).text().size + 72, 30)
+  expect_report(log, downloaded.honest_lines([2, 4], depth: 1), 4, 2, [
     "checkpoint 2 can't be checked: line 3 of the log has a zero byte in its value, so the download may have a gap",
     "verified 1 of 2 checkpoints, covering 2 entries",
   ])
 }
 
 test "a gap doesn't hide a lie before it" with scenarios {
-  false_4 = "c02533451ed6be29cc108bad46dd4619c1c053ebf13478711d9f7cc159f85902"
-  false_6 = "bd67284091cd67655286cbf70bcf9b7f2a117dbee060250c1a05550b52d4268f"
-  false_right_6 = "50d48991b624a2dedf84637ef1072cfacc22bc62dacde9165703ff43d397a1c3"
-  roots = "{honest_2}4 {false_4} {left_4} {right_2}\n6 {false_6} {left_6} {false_right_6}\n"
-  expect_report(downloaded.join("").replace("pk-c2", "p\0\0c2"), roots, 2, 1, [
+  roots = downloaded.honest_line(2, depth: 1)
+    + downloaded.false_line(4, depth: 1, without: 3)
+    + downloaded.false_line(6, depth: 1, without: 3)
+  expect_report(downloaded.text().replace("pk-c2", "p\0\0c2"), roots, 2, 1, [
     "checkpoint 2 disagrees, after 4 entries",
-    "  published {false_4}",
-    "  rebuilt   {root_4}",
+    "  published c02533451ed6be29cc108bad46dd4619c1c053ebf13478711d9f7cc159f85902",
+    "  rebuilt   c006d2e05614a4f3687ad1809c3be59d7fa761904a3c15523dceb2ed63e97853",
     "subtree 1* differs",
-    "  published {right_2}",
-    "  rebuilt   {right_4}",
+    "  published 6459c4b42f24c54aee911231d23ac0aebe414db2e87a934aedb0247ffbd8d586",
+    "  rebuilt   b3b0be366502d32391e16e5ab458512a2fad3fc86a5f971bf2ffecc7c92ef648",
     "verified 1 of 3 checkpoints, covering 2 entries",
   ])
 }
@@ -576,30 +540,29 @@ test "zeros over any stretches of either file never make an honest checkpoint di
   })
 }
 
-const right_6 = "25ac0179ed4734e6500a85788d6e19dac73b8e2e906eadc037ba244cd283cbce"
-
-// The root after 4 entries, if the third is left out.
-const root_without_3 = "95f714c3b4beb7c89f2ed96f001406451fcef79f9c9985196e3da562a9d32579"
-
 test "roots that are cut short don't hide a lie before the cut" with scenarios {
-  roots = "{honest_2}4 {root_without_3} {left_2} {right_4}\n"
-    + "6 {right_6} {"0".repeat(64)} {right_6[..55]}"
-  expect_report(downloaded.join(""), roots, 4, 1, [
+  last_line = downloaded.false_line(6, depth: 1, without: 4)
+  roots = downloaded.honest_line(2, depth: 1)
+    + downloaded.false_line(4, depth: 1, without: 4)
+    + last_line[..last_line.size - 10]
+  expect_report(downloaded.text(), roots, 4, 1, [
     "checkpoint 2 disagrees, after 4 entries",
-    "  published {root_without_3}",
-    "  rebuilt   {root_4}",
+    "  published 95f714c3b4beb7c89f2ed96f001406451fcef79f9c9985196e3da562a9d32579",
+    "  rebuilt   c006d2e05614a4f3687ad1809c3be59d7fa761904a3c15523dceb2ed63e97853",
     "subtree 0* differs",
-    "  published {left_2}",
-    "  rebuilt   {left_4}",
+    "  published 001837fb6f6e1c03f899254eb37796621a350631baefc560076b457735a35a81",
+    "  rebuilt   ded5d521cc3615ca3e809c91df67234f04e108c0671cff8dbb8f9d325ccbe647",
     "verified 1 of 3 checkpoints, covering 2 entries",
   ])
 }
 
 test "honest roots are verified up to a bad line, and nothing after it is judged" with scenarios {
-  false_6 = "67cf20cefa8d2041bdb0010d118a78c0f99aea4ab1c9a60acae7ef9606ce0ecd"
-  roots = "{honest_2}4 {root_4}\n3 {root_without_3} {left_2} {right_4}\n"
-    + "6 {false_6} {left_4} {right_6}\n6 ab"
-  expect_report(downloaded.join(""), roots, 1, 2, [
+  roots = downloaded.honest_line(2, depth: 1)
+    + downloaded.honest_line(4)
+    + downloaded.honest_line(3, depth: 1)
+    + downloaded.false_line(6, depth: 1, without: 5)
+    + "6 ab"
+  expect_report(downloaded.text(), roots, 1, 2, [
     "checkpoint 3 can't be checked: line 3 of the roots: the checkpoint has fewer entries than the one before",
     "verified 2 of 5 checkpoints, covering 4 entries",
   ])
@@ -608,10 +571,16 @@ test "honest roots are verified up to a bad line, and nothing after it is judged
 test "roots that are empty or begin with a bad line get no report" with scenarios {
   (roots, reason) = each(
     ("", "expected a checkpoint"),
-    ("entries root\n{honest_2}{honest_4.trim()}", "expected a number of entries and a root"),
-    (honest_2.trim(), "the line doesn't end, so the file may have been cut short"),
+    (
+      "entries root\n" + downloaded.honest_lines([2, 4], depth: 1).trim(),
+      "expected a number of entries and a root",
+    ),
+    (
+      downloaded.honest_line(2, depth: 1).trim(),
+      "the line doesn't end, so the file may have been cut short",
+    ),
   )
-  with_files(downloaded.join(""), roots, () => {
+  with_files(downloaded.text(), roots, () => {
     expect run_command("log roots --workers 2")
       == CommandResult { exit_code: 2, stderr: "map-audit: line 1 of the roots: {reason}\n" }
   })
@@ -621,8 +590,12 @@ test "whatever bytes follow a false checkpoint's line, the lie is reported" (
   rest: List<u8>,
   share_depth: Depth,
 ) with scenarios {
-  with_files(downloaded.join(""), "", () => {
-    write_file("roots", concat([honest_2, "4 {root_without_3}\n", rest]))
+  with_files(downloaded.text(), "", () => {
+    write_file("roots", concat([
+      downloaded.honest_line(2, depth: 1),
+      downloaded.false_line(4, without: 4),
+      rest,
+    ]))
     result = run_command("log roots -w {1 << share_depth}")
     expect result.exit_code == 1 and result.stdout.starts_with("checkpoint 2 disagrees")
 
@@ -634,8 +607,8 @@ test "whatever bytes follow a false checkpoint's line, the lie is reported" (
 }
 
 test "a pass says that the log goes on, even by part of a line" with scenarios {
-  roots = "1 {left_2} {left_2} {"0".repeat(64)}\n"
-  expect_report(downloaded[0] + "se", roots, 8, 0, [
+  roots = downloaded.honest_line(1, depth: 1)
+  expect_report(downloaded.lines[0] + "se", roots, 8, 0, [
     "every checkpoint agrees",
     "the log goes on after 1 entry, and no checkpoint covers the rest",
     "verified 1 of 1 checkpoint, covering 1 entry",
@@ -643,7 +616,7 @@ test "a pass says that the log goes on, even by part of a line" with scenarios {
 }
 
 test "a checkpoint of no entries doesn't vouch for the log" with scenarios {
-  expect_report(downloaded.join(""), "0 {"0".repeat(64)}\n", 4, 0, [
+  expect_report(downloaded.text(), downloaded.honest_line(0), 4, 0, [
     "every checkpoint agrees",
     "the log goes on after 0 entries, and no checkpoint covers the rest",
     "verified 1 of 1 checkpoint, covering 0 entries",
@@ -651,9 +624,8 @@ test "a checkpoint of no entries doesn't vouch for the log" with scenarios {
 }
 
 test "a log doesn't go on by the CR LF that ends its last entry" with scenarios {
-  root_6 = "bbe7a7c528ff75d7fcf0fa6c81dd9396e78f258f15acca0faf77951671fba844"
-  roots = "{honest_2}{honest_4}6 {root_6} {left_6} {right_6}\n"
-  expect_report(downloaded.join("").replace("\n", "\r\n"), roots, 4, 0, [
+  roots = downloaded.honest_lines([2, 4, 6], depth: 1)
+  expect_report(downloaded.text().replace("\n", "\r\n"), roots, 4, 0, [
     "every checkpoint agrees",
     "verified 3 of 3 checkpoints, covering 6 entries",
   ])
@@ -664,7 +636,7 @@ test "a pass says that the log goes on exactly when it does, whatever the rest i
   rest: List<u8>,
   share_depth: Depth,
 ) with scenarios {
-  with_files("", "{covered.size} {hex(model.root(covered))}\n", () => {
+  with_files("", Sample.of(covered).honest_line(covered.size), () => {
     write_file("log", concat([log_text(covered), rest]))
     result = run_command("log roots -w {1 << share_depth}")
     expect result.exit_code == 0
@@ -672,37 +644,8 @@ test "a pass says that the log goes on exactly when it does, whatever the rest i
   })
 }
 
-// Entry 7 gives a key its third value.
-const rotated = [
-  "set 1044dc15364204a80fe80e9039455cc1608281820fe2b24f1e5233ade6af1dd5 ann 1\n",
-  "set c1f631ca1ddba8db3bcfcb9e057cdc98d0379f1bee00e75a545147a27dadd982 bob 1\n",
-  "set e20f09c0f8bf5e7a4b063d863255f16d8ce9abe600e288d934cf313bcbff63eb cat 1\n",
-  "set 506562590ef19d1045d06c4055742d38288e9e6dcd71ccde5cee80f1d5a774eb dan 1\n",
-  "set c1f631ca1ddba8db3bcfcb9e057cdc98d0379f1bee00e75a545147a27dadd982 bob 2\n",
-  "set 90f59c273b6e669ac32a6dd5e1b2cb63333d8b004f9696447aee2d422ce63763 eve 1\n",
-  "set c1f631ca1ddba8db3bcfcb9e057cdc98d0379f1bee00e75a545147a27dadd982 bob 3\n",
-  "set f35e0f649de27800fc3bcf4c118ef79f69dcb762c2e73fbb1cfce0e7a86f6b80 fay 1\n",
-].join("")
-
-fn rolled_back_roots() -> Text {
-  roots_line(4, [
-    "59b894fb8b341fea57990f1200273b5634f478a72d0b2d67a65befa9f92d953d",
-    "1810cec61fa396d17909a20c6ca360db41c7a59f019844e3d6fceae7f872aeba",
-    "e14b63a8015bb40a02dcdfe6f0ecf514bfddfc95271184320373688dbe843c2b",
-    "0000000000000000000000000000000000000000000000000000000000000000",
-    "7f8fc5e7e96ed06cd70c3e9c984d610c31d325588bbafe123e18c5c05cb1f657",
-  ])
-    + roots_line(8, [
-      "4717feb1dca96f7e24c9ffb6e5ff440b457e59f3085a78a5301a4d7d0c6c12be",
-      "1810cec61fa396d17909a20c6ca360db41c7a59f019844e3d6fceae7f872aeba",
-      "e14b63a8015bb40a02dcdfe6f0ecf514bfddfc95271184320373688dbe843c2b",
-      "4bfcf4366b38ae57c2ee95d6e29e2962ecd11421e71eee576bfc2e79f24c0772",
-      "eb5f6fdc33dfc9ecb60d5a490b0236a5d57a81c7084f14a6b7839cdb96257e70",
-    ])
-}
-
 test "a key that was rolled back is explained by its last entry" with scenarios {
-  expect_output(rotated, rolled_back_roots(), "--explain --workers 4", 1, [
+  expect_output(rotated.text(), rolled_back_roots, "--explain --workers 4", 1, [
     "checkpoint 2 disagrees, after 8 entries",
     "  published 4717feb1dca96f7e24c9ffb6e5ff440b457e59f3085a78a5301a4d7d0c6c12be",
     "  rebuilt   811d2d4854f027f19eb5ebe7e75c3856b41c441978651bfc0b29189c65d5d2d2",
@@ -869,14 +812,8 @@ test "a finding lists 20 entries, and later damage plays no part" with scenarios
 }
 
 test "a pass has no findings" with scenarios {
-  roots = roots_line(4, [
-    "59b894fb8b341fea57990f1200273b5634f478a72d0b2d67a65befa9f92d953d",
-    "1810cec61fa396d17909a20c6ca360db41c7a59f019844e3d6fceae7f872aeba",
-    "e14b63a8015bb40a02dcdfe6f0ecf514bfddfc95271184320373688dbe843c2b",
-    "0000000000000000000000000000000000000000000000000000000000000000",
-    "7f8fc5e7e96ed06cd70c3e9c984d610c31d325588bbafe123e18c5c05cb1f657",
-  ]) + "6 64699586c6dd21a8d42b05ebf5d37da2ca32c73b13e9816d2fa96479f7baf167\n"
-  expect_output(rotated, roots, "--explain --workers 4", 0, [
+  roots = rotated.honest_line(4, depth: 2) + rotated.honest_line(6)
+  expect_output(rotated.text(), roots, "--explain --workers 4", 0, [
     "every checkpoint agrees",
     "the log goes on after 6 entries, and no checkpoint covers the rest",
     "verified 2 of 2 checkpoints, covering 6 entries",
@@ -893,8 +830,8 @@ test "--max-listed cuts a finding's list short" with scenarios {
     "delete 1044dc15364204a80fe80e9039455cc1608281820fe2b24f1e5233ade6af1dd5\n",
     "set e088e7a226e11ad1204cb8d30cd5d6ff6cba69bc32da73134928e17c90c54086 eve 1\n",
   ].join("")
-  roots = "1 1810cec61fa396d17909a20c6ca360db41c7a59f019844e3d6fceae7f872aeba\n"
-    + "7 e865d61d71b93cd5379c5272fd9f48bfe97bb2eaaebe5d4ac6d6c87c5ad3d433\n"
+  roots = roots_line(1, ["1810cec61fa396d17909a20c6ca360db41c7a59f019844e3d6fceae7f872aeba"])
+    + roots_line(7, ["e865d61d71b93cd5379c5272fd9f48bfe97bb2eaaebe5d4ac6d6c87c5ad3d433"])
   expect_output(log, roots, "--explain --max-listed 2 --workers 2", 1, [
     "checkpoint 2 disagrees, after 7 entries",
     "  published e865d61d71b93cd5379c5272fd9f48bfe97bb2eaaebe5d4ac6d6c87c5ad3d433",
@@ -962,18 +899,19 @@ test "--max-listed is refused without --explain, or below 0" with scenarios {
     ("--max-listed 20", "--explain"),
     ("--explain --max-listed -1", "--max-listed"),
   )
-  with_files(rotated, rolled_back_roots(), () => {
+  with_files(rotated.text(), rolled_back_roots, () => {
     result = run_command("log roots {options}")
     expect result.exit_code == 2 and result.stdout == "" and result.stderr.contains(named)
   })
 }
 
 test "a log that changes while it's explained keeps its verdict, with no findings" with scenarios {
-  after = each(rotated.replace("bob 3", "bob 4"), rotated[..100], rotated + "more")
-  with_files(rotated, rolled_back_roots(), () => {
+  before = rotated.text()
+  after = each(before.replace("bob 3", "bob 4"), before[..100], before + "more")
+  with_files(rotated.text(), rolled_back_roots, () => {
     unexplained = run_command("log roots -w 1").stdout
-    plain = audits_during_rewrite(rotated, after, "-w 1")
-    explained = audits_during_rewrite(rotated, after, "-w 1 --explain")
+    plain = audits_during_rewrite(before, after, "-w 1")
+    explained = audits_during_rewrite(before, after, "-w 1 --explain")
     while_explaining = explained[plain.size..]
     expect while_explaining.size >= 2
     for result in while_explaining {
@@ -1003,7 +941,7 @@ fn killed_audits(options: Str) -> List<CommandResult> {
 }
 
 test "an audit that dies while it's explaining has already given its verdict" with scenarios {
-  with_files(rotated, rolled_back_roots(), () => {
+  with_files(rotated.text(), rolled_back_roots, () => {
     (before_findings, _) = run_command("log roots -w 1").stdout.cut_text("verified ")
     while_explaining = killed_audits("-w 1 --explain")[killed_audits("-w 1").size..]
     expect while_explaining.size >= 2
@@ -1021,7 +959,7 @@ fn run_with_failing_call(arguments: Str, passed: Int) -> CommandResult {
 }
 
 test "a read that fails only while explaining costs just the findings" with scenarios {
-  with_files(rotated, rolled_back_roots(), () => {
+  with_files(rotated.text(), rolled_back_roots, () => {
     arguments = "log roots -w 1 --log-level error"
     var unexplained = 0
     for passed in 0..20 {
@@ -1042,7 +980,7 @@ test "a read that fails only while explaining costs just the findings" with scen
 }
 
 test "explaining logs its progress at the level info, after the verdict" with scenarios {
-  with_files(rotated, rolled_back_roots(), () => {
+  with_files(rotated.text(), rolled_back_roots, () => {
     logged = run_command("log roots -w 2 --explain").stderr
     (_, some(after_verdict)) = logged.cut_text("disagrees") else panic("no verdict: {logged}")
     for fields in [
@@ -1058,32 +996,11 @@ test "explaining logs its progress at the level info, after the verdict" with sc
   })
 }
 
-const ann = "49915e0d7d4b402e3017d010bc1c0e83cac6c797d6c16e66340fe3268693a6a1"
-const bob = "81b637d8fcd2c6da6359e6963113a1170de795e4b725b84d1e0b4cfd9ec58ce9"
-
-// The first four entries of an export whose fifth has no ending.
-const exported = [
-  "set {ann} ann 1\n",
-  "set {bob} bob 1\n",
-  "set 77af778b51abd4a3c51c5ddd97204a9c3ae614ebccb75a606c3b6865aed6744e cat 1\n",
-  "set ec4f2dbb3b140095550c9afbbb69b5d6fd9e814b9da82fad0b34e9fcbe56f1cb dan 1\n",
-].join("")
-
-// The roots over some of its keys.
-const nothing = "0".repeat(64)
-const ann_bob_cat = "0751719ebd0b291ac7a3758b4b3fcd74a80c7b1c91afee53d73ceb36463cf9df"
-const ann_cat = "f18f57856ea1e73b6db77f61405f3271b340687e77de03cb3cabd63e68d47dc4"
-const bob_leaf = "28cf98c1efaa19b80fb9c21f4a30aead8acd7fd4b25f3c9fc6e68c7a02d4e3a7"
-const dan_leaf = "140518ff37e5f3d95fcf9d3fb7d179753f9813f988385ccae0e9e8ef22759158"
-const all_four = "5e732c22d598d9eb1d55b13713525e0f6f08a987bed9d93f16e390e6256b1076"
-const without_bob = "e1c89952da05f56eb2d5b35d6409f199f32e773f5f36ea845b9c3747ca2ae230"
-const after_ann_2 = "42a156d2f483d4de9db163726cf43f6532fd98bd67c034c54376c97d886a7be3"
-const ann_2_cat = "c8fb4fdd06a80cc72e34fff66cdaf4002e7268e8a16a08014014b2ded7d9c084"
+const ann_changed = exported.then("set {ann} ann 2\n")
 
 test "a last set with no ending is verified" with scenarios {
-  log = exported + "set {ann} ann 2"
-  roots = roots_line(3, [ann_bob_cat, nothing, ann_cat, bob_leaf, nothing])
-    + roots_line(5, [after_ann_2, nothing, ann_2_cat, bob_leaf, dan_leaf])
+  log = exported.text() + "set {ann} ann 2"
+  roots = ann_changed.honest_lines([3, 5], depth: 2)
   expect_output(log, roots, "--workers 4", 0, [
     "every checkpoint agrees",
     "verified 2 of 2 checkpoints, covering 5 entries",
@@ -1091,10 +1008,9 @@ test "a last set with no ending is verified" with scenarios {
 }
 
 test "a last delete with no ending is verified" with scenarios {
-  log = exported.replace("\n", "\r\n") + "delete {bob}"
-  roots = roots_line(2, ["16bdf3d8d6dd43fc080502f8a3328d513ec359f736259aebf1f852a5b4e5613c"])
-    + roots_line(5, [without_bob, ann_cat, dan_leaf])
-    + roots_line(5, [without_bob])
+  whole = exported.then("delete {bob}\n")
+  log = exported.text().replace("\n", "\r\n") + "delete {bob}"
+  roots = whole.honest_line(2) + whole.honest_line(5, depth: 1) + whole.honest_line(5)
   expect_output(log, roots, "--workers 2", 0, [
     "every checkpoint agrees",
     "verified 3 of 3 checkpoints, covering 5 entries",
@@ -1111,10 +1027,11 @@ test "an only line with no ending may have an empty value" with scenarios {
 }
 
 test "a CR at the end of the log is part of the value" with scenarios {
-  log = exported + "set 85262adf74518bbb70c7cb94cd6159d91669e5a81edf1efebd543eadbda9fa2b eve 1\r"
+  log = exported.text()
+    + "set 85262adf74518bbb70c7cb94cd6159d91669e5a81edf1efebd543eadbda9fa2b eve 1\r"
   roots = roots_line(5, [
     "fc1fe950ac60db76beb9358ed4920ecd35ffa12c064343c04f3560842ed6ad71",
-    ann_cat,
+    "f18f57856ea1e73b6db77f61405f3271b340687e77de03cb3cabd63e68d47dc4",
     "cdd7940e7b29c4af6e43b8ae56a3be9ff9c13539ed10de084960210aee339b4d",
   ])
   expect_output(log, roots, "--explain --workers 1", 0, [
@@ -1124,16 +1041,16 @@ test "a CR at the end of the log is part of the value" with scenarios {
 }
 
 test "an ignored delete with no ending is reported and named" with scenarios {
-  log = exported + "delete {bob}"
-  roots = roots_line(3, [ann_bob_cat, nothing, ann_cat, bob_leaf, nothing])
-    + roots_line(5, [all_four, nothing, ann_cat, bob_leaf, dan_leaf])
+  whole = exported.then("delete {bob}\n")
+  log = whole.text().trim_suffix("\n")
+  roots = whole.honest_line(3, depth: 2) + whole.false_line(5, depth: 2, without: 5)
   expect_output(log, roots, "--explain --workers 4", 1, [
     "checkpoint 2 disagrees, after 5 entries",
-    "  published {all_four}",
-    "  rebuilt   {without_bob}",
+    "  published 5e732c22d598d9eb1d55b13713525e0f6f08a987bed9d93f16e390e6256b1076",
+    "  rebuilt   e1c89952da05f56eb2d5b35d6409f199f32e773f5f36ea845b9c3747ca2ae230",
     "subtree 10* differs",
-    "  published {bob_leaf}",
-    "  rebuilt   {nothing}",
+    "  published 28cf98c1efaa19b80fb9c21f4a30aead8acd7fd4b25f3c9fc6e68c7a02d4e3a7",
+    "  rebuilt   0000000000000000000000000000000000000000000000000000000000000000",
     "subtree 10* has the published root without entry 5",
     "  entry 5: delete 81b637d8fcd2c6da6359e6963113a1170de795e4b725b84d1e0b4cfd9ec58ce9",
     "verified 1 of 2 checkpoints, covering 3 entries",
@@ -1141,16 +1058,14 @@ test "an ignored delete with no ending is reported and named" with scenarios {
 }
 
 test "a last line with no ending counts as an entry" with scenarios {
-  log = exported + "set {ann} ann 2"
-  roots = roots_line(3, [ann_bob_cat])
-    + roots_line(5, [after_ann_2, nothing, ann_2_cat, bob_leaf, dan_leaf])
-    + roots_line(7, [
-      "ea277278d26b3f73417bf7e0606240547997553bd9148eef2a0dee56ef8cac2b",
-      nothing,
-      "f0aafda528e87d7fe7f55262ebe02adda7dbc50864663019f2c2f70d99a40731",
-      "58b4d038e0adef4c1caeebb059baaa7028e09c8a6b4d85984dcac401ae3e008d",
-      dan_leaf,
-    ])
+  log = exported.text() + "set {ann} ann 2"
+  roots = exported.honest_line(3) + ann_changed.honest_line(5, depth: 2) + roots_line(7, [
+    "ea277278d26b3f73417bf7e0606240547997553bd9148eef2a0dee56ef8cac2b",
+    nothing,
+    "f0aafda528e87d7fe7f55262ebe02adda7dbc50864663019f2c2f70d99a40731",
+    "58b4d038e0adef4c1caeebb059baaa7028e09c8a6b4d85984dcac401ae3e008d",
+    "140518ff37e5f3d95fcf9d3fb7d179753f9813f988385ccae0e9e8ef22759158",
+  ])
   expect_output(log, roots, "--workers 2", 2, [
     "checkpoint 3 can't be checked: the log ends after 5 entries",
     "verified 2 of 3 checkpoints, covering 5 entries",
@@ -1158,12 +1073,9 @@ test "a last line with no ending counts as an entry" with scenarios {
 }
 
 test "a last line with no ending that isn't an entry may have been cut short" with scenarios {
-  log = exported + each("delete {bob[..54]}", "delete {bob}\r", "set {ann}", "set {ann} ann 2\0")
-  roots = roots_line(4, [
-    all_four,
-    ann_cat,
-    "99004ca6d35633973887d0bc6c48d64714a4f9bd54e499f09f40ae026dc15fe3",
-  ]) + roots_line(5, [without_bob, ann_cat, dan_leaf])
+  log = exported.text()
+    + each("delete {bob[..54]}", "delete {bob}\r", "set {ann}", "set {ann} ann 2\0")
+  roots = exported.then("delete {bob}\n").honest_lines([4, 5], depth: 1)
   expect_output(log, roots, "--workers 4", 2, [
     "checkpoint 2 can't be checked: line 5 of the log doesn't end, so it may have been cut short",
     "verified 1 of 2 checkpoints, covering 4 entries",
@@ -1171,8 +1083,8 @@ test "a last line with no ending that isn't an entry may have been cut short" wi
 }
 
 test "a last line with no ending that no checkpoint covers isn't judged" with scenarios {
-  log = exported + "set {ann} ann 2"
-  roots = roots_line(4, [all_four, nothing, ann_cat, bob_leaf, dan_leaf])
+  log = exported.text() + "set {ann} ann 2"
+  roots = exported.honest_line(4, depth: 2)
   expect_output(log, roots, "--workers 4", 0, [
     "every checkpoint agrees",
     "the log goes on after 4 entries, and no checkpoint covers the rest",
@@ -1181,9 +1093,8 @@ test "a last line with no ending that no checkpoint covers isn't judged" with sc
 }
 
 test "a last value that's cut short accuses nobody" with scenarios {
-  log = exported + "set {ann} " + each("", "ann ", "ann 2\r")
-  subtrees: List<Text> = each([], [nothing, ann_2_cat, bob_leaf, dan_leaf])
-  roots = roots_line(4, [all_four]) + roots_line(5, [after_ann_2] + subtrees)
+  log = exported.text() + "set {ann} " + each("", "ann ", "ann 2\r")
+  roots = exported.honest_line(4) + ann_changed.honest_line(5, depth: each(0, 2))
   expect_output(log, roots, "--explain --workers {each(1, 8)}", 2, [
     "checkpoint 2 can't be checked: line 5 of the log doesn't end, so it may have been cut short",
     "verified 1 of 2 checkpoints, covering 4 entries",
@@ -1191,18 +1102,26 @@ test "a last value that's cut short accuses nobody" with scenarios {
 }
 
 test "a last set with no ending hides no lie elsewhere, if its subtree matches" with scenarios {
-  roots = roots_line(5, [after_ann_2, nothing, ann_2_cat, nothing, dan_leaf])
-  expect_output(exported + "set {ann} ann 2", roots, "--explain --workers {each(1, 2, 8)}", 1, [
-    "checkpoint 1 disagrees, after 5 entries",
-    "  published {after_ann_2}",
-    "  rebuilt   {after_ann_2}",
-    "subtree 10* differs",
-    "  published {nothing}",
-    "  rebuilt   {bob_leaf}",
-    "subtree 10* has the published root without entry 2",
-    "  entry 2: set {bob}",
-    "verified 0 of 1 checkpoint, covering 0 entries",
-  ])
+  var subtrees = ann_changed.subtrees(2)
+  subtrees[2] = nothing
+  roots = roots_line(5, [ann_changed.root()] + subtrees)
+  expect_output(
+    exported.text() + "set {ann} ann 2",
+    roots,
+    "--explain --workers {each(1, 2, 8)}",
+    1,
+    [
+      "checkpoint 1 disagrees, after 5 entries",
+      "  published 42a156d2f483d4de9db163726cf43f6532fd98bd67c034c54376c97d886a7be3",
+      "  rebuilt   42a156d2f483d4de9db163726cf43f6532fd98bd67c034c54376c97d886a7be3",
+      "subtree 10* differs",
+      "  published 0000000000000000000000000000000000000000000000000000000000000000",
+      "  rebuilt   28cf98c1efaa19b80fb9c21f4a30aead8acd7fd4b25f3c9fc6e68c7a02d4e3a7",
+      "subtree 10* has the published root without entry 2",
+      "  entry 2: set {bob}",
+      "verified 0 of 1 checkpoint, covering 0 entries",
+    ],
+  )
 }
 
 test "a last line's ending makes no difference, except to a lie over a set's key" (
@@ -1241,10 +1160,11 @@ fn measured_audit(log: Str, roots: Str, options: Str) -> ((Int, Text), Int) {
 test "a download that's cut inside a key takes no more memory for being padded" with scenarios {
   run_as_written()  // Damage to so large a log takes long, and shows nothing new.
 
-  cut = downloaded[..2].join("") + downloaded[2][..40]
+  cut = downloaded.first(2).text() + downloaded.lines[2][..40]
+  roots = downloaded.honest_lines([2, 4], depth: 1)
   with_files("", "", () => {
-    (_, unpadded) = measured_audit(cut, honest_2 + honest_4, "-w 2")
-    (told, memory) = measured_audit(cut + "\0".repeat(4_000_000), honest_2 + honest_4, "-w 2")
+    (_, unpadded) = measured_audit(cut, roots, "-w 2")
+    (told, memory) = measured_audit(cut + "\0".repeat(4_000_000), roots, "-w 2")
     expect told.0 == 2
     expect told.1
       == "checkpoint 2 can't be checked: {does_not_end(3)}\n"
@@ -1269,11 +1189,9 @@ test "the length of a gap in either file changes neither the report nor the memo
   share_depth: Depth,
 ) with scenarios {
   is_in_log = each(true, false)
-  log_lines = (entries + log).map(entry => entry.line())
-  roots_lines = [2, 4, log_lines.size].map(count => {
-    covered = (entries + log)[..count]
-    roots_line(count, [hex(model.root(covered))] + quarters(covered))
-  })
+  log_lines = tiny.lines + Sample.of(log).lines
+  roots_lines =
+    [2, 4, log_lines.size].map(count => Sample { lines: log_lines }.honest_line(count, depth: 2))
 
   with_files("", "", () => {
     audits = [1, 2_000_000].map(
@@ -1292,9 +1210,9 @@ test "the length of a gap in either file changes neither the report nor the memo
 }
 
 test "roots that are written over while they're read don't pass as a mixture" with scenarios {
-  (honest, lie) = (honest_line(4), "4 {hex(model.root(tampered))}\n")
+  (honest, lie) = (tiny.honest_line(4), tiny.false_line(4, without: 4))
   (ends_false, starts_false) = (honest.repeat(100) + lie, lie + honest.repeat(100))
-  with_files(log_text(entries), "", () => {
+  with_files(tiny.text(), "", () => {
     for operation in 1..20 {
       write_file("roots", ends_false)
       (result, _) = sim.pause_at_file_operation(
@@ -1308,45 +1226,15 @@ test "roots that are written over while they're read don't pass as a mixture" wi
   })
 }
 
-const six_sets: List<Text> = [
-  "set {"1".repeat(64)} one\n",
-  "set {"5".repeat(64)} two\n",
-  "set {"a".repeat(64)} three\n",
-  "set {"e".repeat(64)} four\n",
-  "set {"1".repeat(64)} five\n",
-  "set {"a".repeat(64)} six\n",
-]
-
-// The roots after 2, 4 and 6 of those. The lie leaves out the third.
-fn six_sets_roots(is_honest: Bool) -> Text {
-  first = roots_line(2, [
-    "7f68dcfab51d77f9da3a4a2def4464f4a6bd74614eb39321d7516411de162a46",
-    "7f68dcfab51d77f9da3a4a2def4464f4a6bd74614eb39321d7516411de162a46",
-    nothing,
-  ])
-  honest = roots_line(4, [
-    "f6071f618e904854dcda52496aacdf516ce5eea142456141d4e4fde52739e99b",
-    "7f68dcfab51d77f9da3a4a2def4464f4a6bd74614eb39321d7516411de162a46",
-    "3545f0ba2d80f7bfd0e7ccec8e3b76d41d397bc74b0e813cd035f333c0448108",
-  ])
-  lie = roots_line(4, [
-    "4acd76b181315e0d1abb3ae793555d1becf790958d83e00e70f2a523f42ac6a2",
-    "7f68dcfab51d77f9da3a4a2def4464f4a6bd74614eb39321d7516411de162a46",
-    "070016c6bbb77acaa9ab7f82e8e6f133cd3a4915f5acb701aa49caf4749532f9",
-  ])
-  last = roots_line(6, [
-    "8d6aae802456c6613e67a74c093f00035214ddc1563a9f7a78f368127c8d503d",
-    "0a910cc1f54f247d626bb045f974a029e4b7a5bdf7585f0bc05a343dc21d039a",
-    "d7a995d9b93a4fffcc64f0df252aae8617555e437136526a1f9f93142b726583",
-  ])
-  first + (if is_honest { honest } else { lie }) + last
-}
+const false_at_4 = six_sets.honest_line(2, depth: 1)
+  + six_sets.false_line(4, depth: 1, without: 3)
+  + six_sets.honest_line(6, depth: 1)
 
 fn padded(download: Str) -> Text { download + "\0".repeat(200) }
 
 test "padding from inside a later value doesn't hide a lie" with scenarios {
-  log = padded(six_sets.join("").trim_suffix("ix\n"))
-  expect_output(log, six_sets_roots(is_honest: false), "--workers 4", 1, [
+  log = padded(six_sets.text().trim_suffix("ix\n"))
+  expect_output(log, false_at_4, "--workers 4", 1, [
     "checkpoint 2 disagrees, after 4 entries",
     "  published 4acd76b181315e0d1abb3ae793555d1becf790958d83e00e70f2a523f42ac6a2",
     "  rebuilt   f6071f618e904854dcda52496aacdf516ce5eea142456141d4e4fde52739e99b",
@@ -1358,8 +1246,8 @@ test "padding from inside a later value doesn't hide a lie" with scenarios {
 }
 
 test "padding after a false checkpoint's last line doesn't hide its findings" with scenarios {
-  log = padded(six_sets[..4].join(""))
-  expect_output(log, six_sets_roots(is_honest: false), "--workers 1 --explain", 1, [
+  log = padded(six_sets.first(4).text())
+  expect_output(log, false_at_4, "--workers 1 --explain", 1, [
     "checkpoint 2 disagrees, after 4 entries",
     "  published 4acd76b181315e0d1abb3ae793555d1becf790958d83e00e70f2a523f42ac6a2",
     "  rebuilt   f6071f618e904854dcda52496aacdf516ce5eea142456141d4e4fde52739e99b",
@@ -1373,32 +1261,32 @@ test "padding after a false checkpoint's last line doesn't hide its findings" wi
 }
 
 test "an honest log that's cut inside a key and padded may have been cut short" with scenarios {
-  log = padded(six_sets[..4].join("") + six_sets[4][..30])
-  expect_output(log, six_sets_roots(is_honest: true), "--workers 4", 2, [
+  log = padded(six_sets.first(4).text() + six_sets.lines[4][..30])
+  expect_output(log, six_sets.honest_lines([2, 4, 6], depth: 1), "--workers 4", 2, [
     "checkpoint 3 can't be checked: line 5 of the log doesn't end, so it may have been cut short",
     "verified 2 of 3 checkpoints, covering 4 entries",
   ])
 }
 
 test "a gap from inside a key, after which the log resumes, makes a bad line" with scenarios {
-  log = with_gap(six_sets.join(""), six_sets[..2].join("").size + 30, 115)
-  expect_output(log, six_sets_roots(is_honest: true), "--workers 4", 2, [
+  log = with_gap(six_sets.text(), six_sets.first(2).text().size + 30, 115)
+  expect_output(log, six_sets.honest_lines([2, 4, 6], depth: 1), "--workers 4", 2, [
     "checkpoint 2 can't be checked: line 3 of the log isn't `set KEY VALUE` or `delete KEY`",
     "verified 1 of 3 checkpoints, covering 2 entries",
   ])
 }
 
 test "a gap from inside a value, after which the log resumes, is said to be one" with scenarios {
-  log = with_gap(six_sets.join(""), six_sets[..2].join("").size + 71, 24)
-  expect_output(log, six_sets_roots(is_honest: true), "--workers 2", 2, [
+  log = with_gap(six_sets.text(), six_sets.first(2).text().size + 71, 24)
+  expect_output(log, six_sets.honest_lines([2, 4, 6], depth: 1), "--workers 2", 2, [
     "checkpoint 2 can't be checked: line 3 of the log has a zero byte in its value, so the download may have a gap",
     "verified 1 of 3 checkpoints, covering 2 entries",
   ])
 }
 
 test "an honest log that's cut inside a value and padded has nothing to explain" with scenarios {
-  log = padded(six_sets.join("").trim_suffix("ix\n"))
-  expect_output(log, six_sets_roots(is_honest: true), "--workers 2 --explain", 2, [
+  log = padded(six_sets.text().trim_suffix("ix\n"))
+  expect_output(log, six_sets.honest_lines([2, 4, 6], depth: 1), "--workers 2 --explain", 2, [
     "checkpoint 3 can't be checked: line 6 of the log doesn't end, so it may have been cut short",
     "verified 2 of 3 checkpoints, covering 4 entries",
   ])

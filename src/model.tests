@@ -50,12 +50,28 @@ pub fn subtree_roots(log: [Entry], depth: Int) -> List<[u8; 32]> {
     leaves.push(Leaf { key: name.key(), hash })
   }
 
+  roots_over(leaves, depth)
+}
+
+// The same for a log that's written out, and may have any keys. Its lines end with LF.
+pub fn subtree_roots_of_lines(lines: [Text], depth: Int) -> List<[u8; 32]> {
+  var leaves = List<Leaf>()
+  for line in lines {
+    (key, hash) = read_entry(line.trim_suffix("\n")) else panic("not an entry: {line}")
+    leaves.retain(leaf => leaf.key != key)
+    if line.starts_with("set ") { leaves.push(Leaf { key, hash }) }
+  }
+
+  roots_over(leaves, depth)
+}
+
+data Leaf { key: [u8; 32], hash: [u8; 32] }
+
+fn roots_over(leaves: [Leaf], depth: Int) -> List<[u8; 32]> {
   List.filled_by(1 << depth, index => {
     hash_leaves(leaves.filter(leaf => Int(leaf.key[0]) / (256 >> depth) == index), depth)
   })
 }
-
-data Leaf { key: [u8; 32], hash: [u8; 32] }
 
 fn hash_leaves(leaves: [Leaf], depth: Int) -> [u8; 32] {
   if leaves.is_empty() { return [0; 32] }
