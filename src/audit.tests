@@ -1,13 +1,9 @@
 import sim
 import system { FakeDisk, FakeLog }
 import ./model { Entry }
+import ./operator { Epoch, Epochs, SmallDepth, log_text }
 
-type ShareDepth = Int where 0 <= it <= 3
 type MaxParts = Int where 1 <= it <= 5
-
-// Some entries, and the checkpoint that's published after them.
-data Epoch { entries: List<Entry>, depth: ShareDepth, is_false: Bool }
-type Epochs = List<Epoch> where 1 <= it.size <= 5
 
 with Fs, Disk, FileInfo, FileControl = FakeDisk.new(), Log = FakeLog.new()
 
@@ -15,14 +11,12 @@ with Fs, Disk, FileInfo, FileControl = FakeDisk.new(), Log = FakeLog.new()
 fn publish(epochs: [Epoch]) -> Roots {
   var log = List<Entry>(), published = List<Checkpoint>()
   for epoch in epochs {
-    log.extend(epoch.entries)
-    var root = model.root(log)
-    if epoch.is_false { root[31] ^= 1 }
-    subtrees = if epoch.depth == 0 { [] } else { model.subtree_roots(log, epoch.depth) }
-    published.push(Checkpoint { entries: log.size, root, subtrees })
+    log.extend(epoch.added)
+    roots = epoch.published(log)
+    published.push(Checkpoint { entries: log.size, root: roots[0], subtrees: roots[1..] })
   }
 
-  io.save("log", log.map(entry => entry.line()).join(""))
+  io.save("log", log_text(log))
   Roots { checkpoints: published }
 }
 
@@ -33,24 +27,24 @@ fn audit(log: io.File, published: Roots, workers: Workers, pace: Pace = Pace {})
 // Five checkpoints, each after a change to both halves of the map.
 fn five_epochs(false_from: Int) -> List<Epoch> {
   List.filled_by(5, index => Epoch {
-    entries: [
+    added: [
       Entry { name: model.Name.all[index], value: :red },
       Entry { name: :highest, value: model.Value.all.get(index % 4) },
     ],
     depth: index % 3,
-    is_false: index >= false_from,
+    lie: if index >= false_from { :in_root } else { none },
   })
 }
 
 test "any number of workers finds the first false root" (
   epochs: Epochs,
-  depth: ShareDepth,
+  depth: SmallDepth,
   max_parts: MaxParts,
   max_bytes: u8,
 ) {
   published = publish(epochs)
   outcome = audit(io.open("log"), published, 1 << depth, Pace { max_parts, max_bytes })
-  if epochs.find_where(epoch => epoch.is_false) is some(first) {
+  if epochs.find_where(epoch => epoch.lie is not none) is some(first) {
     expect outcome.agreed == first and outcome.verdict is :disagrees(_)
   } else {
     expect outcome == Outcome { agreed: epochs.size, verdict: :all_agree(false) }
@@ -59,11 +53,11 @@ test "any number of workers finds the first false root" (
 
 test "workers that are held up all get going again, in whatever order they run" (
   epochs: Epochs,
-  depth: ShareDepth,
+  depth: SmallDepth,
   max_parts: MaxParts,
   max_waiting: u8,
 ) {
-  published = publish(epochs.map(epoch => Epoch { ..epoch, is_false: false }))
+  published = publish(epochs.map(epoch => Epoch { ..epoch, lie: none }))
   log = io.open("log")
   pace = Pace { max_parts, max_waiting: max_waiting % 16 }
   expect simulate(only: [], () => audit(log, published, 1 << depth, pace))
@@ -216,10 +210,10 @@ fn LongLine.bytes(self, size: Size) -> List<u8> {
 test "whatever a long line has in it, no more than one worker holds it" (
   long: LongLine,
   before: Epoch,
-  depth: ShareDepth,
+  depth: SmallDepth,
 ) {
-  published = publish([before, Epoch { entries: [long.entry], depth: 0, is_false: false }])
-  start = before.entries.map(entry => entry.line()).join("")
+  published = publish([before, Epoch { added: [long.entry] }])
+  start = log_text(before.added)
   size = 2_000_000
   io.save("log", concat([start, long.bytes(size), if long.has_ending { "\n" } else { "" }]))
 
@@ -228,14 +222,14 @@ test "whatever a long line has in it, no more than one worker holds it" (
   expect memory_for(published, workers) < 2 * size + workers * 400_000
 }
 
-// Some checkpoints, each of which has `gap` more entries than the one before.
-data Stretch { count: u8, gap: Gap }
+// Some checkpoints, each of which has `spacing` more entries than the one before.
+data Stretch { count: u8, spacing: Spacing }
 type Stretches = List<Stretch> where it.size <= 3
 
-table Gap    | entries: Size {
-  no_entries | 0
-  one_entry  | 1
-  a_few      | 40
+table Spacing | entries: Size {
+  no_entries  | 0
+  one_entry   | 1
+  a_few       | 40
 }
 
 test "however close the checkpoints are, a worker seldom waits for the combiner" (
@@ -245,7 +239,7 @@ test "however close the checkpoints are, a worker seldom waits for the combiner"
   var entries: Size = 0
   for stretch in stretches {
     for _ in 0..Int(stretch.count) {
-      entries += stretch.gap.entries
+      entries += stretch.spacing.entries
       published.push(Checkpoint { entries, root: model.root([]) })
     }
   }
@@ -269,10 +263,10 @@ test "however close the checkpoints are, a worker seldom waits for the combiner"
 test "a worker hands in a new part only where its share may have changed" (
   entries: List<Entry>,
   checkpoints_after_each: MaxParts,
-  depth: ShareDepth,
+  depth: SmallDepth,
   worker: u8,
 ) {
-  io.save("log", entries.map(entry => entry.line()).join(""))
+  io.save("log", log_text(entries))
   log = io.open("log")
   published = List.filled_by((entries.size + 1) * checkpoints_after_each, at => Checkpoint {
     entries: at / checkpoints_after_each,
@@ -312,23 +306,23 @@ test "whichever worker is fastest, none goes far into a long line after a false 
   epochs: Epochs,
   long: LongLine,
   more_entries: u16,
-  depth: ShareDepth,
+  depth: SmallDepth,
 ) {
-  lie = Epoch { entries: [long.entry], depth: 0, is_false: true }
+  lie = Epoch { added: [long.entry], lie: :in_root }
   published = with_later_checkpoint(publish(epochs + [lie]), more_entries)
   sound = io.read("log")
   io.save("log", concat([sound, long.bytes(100_000), if long.has_ending { "\n" } else { "" }]))
   log = io.open("log")
   outcome = simulate(only: [], () => audit(log, published, 1 << depth, short_pace))
   expect outcome.verdict is :disagrees(_)
-  expect outcome.agreed == (epochs.find_where(epoch => epoch.is_false) else epochs.size)
+  expect outcome.agreed == (epochs.find_where(epoch => epoch.lie is not none) else epochs.size)
   expect furthest_read() <= sound.size + 20_000
 }
 
 test "whichever worker is fastest, none goes from gap to gap after a false checkpoint" (
   entry: Entry,
   kept_bytes: u8,
-  depth: ShareDepth,
+  depth: SmallDepth,
 ) {
   published = with_later_checkpoint(publish(five_epochs(each(0, 4))), 3)
   sound = io.read("log")
@@ -345,7 +339,7 @@ test "whatever lines follow a checkpoint, a worker hands in its part before it h
   epochs: Epochs,
   long: LongLine,
   line_size: u16,
-  worker: ShareDepth,
+  worker: SmallDepth,
 ) {
   count = 100_000 / (Int(line_size) + 100)
   published = with_later_checkpoint(publish(epochs), count)

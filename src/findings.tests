@@ -1,4 +1,5 @@
 import ./model { Cheat }
+import ./operator { numbered }
 
 type WorkerBits = Int where 0 <= it <= 7
 
@@ -11,12 +12,7 @@ fn finding_for(
   published: Hash,
   workers: Workers,
 ) -> (model.Kind, List<Int>) {
-  entries = List.filled_by(log.size, at => Entry {
-    number: at + 1,
-    mutation: Mutation { key: log[at].name.key(), leaf: model.root([log[at]]) },
-  })
-
-  suspect = Suspect { subtree: whole_map, published, entries }
+  suspect = Suspect { subtree: whole_map, published, entries: numbered(log) }
   [finding] = find([suspect], old_entries, workers) else panic("there's one for each suspect")
   match finding.explanation {
     :dropped(entry) => (:dropped, [entry.number])

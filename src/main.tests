@@ -3,12 +3,11 @@ import codec { hex }
 import sim
 import server/scenarios { CommandResult, run_command, start_command, write_file }
 import ./model { Cheat, Entry }
+import ./operator { Epoch, FewEntries, Lie, ShortEpochs, SmallDepth, log_text }
 import ./scenes/samples {
   Sample, ann, bob, downloaded, exported, nothing, rolled_back_roots, roots_line, rotated, six_sets,
   tiny,
 }
-
-fn log_text(log: [Entry]) -> Text { log.map(entry => entry.line()).join("") }
 
 fn with_files(log: Str, roots: Str, scene: fn()) {
   scenarios.run(main, autostart: false, () => {
@@ -179,35 +178,8 @@ test "two false logs don't pass as one honest log" with scenarios {
   })
 }
 
-type Depth = Int where 0 <= it <= 3
-type FewEntries = List<Entry> where it.size <= 4
-type Lie = in_root | in_subtree(u8)
-
-// Some entries, and the checkpoint that's published after them, with its subtrees at `depth`.
-data Epoch { added: FewEntries, depth: Depth, lie: Lie? }
-type Epochs = List<Epoch> where 1 <= it.size <= 4
-
 // What became of one line of the log. Only the key's own worker notices the first two.
 type Damage = bad_digit | zero_in_value | cut_before | cut_in_key | cut_before_value | cut_at_end
-
-// The map's root and then its subtree roots, as the operator publishes them.
-fn Epoch.published(self, log: [Entry]) -> List<[u8; 32]> {
-  var roots: List<[u8; 32]> = [model.root(log)]
-  if @depth > 0 { roots.append(model.subtree_roots(log, @depth)) }
-  if @lie is some(lie) {
-    at = if lie is :in_subtree(index) and @depth > 0 { 1 + Int(index) % (1 << @depth) } else { 0 }
-    roots[at][31] ^= 1
-  }
-
-  roots
-}
-
-// Whether the lie is in the smallest of the published roots that has the key.
-fn Epoch.lies_about(self, name: model.Name) -> Bool {
-  lie = @lie else return false
-  if @depth == 0 { return true }
-  lie is :in_subtree(index) and Int(index) % (1 << @depth) == Int(name.first_byte) / (256 >> @depth)
-}
 
 fn does_not_end(line_number: Int) -> Text {
   "line {line_number} of the log doesn't end, so it may have been cut short"
@@ -279,11 +251,11 @@ fn subtree_lines(log: [Entry], depth: Int, expected: [[u8; 32]], verb: Str, labe
 }
 
 // What's said of a false checkpoint, below the report's first line.
-fn Epoch.evidence(self, log: [Entry], share_depth: Int) -> Text {
-  published = @published(log)
+fn evidence(epoch: Epoch, log: [Entry], share_depth: Int) -> Text {
+  published = epoch.published(log)
   roots = "  published {hex(published[0])}\n  rebuilt   {hex(model.root(log))}\n"
-  if @depth == 0 {
-    before = model.subtree_roots(log[..log.size - @added.size], share_depth)
+  if epoch.depth == 0 {
+    before = model.subtree_roots(log[..log.size - epoch.added.size], share_depth)
     return "{roots}it has no subtree roots, so the fault could be in any subtree\n" + subtree_lines(
       log,
       share_depth,
@@ -293,11 +265,11 @@ fn Epoch.evidence(self, log: [Entry], share_depth: Int) -> Text {
     )
   }
 
-  if @lie == :in_root {
+  if epoch.lie == :in_root {
     return "{roots}its subtree roots are all right, but its root isn't the one that they make\n"
   }
 
-  roots + subtree_lines(log, @depth, published[1..], "differs", "published")
+  roots + subtree_lines(log, epoch.depth, published[1..], "differs", "published")
 }
 
 // What --explain adds for a false checkpoint. `published` has its root and then its subtree roots.
@@ -337,16 +309,16 @@ fn goes_on(covered: Int) -> Text {
 }
 
 test "the whole report is the model's, for any lies, damage and number of workers" (
-  epochs: Epochs,
+  epochs: ShortEpochs,
   accident: (u8, Damage)?,
   roots_accident: (u8, Spoiling)?,
   uncovered: Entry?,
-  share_depth: Depth,
+  share_depth: SmallDepth,
 ) with scenarios {
   var log = List<Entry>(), roots = List<Text>()
   for epoch in epochs {
     log.extend(epoch.added)
-    roots.push("{log.size} {epoch.published(log).map(root => hex(root)).join(" ")}\n")
+    roots.push(epoch.line(log))
   }
 
   // A bad first line gets no report, and has a test of its own.
@@ -394,7 +366,7 @@ test "the whole report is the model's, for any lies, damage and number of worker
 
     if epoch.lie is not none {
       heading = "checkpoint {agreed + 1} disagrees, after {size.with_noun("entry", "entries")}\n"
-      (finding, exit_code) = (heading + epoch.evidence(log[..size], share_depth), 1)
+      (finding, exit_code) = (heading + evidence(epoch, log[..size], share_depth), 1)
       explained = finding_lines(log[..size], covered, epoch.depth, epoch.published(log[..size]))
       break
     }
@@ -417,13 +389,13 @@ test "--explain adds the model's findings and nothing else, however the operator
   earlier: List<Entry>,
   added: List<Entry>,
   cheats: (Cheat, Cheat?),
-  depth: Depth,
-  share_depth: Depth,
+  depth: SmallDepth,
+  share_depth: SmallDepth,
 ) with scenarios {
   log = earlier + added
   var built_from = cheats.0.applied_to(log)
   if cheats.1 is some(cheat) { built_from = cheat.applied_to(built_from) }
-  published = Epoch { added: [], depth, lie: none }.published(built_from)
+  published = Epoch { added: [], depth }.published(built_from)
   roots = Sample.of(log).honest_line(earlier.size)
     + roots_line(log.size, published.map(root => hex(root)))
   with_files(log_text(log), roots, () => {
@@ -450,7 +422,7 @@ test "whenever the log is written over, a verdict is about one whole version of 
   before: Version,
   after: Version,
   roots_are_older: Bool,
-  share_depth: Depth,
+  share_depth: SmallDepth,
 ) with scenarios {
   options = "-w {1 << share_depth}{each("", " --explain")}"
   with_files("", (if roots_are_older { before } else { after }).honest_roots(), () => {
@@ -520,16 +492,15 @@ fn with_gaps(lines: [Text], gaps: [Gap]) -> Text {
 }
 
 test "zeros over any stretches of either file never make an honest checkpoint disagree" (
-  epochs: Epochs,
+  epochs: ShortEpochs,
   log_gaps: Gaps,
   roots_gaps: Gaps,
-  share_depth: Depth,
+  share_depth: SmallDepth,
 ) with scenarios {
   var log = List<Entry>(), lines = List<Text>()
   for epoch in epochs {
     log.extend(epoch.added)
-    published = Epoch { ..epoch, lie: none }.published(log)
-    lines.push("{log.size} {published.map(root => hex(root)).join(" ")}\n")
+    lines.push(Epoch { ..epoch, lie: none }.line(log))
   }
 
   log_file = with_gaps(log.map(entry => entry.line()), log_gaps)
@@ -588,7 +559,7 @@ test "roots that are empty or begin with a bad line get no report" with scenario
 
 test "whatever bytes follow a false checkpoint's line, the lie is reported" (
   rest: List<u8>,
-  share_depth: Depth,
+  share_depth: SmallDepth,
 ) with scenarios {
   with_files(downloaded.text(), "", () => {
     write_file("roots", concat([
@@ -634,7 +605,7 @@ test "a log doesn't go on by the CR LF that ends its last entry" with scenarios 
 test "a pass says that the log goes on exactly when it does, whatever the rest is" (
   covered: FewEntries,
   rest: List<u8>,
-  share_depth: Depth,
+  share_depth: SmallDepth,
 ) with scenarios {
   with_files("", Sample.of(covered).honest_line(covered.size), () => {
     write_file("log", concat([log_text(covered), rest]))
@@ -1127,13 +1098,13 @@ test "a last set with no ending hides no lie elsewhere, if its subtree matches" 
 test "a last line's ending makes no difference, except to a lie over a set's key" (
   earlier: FewEntries,
   last: Entry,
-  published: (Depth, Lie?),
+  published: (SmallDepth, Lie?),
   has_crlf: Bool,
-  share_depth: Depth,
+  share_depth: SmallDepth,
 ) with scenarios {
   (log, ending) = (earlier + [last], if has_crlf { "\r\n" } else { "\n" })
   epoch = Epoch { added: [], depth: published.0, lie: published.1 }
-  roots = roots_line(log.size, epoch.published(log).map(root => hex(root)))
+  roots = epoch.line(log)
   file = log_text(log).replace("\n", ending)
   with_files(file, roots, () => {
     arguments = "log roots --explain -w {1 << share_depth}"
@@ -1186,7 +1157,7 @@ test "the length of a gap in either file changes neither the report nor the memo
   log: FewEntries,
   gap: Gap,
   resumes: Bool,
-  share_depth: Depth,
+  share_depth: SmallDepth,
 ) with scenarios {
   is_in_log = each(true, false)
   log_lines = tiny.lines + Sample.of(log).lines

@@ -1,9 +1,5 @@
 import ./model { Entry }
-
-fn mutation_of(entry: Entry) -> Mutation {
-  (key, leaf) = model.read_entry(entry.line().trim_suffix("\n")) else panic("it's well formed")
-  Mutation { key, leaf }
-}
+import ./operator { mutation_of }
 
 test "each root is that of a rebuild without those entries" (
   earlier: List<Entry>,

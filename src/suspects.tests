@@ -1,6 +1,7 @@
 import system { FakeDisk }
 import ./compare { Difference }
 import ./model
+import ./operator { log_text, numbered }
 
 type PublishedDepth = Int where 1 <= it <= 8
 
@@ -22,13 +23,9 @@ test "a suspect has the covered entries of its subtree, whatever follows them" (
 ) {
   indexes = Set.of(names.map(name => Int(name.first_byte) >> (8 - depth))).keys().sorted()
   wrong = indexes.map(index => Difference { depth, index, expected: [3; 32], rebuilt: [4; 32] })
-  suspects = suspects_in(concat([log.map(entry => entry.line()).join(""), rest]), log.size, wrong)
+  suspects = suspects_in(concat([log_text(log), rest]), log.size, wrong)
 
-  all = List.filled_by(log.size, at => Entry {
-    number: at + 1,
-    mutation: Mutation { key: log[at].name.key(), leaf: model.root([log[at]]) },
-  })
-
+  all = numbered(log)
   expect suspects
     == if wrong.is_empty() {
       [Suspect { subtree: Subtree { depth: 0, index: 0 }, published: root, entries: all }]

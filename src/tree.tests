@@ -1,17 +1,17 @@
 import ./model { Entry }
+import ./operator { mutation_of }
 
 type Step = apply(Entry) | checkpoint(Levels)
 type Levels = Int where 0 <= it <= 8
-
-fn mutation_of(entry: Entry) -> Mutation {
-  key = entry.name.key()
-  Mutation { key, leaf: entry.value.map(value => hashes.leaf(key, value.text)) else hashes.empty }
-}
 
 fn root_after(log: [Entry]) -> Hash {
   var tree = Tree.new()
   for entry in log { tree.apply(mutation_of(entry)) }
   tree.roots(0, 0)[0]
+}
+
+test "a leaf is hashed as the model's is" (name: model.Name, value: model.Value) {
+  expect hashes.leaf(name.key(), value.text) == mutation_of(Entry { name, value }).leaf
 }
 
 test "a tree's roots are those of a rebuild, whenever it's asked" (steps: List<Step>) {
