@@ -107,3 +107,8 @@ pub const six_sets = Sample {
     "set {"a".repeat(64)} six\n",
   ],
 }
+
+// What an interrupted download in segments leaves, with zeros in place of some bytes.
+pub fn with_gap(file: Str, from: Int, size: Int) -> Text {
+  file[..from] + "\0".repeat(size) + file[from + size..]
+}
