@@ -1,7 +1,6 @@
 // These tests run the real main on a simulated machine.
 import sim
 import server/scenarios { CommandResult, run_command, start_command, write_file }
-import ./model { Cheat, Entry }
 import ./operator { Epoch, FewEntries, Lie, ShortEpochs, SmallDepth, log_text }
 import ./scenes/samples {
   Sample, ann, bob, downloaded, exported, nothing, rolled_back_roots, roots_line, rotated, six_sets,
@@ -27,6 +26,42 @@ pub fn expect_output(log: Str, roots: Str, options: Str, exit_code: u8, lines: [
     expect result.exit_code == exit_code
     expect result.stderr.contains("every checkpoint agrees") == (exit_code == 0)
   })
+}
+
+// Returns what each of several audits gave, each of which starts after `prepare`. `interrupt` is
+// given the first one's process just ahead of its first file operation, the next one's just ahead
+// of its second, and so on.
+pub fn interrupted_audits(
+  options: Str,
+  prepare: fn(),
+  interrupt: concurrent fn(Int),
+) -> List<CommandResult> {
+  var results = List<CommandResult>()
+  loop {
+    prepare()
+    (result, interruption) = sim.pause_at_file_operation(
+      results.size + 1,
+      1m,
+      () => run_command("log roots {options}"),
+      interrupt,
+    )
+    if interruption is none { return results }
+    results.push(result)
+  }
+}
+
+// The audits start with `before` in the file, and another program writes `after` over it.
+pub fn audits_during_rewrite(
+  name: Str,
+  before: Str,
+  after: Str,
+  options: Str,
+) -> List<CommandResult> {
+  interrupted_audits(
+    "{options} --log-level warn",
+    () => write_file(name, before),
+    _ => write_file(name, after),
+  )
 }
 
 pub fn does_not_end(line_number: Int) -> Text {
@@ -151,80 +186,6 @@ test "a verdict that nobody gets is lost with --explain too" with scenarios {
   })
 }
 
-// Returns what each of several audits of the log `before` gave. Another program writes `after` over
-// it, just ahead of the first file operation of the first audit, the second of the next, and so on.
-fn audits_during_rewrite(before: Str, after: Str, options: Str) -> List<CommandResult> {
-  var results = List<CommandResult>()
-  loop {
-    write_file("log", before)
-    (result, rewrite) = sim.pause_at_file_operation(
-      results.size + 1,
-      1m,
-      () => run_command("log roots {options} --log-level warn"),
-      _ => write_file("log", after),
-    )
-    if rewrite is none { return results }
-    results.push(result)
-  }
-}
-
-// Lines that change no root, and are too many for a worker to get in one read.
-fn filler() -> Text { filler_entry.line().repeat(filler_lines) }
-
-const filler_entry = Entry { name: :half, value: none }
-const filler_lines = 100
-
-test "two false logs don't pass as one honest log" with scenarios {
-  (first, last) = (tiny.lines[0], tiny.lines[1])
-  ends_false = first + filler() + last.replace("two", "ten")
-  starts_false = first.replace("red", "tan") + filler() + last
-  with_files(ends_false, roots_line(filler_lines + 2, [tiny.first(2).root()]), () => {
-    for result in audits_during_rewrite(ends_false, starts_false, "-w 2") {
-      expect result.exit_code != 0
-    }
-  })
-}
-
-// A log with some entries on each side of the filler.
-data Version { early: FewEntries, late: FewEntries }
-
-fn Version.text(self) -> Text { log_text(@early) + filler() + log_text(@late) }
-
-fn Version.honest_roots(self) -> Text {
-  log = @early + List.filled(filler_lines, filler_entry) + @late
-  Sample.of(log).honest_lines([@early.size, log.size])
-}
-
-test "whenever the log is written over, a verdict is about one whole version of it" (
-  before: Version,
-  after: Version,
-  roots_are_older: Bool,
-  share_depth: SmallDepth,
-) with scenarios {
-  options = "-w {1 << share_depth}{each("", " --explain")}"
-  with_files("", (if roots_are_older { before } else { after }).honest_roots(), () => {
-    var allowed: List<(Int, Text)> = [(2, "")]
-    for version in [before, after] {
-      write_file("log", version.text())
-      undisturbed = run_command("log roots {options}")
-      allowed.push((undisturbed.exit_code, undisturbed.stdout))
-    }
-
-    write_file("log", before.text())
-    unexplained = run_command("log roots -w {1 << share_depth}")
-    for result in audits_during_rewrite(before.text(), after.text(), options) {
-      if result.stderr.contains("checkpoint can't be explained") {
-        expect result.exit_code == unexplained.exit_code == 1
-        expect result.stdout == unexplained.stdout
-      } else {
-        expect allowed.has((result.exit_code, result.stdout))
-      }
-
-      expect result.stderr.contains("checkpoint disagrees") == (result.exit_code == 1)
-    }
-  })
-}
-
 test "roots that are cut short don't hide a lie before the cut" with scenarios {
   last_line = downloaded.false_line(6, depth: 1, without: 4)
   roots = downloaded.honest_line(2, depth: 1)
@@ -326,114 +287,6 @@ test "a pass says that the log goes on exactly when it does, whatever the rest i
     result = run_command("log roots -w {1 << share_depth}")
     expect result.exit_code == 0
     expect result.stdout.lines().has(goes_on(covered.size)) == (not rest.is_empty())
-  })
-}
-
-test "a log that changes while it's explained keeps its verdict, with no findings" with scenarios {
-  before = rotated.text()
-  after = each(before.replace("bob 3", "bob 4"), before[..100], before + "more")
-  with_files(rotated.text(), rolled_back_roots, () => {
-    unexplained = run_command("log roots -w 1").stdout
-    plain = audits_during_rewrite(before, after, "-w 1")
-    explained = audits_during_rewrite(before, after, "-w 1 --explain")
-    while_explaining = explained[plain.size..]
-    expect while_explaining.size >= 2
-    for result in while_explaining {
-      expect result.exit_code == 1 and result.stdout == unexplained
-      [verdict, why] = result.stderr.lines() else panic("expected two lines: {result.stderr}")
-      expect verdict.contains(`"msg":"checkpoint disagrees"`)
-      expect why.contains(`"level":"error","msg":"checkpoint can't be explained"`)
-      expect why.contains("it has changed since it was read")
-    }
-  })
-}
-
-// Returns what each of several audits had written when it was killed, as for lack of memory. That's
-// just ahead of the first file operation of the first audit, the second of the next, and so on.
-fn killed_audits(options: Str) -> List<CommandResult> {
-  var results = List<CommandResult>()
-  loop {
-    (result, killed) = sim.pause_at_file_operation(
-      results.size + 1,
-      1m,
-      () => run_command("log roots {options}"),
-      caller => sim.kill(caller),
-    )
-    if killed is none { return results }
-    results.push(result)
-  }
-}
-
-test "an audit that dies while it's explaining has already given its verdict" with scenarios {
-  with_files(rotated.text(), rolled_back_roots, () => {
-    (before_findings, _) = run_command("log roots -w 1").stdout.cut_text("verified ")
-    while_explaining = killed_audits("-w 1 --explain")[killed_audits("-w 1").size..]
-    expect while_explaining.size >= 2
-    for result in while_explaining {
-      expect result.stdout == before_findings
-      expect result.stderr.contains(`"msg":"checkpoint disagrees"`)
-    }
-  })
-}
-
-// Runs the command on a disk that fails one call, after `passed` others.
-fn run_with_failing_call(arguments: Str, passed: Int) -> CommandResult {
-  scenarios.main_host().edit_disk(disk => { disk.failing_calls = [passed] })
-  run_command(arguments)
-}
-
-test "a read that fails only while explaining costs just the findings" with scenarios {
-  with_files(rotated.text(), rolled_back_roots, () => {
-    arguments = "log roots -w 1 --log-level error"
-    var unexplained = 0
-    for passed in 0..20 {
-      plain = run_with_failing_call(arguments, passed)
-      result = run_with_failing_call("{arguments} --explain", passed)
-      expect result.exit_code == plain.exit_code
-      if result.stderr.contains(`"msg":"checkpoint can't be explained","reason":"`) {
-        expect result.exit_code == 1 and result.stdout == plain.stdout
-        unexplained += 1
-      } else {
-        expect result.stdout.contains("without entry 7") == (result.exit_code == 1)
-      }
-    }
-
-    // The fake never fails a look at the log's size and time, so audit.tests tries that.
-    expect unexplained == 1
-  })
-}
-
-test "explaining logs its progress at the level info, after the verdict" with scenarios {
-  with_files(rotated.text(), rolled_back_roots, () => {
-    logged = run_command("log roots -w 2 --explain").stderr
-    (_, some(after_verdict)) = logged.cut_text("disagrees") else panic("no verdict: {logged}")
-    for fields in [
-      `"reading","worker":0,"reached":8,"of":8,`,
-      `"searching","worker":0,"reached":5,"of":5,`,
-      `"searching","worker":1,"reached":5,"of":5,`,
-    ] {
-      expect after_verdict.contains(`"level":"info","msg":"explaining","stage":` + fields)
-    }
-
-    expect not run_command("log roots").stderr.contains("explaining")
-    expect run_command("log roots --explain --log-level error").stderr == ""
-  })
-}
-
-test "roots that are written over while they're read don't pass as a mixture" with scenarios {
-  (honest, lie) = (tiny.honest_line(4), tiny.false_line(4, without: 4))
-  (ends_false, starts_false) = (honest.repeat(100) + lie, lie + honest.repeat(100))
-  with_files(tiny.text(), "", () => {
-    for operation in 1..20 {
-      write_file("roots", ends_false)
-      (result, _) = sim.pause_at_file_operation(
-        operation,
-        1m,
-        () => run_command("log roots -w 1"),
-        _ => write_file("roots", starts_false),
-      )
-      expect result.exit_code == 1
-    }
   })
 }
 
