@@ -2,10 +2,7 @@
 // scenes about the command line and the output streams. scenes/ has a file for each other rule.
 import sim
 import server/scenarios { CommandResult, run_command, start_command, write_file }
-import ./scenes/samples {
-  Sample, ann, bob, downloaded, exported, nothing, rolled_back_roots, roots_line, rotated, six_sets,
-  tiny, with_gap,
-}
+import ./scenes/samples { tiny }
 
 pub fn with_files(log: Str, roots: Str, scene: fn()) {
   scenarios.run(main, autostart: false, () => {

@@ -1,14 +1,11 @@
 // A line of either file that's bad or missing accuses nobody, and hides no lie before it.
-import codec { hex }
+import codec
 import sim
-import server/scenarios { CommandResult, run_command, start_command, write_file }
-import ../main { does_not_end, expect_output, expect_report, goes_on, with_files }
-import ../model { Cheat, Entry }
-import ../operator { Epoch, FewEntries, Lie, ShortEpochs, SmallDepth, log_text }
-import ./samples {
-  Sample, ann, bob, downloaded, exported, nothing, rolled_back_roots, roots_line, rotated, six_sets,
-  tiny, with_gap,
-}
+import server/scenarios { CommandResult, run_command, write_file }
+import ../main { expect_report, with_files }
+import ../model
+import ../operator { SmallDepth }
+import ./samples { downloaded, roots_line, tiny }
 
 test "a damaged log accuses nobody" with scenarios {
   (rest, reason) = each(

@@ -1,14 +1,11 @@
 // The log's last line needn't have an ending, but a value that has none may have been cut short.
-import codec { hex }
+import codec
 import sim
-import server/scenarios { CommandResult, run_command, start_command, write_file }
-import ../main { does_not_end, expect_output, expect_report, goes_on, with_files }
-import ../model { Cheat, Entry }
-import ../operator { Epoch, FewEntries, Lie, ShortEpochs, SmallDepth, log_text }
-import ./samples {
-  Sample, ann, bob, downloaded, exported, nothing, rolled_back_roots, roots_line, rotated, six_sets,
-  tiny, with_gap,
-}
+import server/scenarios { run_command, write_file }
+import ../main { does_not_end, expect_output, with_files }
+import ../model { Entry }
+import ../operator { Epoch, FewEntries, Lie, SmallDepth, log_text }
+import ./samples { ann, bob, exported, nothing, roots_line }
 
 const ann_changed = exported.then("set {ann} ann 2\n")
 

@@ -1,14 +1,11 @@
 // What --explain says of a false root. whole_report.tests compares that with a model too.
-import codec { hex }
+import codec
 import sim
-import server/scenarios { CommandResult, run_command, start_command, write_file }
-import ../main { does_not_end, expect_output, expect_report, goes_on, with_files }
-import ../model { Cheat, Entry }
-import ../operator { Epoch, FewEntries, Lie, ShortEpochs, SmallDepth, log_text }
-import ./samples {
-  Sample, ann, bob, downloaded, exported, nothing, rolled_back_roots, roots_line, rotated, six_sets,
-  tiny, with_gap,
-}
+import server/scenarios { run_command }
+import ../main { expect_output, with_files }
+import ../model
+import ../operator
+import ./samples { nothing, rolled_back_roots, roots_line, rotated }
 
 test "a key that was rolled back is explained by its last entry" with scenarios {
   expect_output(rotated.text(), rolled_back_roots, "--explain --workers 4", 1, [

@@ -1,14 +1,11 @@
 // Zeros in place of part of a download accuse nobody, hide no earlier lie and take no memory.
-import codec { hex }
+import codec
 import sim
-import server/scenarios { CommandResult, run_command, start_command, write_file }
-import ../main { does_not_end, expect_output, expect_report, goes_on, with_files }
-import ../model { Cheat, Entry }
-import ../operator { Epoch, FewEntries, Lie, ShortEpochs, SmallDepth, log_text }
-import ./samples {
-  Sample, ann, bob, downloaded, exported, nothing, rolled_back_roots, roots_line, rotated, six_sets,
-  tiny, with_gap,
-}
+import server/scenarios { CommandResult, run_command, write_file }
+import ../main { does_not_end, expect_output, expect_report, with_files }
+import ../model { Entry }
+import ../operator { Epoch, FewEntries, ShortEpochs, SmallDepth, log_text }
+import ./samples { Sample, downloaded, six_sets, tiny, with_gap }
 
 fn padded(download: Str) -> Text { download + "\0".repeat(200) }
 

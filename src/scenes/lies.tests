@@ -1,14 +1,11 @@
 // The first false checkpoint is reported, with the subtrees that differ.
-import codec { hex }
+import codec
 import sim
-import server/scenarios { CommandResult, run_command, start_command, write_file }
-import ../main { does_not_end, expect_output, expect_report, goes_on, with_files }
-import ../model { Cheat, Entry }
-import ../operator { Epoch, FewEntries, Lie, ShortEpochs, SmallDepth, log_text }
-import ./samples {
-  Sample, ann, bob, downloaded, exported, nothing, rolled_back_roots, roots_line, rotated, six_sets,
-  tiny, with_gap,
-}
+import server/scenarios
+import ../main { expect_output, expect_report }
+import ../model
+import ../operator
+import ./samples { nothing, roots_line, tiny }
 
 test "the first false root is reported with its subtrees, despite later damage" with scenarios {
   roots = tiny.honest_line(1) + tiny.false_line(4, depth: 2, without: 4) + roots_line(9, [nothing])

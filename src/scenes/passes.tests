@@ -1,14 +1,11 @@
 // Honest roots pass, and the report says whether the log goes on after them.
-import codec { hex }
+import codec
 import sim
-import server/scenarios { CommandResult, run_command, start_command, write_file }
-import ../main { does_not_end, expect_output, expect_report, goes_on, with_files }
-import ../model { Cheat, Entry }
-import ../operator { Epoch, FewEntries, Lie, ShortEpochs, SmallDepth, log_text }
-import ./samples {
-  Sample, ann, bob, downloaded, exported, nothing, rolled_back_roots, roots_line, rotated, six_sets,
-  tiny, with_gap,
-}
+import server/scenarios { run_command, write_file }
+import ../main { expect_report, goes_on, with_files }
+import ../model
+import ../operator { FewEntries, SmallDepth, log_text }
+import ./samples { Sample, downloaded, tiny }
 
 test "honest roots pass, and what follows the last one isn't judged" with scenarios {
   roots = tiny.honest_lines([0, 2, 2, 4])

@@ -1,17 +1,11 @@
 // A file that's written over during the audit is never judged as a mixture of its two versions.
-import codec { hex }
+import codec
 import sim
-import server/scenarios { CommandResult, run_command, start_command, write_file }
-import ../main {
-  audits_during_rewrite, interrupted_audits, does_not_end, expect_output, expect_report, goes_on,
-  with_files,
-}
-import ../model { Cheat, Entry }
-import ../operator { Epoch, FewEntries, Lie, ShortEpochs, SmallDepth, log_text }
-import ./samples {
-  Sample, ann, bob, downloaded, exported, nothing, rolled_back_roots, roots_line, rotated, six_sets,
-  tiny, with_gap,
-}
+import server/scenarios { run_command, write_file }
+import ../main { audits_during_rewrite, with_files }
+import ../model { Entry }
+import ../operator { FewEntries, SmallDepth, log_text }
+import ./samples { Sample, roots_line, tiny }
 
 const filler_entry = Entry { name: :half, value: none }
 

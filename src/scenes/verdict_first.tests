@@ -1,17 +1,11 @@
 // The verdict is given before explaining starts, and stands whatever goes wrong after that.
-import codec { hex }
+import codec
 import sim
-import server/scenarios { CommandResult, run_command, start_command, write_file }
-import ../main {
-  audits_during_rewrite, interrupted_audits, does_not_end, expect_output, expect_report, goes_on,
-  with_files,
-}
-import ../model { Cheat, Entry }
-import ../operator { Epoch, FewEntries, Lie, ShortEpochs, SmallDepth, log_text }
-import ./samples {
-  Sample, ann, bob, downloaded, exported, nothing, rolled_back_roots, roots_line, rotated, six_sets,
-  tiny, with_gap,
-}
+import server/scenarios { CommandResult, run_command }
+import ../main { audits_during_rewrite, interrupted_audits, with_files }
+import ../model
+import ../operator
+import ./samples { rolled_back_roots, rotated }
 
 test "explaining logs its progress at the level info, after the verdict" with scenarios {
   with_files(rotated.text(), rolled_back_roots, () => {

@@ -1,14 +1,11 @@
 // A slow model of the whole report, and the scenes that compare the program with it.
 import codec { hex }
 import sim
-import server/scenarios { CommandResult, run_command, start_command, write_file }
+import server/scenarios { run_command }
 import ../main { does_not_end, expect_output, expect_report, goes_on, with_files }
 import ../model { Cheat, Entry }
-import ../operator { Epoch, FewEntries, Lie, ShortEpochs, SmallDepth, log_text }
-import ./samples {
-  Sample, ann, bob, downloaded, exported, nothing, rolled_back_roots, roots_line, rotated, six_sets,
-  tiny, with_gap,
-}
+import ../operator { Epoch, ShortEpochs, SmallDepth, log_text }
+import ./samples { Sample, roots_line, with_gap }
 
 // What became of one line of the log. Only the key's own worker notices the first two.
 type Damage = bad_digit | zero_in_value | cut_before | cut_in_key | cut_before_value | cut_at_end
