@@ -2,7 +2,7 @@
 // scenes about the command line and the output streams. scenes/ has a file for each other rule.
 import sim
 import server/scenarios { CommandResult, run_command, start_command, write_file }
-import ./scenes/samples { tiny }
+import ./scenes/samples { cat_changed, tiny }
 
 pub fn with_files(log: Str, roots: Str, scene: fn()) {
   scenarios.run(main, autostart: false, () => {
@@ -93,6 +93,13 @@ test "wrong arguments and files are refused with 2" with scenarios {
       result = run_command("log roots -w {workers}")
       expect result.exit_code == 2 and result.stderr.contains("has to be 1, 2, 4")
     }
+  })
+}
+
+test "honest files get no report with a number of workers that isn't allowed" with scenarios {
+  with_files(cat_changed.text(), cat_changed.honest_line(4), () => {
+    result = run_command("log roots --workers 3")
+    expect result.exit_code == 2 and result.stdout == "" and result.stderr.contains("128")
   })
 }
 

@@ -2,10 +2,10 @@
 import codec
 import sim
 import server/scenarios { CommandResult, run_command, write_file }
-import ../main { expect_report, with_files }
+import ../main { expect_output, expect_report, with_files }
 import ../model
 import ../operator { SmallDepth }
-import ./samples { downloaded, roots_line, tiny }
+import ./samples { cat_changed, downloaded, roots_line, tiny }
 
 test "a damaged log accuses nobody" with scenarios {
   (rest, reason) = each(
@@ -23,6 +23,14 @@ test "a damaged log accuses nobody" with scenarios {
   ])
 }
 
+test "an empty log verifies only a checkpoint of no entries" with scenarios {
+  roots = cat_changed.honest_lines([0, 1], depth: 1)
+  expect_output("", roots, "--workers 2", 2, [
+    "checkpoint 2 can't be checked: the log ends after 0 entries",
+    "verified 1 of 2 checkpoints, covering 0 entries",
+  ])
+}
+
 test "honest roots are verified up to a bad line, and nothing after it is judged" with scenarios {
   roots = downloaded.honest_line(2, depth: 1)
     + downloaded.honest_line(4)
@@ -32,6 +40,17 @@ test "honest roots are verified up to a bad line, and nothing after it is judged
   expect_report(downloaded.text(), roots, 1, 2, [
     "checkpoint 3 can't be checked: line 3 of the roots: the checkpoint has fewer entries than the one before",
     "verified 2 of 5 checkpoints, covering 4 entries",
+  ])
+}
+
+test "three subtree roots make a bad line, even if they're right" with scenarios {
+  three_entries = cat_changed.first(3)
+  roots = cat_changed.honest_line(2, depth: 2)
+    + roots_line(3, [three_entries.root()] + three_entries.subtrees(2)[..3])
+    + cat_changed.honest_line(4, depth: 2)
+  expect_output(cat_changed.text(), roots, "--workers 4", 2, [
+    "checkpoint 2 can't be checked: line 2 of the roots: expected the number of subtree roots to be 2, 4, 8 or a higher power of two",
+    "verified 1 of 3 checkpoints, covering 2 entries",
   ])
 }
 

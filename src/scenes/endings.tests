@@ -5,7 +5,7 @@ import server/scenarios { run_command, write_file }
 import ../main { does_not_end, expect_output, with_files }
 import ../model { Entry }
 import ../operator { Epoch, FewEntries, Lie, SmallDepth, log_text }
-import ./samples { ann, bob, exported, nothing, roots_line }
+import ./samples { ann, bob, cat_changed, exported, nothing, roots_line }
 
 const ann_changed = exported.then("set {ann} ann 2\n")
 
@@ -112,6 +112,14 @@ test "a last value that's cut short accuses nobody" with scenarios {
   ])
 }
 
+test "a last value that's lost one digit has nothing to explain" with scenarios {
+  roots = cat_changed.honest_lines([2, 4], depth: 1)
+  expect_output(cat_changed.text().trim_suffix("0\n"), roots, "--explain --workers 2", 2, [
+    "checkpoint 2 can't be checked: line 4 of the log doesn't end, so it may have been cut short",
+    "verified 1 of 2 checkpoints, covering 2 entries",
+  ])
+}
+
 test "a last set with no ending hides no lie elsewhere, if its subtree matches" with scenarios {
   var subtrees = ann_changed.subtrees(2)
   subtrees[2] = nothing
@@ -133,6 +141,21 @@ test "a last set with no ending hides no lie elsewhere, if its subtree matches" 
       "verified 0 of 1 checkpoint, covering 0 entries",
     ],
   )
+}
+
+test "a last set with no ending doesn't keep a lie elsewhere from being explained" with scenarios {
+  roots = cat_changed.honest_line(2, depth: 1) + cat_changed.false_line(4, depth: 1, without: 3)
+  expect_output(cat_changed.text().trim_suffix("\n"), roots, "--explain --workers 4", 1, [
+    "checkpoint 2 disagrees, after 4 entries",
+    "  published 4537da39b4941c77b8678fa9cfebfc773fd9cd375854b841fddb1185430b0be7",
+    "  rebuilt   21345c77aaa10a7521e4cce0defb1646bd7e3c5a3c21580f0647cc2307108817",
+    "subtree 0* differs",
+    "  published 9c6b47ad1cbd3e4d747f99e30aeaa4a85dc9e01d1f5162d028cafe2636d0c36e",
+    "  rebuilt   f1450ec24827e43780ffef4e882faa7c50351110a9de4aee9dd0b35f11b1bb1e",
+    "subtree 0* has the published root without entry 3",
+    "  entry 3: set 6666666666666666666666666666666666666666666666666666666666666666",
+    "verified 1 of 2 checkpoints, covering 2 entries",
+  ])
 }
 
 test "a last line's ending makes no difference, except to a lie over a set's key" (

@@ -5,7 +5,7 @@ import server/scenarios { run_command }
 import ../main { expect_output, with_files }
 import ../model
 import ../operator
-import ./samples { nothing, rolled_back_roots, roots_line, rotated }
+import ./samples { cat_changed, nothing, rolled_back_roots, roots_line, rotated }
 
 test "a key that was rolled back is explained by its last entry" with scenarios {
   expect_output(rotated.text(), rolled_back_roots, "--explain --workers 4", 1, [
@@ -98,6 +98,42 @@ test "a false root above honest subtrees has a finding for the map" with scenari
     "the map has the published root without entry 3",
     "  entry 3: set c02c597083bd438b7f6d72af75d025948899647711b806bdd2cd82fa69713db3",
     "verified 0 of 1 checkpoint, covering 0 entries",
+  ])
+}
+
+test "a made-up root with no subtrees lists the map's new entries" with scenarios {
+  roots = cat_changed.honest_line(2)
+    + roots_line(4, ["58cdf21e31c36e11e494155cd7e9960e83c366cf52348eda8f364bf741fd4d3d"])
+  expect_output(cat_changed.text(), roots, "--explain --workers 1", 1, [
+    "checkpoint 2 disagrees, after 4 entries",
+    "  published 58cdf21e31c36e11e494155cd7e9960e83c366cf52348eda8f364bf741fd4d3d",
+    "  rebuilt   21345c77aaa10a7521e4cce0defb1646bd7e3c5a3c21580f0647cc2307108817",
+    "it has no subtree roots, so the fault could be in any subtree",
+    "subtree * has changed since the checkpoint before",
+    "  before    22d54c5bfd4ce9c738878b8ac2e52b24e7aca420f62e69a51fc3603b2ab437ee",
+    "  rebuilt   21345c77aaa10a7521e4cce0defb1646bd7e3c5a3c21580f0647cc2307108817",
+    "the map isn't explained, and has 2 new entries",
+    "  entry 3: set 6666666666666666666666666666666666666666666666666666666666666666",
+    "  entry 4: set 9999999999999999999999999999999999999999999999999999999999999999",
+    "verified 1 of 2 checkpoints, covering 2 entries",
+  ])
+}
+
+test "a key that's left out is explained by all its entries, even the old ones" with scenarios {
+  log = cat_changed.first(1).then("set {"d".repeat(64)} dan 1\n").then("set {"d".repeat(64)} \n")
+  roots =
+    log.honest_line(2, depth: 1) + roots_line(3, [log.first(1).root()] + log.first(1).subtrees(1))
+  expect_output(log.text(), roots, "--explain --workers 8", 1, [
+    "checkpoint 2 disagrees, after 3 entries",
+    "  published 9c6b47ad1cbd3e4d747f99e30aeaa4a85dc9e01d1f5162d028cafe2636d0c36e",
+    "  rebuilt   c42483e6d4831d697588db4192a901f265fa50bfee0f41325c16a3b5a04e0d2d",
+    "subtree 1* differs",
+    "  published 0000000000000000000000000000000000000000000000000000000000000000",
+    "  rebuilt   2c1df846b1e96765f3c2b1bc6fbd819f2954ec4a8b480910bd791195fd70a0e9",
+    "subtree 1* has the published root without its last 2 entries",
+    "  entry 2: set dddddddddddddddddddddddddddddddddddddddddddddddddddddddddddddddd",
+    "  entry 3: set dddddddddddddddddddddddddddddddddddddddddddddddddddddddddddddddd",
+    "verified 1 of 2 checkpoints, covering 2 entries",
   ])
 }
 

@@ -5,7 +5,7 @@ import server/scenarios { CommandResult, run_command, write_file }
 import ../main { does_not_end, expect_output, expect_report, with_files }
 import ../model { Entry }
 import ../operator { Epoch, FewEntries, ShortEpochs, SmallDepth, log_text }
-import ./samples { Sample, downloaded, six_sets, tiny, with_gap }
+import ./samples { Sample, cat_changed, downloaded, six_sets, tiny, with_gap }
 
 fn padded(download: Str) -> Text { download + "\0".repeat(200) }
 
@@ -46,6 +46,15 @@ test "an honest log that's cut inside a value and padded has nothing to explain"
   expect_output(log, six_sets.honest_lines([2, 4, 6], depth: 1), "--workers 2 --explain", 2, [
     "checkpoint 3 can't be checked: line 6 of the log doesn't end, so it may have been cut short",
     "verified 2 of 3 checkpoints, covering 4 entries",
+  ])
+}
+
+test "a gap that joins two lines of the roots makes one bad line" with scenarios {
+  whole = cat_changed.honest_lines([1, 2, 3]) + cat_changed.false_line(4, without: 4)
+  roots = with_gap(whole, 100, 60)
+  expect_output(cat_changed.text(), roots, "--workers 2", 2, [
+    "checkpoint 2 can't be checked: line 2 of the roots: expected each root to be 64 hex digits",
+    "verified 1 of 3 checkpoints, covering 1 entry",
   ])
 }
 

@@ -108,6 +108,16 @@ pub const six_sets = Sample {
   ],
 }
 
+// Its last value can be cut short and still be one.
+pub const cat_changed = Sample {
+  lines: [
+    "set {"2".repeat(64)} ann 1\n",
+    "set {"9".repeat(64)} cat 1\n",
+    "set {"6".repeat(64)} bob 1\n",
+    "set {"9".repeat(64)} cat 20\n",
+  ],
+}
+
 // What an interrupted download in segments leaves, with zeros in place of some bytes.
 pub fn with_gap(file: Str, from: Int, size: Int) -> Text {
   file[..from] + "\0".repeat(size) + file[from + size..]
