@@ -222,6 +222,31 @@ test "whatever a long line has in it, no more than one worker holds it" (
   expect memory_for(published, workers) < 2 * size + workers * 400_000
 }
 
+// Where in the log the furthest read so far began, if there's been one.
+fn furthest_read() -> Int? {
+  Disk.read_at_yielding.calls.map(call => Int(call.args.at)).max()
+}
+
+// What a handoff had in it, and how far its worker had read by then.
+data Received { stored: Size, furthest_read: Int? }
+
+// Runs one worker on the saved log, against a stand-in for the combiner that never holds it up.
+fn handoffs_from(share: Share, checkpoints: [Checkpoint], pace: Pace = Pace {}) -> List<Received> {
+  log = io.open("log")
+  var received = List<Received>()
+  with Handoffs = mailbox.new() {
+    _ = tasks.race(
+      () => mailbox.serve(Handoffs, handoff => {
+        received.push(Received { stored: handoff.parts.stored(), furthest_read: furthest_read() })
+        Receipt {}
+      }),
+      () => work(log, log.size(), checkpoints, share, pace),
+    )
+  }
+
+  received
+}
+
 // Some checkpoints, each of which has `spacing` more entries than the one before.
 data Stretch { count: u8, spacing: Spacing }
 type Stretches = List<Stretch> where it.size <= 3
@@ -245,18 +270,7 @@ test "however close the checkpoints are, a worker seldom waits for the combiner"
   }
 
   io.save("log", Entry { name: :lowest, value: none }.line().repeat(entries))
-  log = io.open("log")
-  var waits = 0
-  with Handoffs = mailbox.new() {
-    _ = tasks.race(
-      () => mailbox.serve(Handoffs, _ => {
-        waits += 1
-        Receipt {}
-      }),
-      () => work(log, log.size(), published, Share { worker: 1, depth: 1 }, Pace {}),
-    )
-  }
-
+  waits = handoffs_from(Share { worker: 1, depth: 1 }, published).size
   expect 1 <= waits <= 1 + published.size / 100 + entries / 5_000
 }
 
@@ -267,23 +281,13 @@ test "a worker hands in a new part only where its share may have changed" (
   worker: u8,
 ) {
   io.save("log", log_text(entries))
-  log = io.open("log")
   published = List.filled_by((entries.size + 1) * checkpoints_after_each, at => Checkpoint {
     entries: at / checkpoints_after_each,
     root: [1; 32],
   })
 
   share = Share { worker: Int(worker) % (1 << depth), depth }
-  var stored = 0
-  with Handoffs = mailbox.new() {
-    _ = tasks.race(
-      () => mailbox.serve(Handoffs, handoff => {
-        stored += handoff.parts.stored()
-        Receipt {}
-      }),
-      () => work(log, log.size(), published, share, Pace {}),
-    )
-  }
+  stored = handoffs_from(share, published).sum(handoff => handoff.stored)
 
   // There's also the first part, and the first to say that the log doesn't go on.
   expect 1 <= stored <= 2 + entries.count(entry => share.has(entry.name.first_byte))
@@ -293,11 +297,6 @@ test "a worker hands in a new part only where its share may have changed" (
 fn with_later_checkpoint(published: Roots, more: Size) -> Roots {
   entries = published.checkpoints[published.checkpoints.size - 1].entries + more
   Roots { checkpoints: published.checkpoints + [Checkpoint { entries, root: [1; 32] }] }
-}
-
-// Where in the log the furthest read so far began.
-fn furthest_read() -> Int {
-  Disk.read_at_yielding.calls.map(call => Int(call.args.at)).max() else panic("nothing was read")
 }
 
 const short_pace = Pace { max_bytes: 5_000 }
@@ -316,7 +315,7 @@ test "whichever worker is fastest, none goes far into a long line after a false 
   outcome = simulate(only: [], () => audit(log, published, 1 << depth, short_pace))
   expect outcome.verdict is :disagrees(_)
   expect outcome.agreed == (epochs.find_where(epoch => epoch.lie is not none) else epochs.size)
-  expect furthest_read() <= sound.size + 20_000
+  expect furthest_read() is some(at) and at <= sound.size + 20_000
 }
 
 test "whichever worker is fastest, none goes from gap to gap after a false checkpoint" (
@@ -332,7 +331,7 @@ test "whichever worker is fastest, none goes from gap to gap after a false check
   io.save("log", sound + line + line + line)
   log = io.open("log")
   expect simulate(only: [], () => audit(log, published, 1 << depth)).verdict is :disagrees(_)
-  expect furthest_read() < sound.size + line.size
+  expect furthest_read() is some(at) and at < sound.size + line.size
 }
 
 test "whatever lines follow a checkpoint, a worker hands in its part before it has read many" (
@@ -345,14 +344,8 @@ test "whatever lines follow a checkpoint, a worker hands in its part before it h
   published = with_later_checkpoint(publish(epochs), count)
   sound = io.read("log")
   io.save("log", sound + List.filled(count, long.bytes(line_size) + ['\n']).flatten())
-  log = io.open("log")
-  with Handoffs = mailbox.new() {
-    (furthest, _) = tasks.race(
-      () => mailbox.receive(Handoffs).map(_ => furthest_read()),
-      () => work(log, log.size(), published.checkpoints, Share { worker, depth: 2 }, short_pace),
-    )
-    expect furthest is some(at) and at <= sound.size + 20_000
-  }
+  first = handoffs_from(Share { worker, depth: 2 }, published.checkpoints, short_pace)[0]
+  expect first.furthest_read is some(at) and at <= sound.size + 20_000
 }
 
 // Honest checkpoints after each of some values that are longer than a reader's first chunks.
