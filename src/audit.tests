@@ -178,13 +178,19 @@ fn memory_for(published: Roots, workers: Workers) -> Int {
   sim.bytes_allocated(() => { _ = audit(log, published, workers) })
 }
 
-test "the blank end of an unfinished download isn't held by every worker" {
+test "no worker holds the blank end of an unfinished download" {
   run_as_written()  // Damage to so large a log takes long, and shows nothing new.
 
   published = publish(five_epochs(5))
-  blank = List.filled(2_000_000, u8(0))
-  io.save("log", io.read("log")[..100] + blank)
-  expect memory_for(published, 16) < 4 * blank.size
+  start = copy io.read("log")[..100]
+  memory = [1, 1_000_000, 4_000_000].map(size => {
+    io.save("log", start + List.filled(size, u8(0)))
+    memory_for(published, 16)
+  })
+
+  // The readers' buffers grow to about 128 KB each, however long the gap is.
+  expect memory[1] < memory[0] + 16 * 150_000
+  expect memory[2] < memory[1] + 10_000
 }
 
 test "what follows the last checkpoint isn't read to its end" {
