@@ -1,14 +1,14 @@
 #!/bin/sh
 # Runs --explain on large logs that have no explanation to find, which is when it has most to try.
 set -eu
+. "$(dirname "$0")/helpers.sh"
 forge="$(dirname "$0")/forge.py"
 
 # Explains what forge.py writes for these arguments, which has to take less than a minute.
 explain() {
   python3 "$forge" "$@"
-  code=0
-  timeout 60 "$PROGRAM" log roots --explain > out 2> err || code=$?
-  [ "$code" = 1 ] || { echo "forge.py $*: exit code $code"; exit 1; }
+  echo "forge.py $*"
+  expect_exit_within 60 1 log roots --explain
 }
 
 expect_count() {

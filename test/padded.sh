@@ -1,26 +1,19 @@
 #!/bin/sh
 # Audits downloads that were padded with zeros. The files are sparse, so they take no disk.
 set -eu
+. "$(dirname "$0")/helpers.sh"
 sample="$(dirname "$0")/../sample"
 publish="$(dirname "$0")/publish.py"
 
-# Prints the report and the exit code. The first argument is how many seconds the audit may take.
-audit() {
-  seconds=$1
-  shift
-  code=0
-  timeout "$seconds" "$PROGRAM" "$@" 2> err || code=$?
-  echo "exit code $code"
-}
-
 # The sample's lie is in its first 8 entries. Reading a terabyte after those would take minutes.
-audit 20 "$sample/log" "$sample/roots" > expected
+expect_exit_within 20 1 "$sample/log" "$sample/roots"
+mv out expected
 grep -q '^checkpoint 2 disagrees' expected
 for kept in '-n 11' '-c -3'; do
   head $kept "$sample/log" > log
   truncate -s 1T log
   for workers in 1 4 128; do
-    audit 20 log "$sample/roots" --workers $workers > out
+    expect_exit_within 20 1 log "$sample/roots" --workers $workers
     diff expected out
   done
 done
@@ -29,9 +22,8 @@ done
 python3 "$publish" 100000 10 2
 truncate -s 5000000 log
 truncate -s 40G log
-audit 240 log roots --workers 1 > out
+expect_exit_within 240 2 log roots --workers 1
 diff - out << END
 checkpoint 7 can't be checked: line 62484 of the log doesn't end, so it may have been cut short
 verified 6 of 10 checkpoints, covering 60,000 entries
-exit code 2
 END

@@ -1,24 +1,9 @@
 #!/bin/sh
 # Tests the built program, $PROGRAM, against an operator that's written in Python.
 set -eu
+. "$(dirname "$0")/helpers.sh"
 project="$(dirname "$0")/.."
 publish="$project/test/publish.py"
-
-# Runs the program, saves what it prints in the files out and err, and checks its exit code.
-expect_exit() {
-  expected_code=$1
-  shift
-  code=0
-  "$PROGRAM" "$@" > out 2> err || code=$?
-  if [ "$code" != "$expected_code" ]; then
-    echo "$*: expected exit code $expected_code, but got $code: $(cat out err)"
-    exit 1
-  fi
-}
-
-expect_text() {
-  grep -qF -- "$2" "$1" || { echo "expected '$2' in $1, but got: $(cat "$1")"; exit 1; }
-}
 
 expect_exit 1 "$project/sample/log" "$project/sample/roots"
 expect_text out 'checkpoint 2 disagrees, after 8 entries'
@@ -41,7 +26,7 @@ expect_text err 'no such file or folder'
 
 # The rest of the log isn't read, or this terabyte of zeros would take minutes.
 truncate -s 1T log
-timeout 60 "$PROGRAM" log roots > out 2> err || { echo "exit code $?"; exit 1; }
+expect_exit_within 60 0 log roots
 expect_text out 'the log goes on after 2,000 entries, and no checkpoint covers the rest'
 
 # Millions of entries, of which the operator has dropped one.
@@ -67,5 +52,5 @@ diff expected out
 nothing=$(printf '%064d' 0)
 seq 200000 | sed "s/.*/delete $nothing/" > log
 seq 200000 | sed "s/$/ $nothing/" > roots
-timeout 60 "$PROGRAM" log roots --workers 128 > out 2> err || { echo "exit code $?"; exit 1; }
+expect_exit_within 60 0 log roots --workers 128
 expect_text out 'verified 200,000 of 200,000 checkpoints'
