@@ -16,7 +16,7 @@ import ./hashes { Hash }
 import ./keys { Depth, Key }
 import ./lines { has_read }
 import ./parts { Parts }
-import ./progress { Progress }
+import ./progress { AuditProgress }
 import ./replay { Obstacle, Replay, TooLong }
 import ./shares { Share, Workers }
 import ./suspects
@@ -306,7 +306,7 @@ fn log_verdict(outcome: Outcome, checkpoints: [Checkpoint]) {
   }
 }
 
-type Worker { replay: Replay, input: io.Reader, progress: Progress }
+type Worker { replay: Replay, input: io.Reader, progress: AuditProgress }
 
 fn work(log: io.File, log_size: Size, checkpoints: [Checkpoint], share: Share, pace: Pace) {
   proved require are_in_order(checkpoints)
@@ -324,7 +324,7 @@ fn work(log: io.File, log_size: Size, checkpoints: [Checkpoint], share: Share, p
   var worker = Worker {
     replay: Replay.new(share),
     input: log.reader(),
-    progress: Progress.start(checkpoints[checkpoints.size - 1].entries),
+    progress: AuditProgress.start(checkpoints[checkpoints.size - 1].entries),
   }
 
   worker.hand_in_all(log, log_size, checkpoints, pace) catch Stopped(_) {}

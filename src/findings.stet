@@ -3,7 +3,7 @@ part proofs/findings
 
 import cores
 import ./hashes { Hash }
-import ./meter { Meter }
+import ./progress { ExplainProgress }
 import ./omissions
 import ./rebuild
 import ./shares { Workers }
@@ -111,16 +111,17 @@ fn search_all(suspects: [Suspect], worker: Int, workers: Int) -> List<Matches> {
 
   claim are_matches(result, suspects, worker, workers)
 
-  var meter = Meter.start(:searching, worker, suspects.sum(suspect => suspect.entries.size))
+  var progress =
+    ExplainProgress.start(:searching, worker, suspects.sum(suspect => suspect.entries.size))
   var found = List<Matches>()
-  for suspect in suspects { found.push(suspect.search(worker, workers, edit meter)) }
+  for suspect in suspects { found.push(suspect.search(worker, workers, edit progress)) }
 
-  meter.log()
+  progress.log()
   found
 }
 
 // The workers divide the entries by their order and not by their keys, which the operator chose.
-fn Suspect.search(self, worker: Int, workers: Int, edit meter: Meter) -> Matches {
+fn Suspect.search(self, worker: Int, workers: Int, edit progress: ExplainProgress) -> Matches {
   proved require 0 <= worker < workers
 
   claim result.are_of(self, worker, workers)
@@ -131,7 +132,7 @@ fn Suspect.search(self, worker: Int, workers: Int, edit meter: Meter) -> Matches
   for entry in @entries { log.push(entry.mutation) }
 
   prove log == mutations_of(@entries)
-  roots = omissions.of(log, start, end, edit meter)
+  roots = omissions.of(log, start, end, edit progress)
   prove every at in start..end {
     root_of(@entries.without(at)) == roots.without[at - start]
       and root_of(@entries[..at]) == roots.before[..end - start][at - start]

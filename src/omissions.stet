@@ -6,7 +6,7 @@ part proofs/omissions
 
 import ./hashes { Hash }
 import ./keys { Depth, Key, bit, goes_right, key_bits, shared_bits }
-import ./meter { Meter }
+import ./progress { ExplainProgress }
 import ./rebuild { all_under, side }
 import ./tree { Mutation }
 
@@ -28,14 +28,19 @@ pub spec fn Omissions.are_of(self, log: [Mutation], start: Int, end: Int) -> Boo
 }
 
 // The mutations are borrowed, since every worker has a list of them all.
-pub fn of(take log: List<read Mutation>, start: Size, end: Size, edit meter: Meter) -> Omissions {
+pub fn of(
+  take log: List<read Mutation>,
+  start: Size,
+  end: Size,
+  edit progress: ExplainProgress,
+) -> Omissions {
   require start <= end <= log.size
 
   claim result.are_of(old log, start, end)
 
   spec all = log
   split = first_split(log)
-  meter.advance(log.size, entries: if split == key_bits { log.size } else { 0 })
+  progress.advance(log.size, entries: if split == key_bits { log.size } else { 0 })
   if split == key_bits { return of_one_key(log, start, end) }
 
   sides = log[start..end].map(mutation => goes_right(mutation.key, split))
@@ -46,9 +51,15 @@ pub fn of(take log: List<read Mutation>, start: Size, end: Size, edit meter: Met
   proof sides_of_a_prefix(all, start, split)
   proof sides_of_a_prefix(all, end, split)
   (left, right) = halves(log, split)
-  left_roots = of(left, start - right_start, end - right_end, edit meter)
-  right_roots = of(right, right_start, right_end, edit meter)
-  join(left_roots, right_roots, sides, edit meter, proof_only(Span { log: all, split, start, end }))
+  left_roots = of(left, start - right_start, end - right_end, edit progress)
+  right_roots = of(right, right_start, right_end, edit progress)
+  join(
+    left_roots,
+    right_roots,
+    sides,
+    edit progress,
+    proof_only(Span { log: all, split, start, end }),
+  )
 }
 
 // Returns the first bit at which the keys aren't all the same, or 256 if there's none.
@@ -99,7 +110,7 @@ fn join(
   left: Omissions,
   right: Omissions,
   sides: [Bool],
-  edit meter: Meter,
+  edit progress: ExplainProgress,
   span: ProofOnly<Span>,
 ) -> Omissions {
   proved require span.has_halves(left, right, sides)
@@ -131,7 +142,7 @@ fn join(
     }
 
     before.push(hashes.join(left.before[lefts], right.before[rights]))
-    meter.advance(1)
+    progress.advance(1)
   }
 
   Omissions { whole: hashes.join(left.whole, right.whole), without, before }

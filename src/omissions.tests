@@ -12,7 +12,7 @@ test "each root is that of a rebuild without those entries" (
   for mutation in mutations { borrowed.push(mutation) }
 
   (start, end) = (earlier.size, earlier.size + span.size)
-  var progress = Meter.start(:searching, 0, log.size)
+  var progress = ExplainProgress.start(:searching, 0, log.size)
   expect of(borrowed, start, end, edit progress) == Omissions {
     whole: model.root(log),
     without: List.filled_by(span.size, at => model.root(log[..start + at] + log[start + at + 1..])),

@@ -10,7 +10,7 @@ import ./forms { entry_in, lines_of }
 import ./hashes { Hash }
 import ./keys
 import ./lines { has_read, without_ending }
-import ./meter { Meter }
+import ./progress { ExplainProgress }
 import ./mutations
 import ./tree { Mutation }
 import ./truth { entries_of, false_roots }
@@ -33,7 +33,7 @@ pub fn read(log: io.File, checkpoint: Checkpoint, found: Disagreement) -> List<S
   depth = suspects[0].subtree.depth
   places = places_of(suspects)
 
-  var input = log.reader(), meter = Meter.start(:reading, 0, checkpoint.entries)
+  var input = log.reader(), progress = ExplainProgress.start(:reading, 0, checkpoint.entries)
   for done in 0..checkpoint.entries {
     invariant input.name == log.name and are_for(suspects, roots)
     invariant every file: List<u8> {
@@ -52,12 +52,12 @@ pub fn read(log: io.File, checkpoint: Checkpoint, found: Disagreement) -> List<S
 
     // The audit found these lines well formed.
     (mutation, size) = next_mutation(edit input, proof_only(done)) else fail log.error(:changed)
-    meter.advance(size, entries: 1)
+    progress.advance(size, entries: 1)
     at = places.get(keys.subtree_index(mutation.key, depth)) else continue
     suspects[at].entries.push(Entry { number: done + 1, mutation })
   }
 
-  meter.log()
+  progress.log()
   suspects
 }
 
