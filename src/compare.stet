@@ -2,7 +2,7 @@
 import ./checkpoints { Checkpoint }
 import ./hashes { Hash }
 import ./joins { Joins }
-import ./keys { Key, leading_number }
+import ./keys { Key, Subtree, leading_number }
 import ./rebuild { joined, joined_into }
 
 pub data Disagreement { rebuilt_root: Hash, subtrees: Subtrees }
@@ -11,9 +11,9 @@ pub type Subtrees =
   | differing(List<Difference>)  // The published subtree roots that are wrong.
   | changed(List<Difference>)    // None were published, so these are the shares that have changed.
 
-// The subtree whose keys' first `depth` bits spell `index`. `expected` is its published root, or
-// for a share that has changed, the root that it had before.
-pub data Difference { depth: Int, index: Int, expected: Hash, rebuilt: Hash }
+// `expected` is the subtree's published root, or for a share that has changed, the one that it had
+// before.
+pub data Difference { subtree: Subtree, expected: Hash, rebuilt: Hash }
 
 // A wrong subtree root counts even if the map's root is right, since the operator vouched for both.
 pub spec fn is_honest(checkpoint: Checkpoint, rebuilt: [Hash]) -> Bool {
@@ -67,13 +67,13 @@ pub spec fn explains(
 // comes with both of its roots, and with the depth of the level that they're on.
 pub spec fn names_exactly(named: [Difference], expected: [Hash], rebuilt: [Hash]) -> Bool {
   expected.size == rebuilt.size
-    and named.map(difference => difference.index)
+    and named.map(difference => difference.subtree.index)
       == range_list(0, expected.size).filter(index => expected.get(index) != rebuilt.get(index))
     and every difference in named {
-      expected.get(difference.index) == difference.expected
-        and rebuilt.get(difference.index) == difference.rebuilt
-        and difference.depth >= 0
-        and 1 << difference.depth == expected.size
+      expected.get(difference.subtree.index) == difference.expected
+        and rebuilt.get(difference.subtree.index) == difference.rebuilt
+        and difference.subtree.depth >= 0
+        and 1 << difference.subtree.depth == expected.size
     }
 }
 
@@ -102,7 +102,8 @@ fn differences(expected: [Hash], rebuilt: [Hash]) -> List<Difference> {
   var found = List<Difference>()
   for index in 0..expected.size {
     if expected[index] != rebuilt[index] {
-      found.push(Difference { depth, index, expected: expected[index], rebuilt: rebuilt[index] })
+      subtree = Subtree { depth, index }
+      found.push(Difference { subtree, expected: expected[index], rebuilt: rebuilt[index] })
     }
   }
 

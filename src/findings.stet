@@ -8,9 +8,7 @@ import ./omissions
 import ./rebuild
 import ./shares { Workers }
 import ./tree { Mutation }
-
-// The keys whose first `depth` bits spell `index`. At depth 0 that's the whole map.
-pub data Subtree { depth: Int, index: Int }
+import ./keys { Subtree }
 
 // `number` is its line in the log.
 pub data Entry { number: Size, mutation: Mutation }

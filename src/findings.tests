@@ -1,9 +1,8 @@
 import ./model { Cheat }
 import ./operator { numbered }
+import ./keys
 
 type WorkerBits = Int where 0 <= it <= 7
-
-const whole_map = Subtree { depth: 0, index: 0 }
 
 // Returns the kind of the map's finding, and the numbers of its entries.
 fn finding_for(
@@ -12,7 +11,7 @@ fn finding_for(
   published: Hash,
   workers: Workers,
 ) -> (model.Kind, List<Int>) {
-  suspect = Suspect { subtree: whole_map, published, entries: numbered(log) }
+  suspect = Suspect { subtree: keys.whole_map, published, entries: numbered(log) }
   [finding] = find([suspect], old_entries, workers) else panic("there's one for each suspect")
   match finding.explanation {
     :dropped(entry) => (:dropped, [entry.number])

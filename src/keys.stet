@@ -6,6 +6,11 @@ pub type Key = [u8; 32]
 // How many leading bits a subtree's keys share. The map's root has depth 0, and a leaf 256.
 pub type Depth = Int where 0 <= it <= key_bits
 
+// The keys whose first `depth` bits spell `index`.
+pub data Subtree { depth: Int, index: Int }
+
+pub const whole_map = Subtree { depth: 0, index: 0 }
+
 pub spec fn bit(key: Key, at: Int) -> Bool {
   0 <= at < key_bits and (key[at / 8] & (0x80 >> (at % 8))) != 0
 }

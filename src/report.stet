@@ -5,6 +5,7 @@ import ./checkpoints { Checkpoint, Roots }
 import ./compare { Difference, Disagreement, Subtrees }
 import ./findings { Entry, Finding }
 import ./hashes
+import ./keys { Subtree }
 import ./replay { Obstacle }
 
 // How many of a finding's entries are listed, at most.
@@ -87,7 +88,7 @@ fn describe_subtrees(subtrees: Subtrees) -> Text {
 fn list(differences: [Difference], verb: Str, expected_label: Str) -> Text {
   var out = ""
   for difference in differences {
-    out.add("subtree {prefix(difference.depth, difference.index)}* {verb}\n")
+    out.add("subtree {prefix(difference.subtree)}* {verb}\n")
     out.add("  {expected_label.pad_end(9)} {codec.hex(difference.expected)}\n")
     out.add("  rebuilt   {codec.hex(difference.rebuilt)}\n")
   }
@@ -96,13 +97,17 @@ fn list(differences: [Difference], verb: Str, expected_label: Str) -> Text {
 }
 
 // The leading bits of a subtree's keys.
-fn prefix(depth: Int, index: Int) -> Text {
-  if depth == 0 { "" } else { index.to_radix(2, depth) }
+fn prefix(subtree: Subtree) -> Text {
+  if subtree.depth == 0 { "" } else { subtree.index.to_radix(2, subtree.depth) }
 }
 
 fn describe_finding(finding: Finding, max_listed: MaxListed) -> Text {
-  (depth, index) = (finding.subtree.depth, finding.subtree.index)
-  subject = if depth == 0 { "the map" } else { "subtree {prefix(depth, index)}*" }
+  subject = if finding.subtree.depth == 0 {
+    "the map"
+  } else {
+    "subtree {prefix(finding.subtree)}*"
+  }
+
   match finding.explanation {
     :dropped(entry) => "{subject} has the published root without entry {entry.number}\n"
       + list_entries([entry], max_listed)

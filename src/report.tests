@@ -1,5 +1,5 @@
 import io
-import ./findings { Explanation, Subtree }
+import ./findings { Explanation }
 import ./tree { Mutation }
 
 test "a log that can't be read accuses nobody" {
@@ -12,7 +12,7 @@ test "a log that can't be read accuses nobody" {
 }
 
 fn describe_map(take explanation: Explanation, max_listed: MaxListed) -> Text {
-  describe_finding(Finding { subtree: Subtree { depth: 0, index: 0 }, explanation }, max_listed)
+  describe_finding(Finding { subtree: keys.whole_map, explanation }, max_listed)
 }
 
 const deletion = Entry {

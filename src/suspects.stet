@@ -5,10 +5,10 @@ part proofs/suspects
 import io
 import ./checkpoints { Checkpoint }
 import ./compare { Difference, Disagreement, names_exactly }
-import ./findings { Entry, Subtree, Suspect }
+import ./findings { Entry, Suspect }
 import ./forms { entry_in, lines_of }
 import ./hashes { Hash }
-import ./keys
+import ./keys { Subtree }
 import ./lines { has_read, without_ending }
 import ./progress { ExplainProgress }
 import ./mutations
@@ -79,14 +79,14 @@ fn named_by(checkpoint: Checkpoint, found: Disagreement) -> List<Suspect> {
   claim every suspect in result { suspect.entries.size == 0 }
 
   if found.subtrees is :differing(wrong) and not wrong.is_empty() {
-    return wrong.map(difference => Suspect {
-      subtree: Subtree { depth: difference.depth, index: difference.index },
-      published: difference.expected,
+    return wrong.map(each => Suspect {
+      subtree: each.subtree,
+      published: each.expected,
       entries: [],
     })
   }
 
-  [Suspect { subtree: Subtree { depth: 0, index: 0 }, published: checkpoint.root, entries: [] }]
+  [Suspect { subtree: keys.whole_map, published: checkpoint.root, entries: [] }]
 }
 
 // Returns what the next line does, and its size, or none if it's missing or bad.

@@ -22,13 +22,18 @@ test "a suspect has the covered entries of its subtree, whatever follows them" (
   names: List<model.Name>,
 ) {
   indexes = Set.of(names.map(name => Int(name.first_byte) >> (8 - depth))).keys().sorted()
-  wrong = indexes.map(index => Difference { depth, index, expected: [3; 32], rebuilt: [4; 32] })
+  wrong = indexes.map(index => Difference {
+    subtree: Subtree { depth, index },
+    expected: [3; 32],
+    rebuilt: [4; 32],
+  })
+
   suspects = suspects_in(concat([log_text(log), rest]), log.size, wrong)
 
   all = numbered(log)
   expect suspects
     == if wrong.is_empty() {
-      [Suspect { subtree: Subtree { depth: 0, index: 0 }, published: root, entries: all }]
+      [Suspect { subtree: keys.whole_map, published: root, entries: all }]
     } else {
       indexes.map(index => Suspect {
         subtree: Subtree { depth, index },

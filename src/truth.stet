@@ -3,10 +3,10 @@
 import ./checkpoints { Checkpoint, Roots }
 import ./combiner { Verdict }
 import ./compare { Disagreement, names_exactly }
-import ./findings { Entry, Finding, Subtree }
+import ./findings { Entry, Finding }
 import ./forms { are_entries, entry_in, lines_of, mutations_in }
 import ./hashes { Hash }
-import ./keys { Key, leading_number }
+import ./keys { Key, Subtree, leading_number }
 import ./rebuild
 import ./replay { Obstacle }
 import ./shares
@@ -141,10 +141,10 @@ pub spec fn are_findings_for(
 // Each subtree that differs, with its published root, or if none does, the whole map with its root.
 pub spec fn false_roots(found: Disagreement, checkpoint: Checkpoint) -> [(Subtree, Hash)] {
   if found.subtrees is :differing(wrong) and wrong.size > 0 {
-    return wrong.map(each => (Subtree { depth: each.depth, index: each.index }, each.expected))
+    return wrong.map(each => (each.subtree, each.expected))
   }
 
-  [(Subtree { depth: 0, index: 0 }, checkpoint.root)]
+  [(keys.whole_map, checkpoint.root)]
 }
 
 // Those of the first `count` lines whose keys are in the subtree, each with its line number.

@@ -45,7 +45,8 @@ proof fn named_in_order(named: [Difference], expected: [Hash], rebuilt: [Hash]) 
 
   claim every later in 0..named.size {
     every at in 0..later {
-      named[at].depth == named[later].depth and named[at].index < named[later].index
+      named[at].subtree.depth == named[later].subtree.depth
+        and named[at].subtree.index < named[later].subtree.index
     }
   }
 }
