@@ -25,6 +25,11 @@ import ./truth
 // The first `agreed` checkpoints are honest, and the verdict is about the next.
 pub data Outcome { agreed: Size, verdict: Verdict }
 
+// How many of the log's entries the checkpoints that agreed cover.
+pub fn Outcome.entries_covered(self, roots: Roots) -> Size {
+  roots.checkpoints[..@agreed].last()?.entries else 0
+}
+
 spec fn Outcome.blames_a_read(self) -> Bool {
   @verdict is :unverified(obstacle) and obstacle.cause is :unreadable(_)
 }
@@ -171,7 +176,7 @@ pub fn explain(
     suspects.evidence_is_apart(outcome.agreed, disagreement, lines_of(file), roots, depth)
   }
 
-  old_entries = roots.checkpoints[..outcome.agreed].last()?.entries else 0
+  old_entries = outcome.entries_covered(roots)
   var found = List<Finding>(), failure: io.Error? = none
   {
     found = findings.find(suspects.read(log, checkpoint, disagreement), old_entries, workers)

@@ -62,7 +62,7 @@ fn last_line(roots: Roots, outcome: Outcome) -> Text {
 }
 
 fn covered(roots: Roots, outcome: Outcome) -> Text {
-  (roots.checkpoints[..outcome.agreed].last()?.entries else 0).with_noun("entry", "entries")
+  outcome.entries_covered(roots).with_noun("entry", "entries")
 }
 
 fn describe(number: Int, checkpoint: Checkpoint, found: Disagreement) -> Text {
