@@ -3,7 +3,7 @@
 part proofs/combiner
 
 import ./checkpoints { Checkpoint, Problem, Roots }
-import ./compare { Disagreement, explains, is_honest }
+import ./compare { Disagreement, is_honest }
 import ./forms { mutations_in }
 import ./hashes { Hash }
 import ./joins { Joins }
@@ -90,8 +90,7 @@ pub type Combiner {
   claim if @verdict is some(:disagrees(found)) {
     have_all_reached(@handed, @agreed)
       and refutes(parts_for(@handed, @agreed), @roots.checkpoints[@agreed])
-      and explains(
-        found,
+      and found.is_of(
         @roots.checkpoints[@agreed],
         roots_in(parts_for(@handed, @agreed)),
         @agreed_shares,
@@ -167,7 +166,7 @@ pub fn Combiner.judge_next(edit self) {
     @verdict = if may_be_cut_short(parts, checkpoint, @rebuilt) {
       :unverified(Obstacle { line_number: checkpoint.entries, cause: :unfinished_line })
     } else {
-      :disagrees(compare.explain(checkpoint, @rebuilt, @agreed_shares))
+      :disagrees(compare.disagreement_of(checkpoint, @rebuilt, @agreed_shares))
     }
 
     return

@@ -46,16 +46,16 @@ pub fn agrees_about(key: Key, checkpoint: Checkpoint, rebuilt: Joins) -> Bool {
   rebuilt.level(checkpoint.subtrees.size)[index] == checkpoint.subtrees[index]
 }
 
-// Whether `found` has the rebuilt root, and names just the published subtrees that are wrong, or if
+// Whether it has the rebuilt root, and names just the published subtrees that are wrong, or if
 // none were published, just the shares that have changed.
-pub spec fn explains(
-  found: Disagreement,
+pub spec fn Disagreement.is_of(
+  self,
   checkpoint: Checkpoint,
   rebuilt: [Hash],
   agreed_shares: [Hash],
 ) -> Bool {
   published = checkpoint.subtrees
-  found.rebuilt_root == joined(rebuilt) and match found.subtrees {
+  @rebuilt_root == joined(rebuilt) and match @subtrees {
     :differing(named) =>
       published.size > 0 and names_exactly(named, published, joined_into(rebuilt, published.size))
     :changed(named) => published.size == 0
@@ -78,10 +78,14 @@ pub spec fn names_exactly(named: [Difference], expected: [Hash], rebuilt: [Hash]
 }
 
 // `agreed_shares` has each share's root at the checkpoint before.
-pub fn explain(checkpoint: Checkpoint, rebuilt: Joins, agreed_shares: [Hash]) -> Disagreement {
+pub fn disagreement_of(
+  checkpoint: Checkpoint,
+  rebuilt: Joins,
+  agreed_shares: [Hash],
+) -> Disagreement {
   proved require agreed_shares.size.is_power_of_two()
 
-  claim explains(result, checkpoint, rebuilt.subtrees, agreed_shares)
+  claim result.is_of(checkpoint, rebuilt.subtrees, agreed_shares)
 
   subtrees: Subtrees = if checkpoint.subtrees.is_empty() {
     :changed(differences(agreed_shares, rebuilt.level(agreed_shares.size)))

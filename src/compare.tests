@@ -36,7 +36,7 @@ test "only the smallest published root that has a key speaks for it" {
 }
 
 test "just the published subtrees that are wrong are named" {
-  expect explain(published(a, [left, b]), rebuilt, [a]) == Disagreement {
+  expect disagreement_of(published(a, [left, b]), rebuilt, [a]) == Disagreement {
     rebuilt_root: root,
     subtrees: :differing([
       Difference { subtree: Subtree { depth: 1, index: 1 }, expected: b, rebuilt: c },
@@ -45,15 +45,15 @@ test "just the published subtrees that are wrong are named" {
 }
 
 test "with no published subtrees, the shares that have changed are named" {
-  expect explain(published(a, []), rebuilt, [a, c]).subtrees == :changed([
+  expect disagreement_of(published(a, []), rebuilt, [a, c]).subtrees == :changed([
     Difference { subtree: Subtree { depth: 1, index: 0 }, expected: a, rebuilt: left },
   ])
 }
 
 test "whichever published subtrees are false, they're the ones named" (is_false: [Bool; 4]) {
   subtrees = List.filled_by(4, index => if is_false[index] { root } else { quarters[index] })
-  :differing(named) =
-    explain(published(a, subtrees), rebuilt, [a]).subtrees else panic("expected `differing`")
+  :differing(named) = disagreement_of(published(a, subtrees), rebuilt, [a]).subtrees
+    else panic("expected `differing`")
   expect named == [0, 1, 2, 3].filter(index => is_false[index]).map(index => Difference {
     subtree: Subtree { depth: 2, index },
     expected: root,
