@@ -166,12 +166,6 @@ pub spec fn spells(line: [u8], checkpoint: Checkpoint) -> Bool {
     and every at, subtree in checkpoint.subtrees { hash_of(fields[2 + at]) == subtree }
 }
 
-pub proof fn a_line_spells_one_checkpoint(line: [u8], a: Checkpoint, b: Checkpoint) {
-  require spells(line, a), spells(line, b)
-
-  claim a == b
-}
-
 // Whether the first lines are sound, and spell these checkpoints.
 pub spec fn begins_with(lines: [[u8]], checkpoints: [Checkpoint]) -> Bool {
   checkpoints.size <= lines.size and every at, checkpoint in checkpoints {
@@ -187,77 +181,6 @@ pub spec fn lists(file: [u8], roots: Roots) -> Bool {
     and not is_sound(lines, sound)
     and (roots.damage is none) == (sound == lines.size)
     and roots.line_count() == lines.size
-}
-
-pub proof fn a_cut_changes_no_whole_line(file: [u8], size: Int) {
-  require 0 <= size <= file.size
-  decreases size
-
-  claim lines_of(file[..size]).size <= lines_of(file).size
-  claim every at, line in lines_of(file[..size]) {
-    if line.ends_with("\n") { lines_of(file).get(at) == line }
-  }
-
-  claim every at, line in lines_of(file[..size]) {
-    lines_of(file).get(at) is some(whole) and line.is_prefix_of(whole)
-  }
-
-  if file[..size].find('\n') is some(end) {
-    a_cut_changes_no_whole_line(file[end + 1..], size - end - 1)
-  }
-}
-
-pub proof fn only_the_last_line_is_unended(file: [u8]) {
-  decreases file.size
-
-  claim every at, line in lines_of(file) {
-    line.ends_with("\n") or (at == lines_of(file).size - 1 and not file.ends_with("\n"))
-  }
-
-  if file.find('\n') is some(end) { only_the_last_line_is_unended(file[end + 1..]) }
-}
-
-// Taking off a file's last ending changes none of its entries.
-pub proof fn the_last_ending_is_in_no_entry(file: [u8], unended: [u8]) {
-  require text_of(file) == unended
-  decreases file.size
-
-  claim every at, line in lines_of(file) {
-    if entry_in(line) is some(mutation) {
-      lines_of(unended).get(at) is some(left) and entry_in(left) == mutation
-    }
-  }
-
-  if unended.find('\n') is some(end) {
-    prove file.find('\n') == end
-    the_last_ending_is_in_no_entry(file[end + 1..], unended[end + 1..])
-  }
-}
-
-// If what's left of an entry is still one, only the value of a `set` can have changed.
-pub proof fn a_cut_entry_keeps_its_key(cut: [u8], line: [u8]) {
-  require cut.is_prefix_of(line), not cut.ends_with("\n")
-
-  claim if entry_in(cut) is some(left) and entry_in(line) is some(whole) {
-    left == whole or unended_set_in(cut) == whole.key
-  }
-}
-
-// Whether `download` is the file with zeros in place of any of its bytes, in any number of gaps.
-pub spec fn has_only_gaps(download: [u8], file: [u8]) -> Bool {
-  download.size == file.size and every at, byte in download { byte == file[at] or byte == 0 }
-}
-
-pub proof fn gaps_change_no_earlier_line(download: [u8], file: [u8], count: Int) {
-  require has_only_gaps(download, file), 0 <= count <= lines_of(download).size
-  require every at in 0..count { not lines_of(download)[at].has(0) }
-  decreases count
-
-  claim count <= lines_of(file).size and lines_of(download)[..count] == lines_of(file)[..count]
-
-  if count > 0 and download.find('\n') is some(end) {
-    gaps_change_no_earlier_line(download[end + 1..], file[end + 1..], count - 1)
-  }
 }
 
 pub proof fn an_entry_has_no_zero(line: [u8]) {
