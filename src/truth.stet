@@ -1,15 +1,16 @@
 // What an audit has to find, given the log's lines and the checkpoints, as a definition for claims
 // to use. It's put in terms of a single-threaded rebuild, and none of it is ever run.
+part proofs/truth
+
 import ./checkpoints { Checkpoint, Roots }
 import ./combiner { Verdict }
 import ./compare { Disagreement, names_exactly }
 import ./findings { Entry, Finding }
-import ./forms { are_entries, entry_in, lines_of, mutations_in }
+import ./forms { are_entries, entry_in, mutations_in }
 import ./hashes { Hash }
 import ./keys { Key, Subtree, leading_number }
 import ./rebuild
 import ./replay { Obstacle }
-import ./shares
 import ./tree { Mutation }
 
 // Whether the first `agreed` checkpoints are honest, and the verdict is the truth about the next.
@@ -157,30 +158,4 @@ pub spec fn entries_of(subtree: Subtree, lines: [[u8]], count: Size) -> [Entry] 
   mutation = entry_in(line) else return earlier
   if leading_number(mutation.key, subtree.depth) != subtree.index { return earlier }
   earlier + [Entry { number: count, mutation }]
-}
-
-// A finding is about the root that the audit rebuilt. With nothing left out, a subtree's entries
-// give just that.
-pub proof fn entries_give_the_rebuilt_root(subtree: Subtree, lines: [[u8]], count: Size) {
-  require count <= lines.size, 0 <= subtree.depth <= 56, 0 <= subtree.index < 1 << subtree.depth
-
-  claim rebuild.roots(mutations_in(lines[..count]), 0, subtree.depth).get(subtree.index)
-    == findings.root_of(entries_of(subtree, lines, count))
-
-  entries_are_those_owned(subtree, lines, count)
-  shares.a_subtree_has_the_root_of_its_keys(
-    mutations_in(lines[..count]),
-    subtree.depth,
-    subtree.index,
-  )
-}
-
-proof fn entries_are_those_owned(subtree: Subtree, lines: [[u8]], count: Size) {
-  require count <= lines.size
-  decreases count
-
-  claim findings.mutations_of(entries_of(subtree, lines, count))
-    == shares.owned(mutations_in(lines[..count]), subtree.depth, subtree.index)
-
-  if count > 0 { entries_are_those_owned(subtree, lines, count - 1) }
 }
