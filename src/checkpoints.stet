@@ -129,16 +129,20 @@ fn next_after(earlier_entries: Size, edit input: io.Reader) -> Checkpoint {
   checkpoint
 }
 
-// The input has the start of a line, with a zero byte. No field after that can be its first fault.
+// Gets past a line whose start is buffered, and has a zero byte.
 fn problem_of_gap(edit input: io.Reader) -> Problem {
   proved require input.buffered().has(0), not input.buffered().has('\n')
 
-  start = concat([input.buffered(), "\n"])
+  problem = problem_before_gap(input.buffered())
   skipped = lines.skip_whole_line(edit input)
   proof forms.a_checkpoint_has_no_zero(skipped.line)
-  if not skipped.has_ending { return :unfinished_line }
-  _ = parse_line(start) catch problem { return problem }
-  panic("no checkpoint has a zero byte")
+  if skipped.has_ending { problem } else { :unfinished_line }
+}
+
+// What's wrong with any ended line that begins with `start`, which has a zero byte. If its first
+// field is a number of entries, the zero can only be in a root.
+fn problem_before_gap(start: [u8]) -> Problem {
+  if parse_entries(start.cut(' ').0) is none { :bad_fields } else { :bad_hash }
 }
 
 fn parse_after(earlier_entries: Size, line: [u8]) -> Checkpoint {
@@ -158,8 +162,7 @@ fn parse_line(line: [u8]) -> Checkpoint {
   spec fields = forms.fields_of(line)
   var unread = without_ending(line).split(' ')
   (some(count), some(root_digits)) = (unread.next(), unread.next()) else fail Problem.bad_fields
-  number = count.parse_digits(10) else fail Problem.bad_fields
-  entries = Size.of(number) else fail Problem.bad_fields
+  entries = parse_entries(count) else fail Problem.bad_fields
   root = parse_hash(root_digits)
   subtrees = (take unread).map(digits => parse_hash(digits))
   prove fields.size == 2 + subtrees.size
@@ -174,5 +177,7 @@ fn parse_line(line: [u8]) -> Checkpoint {
   prove every at in 2..fields.size { forms.hash_of(fields[at]) == subtrees[at - 2] }
   Checkpoint { entries, root, subtrees }
 }
+
+fn parse_entries(digits: [u8]) -> Size? { Size.of(try digits.parse_digits(10)) }
 
 fn parse_hash(digits: [u8]) -> Hash { hashes.from_hex(digits) else fail Problem.bad_hash }

@@ -78,6 +78,18 @@ test "a line with a long gap has the problem that it has with a short one" {
   expect roots_in("5 {a}\n{line[..at]}{gap}{rest}").damage == Damage { problem, lines: count }
 }
 
+test "the start of a line with a gap shows the problem that the whole line has" (
+  slip: Slip,
+  gap_at: u8,
+  kept_after: u8,
+) {
+  text = slip.applied_to("16 {a} {a} {b}").replace("\n", "")
+  at = Int(gap_at) % (text.size + 1)
+  line = concat([text[..at], "\0", text[at..]])
+  problem = problem_before_gap(line.first_items(at + 1 + kept_after))
+  expect roots_in(concat(["5 {a}\n", line, "\n"])).damage == Damage { problem, lines: 1 }
+}
+
 type PublishedDepth = Int where 0 <= it <= 2
 data Line { more_entries: u16, root: Hash, depth: PublishedDepth, has_cr: Bool }
 type Lines = List<Line> where 1 <= it.size <= 3

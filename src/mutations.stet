@@ -30,24 +30,29 @@ pub fn parse(text: [u8]) -> Mutation {
   claim if fails flaw { flaw == flaw_in(text) }
 
   if text.strip_prefix("delete ") is some(key_digits) {
-    return Mutation { key: parse_key(key_digits), leaf: hashes.empty }
+    key = hashes.from_hex(key_digits) else fail Flaw.not_a_mutation
+    return Mutation { key, leaf: hashes.empty }
   }
 
-  fields = text.strip_prefix("set ") else fail Flaw.not_a_mutation
-  (key_digits, some(value)) = fields.cut(' ') else fail Flaw.not_a_mutation
-  key = parse_key(key_digits)
+  (key, value) = split_set(text) else fail Flaw.not_a_mutation
 
   // A gap in a download is a run of zeros. Hashing one would make an honest root look false.
   if value.has(0) { fail Flaw.zero_in_value }
   Mutation { key, leaf: hashes.leaf(key, value) }
 }
 
-// What's wrong with any line that begins with `start`, which has a zero byte.
+// What's wrong with any line that begins with `start`, which has a zero byte. If that's a `set`
+// with a whole key, the zero can only be in its value.
 pub fn flaw_before_gap(start: [u8]) -> Flaw {
+  proved require start.has(0)
+
   claim result == flaw_in(start)
 
-  _ = parse(start) catch flaw { return flaw }
-  panic("no mutation has a zero byte")
+  if split_set(start) is none { :not_a_mutation } else { :zero_in_value }
 }
 
-fn parse_key(digits: [u8]) -> Key { hashes.from_hex(digits) else fail Flaw.not_a_mutation }
+// Returns the key and the value of `set KEY VALUE`, whatever bytes the value has.
+fn split_set(text: [u8]) -> (Key, [u8])? {
+  (key_digits, value) = (try text.strip_prefix("set ")).cut(' ')
+  (try hashes.from_hex(key_digits), try value)
+}
