@@ -14,10 +14,10 @@ import ./findings { Finding }
 import ./forms { lines_of }
 import ./hashes { Hash }
 import ./keys { Depth, Key }
-import ./lines { has_read }
+import ./lines { Stop, Stops, has_read }
 import ./parts { Parts }
 import ./progress { AuditProgress }
-import ./replay { Obstacle, Replay, TooLong }
+import ./replay { Obstacle, Replay }
 import ./shares { Share, Workers }
 import ./suspects
 import ./truth
@@ -379,7 +379,10 @@ fn Worker.hand_in_all(
     match halt {
       :at_checkpoint => {
         if handoff.parts.size == 0 {
-          leash = Leash { hand_in_at: @input.position() + pace.max_bytes, max_line: pace.max_bytes }
+          leash = Leash {
+            hand_in_at: @input.position() + pace.max_bytes,
+            stops: Stops { at_gap: true, after_bytes: pace.max_bytes },
+          }
         }
 
         // The size tells without a read, so what follows can neither slow the audit nor make it
@@ -397,7 +400,7 @@ fn Worker.hand_in_all(
       :held_too_long => {}
       :before_long_line => {
         handoff.awaits_judging = true
-        leash.max_line = system.no_limit
+        leash.stops = Stops {}
       }
     }
 
@@ -435,7 +438,7 @@ fn Handoff.is_due(self, checkpoints: [Checkpoint], max_parts: Size) -> Bool {
 
 // How far a worker may read without a word to the combiner. A checkpoint that it has passed may be
 // false, and whatever follows that mustn't take the time or the memory that the verdict needs.
-data Leash { hand_in_at: Int = system.no_limit, max_line: Size = system.no_limit }
+data Leash { hand_in_at: Int = system.no_limit, stops: Stops = Stops {} }
 
 type Halt = at_checkpoint | held_too_long | before_long_line
 
@@ -467,10 +470,10 @@ fn Worker.replay_up_to(edit self, entries: Size, log: io.File, leash: Leash) -> 
 
     start = @input.position()
     if start >= leash.hand_in_at { return :held_too_long }
-    @replay.read_line(edit @input, leash.max_line) catch e {
+    @replay.read_line(edit @input, leash.stops) catch e {
       match e {
         Obstacle(obstacle) => fail obstacle
-        TooLong(_) => {
+        Stop(_) => {
           @input = log.reader(at: start)
           return :before_long_line
         }

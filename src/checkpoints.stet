@@ -119,7 +119,12 @@ fn parse(edit input: io.Reader) -> Roots {
 
 // Gets past the input's next line, even if that's a bad one.
 fn next_after(earlier_entries: Size, edit input: io.Reader) -> Checkpoint {
-  size = lines.fill_line(edit input) else fail problem_of_gap(edit input)
+  size = match lines.fill_line(edit input) {
+    :whole(whole) => whole
+    :to_gap => fail problem_of_gap(edit input)
+    :to_limit => panic("it was given no limit")
+  }
+
   checkpoint = parse_after(earlier_entries, input.buffered()[..size]) catch problem {
     input.skip(size)
     fail problem

@@ -9,27 +9,33 @@ pub fn without_ending(line: [u8]) -> [u8] {
   line.strip_suffix("\r\n") else line.strip_suffix("\n") else line
 }
 
-// Buffers the input's next line, and returns its size with its ending, or 0 if there are no more.
-// It gives up, and returns none, if what it has of the line has no ending, and has either a zero
-// byte or `max_bytes`. Neither file may have a zero, and a gap of them can be of any length.
+// How much of the input's next line is buffered.
+pub type Filled =
+  | whole(Size)  // All of it, which has this size with its ending. That's 0 if there are no more.
+  | to_gap       // A start that has a zero byte and no ending.
+  | to_limit     // A start that has no ending, and is as long as was allowed.
+
+// Buffers the input's next line, but never a long gap. Neither file may have a zero byte, and a gap
+// of them can be of any length.
 // std has line readers, but a proof knows nothing of how their lines relate to the file.
-pub fn fill_line(edit input: io.Reader, max_bytes: Size = system.no_limit) -> Size? {
+pub fn fill_line(edit input: io.Reader, max_bytes: Size = system.no_limit) -> Filled {
   claim input.name == old input.name, input.end == old input.end
   claim input.position() == (old input).position()
-  claim if succeeds and result is some(size) {
+  claim if succeeds and result is :whole(size) {
     size <= input.buffered().size
       and forms.begins_as(input.buffered()[..size], (old input).buffered())
   }
 
-  claim if succeeds and result is none {
-    (old input).buffered().is_prefix_of(input.buffered())
-      and not input.buffered().has('\n')
-      and (input.buffered().has(0) or input.buffered().size >= max_bytes)
+  claim if succeeds and result is not :whole(_) {
+    (old input).buffered().is_prefix_of(input.buffered()) and not input.buffered().has('\n')
   }
+
+  claim if succeeds and result is :to_gap { input.buffered().has(0) }
+  claim if succeeds and result is :to_limit { input.buffered().size >= max_bytes }
 
   claim every file: List<u8> {
     if succeeds
-        and result is some(size)
+        and result is :whole(size)
         and input.end == system.no_limit
         and io.holds(input.name, file)
         and input.position() <= file.size {
@@ -50,36 +56,41 @@ pub fn fill_line(edit input: io.Reader, max_bytes: Size = system.no_limit) -> Si
       and every at in 0..searched { input.buffered()[at] != '\n' }
 
     fresh = input.buffered()[searched..]
-    if fresh.find('\n') is some(at) { return searched + at + 1 }
+    if fresh.find('\n') is some(at) { return :whole(searched + at + 1) }
     searched = input.buffered().size
-    if fresh.has(0) or searched >= max_bytes { return none }
+    if fresh.has(0) { return :to_gap }
+    if searched >= max_bytes { return :to_limit }
   }
 
-  searched
+  :whole(searched)
 }
 
 // A line that was read and not kept.
 pub data Skipped { has_ending: Bool, line: ProofOnly<List<u8>> }
 
-// Gets past the input's next line, a chunk at a time. If there's a limit, it gives up and returns
-// none once it's `max_bytes` into the line, or as soon as a chunk ends in a gap.
-pub fn skip_line(edit input: io.Reader, max_bytes: Size) -> Skipped? {
+// When to stop short of a line's end, since the rest may take long to read.
+pub data Stops { at_gap: Bool = false, after_bytes: Size = system.no_limit }
+
+// Why the end of a line wasn't reached. The input may be left anywhere in that line.
+pub type Stop = gap | long_line
+
+// Gets past the input's next line, a chunk at a time. It only notices a gap that a chunk ends in.
+pub fn skip_line(edit input: io.Reader, stops: Stops) -> Skipped {
   claim input.name == old input.name, input.end == old input.end
-  claim if succeeds and result is some(skipped) {
-    skipped.has_ending == skipped.line.ends_with("\n")
-      and forms.begins_as(skipped.line, (old input).buffered())
+  claim if succeeds {
+    result.has_ending == result.line.ends_with("\n")
+      and forms.begins_as(result.line, (old input).buffered())
   }
 
   spec start = (old input).position()
   claim every file: List<u8> {
     if succeeds
-        and result is some(skipped)
         and input.end == system.no_limit
         and io.holds(input.name, file)
         and start < file.size {
       input.position() <= file.size
         and forms.lines_of(file[start..])
-          == [skipped.line] + forms.lines_of(file[input.position()..])
+          == [result.line] + forms.lines_of(file[input.position()..])
     }
   }
 
@@ -105,7 +116,8 @@ pub fn skip_line(edit input: io.Reader, max_bytes: Size) -> Skipped? {
     size += input.buffered().size
     is_in_gap = input.buffered().last() == 0
     input.skip(input.buffered().size)
-    if max_bytes < system.no_limit and (size >= max_bytes or is_in_gap) { return none }
+    if stops.at_gap and is_in_gap { fail Stop.gap }
+    if size >= stops.after_bytes { fail Stop.long_line }
   }
 
   Skipped { has_ending: false, line }
@@ -142,7 +154,7 @@ pub fn count_rest(edit input: io.Reader) -> Size {
 }
 
 pub fn skip_whole_line(edit input: io.Reader) -> Skipped {
-  skip_line(edit input, system.no_limit) else panic("no line is as long as no limit")
+  skip_line(edit input, Stops {}) catch Stop(_) { panic("it wasn't asked to stop") }
 }
 
 // Whether the input has read these lines of the file, and will go on to read all the others.

@@ -1,12 +1,11 @@
 // One worker's part of the map, as of the lines that it has read. Every worker reads the whole log
 // and applies only its share, so they need nothing from each other.
 import io
-import system
 import ./checkpoints { Checkpoint }
 import ./forms { entry_in, leading_byte_in, lines_of, mutations_in }
 import ./hashes { Hash }
 import ./keys { Depth, Key }
-import ./lines { Skipped, has_read, without_ending }
+import ./lines { Skipped, Stop, Stops, has_read, without_ending }
 import ./mutations { Flaw }
 import ./rebuild
 import ./shares { Share, owned }
@@ -56,13 +55,9 @@ pub fn Replay.new(share: Share) -> Replay {
   Replay { share, tree: Tree.new() }
 }
 
-// The next line is too long to read for now, or has a gap and may be. The input may be left
-// anywhere in it.
-pub data TooLong {}
-
 // Reads the log's next line. Only the worker whose share has its key holds it, and only as far as
-// any gap.
-pub fn Replay.read_line(edit self, edit input: io.Reader, max_bytes: Size = system.no_limit) {
+// any gap. If it fails with a Stop, the line has to be read again from its start.
+pub fn Replay.read_line(edit self, edit input: io.Reader, stops: Stops = Stops {}) {
   claim @share == old @share, input.name == old input.name
   claim @lines_read == old @lines_read + Int(succeeds)
   claim if fails { @lines == old @lines }
@@ -94,12 +89,17 @@ pub fn Replay.read_line(edit self, edit input: io.Reader, max_bytes: Size = syst
 
   spec head = input.buffered()
   if leading_byte is some(byte) and @share.has(byte) {
-    size = lines.fill_line(edit input, max_bytes) else fail @refusal_of_gap(edit input, max_bytes)
+    size = match lines.fill_line(edit input, stops.after_bytes) {
+      :whole(whole) => whole
+      :to_gap => fail @refusal_of_gap(edit input, stops)
+      :to_limit => fail Stop.long_line
+    }
+
     proof forms.a_leading_byte_stays(input.buffered()[..size], head)
     @apply(input.buffered()[..size])
     input.skip(size)
   } else {
-    skipped = lines.skip_line(edit input, max_bytes) else fail TooLong {}
+    skipped = lines.skip_line(edit input, stops)
     proof forms.a_leading_byte_stays(skipped.line, head)
     @pass_over(skipped, leading_byte)
   }
@@ -143,14 +143,13 @@ fn Replay.pass_over(edit self, skipped: Skipped, leading_byte: u8?) {
   @lines = proof_only(@lines + [skipped.line])
 }
 
-// The input has the start of a line. If that has a zero byte, it shows the line's flaw, and all
-// that matters of the rest is whether it ends.
-fn Replay.refusal_of_gap(self, edit input: io.Reader, max_bytes: Size) -> Obstacle {
-  proved require not input.buffered().has('\n')
+// The input has the start of a line, with a zero byte. That shows the line's flaw, and all that
+// matters of the rest is whether it ends.
+fn Replay.refusal_of_gap(self, edit input: io.Reader, stops: Stops) -> Obstacle {
+  proved require input.buffered().has(0), not input.buffered().has('\n')
 
-  if not input.buffered().has(0) { fail TooLong {} }
   flaw = mutations.flaw_before_gap(input.buffered())
-  skipped = lines.skip_line(edit input, max_bytes) else fail TooLong {}
+  skipped = lines.skip_line(edit input, stops)
   proof forms.a_gap_decides(skipped.line, (old input).buffered())
   prove @refusal(skipped.has_ending, flaw).refuses(skipped.line, @lines_read + 1)
   @refusal(skipped.has_ending, flaw)

@@ -105,7 +105,7 @@ fn next_mutation(edit input: io.Reader, done: ProofOnly<Size>) -> (Mutation, Siz
     }
   }
 
-  size = try lines.fill_line(edit input)
+  :whole(size) = lines.fill_line(edit input) else return none
   mutation = mutations.parse(without_ending(input.buffered()[..size])) catch _ { return none }
   input.skip(size)
   (mutation, size)
