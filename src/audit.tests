@@ -8,7 +8,7 @@ type MaxParts = Int where 1 <= it <= 5
 with Fs, Disk, FileInfo, FileControl = FakeDisk.new(), Log = FakeLog.new()
 
 // Saves the epochs' log, and returns their checkpoints.
-fn publish(epochs: [Epoch]) -> Roots {
+pub fn publish(epochs: [Epoch]) -> Roots {
   var log = List<Entry>(), published = List<Checkpoint>()
   for epoch in epochs {
     log.extend(epoch.added)
@@ -25,7 +25,7 @@ fn audit(log: io.File, published: Roots, workers: Workers, pace: Pace = Pace {})
 }
 
 // Five checkpoints, each after a change to both halves of the map.
-fn five_epochs(false_from: Int) -> List<Epoch> {
+pub fn five_epochs(false_from: Int) -> List<Epoch> {
   List.filled_by(5, index => Epoch {
     added: [
       Entry { name: model.Name.all[index], value: :red },
@@ -84,30 +84,6 @@ test "when reads fail, the verdict is the right one or says that the log is unre
     :unverified(obstacle) =>
       expect obstacle.cause is :unreadable(_) and outcome.agreed <= false_from
   }
-}
-
-test "when reads fail while explaining, there are all the findings or none" {
-  published = publish(five_epochs(2))
-  log = io.open("log")
-  at_start = log.stat()
-  outcome = run(log, at_start, published, 2)
-  found = simulate(() => explain(log, at_start, published, outcome, 2))
-  has_given_up = Log.lines.any(line => line.starts_with("error: checkpoint can't be explained"))
-  undisturbed = explain(log, at_start, published, outcome, 2)
-  expect undisturbed.size == 1
-  expect found == if has_given_up { [] } else { undisturbed }
-}
-
-test "findings are given up if there's no telling whether the log has changed" {
-  published = publish(five_epochs(0))
-  log = io.open("log")
-  at_start = log.stat()
-  outcome = run(log, at_start, published, 2)
-
-  // The first look is the reader's, which does without.
-  for _ in 0..2 { Disk.stat_file.answer_next(:failed(:denied)) }
-  expect explain(log, at_start, published, outcome, 2) == []
-  expect Log.lines.last() == `error: checkpoint can't be explained reason="log": access is denied`
 }
 
 test "a log that loses more than its last ending leaves its checkpoint unverified" {

@@ -5,6 +5,7 @@ import io
 import logging
 import ./audit
 import ./checkpoints { Problem }
+import ./explaining
 import ./forms
 import ./report
 import ./shares { Workers }
@@ -43,7 +44,7 @@ fn run(options: Options) -> u8 {
   }
 
   // It's only explained if that was asked for, and then it's that audit's outcome that is.
-  claim before audit.explain(log, _, roots, outcome, workers) {
+  claim before explaining.explain(log, _, roots, outcome, workers) {
     options.explain and any audit.run(audited, _, against, used, _) returned found {
       audited.name == log.name
         and against == roots
@@ -71,7 +72,7 @@ fn run(options: Options) -> u8 {
     any audit.run(_, _, roots, _, _) returned outcome {
       result == report.exit_code(outcome)
         and if options.explain and outcome.verdict is :disagrees(_) {
-          any audit.explain returned findings {
+          any explaining.explain returned findings {
             io.printed()
               == report.opening(roots, outcome).bytes
                 + report.closing(roots, outcome, findings, options.listed()).bytes
@@ -95,7 +96,7 @@ fn run(options: Options) -> u8 {
     if options.explain and outcome.verdict is :disagrees(_) {
       // Explaining takes more time and memory than the audit did, and may never finish.
       print(report.opening(published, outcome))
-      findings = audit.explain(log, at_start, published, outcome, workers)
+      findings = explaining.explain(log, at_start, published, outcome, workers)
       print(report.closing(published, outcome, findings, options.listed()))
     } else {
       print(report.text(published, outcome))
