@@ -1,21 +1,22 @@
 // Runs the workers and the combiner at the same time, each on a thread of its own.
-part proofs/audit
-
-import codec
 import cores
 import io
-import logging
 import system
 import tasks
 import server/mailbox
 import ./checkpoints { Checkpoint, Roots, are_in_order }
-import ./combiner { Combiner, Verdict, true_parts_make_a_true_verdict }
+import ./combiner { Part, Verdict }
 import ./forms { lines_of }
+import ./handoffs {
+  Handoff, Handoffs, has_heard_of_no_failed_read, has_received_only_truth,
+  has_received_only_what_was_sent, has_sent_only_truth, has_told_of_no_failed_read,
+}
 import ./hashes { Hash }
+import ./judging
 import ./keys { Depth, Key }
 import ./lines { Stop, Stops, has_read }
-import ./parts { Parts }
 import ./progress { AuditProgress }
+import ./rebuild
 import ./replay { Obstacle, Replay }
 import ./shares { Share, Workers }
 import ./truth
@@ -28,27 +29,12 @@ pub fn Outcome.entries_covered(self, roots: Roots) -> Size {
   roots.checkpoints[..@agreed].last()?.entries else 0
 }
 
-spec fn Outcome.blames_a_read(self) -> Bool {
+pub spec fn Outcome.blames_a_read(self) -> Bool {
   @verdict is :unverified(obstacle) and obstacle.cause is :unreadable(_)
 }
 
 // The audit was canceled, or a worker's work is no longer wanted.
 pub data Stopped {}
-
-// A worker's parts for some checkpoints in a row, from the one at index `first`.
-data Handoff {
-  worker: Int,
-  first: Int,
-  parts: Parts = Parts.new(),
-  awaits_judging: Bool = false,  // The receipt isn't due until all the worker's parts are judged.
-}
-
-// The index of the checkpoint after its last.
-fn Handoff.end(self) -> Int { @first + @parts.size }
-
-data Receipt {}
-
-locked port Handoffs = mailbox.Mailbox<Handoff, Receipt>
 
 // How many lines a worker reads between looks at the clock, and at whether it should stop.
 const lines_per_batch = 16_384
@@ -101,7 +87,7 @@ pub fn run(
         // receipts.
         if core > 0 { work(log, log_size, checkpoints, all_shares[core - 1], pace) }
       }),
-      () => combine(roots, workers, pace),
+      () => judging.combine(roots, workers, pace),
     )
 
     // The combiner is right if it receives only the truth, and that's all that the workers send.
@@ -133,123 +119,8 @@ pub fn run(
   // Otherwise the workers may have read pieces of two different logs. A longer file counts too,
   // since nothing shows whether it was added to or written again.
   if log.stat() != at_start { fail log.error(:changed) }
-  log_verdict(found, checkpoints)
+  judging.log_verdict(found, checkpoints)
   found
-}
-
-// Returns none if it's canceled before there's a verdict.
-fn combine(roots: Roots, workers: Workers, pace: Pace) -> Outcome? {
-  spec checkpoints = roots.checkpoints
-  spec depth = workers.trailing_zeros()
-  claim every file: List<u8> {
-    if result is some(outcome) and has_received_only_truth(lines_of(file), checkpoints, depth) {
-      truth.is_right(outcome.agreed, outcome.verdict, lines_of(file), roots, depth)
-    }
-  }
-
-  claim if result is some(outcome) and has_heard_of_no_failed_read() { not outcome.blames_a_read() }
-
-  var combiner = Combiner.new(roots, workers), owed = List<OwedReceipt>()
-  loop {
-    invariant if has_heard_of_no_failed_read() { combiner.was_told_of_no_failed_read() }
-    invariant every file: List<u8> {
-      if has_received_only_truth(lines_of(file), checkpoints, depth) {
-        combiner.was_told_truth(lines_of(file), depth)
-      }
-    }
-
-    (ticket, handoff) = try mailbox.receive(Handoffs)
-    allowance = if handoff.awaits_judging { 0 } else { pace.max_waiting / workers }
-    owed.push(OwedReceipt { ticket, worker: handoff.worker, allowance })
-    accept(edit combiner, handoff)
-
-    // A worker that needn't wait for the judging carries on meanwhile.
-    send_due(edit owed, combiner)
-    judge_all(edit combiner)
-    verdict = combiner.verdict else {
-      send_due(edit owed, combiner)
-      continue
-    }
-
-    prove every file: List<u8> {
-      if combiner.was_told_truth(lines_of(file), depth) {
-        truth.is_right(combiner.agreed, verdict, lines_of(file), roots, depth)
-      }
-    } by {
-      true_parts_make_a_true_verdict(combiner, lines_of(file), depth)
-    }
-
-    return Outcome { agreed: combiner.agreed, verdict }
-  }
-}
-
-// The worker has to wait until no more than `allowance` of its parts are waiting. So one that the
-// combiner has nothing from is never held up.
-data OwedReceipt { ticket: mailbox.Ticket, worker: Int, allowance: Size }
-
-fn send_due(edit owed: List<OwedReceipt>, combiner: Combiner) {
-  for at in reverse 0..owed.size {
-    if combiner.waiting_from(owed[at].worker) <= owed[at].allowance {
-      Handoffs.reply(owed.swap_remove(at).ticket, Receipt {})
-    }
-  }
-}
-
-fn accept(edit combiner: Combiner, take handoff: Handoff) {
-  claim combiner.roots == old combiner.roots
-  claim if (old handoff).blames_no_read() and (old combiner).was_told_of_no_failed_read() {
-    combiner.was_told_of_no_failed_read()
-  }
-
-  claim every file: List<u8> {
-    every depth in 0..=7 {
-      if (old handoff).is_true(lines_of(file), combiner.roots.checkpoints, depth)
-          and (old combiner).was_told_truth(lines_of(file), depth) {
-        combiner.was_told_truth(lines_of(file), depth)
-      }
-    }
-  }
-
-  combiner.accept(handoff.worker, handoff.first, take handoff.parts)
-}
-
-fn judge_all(edit combiner: Combiner) {
-  claim combiner.roots == old combiner.roots, combiner.handed == old combiner.handed
-  claim not combiner.can_judge()
-
-  while combiner.can_judge() {
-    index = combiner.agreed
-    combiner.judge_next()
-    if combiner.agreed > index {
-      numbers = numbers_of(combiner.roots.checkpoints, index)
-      logging.log(:debug, "checkpoint agrees", numbers: numbers)
-    }
-  }
-}
-
-fn numbers_of(checkpoints: [Checkpoint], index: Int) -> [(LogLine, Int); 2] {
-  [("checkpoint", index + 1), ("entries", checkpoints[index].entries)]
-}
-
-fn log_verdict(outcome: Outcome, checkpoints: [Checkpoint]) {
-  index = outcome.agreed
-  match outcome.verdict {
-    :all_agree(_) =>
-      logging.log(:info, "every checkpoint agrees", numbers: numbers_of(checkpoints, index - 1))
-    :unverified(_) =>
-      logging.log(:error, "checkpoint can't be checked", numbers: numbers_of(checkpoints, index))
-    :bad_roots(_) =>
-      logging.log(:error, "checkpoint can't be checked", numbers: [("checkpoint", index + 1)])
-    :disagrees(found) => logging.log(
-      :warn,
-      "checkpoint disagrees",
-      fields: [
-        ("published", "{codec.hex(checkpoints[index].root)}"),
-        ("rebuilt", "{codec.hex(found.rebuilt_root)}"),
-      ],
-      numbers: numbers_of(checkpoints, index),
-    )
-  }
 }
 
 type Worker { replay: Replay, input: io.Reader, progress: AuditProgress }
@@ -336,7 +207,7 @@ fn Worker.hand_in_all(
           last_basis = basis
         }
 
-        if not handoff.is_due(checkpoints, pace.max_parts) { continue }
+        if not is_due(handoff, checkpoints, pace.max_parts) { continue }
       }
       :held_too_long => {}
       :before_long_line => {
@@ -363,6 +234,15 @@ fn Basis.of(replay: Replay, checkpoint: Checkpoint, log_goes_on: Bool) -> Basis 
   }
 }
 
+// Whether it's the part that was made on this basis, at some earlier point in the replay.
+spec fn Basis.gives(self, part: Part, replay: Replay) -> Bool {
+  @applied <= replay.tree.log.size
+    and part is :roots(roots, log_goes_on, unended_set)
+    and roots == rebuild.roots(replay.tree.log[..@applied], replay.share.depth, @levels)
+    and log_goes_on == @log_goes_on
+    and unended_set == @unended_set
+}
+
 fn Worker.hash(edit self, checkpoint: Checkpoint) -> List<Hash> {
   @progress.enter(:hashing)
   roots = @replay.roots_for(checkpoint)
@@ -372,9 +252,10 @@ fn Worker.hash(edit self, checkpoint: Checkpoint) -> List<Hash> {
 }
 
 // No part is held back for more than one batch of lines, since it may settle the verdict.
-fn Handoff.is_due(self, checkpoints: [Checkpoint], max_parts: Size) -> Bool {
-  next = checkpoints.get(@end()) else return true
-  @parts.stored() >= max_parts or next.entries - checkpoints[@first].entries > lines_per_batch
+fn is_due(handoff: Handoff, checkpoints: [Checkpoint], max_parts: Size) -> Bool {
+  next = checkpoints.get(handoff.end()) else return true
+  handoff.parts.stored() >= max_parts
+    or next.entries - checkpoints[handoff.first].entries > lines_per_batch
 }
 
 // How far a worker may read without a word to the combiner. A checkpoint that it has passed may be
@@ -440,21 +321,4 @@ fn Worker.hand_in(edit self, take handoff: Handoff) {
   // With no time limit, the call fails only when the combiner has ended.
   _ = mailbox.call(Handoffs, handoff) catch _ { fail Stopped {} }
   @progress.enter(:replaying)
-}
-
-// All that's assumed of the mailbox, which has no claims. It may still lose, repeat or reorder
-// handoffs, since the combiner refuses a part that isn't the next that its worker owes.
-spec fn has_received_only_what_was_sent() -> Bool {
-  every handoff: Handoff { not was_received(handoff) or was_sent(handoff) }
-}
-
-spec fn was_received(handoff: Handoff) -> Bool {
-  any mailbox.receive<Handoff, Receipt>(_) returned received {
-    received is some((_, got)) and identical(got, handoff)
-  }
-}
-
-spec fn was_sent(handoff: Handoff) -> Bool {
-  (any mailbox.call<Handoff, Receipt>(_, sent) returned _ { identical(sent, handoff) })
-    or (any mailbox.call<Handoff, Receipt>(_, sent) failed _ { identical(sent, handoff) })
 }

@@ -1,5 +1,7 @@
+import codec
 import sim
 import system { FakeDisk, FakeLog }
+import ./handoffs { Receipt }
 import ./model { Entry }
 import ./operator { Epoch, Epochs, SmallDepth, log_text }
 
@@ -362,7 +364,7 @@ fn applied_while_others_stall(entry: Entry, count: Size, depth: Int, pace: Pace)
   with Handoffs = mailbox.new() {
     _ = tasks.race(
       () => tasks.sleep(1m),
-      () => combine(published, 1 << depth, pace),
+      () => judging.combine(published, 1 << depth, pace),
       () => work(log, log.size(), published.checkpoints, share, pace),
     )
   }

@@ -7,6 +7,7 @@ import ./audit
 import ./checkpoints { Problem }
 import ./explaining
 import ./forms
+import ./judging
 import ./report
 import ./shares { Workers }
 import ./suspects
@@ -62,7 +63,7 @@ fn run(options: Options) -> u8 {
 
   // Explaining begins by reading the suspects. By then the verdict has been logged and printed.
   claim before suspects.read(_, _, _) {
-    audit.log_verdict called and any audit.run(_, _, roots, _, _) returned outcome {
+    judging.log_verdict called and any audit.run(_, _, roots, _, _) returned outcome {
       io.printed() == report.opening(roots, outcome).bytes
     }
   }

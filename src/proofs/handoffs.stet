@@ -1,10 +1,10 @@
 // How the truth of the handoffs is followed from the workers to the combiner.
-part of audit
+part of handoffs
 
-import ../combiner { Part }
-import ../rebuild
+import ../checkpoints { Checkpoint }
+import ../shares { Share }
 
-spec fn has_sent_only_truth(lines: [[u8]], checkpoints: [Checkpoint], depth: Int) -> Bool {
+pub spec fn has_sent_only_truth(lines: [[u8]], checkpoints: [Checkpoint], depth: Int) -> Bool {
   (every mailbox.call<Handoff, Receipt>(_, sent) returned _ {
     sent.is_true(lines, checkpoints, depth)
   })
@@ -13,39 +13,30 @@ spec fn has_sent_only_truth(lines: [[u8]], checkpoints: [Checkpoint], depth: Int
     })
 }
 
-spec fn has_received_only_truth(lines: [[u8]], checkpoints: [Checkpoint], depth: Int) -> Bool {
+pub spec fn has_received_only_truth(lines: [[u8]], checkpoints: [Checkpoint], depth: Int) -> Bool {
   every mailbox.receive<Handoff, Receipt>(_) returned received {
     if received is some((_, handoff)) { handoff.is_true(lines, checkpoints, depth) }
   }
 }
 
-spec fn Handoff.is_true(self, lines: [[u8]], checkpoints: [Checkpoint], depth: Int) -> Bool {
+pub spec fn Handoff.is_true(self, lines: [[u8]], checkpoints: [Checkpoint], depth: Int) -> Bool {
   0 <= depth <= 7 and every at, part in @parts.items() {
     checkpoints.get(@first + at) is some(checkpoint)
       and part.is_true(lines, Share { worker: @worker, depth }, checkpoint)
   }
 }
 
-spec fn has_told_of_no_failed_read() -> Bool {
+pub spec fn has_told_of_no_failed_read() -> Bool {
   (every mailbox.call<Handoff, Receipt>(_, sent) returned _ { sent.blames_no_read() })
     and (every mailbox.call<Handoff, Receipt>(_, sent) failed _ { sent.blames_no_read() })
 }
 
-spec fn has_heard_of_no_failed_read() -> Bool {
+pub spec fn has_heard_of_no_failed_read() -> Bool {
   every mailbox.receive<Handoff, Receipt>(_) returned received {
     if received is some((_, handoff)) { handoff.blames_no_read() }
   }
 }
 
-spec fn Handoff.blames_no_read(self) -> Bool {
+pub spec fn Handoff.blames_no_read(self) -> Bool {
   every part in @parts.items() { not part.blames_a_read() }
-}
-
-// Whether it's the part that was made on this basis, at some earlier point in the replay.
-spec fn Basis.gives(self, part: Part, replay: Replay) -> Bool {
-  @applied <= replay.tree.log.size
-    and part is :roots(roots, log_goes_on, unended_set)
-    and roots == rebuild.roots(replay.tree.log[..@applied], replay.share.depth, @levels)
-    and log_goes_on == @log_goes_on
-    and unended_set == @unended_set
 }
