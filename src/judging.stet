@@ -3,7 +3,7 @@
 import codec
 import logging
 import server/mailbox
-import ./audit { Outcome, Pace }
+import ./audit { Outcome }
 import ./checkpoints { Checkpoint, Roots }
 import ./combiner { Combiner, true_parts_make_a_true_verdict }
 import ./forms { lines_of }
@@ -12,6 +12,7 @@ import ./handoffs {
 }
 import ./shares { Workers }
 import ./truth
+import ./worker { Pace }
 
 // Returns none if it's canceled before there's a verdict.
 pub fn combine(roots: Roots, workers: Workers, pace: Pace) -> Outcome? {
