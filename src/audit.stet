@@ -11,9 +11,10 @@ import ./handoffs {
   has_sent_only_truth, has_told_of_no_failed_read,
 }
 import ./judging
+import ./pace { Pace }
 import ./shares { Workers }
 import ./truth
-import ./worker { Pace, work }
+import ./worker { work }
 
 // The first `agreed` checkpoints are honest, and the verdict is about the next.
 pub data Outcome { agreed: Size, verdict: Verdict }

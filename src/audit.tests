@@ -41,11 +41,13 @@ pub fn five_epochs(false_from: Int) -> List<Epoch> {
 test "any number of workers finds the first false root" (
   epochs: Epochs,
   depth: SmallDepth,
-  max_parts: MaxParts,
-  max_bytes: u8,
+  max_held_parts: MaxParts,
+  max_held_bytes: u8,
+  max_line_bytes: u8,
 ) {
   published = publish(epochs)
-  outcome = audit(io.open("log"), published, 1 << depth, Pace { max_parts, max_bytes })
+  pace = Pace { max_held_parts, max_held_bytes, max_line_bytes }
+  outcome = audit(io.open("log"), published, 1 << depth, pace)
   if epochs.find_where(epoch => epoch.lie is not none) is some(first) {
     expect outcome.agreed == first and outcome.verdict is :disagrees(_)
   } else {
@@ -57,8 +59,8 @@ test "when reads fail, the verdict is the right one or says that the log is unre
   false_from = each(2, 5)
   published = publish(five_epochs(false_from))
   log = io.open("log")
-  max_parts = each(1, 3)
-  outcome = simulate(() => audit(log, published, 4, Pace { max_parts })) catch e {
+  max_held_parts = each(1, 3)
+  outcome = simulate(() => audit(log, published, 4, Pace { max_held_parts })) catch e {
     // Without the file's size and time, there's no telling whether it has changed or goes on.
     expect e is io.Error(_)
     expect Disk.stat_file.calls.any(call => call.result is :failed(_))
@@ -115,10 +117,10 @@ test "at no step has a later checkpoint been reported first" {
     List.filled_by(false_from, index => "debug: checkpoint agrees checkpoint={index + 1} ")
   expected.push("warn: checkpoint disagrees")
 
-  max_parts = each(1, 3)
+  max_held_parts = each(1, 3)
   outcome = always(
     () => has_announced_only(expected),
-    () => simulate(only: [], () => audit(log, published, 4, Pace { max_parts })),
+    () => simulate(only: [], () => audit(log, published, 4, Pace { max_held_parts })),
   )
   expect outcome.agreed == false_from
   expect Log.lines.count(line => line.contains("disagrees")) == 1

@@ -2,15 +2,11 @@
 part proofs/handoffs
 
 import server/mailbox
+import ./pace { Wait }
 import ./parts { Parts }
 
 // A worker's parts for some checkpoints in a row, from the one at index `first`.
-pub data Handoff {
-  worker: Int,
-  first: Int,
-  parts: Parts = Parts.new(),
-  awaits_judging: Bool = false,  // The receipt isn't due until all the worker's parts are judged.
-}
+pub data Handoff { worker: Int, first: Int, parts: Parts = Parts.new(), wait: Wait = :for_room }
 
 // The index of the checkpoint after its last.
 pub fn Handoff.end(self) -> Int { @first + @parts.size }

@@ -10,9 +10,9 @@ import ./forms { lines_of }
 import ./handoffs {
   Handoff, Handoffs, Receipt, has_heard_of_no_failed_read, has_received_only_truth,
 }
+import ./pace { Pace }
 import ./shares { Workers }
 import ./truth
-import ./worker { Pace }
 
 // Returns none if it's canceled before there's a verdict.
 pub fn combine(roots: Roots, workers: Workers, pace: Pace) -> Outcome? {
@@ -36,7 +36,7 @@ pub fn combine(roots: Roots, workers: Workers, pace: Pace) -> Outcome? {
     }
 
     (ticket, handoff) = try mailbox.receive(Handoffs)
-    allowance = if handoff.awaits_judging { 0 } else { pace.max_waiting / workers }
+    allowance = pace.allowance(handoff.wait, workers)
     owed.push(OwedReceipt { ticket, worker: handoff.worker, allowance })
     accept(edit combiner, handoff)
 
@@ -60,8 +60,7 @@ pub fn combine(roots: Roots, workers: Workers, pace: Pace) -> Outcome? {
   }
 }
 
-// The worker has to wait until no more than `allowance` of its parts are waiting. So one that the
-// combiner has nothing from is never held up.
+// The worker has to wait until no more than `allowance` of its parts are waiting.
 data OwedReceipt { ticket: mailbox.Ticket, worker: Int, allowance: Size }
 
 fn send_due(edit owed: List<OwedReceipt>, combiner: Combiner) {

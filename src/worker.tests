@@ -4,6 +4,7 @@ import system { FakeDisk, FakeLog }
 import ./audit { LongLine, MaxParts, Outcome, audit, five_epochs, publish }
 import ./checkpoints { Roots }
 import ./handoffs { Receipt }
+import ./hashes
 import ./judging
 import ./model { Entry }
 import ./operator { Epoch, Epochs, SmallDepth, log_text }
@@ -87,7 +88,7 @@ fn with_later_checkpoint(published: Roots, more: Size) -> Roots {
   Roots { checkpoints: published.checkpoints + [Checkpoint { entries, root: [1; 32] }] }
 }
 
-const short_pace = Pace { max_bytes: 5_000 }
+const short_pace = Pace { max_held_bytes: 5_000, max_line_bytes: 5_000 }
 
 test "whatever lines follow a checkpoint, a worker hands in its part before it has read many" (
   epochs: Epochs,
@@ -188,33 +189,34 @@ type AnyDepth = Int where 1 <= it <= 7
 test "however many workers are slow, another gets no further ahead than its allowance" (
   entry: Entry,
   depth: AnyDepth,
-  max_parts: MaxParts,
-  max_waiting: u8,
+  max_held_parts: MaxParts,
+  max_waiting_parts: u8,
 ) {
-  allowance = Int(max_waiting) >> depth
-  applied = applied_while_others_stall(entry, 200, depth, Pace { max_parts, max_waiting })
-  expect allowance < applied <= allowance + max_parts
+  allowance = Int(max_waiting_parts) >> depth
+  applied =
+    applied_while_others_stall(entry, 200, depth, Pace { max_held_parts, max_waiting_parts })
+  expect allowance < applied <= allowance + max_held_parts
 }
 
 test "workers that are held up all get going again, in whatever order they run" (
   epochs: Epochs,
   depth: SmallDepth,
-  max_parts: MaxParts,
-  max_waiting: u8,
+  max_held_parts: MaxParts,
+  max_waiting_parts: u8,
 ) {
   published = publish(epochs.map(epoch => Epoch { ..epoch, lie: none }))
   log = io.open("log")
-  pace = Pace { max_parts, max_waiting: max_waiting % 16 }
+  pace = Pace { max_held_parts, max_waiting_parts: max_waiting_parts % 16 }
   expect simulate(only: [], () => audit(log, published, 1 << depth, pace))
     == Outcome { agreed: epochs.size, verdict: :all_agree(false) }
 }
 
 test "a verdict stops the workers that are still replaying" {
   entry = Entry { name: :lowest, value: none }
-  io.save("log", entry.line().repeat(4 * lines_per_batch))
-  checkpoints = [0, 4 * lines_per_batch].map(entries => Checkpoint { entries, root: [1; 32] })
+  io.save("log", entry.line().repeat(4 * lines_between_looks))
+  checkpoints = [0, 4 * lines_between_looks].map(entries => Checkpoint { entries, root: [1; 32] })
   expect audit(io.open("log"), Roots { checkpoints }, 2).agreed == 0
   finished = Log.lines.filter(line => line.contains("worker finished"))
   expect finished.size == 2
-    and not finished.any(line => line.contains(" read={4 * lines_per_batch} "))
+    and not finished.any(line => line.contains(" read={4 * lines_between_looks} "))
 }
