@@ -4,20 +4,22 @@ part of worker
 import ../combiner { Part }
 import ../rebuild
 
-// Whether its parts are its own, and the last of them is the one that `last_basis` gives.
+// Whether its parts are its own and blame no read, and the last is the one that `last_basis` gives.
 spec fn Worker.is_in_order(self) -> Bool {
   @held.worker == @replay.share.worker
     and 0 <= @held.first
-    and (every part in @held.parts.items() { part is :roots(_, _, _) })
+    and @held.blames_no_read()
     and if @last_basis is some(basis) {
       @held.parts.items().last() is some(part) and basis.gives(part, @replay)
     }
 }
 
-// Whether the lines that it has read, and the parts that it holds, are those of this file.
-spec fn Worker.is_true(self, file: [u8], checkpoints: [Checkpoint]) -> Bool {
-  has_read(@input, file, @replay.lines)
-    and @held.is_true(lines_of(file), checkpoints, @replay.share.depth)
+spec fn Worker.holds_truth(self, file: [u8]) -> Bool {
+  @held.is_true(lines_of(file), @checkpoints, @replay.share.depth)
+}
+
+spec fn Worker.holds_and_has_sent_truth(self, file: [u8]) -> Bool {
+  @holds_truth(file) and has_sent_only_truth(lines_of(file), @checkpoints, @replay.share.depth)
 }
 
 // Whether it's the part that was made on this basis, at some earlier point in the replay.
